@@ -87,3 +87,27 @@ pub fn Catalog.parts_of(self, sku: Str) -> Parts? {
   parts = @products.get(sku) else fail UnknownProduct { sku }
   parts
 }
+
+// For claims: an item's number in a table of counts, where one that's left out has 0.
+pub spec fn count_of(counts: Map<Text, Int>, item: Text) -> Int { counts.get(item) else 0 }
+
+// For claims: how many units of an item are in one of a product.
+pub spec fn units_in(parts: Parts, item: Text) -> Int { parts.get(item) else 0 }
+
+// Adds the items that are in `quantity` of a product. A negative quantity takes them away.
+pub fn add_units(edit counts: Map<Text, Int>, parts: Parts, quantity: Int) {
+  claim every item: Text {
+    count_of(counts, item) == count_of(old counts, item) + quantity * units_in(parts, item)
+  }
+
+  for item, units in parts { counts.get_or_insert(item, 0) += quantity * units }
+}
+
+// How many of a product could be made from these items.
+pub fn most_from(counts: Map<Text, Int>, parts: Parts) -> Quantity {
+  claim every item, units in parts { result == 0 or result * units <= count_of(counts, item) }
+
+  var most: Quantity = max_quantity
+  for item, units in parts { most = min(most, max(counts.get(item) else 0, 0) / units) }
+  most
+}

@@ -22,3 +22,10 @@ test "a catalog that could be misread is refused" {
   expect parse(`{"items":["a"],"bundles":{"b":{"a":1,"a":2}}}`) fails json.Error { .. }
   expect parse(`{"items":["a"],"bundels":{}}`) fails json.Error { .. }
 }
+
+test "a bundle's scarcest part decides how many can be made" {
+  set: Parts = Map.of_pairs([("mug", 1), ("tea", 2)])
+  expect most_from(Map.of_pairs([("mug", 9), ("tea", 7)]), set) == 3
+  expect most_from(Map.of_pairs([("mug", -2), ("tea", 7)]), set) == 0
+  expect most_from(Map.of_pairs([("mug", 9)]), set) == 0
+}

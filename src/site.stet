@@ -1,0 +1,5 @@
+// The two storefronts.
+pub table Site | label: Str {
+  a            | "A"
+  b            | "B"
+}

@@ -1,0 +1,102 @@
+// The stock count, and the orders that have changed it.
+import json { Json }
+import ./catalog { Parts, Quantity, add_units, count_of, max_quantity, units_in }
+import ./site { Site }
+
+// A line keeps its product's parts, so that a cancellation gives back what the order took even if
+// the bundle has changed since.
+pub data Line { sku: Text, quantity: Quantity, parts: Parts }
+pub data Order { placed_at: Moment, lines: List<Line> }
+
+// Each site numbers its own orders.
+pub data OrderId { site: Site, id: Text }
+
+type OrderState = standing(Order) | canceled
+
+pub type Stock {
+  // The units of each item that no order has taken. It's negative if more were sold than there are.
+  pub readonly counts: Map<Text, Int> = Map(),
+  // An order stays here for good, so that it's recognized however late it's repeated.
+  orders: Map<OrderId, OrderState> = Map(),
+}
+
+pub Stock is Json
+
+pub fn Stock.new() -> Stock { Stock {} }
+
+pub fn Stock.count(self, item: Str) -> Int { @counts.get(item) else 0 }
+
+pub fn Stock.has_seen(self, id: OrderId) -> Bool { @orders.has(id) }
+
+spec fn units_ordered(lines: [Line], item: Text) -> Int {
+  lines.sum(line => line.quantity * units_in(line.parts, item))
+}
+
+pub fn Stock.record_order(edit self, id: OrderId, order: Order) {
+  // A new order takes its units, and a repeat takes nothing.
+  claim if (old self).has_seen(id) {
+    identical(self, old self)
+  } else {
+    @orders.get(id) is some(:standing(kept)) and identical(kept, order) and every item: Text {
+      count_of(@counts, item) == count_of(old @counts, item) - units_ordered(order.lines, item)
+    }
+  }
+
+  claim every other: OrderId {
+    other == id or identical(@orders.get(other), (old @orders).get(other))
+  }
+
+  if @has_seen(id) { return }
+  add_lines(edit @counts, order.lines, -1)
+  @orders[id] = :standing(order)
+}
+
+// An order that hasn't been seen is marked too, so that it takes nothing if it comes later.
+pub fn Stock.cancel_order(edit self, id: OrderId) {
+  // Only an order that stands gives anything back, and afterward it no longer stands.
+  claim if (old @orders).get(id) is some(:standing(order)) {
+    every item: Text {
+      count_of(@counts, item) == count_of(old @counts, item) + units_ordered(order.lines, item)
+    }
+  } else {
+    identical(@counts, old @counts)
+  }
+
+  claim @orders.get(id) is some(:canceled)
+  claim every other: OrderId {
+    other == id or identical(@orders.get(other), (old @orders).get(other))
+  }
+
+  if @orders.get(id) is some(:standing(order)) { add_lines(edit @counts, order.lines, 1) }
+  @orders[id] = :canceled
+}
+
+fn add_lines(edit counts: Map<Text, Int>, lines: [Line], sign: Int) {
+  claim every item: Text {
+    count_of(counts, item) == count_of(old counts, item) + sign * units_ordered(lines, item)
+  }
+
+  for line in lines { add_units(edit counts, line.parts, sign * line.quantity) }
+}
+
+pub data TooMany {}
+
+// Records a delivery, or a loss if `change` is negative. A loss may take the count below zero,
+// since units that are already sold can be lost too.
+pub fn Stock.adjust(edit self, item: Str, change: Int) {
+  count = @count(item) + change
+  if change > 0 and count > max_quantity { fail TooMany {} }
+  @counts[item] = count
+}
+
+// How many of each product each site has sold since then, leaving out canceled orders.
+pub fn Stock.sales_since(self, start: Moment) -> Map<(Site, Text), Int> {
+  var sales = Map<(Site, Text), Int>()
+  for id, state in @orders {
+    if state is :standing(order) and order.placed_at >= start {
+      for line in order.lines { sales.get_or_insert((id.site, line.sku), 0) += line.quantity }
+    }
+  }
+
+  sales
+}
