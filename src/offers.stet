@@ -1,0 +1,136 @@
+// What the storefronts have on offer, and how far that may be raised.
+//
+// A sale takes the same units from a listing as from the stock. So if the listings and the stock
+// are taken at the same point in each site's orders, later sales don't change how many units are
+// free.
+import json { Json }
+import ./catalog { Parts, Quantity, add_units, count_of, most_from, units_in }
+import ./site { Site }
+
+// One product on one site.
+pub type Listing {
+  pub readonly site: Site,
+  pub readonly sku: Text,
+  pub readonly parts: Parts,
+  pub readonly version: Int,
+  pub readonly quantity: Quantity,  // what the site showed at this version
+  // The most that the site may come to offer. It's above `quantity` after a raise that wasn't
+  // confirmed, which can still arrive for as long as the version stays the same.
+  pub readonly ceiling: Quantity,
+} where quantity <= ceiling
+
+pub Listing is Json
+
+pub fn Listing.new(
+  site: Site,
+  sku: Str,
+  parts: Parts,
+  version: Int,
+  quantity: Quantity,
+) -> Listing {
+  Listing { site, sku, parts, version, quantity, ceiling: quantity }
+}
+
+pub data OutOfDate { sku: Text }
+
+pub OutOfDate is Shown {
+  fn text(self) -> LogLine {
+    "its version of {@sku} is older than one that it gave before"
+  }
+}
+
+// Carries over what was known of a listing that has just been read again.
+pub fn Listing.follow(edit self, earlier: Listing) {
+  claim fails == (old @version < earlier.version)
+
+  // A raise counts as on offer until the site shows a later version.
+  claim if succeeds and @version == earlier.version {
+    @ceiling == max(old @ceiling, earlier.ceiling)
+  } else {
+    @ceiling == old @ceiling
+  }
+
+  claim identical(self, Listing { ..old self, ceiling: @ceiling })
+
+  if @version < earlier.version { fail OutOfDate { sku: @sku } }
+  if @version == earlier.version { @ceiling = max(@ceiling, earlier.ceiling) }
+}
+
+// Records a write that the site has confirmed. No other write to the old version can succeed now.
+pub fn Listing.confirm(edit self, version: Int, quantity: Quantity) {
+  proved require version > @version
+
+  self = Listing { ..self, version, quantity, ceiling: quantity }
+}
+
+// What to write so that the listing offers no more than `target`, or none if that's already
+// certain. Writing the same quantity again is how a raise that's still on its way is called off.
+pub fn Listing.withdrawal(self, target: Quantity) -> Quantity? {
+  claim (result is none) == (@ceiling == @quantity and @quantity <= target)
+  claim if result is some(lowered) { lowered <= @quantity and lowered <= target }
+
+  if target < @quantity or @quantity < @ceiling { min(target, @quantity) } else { none }
+}
+
+// The most units of an item that these listings may be offering, alone and inside bundles.
+pub spec fn offered(listings: [Listing], item: Text) -> Int {
+  listings.sum(listing => listing.ceiling * units_in(listing.parts, item))
+}
+
+// The units of each item that nobody is offering. It's negative where too many are on offer.
+pub fn free_units(counts: Map<Text, Int>, listings: [Listing]) -> Map<Text, Int> {
+  claim every item: Text {
+    count_of(result, item) == count_of(counts, item) - offered(listings, item)
+  }
+
+  var free = copy counts
+  for listing in listings { add_units(edit free, listing.parts, -listing.ceiling) }
+  free
+}
+
+// Lifts each listing's ceiling as near to its target as the free units allow, and returns the
+// positions of those that rose.
+pub fn reserve(
+  counts: Map<Text, Int>,
+  edit listings: List<Listing>,
+  targets: [Quantity],
+) -> List<Size> {
+  require targets.size == listings.size
+  claim listings.size == (old listings).size
+
+  // Nothing that's set aside is released, and nothing more is set aside than the stock has.
+  claim every at, listing in listings { listing.ceiling >= (old listings)[at].ceiling }
+  claim every item: Text {
+    offered(listings, item) <= max(count_of(counts, item), offered(old listings, item))
+  }
+
+  claim every at in result {
+    at < listings.size
+      and every item, _ in listings[at].parts { offered(listings, item) <= count_of(counts, item) }
+  }
+
+  var free = free_units(counts, listings), raised = List<Size>()
+  for at, target in targets {
+    invariant every item: Text {
+      count_of(free, item) == count_of(counts, item) - offered(listings, item)
+    }
+
+    invariant every item: Text {
+      count_of(free, item) >= min(0, count_of(counts, item) - offered(old listings, item))
+    }
+
+    invariant every done in raised {
+      done < at and every item, _ in listings[done].parts { count_of(free, item) >= 0 }
+    }
+
+    edit listing = listings[at]
+    extra = min(target - listing.ceiling, most_from(free, listing.parts))
+    if extra > 0 {
+      listing.ceiling += extra
+      add_units(edit free, listing.parts, -extra)
+      raised.push(at)
+    }
+  }
+
+  raised
+}
