@@ -1,0 +1,83 @@
+fn demand(recent_sales: Int, parts: [(Text, catalog.PartCount)]) -> Demand {
+  Demand { parts: Map.of_pairs(parts), recent_sales }
+}
+
+fn mugs_for(count: Int, sales: [Int]) -> List<Int> {
+  demands = sales.map(sold => demand(sold, [("mug", 1)]))
+  divide(Map.of_pairs([("mug", count)]), demands).map(share => share.quantity)
+}
+
+expect mugs_for(10, [0, 0]) == [5, 5]
+expect mugs_for(100, [8, 0]) == [90, 10]
+expect mugs_for(1, [0, 0]) == [1, 0]
+expect mugs_for(1, [2, 3]) == [0, 1]
+expect mugs_for(-4, [2, 3]) == [0, 0]
+expect mugs_for(1_000_000_000, [2, 0]) == [750_000_000, 250_000_000]
+expect mugs_for(1_000_000_005, [0]) == [1_000_000_000]
+
+test "what a bundle can't use goes to the single items" {
+  demands = [demand(0, [("mug", 1)]), demand(9, [("mug", 1), ("tea", 2)])]
+  expect divide(Map.of_pairs([("mug", 20), ("tea", 7)]), demands)
+    == [Share { quantity: 17, limited_by: ["mug"] }, Share { quantity: 3, limited_by: ["tea"] }]
+}
+
+test "a plentiful item limits a bundle if it sells well alone" {
+  demands = [demand(18, [("mug", 1)]), demand(0, [("mug", 1), ("tea", 1)])]
+  expect divide(Map.of_pairs([("mug", 100), ("tea", 20)]), demands)[1]
+    == Share { quantity: 5, limited_by: ["mug"] }
+}
+
+// The method as it's usually told, one turn at a time.
+fn divide_slowly(counts: Map<Text, Int>, demands: [Demand]) -> List<Share> {
+  var left = copy counts, shares = List.filled(demands.size, Share {})
+  loop {
+    at = List
+        .filled_by(demands.size, i => i)
+        .filter(i => shares[i].limited_by.is_empty())
+        .min_by(i => (F64(2 * shares[i].quantity + 1) / F64(demands[i].recent_sales + 1), i))
+      else return shares
+
+    for item, units in demands[at].parts {
+      if left[item] < units { shares[at].limited_by.push(item) }
+    }
+
+    if shares[at].limited_by.is_empty() {
+      shares[at].quantity += 1
+      for item, units in demands[at].parts { left[item] -= units }
+    }
+  }
+}
+
+type Count = Int where -3 <= it <= 200
+type Units = Int where 0 <= it <= 3
+type Sales = Int where 0 <= it <= 30
+data Product { units: [Units; 3], sales: Sales }
+
+const items: List<Text> = ["mug", "tea", "box"]
+
+test "the shares match the slow method's, fit the stock, and leave nothing that could be sold" (
+  stock: [Count; 3],
+  products: List<Product>,
+) {
+  counts = Map.of(List.filled_by(3, i => i), i => (items[i], Int(stock[i])))
+  var demands = List<Demand>()
+  for product in products {
+    var parts: Parts = Map()
+    for i, units in product.units {
+      if units > 0 { parts[items[i]] = units }
+    }
+
+    if not parts.is_empty() { demands.push(Demand { parts, recent_sales: product.sales }) }
+  }
+
+  shares = divide(counts, demands)
+  expect shares == divide_slowly(counts, demands)
+
+  var left = copy counts
+  for at, share in shares {
+    for item, units in demands[at].parts { left[item] -= share.quantity * units }
+  }
+
+  expect left.all((item, count) => count >= min(counts[item], 0))
+  expect demands.all(each_demand => each_demand.parts.any((item, units) => left[item] < units))
+}
