@@ -1,0 +1,102 @@
+// A storefront's HTTP API, which README.md describes.
+import error
+import json { Json }
+import web
+import ./catalog { Quantity }
+import ./offers { Listing }
+import ./site { Site }
+
+pub type Storefront { pub readonly site: Site, api: web.Client }
+
+// Each token goes only to its own site.
+pub fn connect(site: Site) -> Storefront {
+  api = match site {
+    :a => web.from_env(url: "STORE_A_URL", bearer: "STORE_A_TOKEN")
+    :b => web.from_env(url: "STORE_B_URL", bearer: "STORE_B_TOKEN")
+  }
+
+  Storefront { site, api: web.Client { ..api, retry: web.Retry { max_attempts: 3 } } }
+}
+
+pub type EventNumber = Int where it >= 0
+
+// A site's listings as they stood when `last_event` was its latest event.
+pub data Snapshot is Json { store: Text, last_event: EventNumber, listings: List<Listed> }
+pub data Listed { sku: Text, quantity: Quantity, version: Int }
+
+pub fn Storefront.snapshot(self) -> Snapshot {
+  snapshot = @api.get_json<Snapshot>("/listings")
+  if Set.of(snapshot.listings.map(listed => listed.sku)).size < snapshot.listings.size {
+    fail error.other("it lists a product twice")
+  }
+
+  snapshot
+}
+
+pub type Event = order(Placed) | cancellation(Canceled)
+pub Event is Json { tag = :member("type") }
+
+pub data Placed { number: EventNumber, order: Text, placed_at: Moment, lines: List<OrderLine> }
+pub data OrderLine { sku: Text, quantity: Quantity }
+pub data Canceled { number: EventNumber, order: Text }
+
+fn Event.number(self) -> EventNumber {
+  match self {
+    :order(placed) => placed.number
+    :cancellation(canceled) => canceled.number
+  }
+}
+
+data Page is Json { events: List<Event> }
+
+// Returns every event after `after`, up to and including `last`, or else fails.
+pub fn Storefront.events(self, after: EventNumber, last: EventNumber) -> List<Event> {
+  if last < after {
+    fail error.other("its events end at {last}, but it gave {after} before")
+  }
+
+  var events = List<Event>(), reached = after
+  while reached < last {
+    page_start = reached
+    for event in @api.get_json<Page>("/events?after={reached}").events {
+      if reached < last and event.number() == reached + 1 {
+        events.push(event)
+        reached += 1
+      }
+    }
+
+    if reached == page_start { fail error.other("its event {reached + 1} is missing") }
+  }
+
+  events
+}
+
+pub type WriteResult =
+  | confirmed(version: Int)
+  | conflict           // the listing has changed, as it does in a sale
+  | unconfirmed(Text)  // any other response
+  | unanswered(Text)
+
+data NewQuantity is Json { quantity: Quantity }
+data Written is Json { quantity: Quantity, version: Int }
+
+// Sets the quantity if the listing is still at this version. That makes the call safe to repeat.
+pub fn Storefront.set_quantity(self, listing: Listing, quantity: Quantity) -> WriteResult {
+  claim if result is :confirmed(version) { version > listing.version }
+
+  tag = "\"{listing.version}\""
+  body = json.encode(NewQuantity { quantity })
+  call = web.Request { method: "PUT", headers: [("if-match", tag)], body: :json(body) }
+  sent = @api.send("/listings/{listing.sku}", call)
+  :response(response) = sent else return :unanswered(sent.describe())
+  if response.status == 412 { return :conflict }
+  if response.status != 200 { return :unconfirmed("it responded with {response.status}") }
+
+  // A 200 alone could come from a proxy, or from a site that ignored the write.
+  written = json.try_decode<Written>(response.lossy_text())
+  if written is some(now) and now.quantity == quantity and now.version > listing.version {
+    :confirmed(now.version)
+  } else {
+    :unconfirmed("its response doesn't show the new quantity at a later version")
+  }
+}

@@ -1,0 +1,52 @@
+fn shop() -> Storefront {
+  Storefront { site: :a, api: web.Client { site: web.site("https://shop.example") } }
+}
+
+// A page of cancellations with these numbers.
+fn page(numbers: [Int]) -> web.SendResult {
+  events = numbers.map(number => Event.cancellation(Canceled { number, order: "x" }))
+  web.reply(200, json.encode(Page { events }))
+}
+
+test "events are read page by page, once each, and only as far as asked" {
+  with Http = web.FakeHttp { replies: [page([2, 3, 4]), page([4, 5, 5, 6, 7])] } {
+    expect shop().events(2, 6).map(event => event.number()) == [3, 4, 5, 6]
+  }
+}
+
+test "a feed that skips an event, or ends early, is refused" {
+  with Http = web.FakeHttp { replies: [page([1]), each(page([3]), page([]), page([1]))] } {
+    expect shop().events(0, 3) fails error.Error { .. }
+  }
+}
+
+test "a feed that has gone back is refused" with Http = web.FakeHttp {} {
+  expect shop().events(5, 4) fails error.Error { .. }
+}
+
+test "a listing that's repeated or out of range is refused" {
+  mug = `{"sku":"mug","quantity":1,"version":1}`
+  listings = each("{mug},{mug}", mug.replace(":1,", ":-1,"), mug.replace(":1,", ":1000000001,"))
+  body = `{"store":"north","last_event":0,"listings":[` + listings + "]}"
+  with Http = web.FakeHttp { replies: [web.reply(200, body)] } {
+    expect shop().snapshot() fails error.Error { .. }
+  }
+}
+
+// Lowers a listing at version 7 to 3, and gets this reply.
+fn lower(reply: web.SendResult) -> WriteResult {
+  var http = web.FakeHttp { replies: [reply] }
+  outcome = with Http = edit http { shop().set_quantity(Listing(:a, "mug", Map(), 7, 5), 3) }
+  expect http.sent[0].header("if-match") == `"7"`
+  outcome
+}
+
+test "a write is confirmed only by its quantity at a later version" {
+  expect lower(web.reply(200, `{"quantity":3,"version":9}`)) == :confirmed(9)
+  expect lower(web.reply(200, `{"quantity":3,"version":7}`)) is :unconfirmed(_)
+  expect lower(web.reply(200, `{"quantity":2,"version":9}`)) is :unconfirmed(_)
+  expect lower(web.reply(202, `{"quantity":3,"version":9}`)) is :unconfirmed(_)
+  expect lower(web.reply(200, "<html>")) is :unconfirmed(_)
+  expect lower(web.reply(412)) == :conflict
+  expect lower(:timed_out) is :unanswered(_)
+}
