@@ -1,0 +1,17 @@
+// All that's kept between runs. It's saved as one file, so the counts always match the place that
+// has been reached in each site's events.
+import json { Json }
+import ./offers { Listing }
+import ./stock { Stock }
+import ./storefront { EventNumber }
+
+// A site's own name, and the last of its events that has been counted.
+pub data Feed { store: Text, last_event: EventNumber }
+
+pub data Ledger {
+  feeds: [Feed; 2],  // in the order of Site
+  stock: Stock,
+  listings: List<Listing>,
+}
+
+pub Ledger is Json { is_saved = true }
