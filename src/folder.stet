@@ -47,3 +47,9 @@ pub fn Folder.create(self, ledger: Ledger) {
     fail Failure.local("{e}")
   }
 }
+
+pub fn Folder.save(self, ledger: Ledger) {
+  claim if succeeds { io.save returned _ }
+
+  io.save("{@path}/ledger.json", json.encode(ledger)) catch e { fail Failure.local("{e}") }
+}

@@ -4,6 +4,7 @@
 // STORE_A_TOKEN and STORE_B_TOKEN are their tokens.
 import cli
 import io
+import ./catalog { Catalog, max_quantity }
 import ./failure { Failure }
 import ./folder { Folder }
 import ./ledger { Feed, Ledger }
@@ -18,8 +19,12 @@ data Options {
 }
 
 type Command =
-  | init    // start a ledger, which counts orders from now on
-  | counts  // print the stock count, as of the last sync
+  | init                                 // start a ledger, which counts orders from now on
+  | receive(item: Text, count: Count)    // add a delivery to the stock
+  | write_off(item: Text, count: Count)  // take lost or damaged units out of the stock
+  | counts                               // print the stock count, as of the last sync
+
+type Count = Int where 1 <= it <= max_quantity
 
 Options is cli.Cli { dir as "--dir DIR", command as "COMMAND" }
 
@@ -47,6 +52,18 @@ fn init(stockroom: Folder) {
   Console.line("Counting orders from now on at {a.store} and {b.store}.")
 }
 
+fn adjust(stockroom: Folder, goods: Catalog, item: Str, change: Int) {
+  if not goods.items.has(item) { fail Failure.local("the catalog has no item named {item}") }
+
+  var books = stockroom.load()
+  books.stock.adjust(item, change) catch _ {
+    fail Failure.local("the stock can't hold more than {max_quantity} of an item")
+  }
+
+  stockroom.save(books)
+  Console.line("The count of {item} is now {books.stock.count(item)}. Run `sync` next.")
+}
+
 fn print(lines: Str) { Console.print(lines.trim_suffix("\n")) }
 
 fn run(options: Options) -> u8 {
@@ -54,6 +71,8 @@ fn run(options: Options) -> u8 {
   goods = stockroom.read_catalog()
   match options.command {
     :init => init(stockroom)
+    :receive(item, count) => adjust(stockroom, goods, item, count)
+    :write_off(item, count) => adjust(stockroom, goods, item, -count)
     :counts => print(report.counts(goods, stockroom.load().stock))
   }
 

@@ -1,7 +1,7 @@
 // These tests run the real main against two fake storefronts, on a simulated machine.
 import server/scenarios {
-  Behavior, CommandResult, Peers, peer_address, read_file, run_command, set_peer, set_peer_behavior,
-  write_file,
+  Behavior, CommandResult, Peers, check_all_or_nothing, check_concurrent, peer_address, read_file,
+  run_command, set_peer, set_peer_behavior, write_file,
 }
 import ./fake_shops { Shops }
 
@@ -58,4 +58,51 @@ test "a bad catalog or a damaged ledger is refused" {
     write_file("catalog.json", `{"items":["mug","mug"]}`)
     expect run_command("counts") == refusal(2, `catalog.json: "mug" is named twice`)
   })
+}
+
+// ## Deliveries and losses
+
+fn succeed(command: Str) {
+  outcome = run_command(command)
+  expect outcome.stderr == "" and outcome.exit_code == 0
+}
+
+// The count of mugs, and then of tea.
+fn counts() -> List<Int> {
+  run_command("counts").stdout.words().filter_map(word => word.to_int())
+}
+
+fn with_ledger(story: fn()) {
+  with_catalog(() => {
+    succeed("init")
+    story()
+  })
+}
+
+test "deliveries and losses change the count" {
+  with_ledger(() => {
+    expect run_command("receive mug 10").stdout == "The count of mug is now 10. Run `sync` next.\n"
+    succeed("write-off mug 3")
+    expect counts() == [7, 0]
+  })
+}
+
+test "a delivery of a bundle, of nothing or of too much is refused" {
+  with_ledger(() => {
+    succeed("receive mug 1")
+    expect run_command("receive set 1") == refusal(2, "the catalog has no item named set")
+    expect run_command("receive mug 0").exit_code == 2
+    expect run_command("write-off mug -1").exit_code == 2
+    expect run_command("receive mug 1000000000")
+      == refusal(2, "the stock can't hold more than 1000000000 of an item")
+    expect counts() == [1, 0]
+  })
+}
+
+test "two changes to the count at once are both kept" {
+  with_ledger(() => check_concurrent("receive mug 5", "write-off mug 2", reads: ["counts"]))
+}
+
+test "whatever fails, a delivery is recorded whole or not at all" {
+  with_ledger(() => check_all_or_nothing("receive mug 5", reads: ["counts"]))
 }
