@@ -25,6 +25,7 @@ pub Shops is Peers {
 
     match request.route {
       ["GET", "listings"] => listings(name, @stores[name])
+      ["GET", "events"] => events(@stores[name], request.query["after"])
       else => FakeResponse { status: 404 }
     }
   }
@@ -42,4 +43,32 @@ fn listings(name: Str, store: Store) -> FakeResponse {
   body =
     json.object().put("store", name).put("last_event", store.events.size).raw_list("listings", rows)
   FakeResponse { body: body.finish() }
+}
+
+// A page has only two events, so that most tests need several.
+fn events(store: Store, after: Str) -> FakeResponse {
+  start = after.to_int() else return FakeResponse { status: 400 }
+  page = store.events[start..].first_items(2)
+  FakeResponse { body: json.object().raw_list("events", page).finish() }
+}
+
+// Adds an order to a store's events, and changes nothing else.
+pub fn Shops.announce_order(edit self, name: Str, order: Str, sku: Str, quantity: Int, at: Moment) {
+  edit store = @stores[name]
+  line = json.object().put("sku", sku).put("quantity", quantity).finish()
+  event =
+    json.object().put("number", store.events.size + 1).put("type", "order").put("order", order)
+  store.events.push(event.put("placed_at", "{at}").raw_list("lines", [line]).finish())
+}
+
+pub fn Shops.announce_cancellation(edit self, name: Str, order: Str) {
+  edit store = @stores[name]
+  event = json.object().put("number", store.events.size + 1).put("type", "cancellation")
+  store.events.push(event.put("order", order).finish())
+}
+
+// Changes a listing as the shop's staff could, by hand.
+pub fn Shops.list(edit self, name: Str, sku: Str, quantity: Int) {
+  edit offer = @stores[name].offers.get_or_insert(sku, Offer {})
+  offer = Offer { quantity, version: offer.version + 1 }
 }

@@ -11,6 +11,7 @@ import ./ledger { Feed, Ledger }
 import ./report
 import ./stock { Stock }
 import ./storefront { Storefront }
+import ./sync
 
 // Shares one stockroom between two storefronts.
 data Options {
@@ -22,6 +23,7 @@ type Command =
   | init                                 // start a ledger, which counts orders from now on
   | receive(item: Text, count: Count)    // add a delivery to the stock
   | write_off(item: Text, count: Count)  // take lost or damaged units out of the stock
+  | sync                                 // read new orders, and divide the stock between the sites
   | counts                               // print the stock count, as of the last sync
 
 type Count = Int where 1 <= it <= max_quantity
@@ -73,6 +75,7 @@ fn run(options: Options) -> u8 {
     :init => init(stockroom)
     :receive(item, count) => adjust(stockroom, goods, item, count)
     :write_off(item, count) => adjust(stockroom, goods, item, -count)
+    :sync => print(report.counts(goods, sync.run(stockroom, goods, connect()).stock))
     :counts => print(report.counts(goods, stockroom.load().stock))
   }
 

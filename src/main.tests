@@ -106,3 +106,93 @@ test "two changes to the count at once are both kept" {
 test "whatever fails, a delivery is recorded whole or not at all" {
   with_ledger(() => check_all_or_nothing("receive mug 5", reads: ["counts"]))
 }
+
+// ## Reading orders
+
+fn announce(store: Str, order: Str, sku: Str, quantity: Int) {
+  Peers.announce_order(store, order, sku, quantity, Clock.now())
+}
+
+test "each order and cancellation counts once, however often it's read or repeated" {
+  with_ledger(() => {
+    succeed("receive mug 20")
+    succeed("receive tea 20")
+    announce("north", "1", "mug", 1)
+    announce("north", "2", "set", 2)
+    announce("north", "1", "mug", 1)
+    announce("north", "3", "card", 5)
+    announce("south", "1", "set", 4)
+    succeed("sync")
+    succeed("sync")
+    expect counts() == [13, 8]
+
+    Peers.announce_cancellation("south", "1")
+    Peers.announce_cancellation("south", "1")
+    announce("south", "1", "set", 4)
+    succeed("sync")
+    expect counts() == [17, 16]
+  })
+}
+
+test "a cancellation gives back what its order took, though the bundle has changed" {
+  with_ledger(() => {
+    announce("north", "1", "set", 2)
+    succeed("sync")
+    write_file("catalog.json", catalog_json.replace(`"tea":2`, `"tea":5`))
+    Peers.announce_cancellation("north", "1")
+    succeed("sync")
+    expect counts() == [0, 0]
+  })
+}
+
+test "an order from before init isn't counted, and the user is told if it's canceled" {
+  with_catalog(() => {
+    announce("north", "early", "mug", 1)
+    succeed("init")
+    Peers.announce_cancellation("north", "early")
+    outcome = run_command("sync")
+    expect outcome.exit_code == 0 and outcome.stderr.contains("canceled order early from before")
+    succeed("sync")
+    expect counts() == [0, 0]
+  })
+}
+
+test "an unknown product stops the sync, and its order is counted once the catalog has it" {
+  with_ledger(() => {
+    announce("north", "1", "mug", 1)
+    if each(true, false) {
+      Peers.list("south", "pair", 1)
+    } else {
+      announce("south", "2", "pair", 3)
+    }
+
+    outcome = run_command("sync")
+    expect outcome.exit_code == 3 and outcome.stderr.contains("isn't in the catalog")
+
+    announce("south", "2", "pair", 3)
+    write_file("catalog.json", catalog_json.replace(`"set":`, `"pair":{"mug":2},"set":`))
+    succeed("sync")
+    expect counts() == [-7, 0]
+  })
+}
+
+test "a site that's another store, or has gone back in time, is refused" {
+  with_ledger(() => {
+    announce("south", "1", "mug", 1)
+    succeed("sync")
+    saved = read_file("ledger.json")
+
+    (body, complaint) = each(
+      (`{"store":"north","last_event":1,"listings":[]}`, "the ledger expects south"),
+      (`{"store":"south","last_event":0,"listings":[]}`, "its events end at 0"),
+      (
+        `{"store":"south","last_event":1,"listings":[{"sku":"mug","quantity":0,"version":0}]}`,
+        "older",
+      ),
+    )
+    set_peer_behavior("south", Behavior { body })
+    outcome = run_command("sync")
+    expect outcome.exit_code == 3 and outcome.stderr.contains(complaint)
+    expect read_file("ledger.json") == saved
+  })
+}
