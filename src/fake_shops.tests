@@ -1,4 +1,5 @@
-// Two fake storefronts, written from the API in README.md. They share none of the program's code.
+// Two fake storefronts, written from the API in README.md. They share none of the program's
+// code. They know what's really in the stockroom, and check every write against it.
 import json
 import server/scenarios { FakeResponse, PeerRequest, Peers }
 
@@ -10,8 +11,28 @@ fn new_store() -> Store {
   Store { offers: Map.of_pairs([("mug", Offer {}), ("tea", Offer {}), ("set", Offer {})]) }
 }
 
+table units_in(sku: Str, item: Str) -> Int {
+  "mug" | "mug" => 1
+  "tea" | "tea" => 1
+  "set" | "mug" => 1
+  "set" | "tea" => 2
+  _     | _     => 0
+}
+
+data Sale { store: Text, sku: Text, quantity: Int, is_canceled: Bool = false }
+
+pub type Shopping =
+  | buy(store: Text, sku: Text, quantity: Int)
+  | cancel(order: Int, relists: Bool)
+  | browse
+
 pub shared type Shops {
   stores: Map<Text, Store> = Map.of_pairs([("north", new_store()), ("south", new_store())]),
+  shelf: Map<Text, Int> = Map.of_pairs([("mug", 0), ("tea", 0)]),  // units that aren't sold
+  sales: List<Sale> = [],  // an order's id is its position here
+  // What shoppers will do, each just before the next call with this method reaches either store.
+  plans: Deque<(Text, Shopping)> = Deque(),
+  pub writes: List<Text> = [],  // those that took effect, such as "north mug 4"
 }
 
 pub fn Shops.new() -> Shops { Shops {} }
@@ -23,11 +44,34 @@ pub Shops is Peers {
       return FakeResponse { status: 401 }
     }
 
+    if @plans.first() is some((method, shopping)) and method == request.route[0] {
+      @shop(shopping, request.at)
+      _ = @plans.pop_front()
+    }
+
     match request.route {
       ["GET", "listings"] => listings(name, @stores[name])
       ["GET", "events"] => events(@stores[name], request.query["after"])
+      ["PUT", "listings", sku] => @put(name, sku, request)
       else => FakeResponse { status: 404 }
     }
+  }
+}
+
+fn Shops.put(edit self, name: Str, sku: Str, request: PeerRequest) -> FakeResponse {
+  was = @stores[name].offers[sku]
+  tag = request.header("if-match") else panic("a write has to be conditional")
+  if tag != "\"{was.version}\"" { return FakeResponse { status: 412 } }
+
+  quantity = request.int_at("quantity")
+  @list(name, sku, quantity)
+  @writes.push("{name} {sku} {quantity}")
+  for item, count in @shelf {
+    if quantity > was.quantity and units_in(sku, item) > 0 { expect @on_offer(item) <= count }
+  }
+
+  FakeResponse {
+    body: json.object().put("quantity", quantity).put("version", was.version + 1).finish(),
   }
 }
 
@@ -71,4 +115,42 @@ pub fn Shops.announce_cancellation(edit self, name: Str, order: Str) {
 pub fn Shops.list(edit self, name: Str, sku: Str, quantity: Int) {
   edit offer = @stores[name].offers.get_or_insert(sku, Offer {})
   offer = Offer { quantity, version: offer.version + 1 }
+}
+
+pub fn Shops.quantity(self, name: Str, sku: Str) -> Int { @stores[name].offers[sku].quantity }
+
+pub fn Shops.on_offer(self, item: Str) -> Int {
+  @stores.values().sum(store => {
+    store.offers.map((sku, offer) => offer.quantity * units_in(sku, item)).sum()
+  })
+}
+
+pub fn Shops.unsold(self, item: Str) -> Int { @shelf[item] }
+
+pub fn Shops.deliver(edit self, item: Str, count: Int) { @shelf[item] += count }
+
+pub fn Shops.plan(edit self, method: Str, shopping: Shopping) {
+  @plans.push_back((method, shopping))
+}
+
+// A shopper can only buy what's on offer, and cancel an order that stands.
+pub fn Shops.shop(edit self, shopping: Shopping, now: Moment) {
+  match shopping {
+    :buy(store, sku, quantity) => if quantity <= @quantity(store, sku) {
+      @announce_order(store, "{@sales.size}", sku, quantity, now)
+      @list(store, sku, @quantity(store, sku) - quantity)
+      for item in @shelf.keys() { @deliver(item, -quantity * units_in(sku, item)) }
+      @sales.push(Sale { store, sku, quantity })
+    }
+    :cancel(order, relists) => if (copy @sales.get(order)) is some(sale) and not sale.is_canceled {
+      @announce_cancellation(sale.store, "{order}")
+      if relists {
+        @list(sale.store, sale.sku, @quantity(sale.store, sale.sku) + sale.quantity)
+      }
+
+      for item in @shelf.keys() { @deliver(item, sale.quantity * units_in(sale.sku, item)) }
+      @sales[order].is_canceled = true
+    }
+    :browse => {}
+  }
 }

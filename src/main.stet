@@ -75,7 +75,11 @@ fn run(options: Options) -> u8 {
     :init => init(stockroom)
     :receive(item, count) => adjust(stockroom, goods, item, count)
     :write_off(item, count) => adjust(stockroom, goods, item, -count)
-    :sync => print(report.counts(goods, sync.run(stockroom, goods, connect()).stock))
+    :sync => {
+      outcome = sync.run(stockroom, goods, connect())
+      print(report.counts(goods, outcome.books.stock))
+      if not outcome.problems.is_empty() { return 1 }
+    }
     :counts => print(report.counts(goods, stockroom.load().stock))
   }
 

@@ -1,7 +1,7 @@
 // These tests run the real main against two fake storefronts, on a simulated machine.
 import server/scenarios {
-  Behavior, CommandResult, Peers, check_all_or_nothing, check_concurrent, peer_address, read_file,
-  run_command, set_peer, set_peer_behavior, write_file,
+  Behavior, CommandResult, PeerResponse, Peers, check_all_or_nothing, check_concurrent, move_clock,
+  peer_address, read_file, run_command, set_peer, set_peer_behavior, write_file,
 }
 import ./fake_shops { Shops }
 
@@ -67,6 +67,11 @@ fn succeed(command: Str) {
   expect outcome.stderr == "" and outcome.exit_code == 0
 }
 
+fn deliver(item: Str, count: Int) {
+  Peers.deliver(item, count)
+  succeed("receive {item} {count}")
+}
+
 // The count of mugs, and then of tea.
 fn counts() -> List<Int> {
   run_command("counts").stdout.words().filter_map(word => word.to_int())
@@ -115,8 +120,8 @@ fn announce(store: Str, order: Str, sku: Str, quantity: Int) {
 
 test "each order and cancellation counts once, however often it's read or repeated" {
   with_ledger(() => {
-    succeed("receive mug 20")
-    succeed("receive tea 20")
+    deliver("mug", 20)
+    deliver("tea", 20)
     announce("north", "1", "mug", 1)
     announce("north", "2", "set", 2)
     announce("north", "1", "mug", 1)
@@ -194,5 +199,95 @@ test "a site that's another store, or has gone back in time, is refused" {
     outcome = run_command("sync")
     expect outcome.exit_code == 3 and outcome.stderr.contains(complaint)
     expect read_file("ledger.json") == saved
+  })
+}
+
+// ## Moving stock
+
+fn buy(store: Str, sku: Str, quantity: Int) { Peers.shop(:buy(store, sku, quantity), Clock.now()) }
+
+fn quantities(sku: Str) -> List<Int> {
+  [Peers.quantity("north", sku), Peers.quantity("south", sku)]
+}
+
+// Each site had 10 mugs and south has sold 4, so of the 16 that are left its share is 13.
+fn with_move_due(story: fn()) {
+  with_ledger(() => {
+    deliver("mug", 20)
+    succeed("sync")
+    buy("south", "mug", 4)
+    Peers.writes.clear()
+    story()
+  })
+}
+
+test "stock moves to the site that sells, and is withdrawn before it's offered" {
+  with_move_due(() => {
+    succeed("sync")
+    succeed("sync")
+    expect Peers.writes == ["north mug 3", "south mug 13"]
+  })
+}
+
+test "sales stop counting once they aren't recent, even if they're dated in the future" {
+  with_move_due(() => {
+    Peers.announce_order("south", "future", "mug", 2, Clock.now() + 24h * 3650)
+    succeed("sync")
+    move_clock(24h * 13)
+    succeed("sync")
+    expect quantities("mug") == [2, 12]
+
+    move_clock(24h * 2)
+    succeed("sync")
+    expect quantities("mug") == [7, 7]
+  })
+}
+
+test "a sale that slips in fails the write, and the stock is divided again" {
+  with_move_due(() => {
+    Peers.plan("PUT", :buy("north", "mug", 9))
+    succeed("sync")
+    expect Peers.writes == ["south mug 2", "north mug 5"]
+    expect counts() == [7, 0]
+  })
+}
+
+test "a cancellation that's relisted between two reads isn't offered twice" {
+  with_move_due(() => {
+    buy("north", "mug", 9)
+    for _ in 0..each(0..4) { Peers.plan("GET", :browse) }
+    Peers.plan("GET", :cancel(0, true))
+    succeed("sync")
+    expect Peers.on_offer("mug") == 11
+  })
+}
+
+test "units whose withdrawal is unconfirmed stay where they are" {
+  with_move_due(() => {
+    response: PeerResponse = each(:status(500), :status(412), :stall, :drop)
+    set_peer_behavior("north", Behavior { response, path: "/listings/mug" })
+    expect run_command("sync").exit_code == 1
+    expect quantities("mug") == [10, 6]
+
+    set_peer_behavior("north", Behavior { path: "/listings/mug" })
+    succeed("sync")
+    expect quantities("mug") == [3, 13]
+  })
+}
+
+test "nothing is written while a site can't be read" {
+  with_move_due(() => {
+    set_peer(each("north", "south"), :status(503))
+    expect run_command("sync").exit_code == 3 and Peers.writes.is_empty()
+  })
+}
+
+test "offers that exceed the stock are lowered, whether by a loss or by a change made by hand" {
+  with_move_due(() => {
+    Peers.list("north", "set", 50)
+    Peers.deliver("mug", -10)
+    succeed("write-off mug 10")
+    succeed("sync")
+    expect quantities("mug") == [1, 5] and quantities("set") == [0, 0]
   })
 }

@@ -1,19 +1,125 @@
-// The sync command.
-import ./catalog { Catalog }
+// The sync command. Each round reads the sites, divides the stock, lowers the listings that have
+// more than their share, and then raises the others.
+import ./catalog { Catalog, Quantity }
+import ./failure { Failure }
 import ./folder { Folder }
 import ./intake
 import ./ledger { Ledger }
+import ./offers { Listing }
+import ./shares { Demand, Share }
+import ./site { Site }
+import ./stock { OrderId }
 import ./storefront { Storefront }
 
-pub fn run(stockroom: Folder, goods: Catalog, shops: [Storefront; 2]) -> Ledger {
-  var books = stockroom.load()
-  uncounted = intake.catch_up(goods, shops, edit books)
-  stockroom.save(books)
-  for order in uncounted {
-    Log.line(
-      "stockroom: site {order.site.label} canceled order {order.id} from before `init`. Use `receive` if its goods are in stock."
-    )
+// A busy listing can lose any number of races, so what's left after these is for the next run.
+const max_rounds = 3
+
+// Why a listing isn't known to be at its share.
+pub type Problem = changed | unconfirmed(Text) | not_tried | waiting
+
+pub Problem is Shown {
+  fn text(self) -> Text {
+    match self {
+      :changed => "it changed just before the write, as it does in a sale"
+      :unconfirmed(reason) => "the write wasn't confirmed: {reason}"
+      :not_tried => "the site had stopped answering"
+      :waiting => "its units may still be on offer elsewhere"
+    }
+  }
+}
+
+// `shares` and `problems` go by the position of a listing in the ledger.
+pub data Outcome { books: Ledger, shares: List<Share>, problems: Map<Size, Problem> }
+
+pub fn run(stockroom: Folder, goods: Catalog, shops: [Storefront; 2]) -> Outcome {
+  var outcome = run_round(stockroom, goods, shops)
+  for _ in 1..max_rounds {
+    if outcome.problems.is_empty() { break }
+
+    // Quantities may have changed by now, so they're reported even if a site can't be read again.
+    outcome = run_round(stockroom, goods, shops) catch Failure.unreadable(message) {
+      Log.line("stockroom: {message}")
+      break
+    }
   }
 
-  books
+  outcome
+}
+
+fn run_round(stockroom: Folder, goods: Catalog, shops: [Storefront; 2]) -> Outcome {
+  var books = stockroom.load(), writer = Writer { shops }
+  uncounted = intake.catch_up(goods, shops, edit books)
+  stockroom.save(books)
+  for order in uncounted { warn_of_cancellation(order) }
+
+  division = divide_by_sales(books, Clock.now() - goods.recent)
+  targets = division.map(share => share.quantity)
+  writer.lower(edit books.listings, targets)
+  writer.raise(stockroom, edit books, targets)
+  stockroom.save(books)
+
+  for at, listing in books.listings {
+    if listing.quantity < targets[at] { _ = writer.problems.get_or_insert(at, :waiting) }
+  }
+
+  Outcome { books, shares: division, problems: writer.problems }
+}
+
+fn warn_of_cancellation(order: OrderId) {
+  Log.line(
+    "stockroom: site {order.site.label} canceled order {order.id} from before `init`. Use `receive` if its goods are in stock."
+  )
+}
+
+fn divide_by_sales(books: Ledger, since: Moment) -> List<Share> {
+  sales = books.stock.sales_since(since)
+  demands = books.listings.map(listing => {
+    Demand { parts: listing.parts, recent_sales: sales.get((listing.site, listing.sku)) else 0 }
+  })
+
+  shares.divide(books.stock.counts, demands)
+}
+
+// One round's writes.
+type Writer {
+  shops: [Storefront; 2],
+  problems: Map<Size, Problem> = Map(),
+  silent: Set<Site> = Set(),  // Waiting for one of these at every listing could take hours.
+}
+
+fn Writer.lower(edit self, edit listings: List<Listing>, targets: [Quantity]) {
+  for at, target in targets {
+    if listings[at].withdrawal(target) is some(quantity) { @write(at, edit listings[at], quantity) }
+  }
+}
+
+fn Writer.raise(edit self, stockroom: Folder, edit books: Ledger, targets: [Quantity]) {
+  raised = offers.reserve(books.stock.counts, edit books.listings, targets)
+  if raised.is_empty() { return }
+
+  // A raise can arrive after this run has died, so the next one has to know of it.
+  stockroom.save(books)
+  for at in raised {
+    @write(at, edit books.listings[at], books.listings[at].ceiling)
+  }
+}
+
+fn Writer.write(edit self, at: Size, edit listing: Listing, quantity: Quantity) {
+  if @silent.has(listing.site) {
+    _ = @problems.get_or_insert(at, :not_tried)
+    return
+  }
+
+  match @shops[Int(listing.site)].set_quantity(listing, quantity) {
+    :confirmed(version) => {
+      listing.confirm(version, quantity)
+      _ = @problems.swap_remove(at)
+    }
+    :conflict => @problems[at] = :changed
+    :unconfirmed(reason) => @problems[at] = :unconfirmed(reason)
+    :unanswered(reason) => {
+      @problems[at] = :unconfirmed(reason)
+      @silent.add(listing.site)
+    }
+  }
 }
