@@ -4,6 +4,7 @@
 // STORE_A_TOKEN and STORE_B_TOKEN are their tokens.
 import cli
 import io
+import system
 import ./catalog { Catalog, max_quantity }
 import ./failure { Failure }
 import ./folder { Folder }
@@ -68,6 +69,16 @@ fn adjust(stockroom: Folder, goods: Catalog, item: Str, change: Int) {
 
 fn print(lines: Str) { Console.print(lines.trim_suffix("\n")) }
 
+// Prints a sync's report, and returns the exit code.
+fn show(goods: Catalog, outcome: sync.Outcome) -> u8 {
+  print(report.of_sync(goods, outcome))
+  for warning in report.warnings(goods, outcome) {
+    Log.line("stockroom: {system.unquoted_line(warning)}")
+  }
+
+  if outcome.problems.is_empty() { 0 } else { 1 }
+}
+
 fn run(options: Options) -> u8 {
   stockroom = folder.open(options.dir?.path() else ".")
   goods = stockroom.read_catalog()
@@ -75,11 +86,7 @@ fn run(options: Options) -> u8 {
     :init => init(stockroom)
     :receive(item, count) => adjust(stockroom, goods, item, count)
     :write_off(item, count) => adjust(stockroom, goods, item, -count)
-    :sync => {
-      outcome = sync.run(stockroom, goods, connect())
-      print(report.counts(goods, outcome.books.stock))
-      if not outcome.problems.is_empty() { return 1 }
-    }
+    :sync => return show(goods, sync.run(stockroom, goods, connect()))
     :counts => print(report.counts(goods, stockroom.load().stock))
   }
 

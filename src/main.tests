@@ -141,12 +141,14 @@ test "each order and cancellation counts once, however often it's read or repeat
 
 test "a cancellation gives back what its order took, though the bundle has changed" {
   with_ledger(() => {
+    deliver("mug", 9)
+    deliver("tea", 9)
     announce("north", "1", "set", 2)
     succeed("sync")
     write_file("catalog.json", catalog_json.replace(`"tea":2`, `"tea":5`))
     Peers.announce_cancellation("north", "1")
     succeed("sync")
-    expect counts() == [0, 0]
+    expect counts() == [9, 9]
   })
 }
 
@@ -164,6 +166,7 @@ test "an order from before init isn't counted, and the user is told if it's canc
 
 test "an unknown product stops the sync, and its order is counted once the catalog has it" {
   with_ledger(() => {
+    deliver("mug", 10)
     announce("north", "1", "mug", 1)
     if each(true, false) {
       Peers.list("south", "pair", 1)
@@ -177,12 +180,13 @@ test "an unknown product stops the sync, and its order is counted once the catal
     announce("south", "2", "pair", 3)
     write_file("catalog.json", catalog_json.replace(`"set":`, `"pair":{"mug":2},"set":`))
     succeed("sync")
-    expect counts() == [-7, 0]
+    expect counts() == [3, 0]
   })
 }
 
 test "a site that's another store, or has gone back in time, is refused" {
   with_ledger(() => {
+    deliver("mug", 1)
     announce("south", "1", "mug", 1)
     succeed("sync")
     saved = read_file("ledger.json")
@@ -289,5 +293,53 @@ test "offers that exceed the stock are lowered, whether by a loss or by a change
     succeed("write-off mug 10")
     succeed("sync")
     expect quantities("mug") == [1, 5] and quantities("set") == [0, 0]
+  })
+}
+
+// ## The report
+
+test "the report has the new quantities, and the items that limit each bundle" {
+  with_ledger(() => {
+    write_file("catalog.json", catalog_json.replace(`}},`, `},"pair":{"mug":2}},`))
+    deliver("mug", 30)
+    deliver("tea", 12)
+    stdout = """
+      Product  north  south  Limited by
+      mug         13     13
+      tea          2      2
+      set          2      2  tea
+      pair         -      -  (not listed)
+
+      Item  In stock  On offer
+      mug         30        30
+      tea         12        12
+
+      """
+    expect run_command("sync") == CommandResult { stdout }
+  })
+}
+
+test "the report marks what's in doubt, and says what was left undone" {
+  with_move_due(() => {
+    set_peer_behavior("north", Behavior { response: :status(403), path: "/listings/mug" })
+    announce("south", "9", "tea", 2)
+    stdout = """
+      Product  north  south  Limited by
+      mug        10?      6
+      tea          0      0
+      set          0      0  tea
+
+      Item  In stock  On offer
+      mug         16        16
+      tea         -2         0
+
+      """
+    stderr = """
+      stockroom: mug at north should be 3, but the write wasn't confirmed: it responded with 403
+      stockroom: mug at south should be 13, but its units may still be on offer elsewhere
+      stockroom: the stock of tea is 2 short of what has been ordered
+
+      """
+    expect run_command("sync") == CommandResult { exit_code: 1, stdout, stderr }
   })
 }

@@ -1,10 +1,80 @@
-// The tables that the commands print.
+// What the commands print.
 import unicode
 import ./catalog { Catalog }
+import ./offers
+import ./site { Site }
 import ./stock { Stock }
+import ./sync { Outcome }
 
 pub fn counts(goods: Catalog, stock: Stock) -> Text {
   var rows: List<List<Text>> = [["Item", "In stock"]]
   for item in goods.items { rows.push([item, "{stock.count(item)}"]) }
   unicode.format_table(rows, [:left, :right])
+}
+
+pub fn of_sync(goods: Catalog, outcome: Outcome) -> Text {
+  products(goods, outcome) + "\n" + items(goods, outcome)
+}
+
+fn products(goods: Catalog, outcome: Outcome) -> Text {
+  var positions = Map<(Site, Text), Size>()
+  for at, listing in outcome.books.listings { positions[(listing.site, listing.sku)] = at }
+
+  feeds = outcome.books.feeds
+  var rows: List<List<Text>> = [["Product", feeds[0].store, feeds[1].store, "Limited by"]]
+  for sku, _ in goods.products {
+    a = positions.get((Site.a, sku))
+    b = positions.get((Site.b, sku))
+    var row: List<Text> = [sku, quantity(outcome, a), quantity(outcome, b)]
+    if not goods.items.has(sku) { row.push(limits(outcome, [a, b])) }
+    rows.push(row)
+  }
+
+  unicode.format_table(rows, [:left, :right, :right])
+}
+
+fn quantity(outcome: Outcome, position: Size?) -> Text {
+  at = position else return "-"
+  listing = outcome.books.listings[at]
+  is_in_doubt = listing.quantity < listing.ceiling
+    or outcome.problems.get(at) is some(:changed | :unconfirmed(_))
+  if is_in_doubt { "{listing.quantity}?" } else { "{listing.quantity}" }
+}
+
+// The shorter list is from the listing that dropped out first, before other items had run out too.
+fn limits(outcome: Outcome, positions: [Size?]) -> Text {
+  lists = positions.filter_map(position => position.map(at => outcome.shares[at].limited_by))
+  shortest = lists.min_by(list => list.size) else return "(not listed)"
+  shortest.join(", ")
+}
+
+fn items(goods: Catalog, outcome: Outcome) -> Text {
+  stock = outcome.books.stock
+  free = offers.free_units(stock.counts, outcome.books.listings)
+  var rows: List<List<Text>> = [["Item", "In stock", "On offer"]]
+  for item in goods.items {
+    count = stock.count(item)
+    rows.push([item, "{count}", "{count - (free.get(item) else 0)}"])
+  }
+
+  unicode.format_table(rows, [:left, :right, :right])
+}
+
+// A line for each listing that isn't at its share, and for each item that's oversold.
+pub fn warnings(goods: Catalog, outcome: Outcome) -> List<Text> {
+  var lines = List<Text>()
+  for at, listing in outcome.books.listings {
+    problem = outcome.problems.get(at) else continue
+    store = outcome.books.feeds[Int(listing.site)].store
+    lines.push("{listing.sku} at {store} should be {outcome.shares[at].quantity}, but {problem}")
+  }
+
+  for item in goods.items {
+    count = outcome.books.stock.count(item)
+    if count < 0 {
+      lines.push("the stock of {item} is {-count} short of what has been ordered")
+    }
+  }
+
+  lines
 }
