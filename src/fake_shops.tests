@@ -24,6 +24,7 @@ data Sale { store: Text, sku: Text, quantity: Int, is_canceled: Bool = false }
 pub type Shopping =
   | buy(store: Text, sku: Text, quantity: Int)
   | cancel(order: Int, relists: Bool)
+  | list(store: Text, sku: Text)  // The staff add a product.
   | browse
 
 pub shared type Shops {
@@ -133,6 +134,8 @@ pub fn Shops.plan(edit self, method: Str, shopping: Shopping) {
   @plans.push_back((method, shopping))
 }
 
+pub fn Shops.forget_plans(edit self) { @plans.clear() }
+
 // A shopper can only buy what's on offer, and cancel an order that stands.
 pub fn Shops.shop(edit self, shopping: Shopping, now: Moment) {
   match shopping {
@@ -151,6 +154,7 @@ pub fn Shops.shop(edit self, shopping: Shopping, now: Moment) {
       for item in @shelf.keys() { @deliver(item, sale.quantity * units_in(sale.sku, item)) }
       @sales[order].is_canceled = true
     }
+    :list(store, sku) => @list(store, sku, 1)
     :browse => {}
   }
 }

@@ -1,7 +1,9 @@
 // These tests run the real main against two fake storefronts, on a simulated machine.
+import tasks
 import server/scenarios {
-  Behavior, CommandResult, PeerResponse, Peers, check_all_or_nothing, check_concurrent, move_clock,
-  peer_address, read_file, run_command, set_peer, set_peer_behavior, write_file,
+  Behavior, CommandResult, PeerResponse, Peers, check_all_or_nothing, check_concurrent, checkpoint,
+  move_clock, peer_address, read_file, run_command, set_disk_fault, set_peer, set_peer_behavior,
+  wait, write_file,
 }
 import ./fake_shops { Shops }
 
@@ -341,5 +343,165 @@ test "the report marks what's in doubt, and says what was left undone" {
 
       """
     expect run_command("sync") == CommandResult { exit_code: 1, stdout, stderr }
+  })
+}
+
+// ## Failures and races
+// At every raise, the fake checks that no more is on offer than is really in stock.
+
+// Once the trouble is over, one sync gets the count right and puts all of it on offer.
+fn expect_recovery() {
+  succeed("sync")
+  wait(1m)
+  expect counts() == [Peers.unsold("mug"), Peers.unsold("tea")]
+  for item in ["mug", "tea"] { expect Peers.on_offer(item) == Peers.unsold(item) }
+}
+
+test "a raise that may still arrive keeps its units from the other site, run after run" {
+  with_move_due(() => {
+    set_peer_behavior("south", Behavior { response: :late(10m), path: "/listings/mug" })
+    expect run_command("sync").exit_code == 1
+    expect quantities("mug") == [3, 6]
+
+    // North's share grows, while south's raise to 13 is still on its way.
+    buy("north", "mug", 3)
+    outcome = run_command("sync")
+    expect outcome.exit_code == 1 and outcome.stdout.contains("6?")
+    expect quantities("mug") == [0, 6]
+
+    is_called_off = each(true, false)
+    if not is_called_off {
+      wait(11m)
+      expect quantities("mug") == [0, 13]
+    }
+
+    set_peer_behavior("south", Behavior { path: "/listings/mug" })
+    succeed("sync")
+    wait(11m)
+    expect quantities("mug") == [6, 7]
+  })
+}
+
+test "a site that stops answering writes is waited for once a round, and the other is still served" {
+  with_ledger(() => {
+    deliver("mug", 12)
+    deliver("tea", 24)
+    set_peer_behavior("north", Behavior { response: :stall, path: "/listings/" })
+    since = checkpoint()
+    outcome = run_command("sync")
+    expect outcome.exit_code == 1 and outcome.stderr.contains("had stopped answering")
+    expect since.outgoing_calls("PUT /listings/tea").all(call => call.peer == "south")
+    expect quantities("tea") == [0, 6]
+
+    set_peer_behavior("north", Behavior { path: "/listings/" })
+    expect_recovery()
+  })
+}
+
+test "what was changed is reported even if the next round can't read a site" {
+  with_move_due(() => {
+    Peers.plan("PUT", :buy("south", "mug", 1))
+    Peers.plan("GET", :list("north", "unknown"))
+    outcome = run_command("sync")
+    expect outcome.exit_code == 1 and outcome.stderr.contains("can't read site A")
+    expect outcome.stdout.contains("mug          3     6?")
+  })
+}
+
+test "no quantity is raised if the ledger can't be saved" {
+  with_move_due(() => {
+    set_disk_fault(:full)
+    expect run_command("sync").exit_code == 2
+    expect Peers.on_offer("mug") == 16 and quantities("mug")[1] == 6
+    set_disk_fault(:ok)
+    expect_recovery()
+  })
+}
+
+test "whatever fails in a sync, the next one doesn't oversell or miscount" {
+  set_time_limit(120s)
+  with_move_due(() => {
+    deliver("tea", 4)
+    _ = simulate(() => {
+      _ = run_command("sync")
+
+      // This turns the shares around, so a raise that was forgotten would now be offered twice.
+      buy("north", "mug", Peers.quantity("north", "mug"))
+      run_command("sync")
+    })
+
+    expect_recovery()
+  })
+}
+
+test "two syncs and a delivery at once, with flaky sites, don't oversell or miscount" {
+  set_time_limit(120s)
+  with_move_due(() => {
+    for store in ["north", "south"] { set_peer(store, :flaky(30)) }
+    Peers.plan("PUT", :buy("north", "mug", 2))
+    Peers.deliver("tea", 6)
+    commands = ["sync", "receive tea 6", "sync"]
+    outcomes = simulate(only: [], () => tasks.map_index(3, at => run_command(commands[at])))
+
+    for store in ["north", "south"] { set_peer(store, :ok) }
+    if outcomes[1].stderr.contains("another run") { succeed("receive tea 6") }
+    wait(1m)
+    expect_recovery()
+  })
+}
+
+type Store = north | south
+type Sku = mug | tea | set
+type Few = Int where 1 <= it <= 4
+type Act = buy(Store, Sku, Few) | cancel(Few, relists: Bool) | browse
+type Weather = fine | flaky(Store) | late(Store)
+
+// A day's delivery, and what shoppers do before its sync and between that sync's calls.
+data Day { mugs: Few, teas: Few, before: [Act; 2], during: [(Bool, Act); 4], weather: Weather }
+
+fn Act.shopping(self) -> fake_shops.Shopping {
+  match self {
+    :buy(store, sku, quantity) => :buy(store.name, sku.name, quantity)
+    :cancel(order, relists) => :cancel(order - 1, relists)
+    :browse => :browse
+  }
+}
+
+fn live_through(day: Day) {
+  deliver("mug", day.mugs)
+  deliver("tea", day.teas)
+  for act in day.before { Peers.shop(act.shopping(), Clock.now()) }
+  for (is_write, act) in day.during {
+    Peers.plan(if is_write { "PUT" } else { "GET" }, act.shopping())
+  }
+
+  for store in Store.all {
+    response: PeerResponse = match day.weather {
+      :flaky(which) if which == store => :flaky(40)
+      :late(which) if which == store => :late(20s)
+      else => :ok
+    }
+
+    set_peer_behavior(store.name, Behavior { response, path: "/listings/" }, optional: true)
+  }
+
+  expect run_command("sync").exit_code is 0 | 1
+  Peers.forget_plans()
+}
+
+test "whatever shoppers do between calls, nothing is oversold or miscounted" (days: [Day; 3]) {
+  set_time_limit(120s)
+  with_ledger(() => {
+    deliver("mug", 12)
+    deliver("tea", 20)
+    succeed("sync")
+    for day in days { live_through(day) }
+
+    for store in Store.all {
+      set_peer_behavior(store.name, Behavior { path: "/listings/" }, optional: true)
+    }
+
+    wait(1m)
+    expect_recovery()
   })
 }
