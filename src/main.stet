@@ -9,10 +9,26 @@ import ./catalog { Catalog, max_quantity }
 import ./failure { Failure }
 import ./folder { Folder }
 import ./ledger { Feed, Ledger }
+import ./offers { Listing }
 import ./report
 import ./stock { Stock }
 import ./storefront { Storefront }
 import ./sync
+
+// A write that raises a quantity is already in the saved ledger, where all that may be on offer of
+// each of its items is within the stock.
+claim before Storefront.set_quantity(_, listing, quantity) {
+  quantity <= listing.quantity
+    or (last Folder.save(_, saved) returned _ and saved.has_room_for(listing, quantity))
+}
+
+// A listing gives up units only to a write that the site has confirmed.
+claim before Listing.confirm(listing, version, quantity) {
+  last Storefront.set_quantity(_, written, sent) returned answer
+    and answer == :confirmed(version)
+    and sent == quantity
+    and identical(written, listing)
+}
 
 // Shares one stockroom between two storefronts.
 data Options {

@@ -104,6 +104,7 @@ pub fn reserve(
     offered(listings, item) <= max(count_of(counts, item), offered(old listings, item))
   }
 
+  claim every i in 1..result.size { result[i - 1] < result[i] }
   claim every at in result {
     at < listings.size
       and every item, _ in listings[at].parts { offered(listings, item) <= count_of(counts, item) }

@@ -99,7 +99,15 @@ fn Writer.raise(edit self, stockroom: Folder, edit books: Ledger, targets: [Quan
 
   // A raise can arrive after this run has died, so the next one has to know of it.
   stockroom.save(books)
-  for at in raised {
+  spec saved = books
+  for done, at in raised {
+    invariant books.listings.size == saved.listings.size
+    invariant every later in raised[done..] {
+      identical(books.listings[later], saved.listings[later])
+    }
+
+    prove identical(books.listings[at], saved.listings[at])
+    prove saved.has_room_for(books.listings[at], books.listings[at].ceiling)
     @write(at, edit books.listings[at], books.listings[at].ceiling)
   }
 }
