@@ -74,7 +74,7 @@ pub fn Storefront.events(self, after: EventNumber, last: EventNumber) -> List<Ev
 pub type WriteResult =
   | confirmed(version: Int)
   | conflict           // the listing has changed, as it does in a sale
-  | unconfirmed(Text)  // any other response
+  | unconfirmed(Text)  // any other response, or a call that can't be made
   | unanswered(Text)
 
 data NewQuantity is Json { quantity: Quantity }
@@ -88,6 +88,9 @@ pub fn Storefront.set_quantity(self, listing: Listing, quantity: Quantity) -> Wr
   body = json.encode(NewQuantity { quantity })
   call = web.Request { method: "PUT", headers: [("if-match", tag)], body: :json(body) }
   sent = @api.send("/listings/{listing.sku}", call)
+
+  // This is about one listing, such as one named "..", and doesn't mean that the site is down.
+  if sent is :invalid(_) { return :unconfirmed(sent.describe()) }
   :response(response) = sent else return :unanswered(sent.describe())
   if response.status == 412 { return :conflict }
   if response.status != 200 { return :unconfirmed("it responded with {response.status}") }

@@ -50,3 +50,7 @@ test "a write is confirmed only by its quantity at a later version" {
   expect lower(web.reply(412)) == :conflict
   expect lower(:timed_out) is :unanswered(_)
 }
+
+test "a name that can't go in a URL isn't taken for a silent site" with Http = web.FakeHttp {} {
+  expect shop().set_quantity(Listing(:a, "..", Map(), 7, 5), 3) is :unconfirmed(_)
+}
