@@ -2,8 +2,8 @@
 import tasks
 import server/scenarios {
   Behavior, CommandResult, PeerResponse, Peers, check_all_or_nothing, check_concurrent, checkpoint,
-  move_clock, peer_address, read_file, run_command, set_disk_fault, set_peer, set_peer_behavior,
-  wait, write_file,
+  move_clock, peer_address, power_loss, read_file, run_command, set_disk_fault, set_peer,
+  set_peer_behavior, start_command, wait, write_file,
 }
 import ./fake_shops { Shops }
 
@@ -379,6 +379,32 @@ test "a raise that may still arrive keeps its units from the other site, run aft
     succeed("sync")
     wait(11m)
     expect quantities("mug") == [6, 7]
+  })
+}
+
+test "a raise is remembered even if its run is killed while it's on its way" {
+  with_move_due(() => {
+    set_peer_behavior("south", Behavior { response: :slow(10m), path: "/listings/mug" })
+    _ = start_command("sync")
+    wait(5s)
+    power_loss()
+    expect quantities("mug") == [3, 6]
+
+    set_peer_behavior("south", Behavior { response: :status(500), path: "/listings/mug" })
+    buy("north", "mug", 3)
+    expect run_command("sync").exit_code == 1
+    wait(11m)
+    expect quantities("mug") == [0, 13]
+  })
+}
+
+test "a run gives up after waiting a minute for another" {
+  with_move_due(() => {
+    set_peer_behavior("north", Behavior { response: :stall, path: "/listings/mug" })
+    first = start_command("sync")
+    wait(1s)
+    expect run_command("receive mug 1") == refusal(2, "another run is still using the stockroom")
+    expect first.wait_for_exit(5m) == 1 and counts() == [16, 0]
   })
 }
 
