@@ -34,7 +34,7 @@ spec fn units_ordered(lines: [Line], item: Text) -> Int {
 
 pub fn Stock.record_order(edit self, id: OrderId, order: Order) {
   // A new order takes its units, and a repeat takes nothing.
-  claim if (old self).has_seen(id) {
+  claim if (old @orders).has(id) {
     identical(self, old self)
   } else {
     @orders.get(id) is some(:standing(kept)) and identical(kept, order) and every item: Text {
