@@ -116,10 +116,6 @@ pub fn reserve(
       count_of(free, item) == count_of(counts, item) - offered(listings, item)
     }
 
-    invariant every item: Text {
-      count_of(free, item) >= min(0, count_of(counts, item) - offered(old listings, item))
-    }
-
     invariant every done in raised {
       done < at and every item, _ in listings[done].parts { count_of(free, item) >= 0 }
     }

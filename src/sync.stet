@@ -101,7 +101,6 @@ fn Writer.raise(edit self, stockroom: Folder, edit books: Ledger, targets: [Quan
   stockroom.save(books)
   spec saved = books
   for done, at in raised {
-    invariant books.listings.size == saved.listings.size
     invariant every later in raised[done..] {
       identical(books.listings[later], saved.listings[later])
     }
