@@ -16,3 +16,28 @@
    still arrive, even after a crash.
 4. A write never overwrites a sale that slipped in.
 5. Once the sites answer, all that can be sold is on offer, divided according to recent sales.
+
+## Other rules
+- A listing's weight is its recent sales on its own site, plus one. Units go out one at a time by the
+  Sainte-Laguë method, and a tie goes to the earlier product in the catalog (items before bundles),
+  and then to site A.
+- A canceled order isn't a sale. An order that's dated in the future counts from when it was read.
+- An order is counted by the bundle's contents at the sync that first reads it. So sync just before
+  you change a bundle.
+- A cancellation of an order from before `init` adds nothing to the stock, and draws one warning.
+- A product that a site doesn't list gets no share there. Listings are never created.
+- A quantity that was changed by hand on a site is put back to its share at the next sync.
+- A count can go below zero, by a loss or an oversold order. The item is then withdrawn, and each
+  sync warns of it without changing its exit code.
+- `receive` and `write-off` don't call the sites, so offers can exceed the stock from a loss until the
+  next sync.
+- A sync makes up to three rounds of reading and writing. Each call is tried up to three times, for
+  10 s each. After a write gets no answer, that site gets no more writes in that round.
+- A raise that failed, even by a plain refusal, holds its units until the listing's version changes.
+  Each later round tries to bring that about, by writing the quantity that's already there, or less.
+- A site is refused if its store's name isn't the one that `init` saw, if its events have a gap, or
+  if its events or versions have gone back. If a site was reset for good, remove ledger.json and
+  start again from `init`.
+- The ledger keeps every order's id for good, and the lines of each that stands (about 170 bytes).
+- So that totals fit in 64 bits, a quantity or a delivered count is at most 1,000,000,000, a bundle
+  holds at most 10,000 of an item, and `recent_days` is at most 36,500.
