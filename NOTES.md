@@ -40,4 +40,5 @@
   start again from `init`.
 - The ledger keeps every order's id for good, and the lines of each that stands (about 170 bytes).
 - So that totals fit in 64 bits, a quantity or a delivered count is at most 1,000,000,000, a bundle
-  holds at most 10,000 of an item, and `recent_days` is at most 36,500.
+  holds at most 10,000 of an item, and `recent_days` is at most 36,500. A ledger or an order that
+  puts a count beyond 10^18 either way is refused.

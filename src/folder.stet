@@ -35,7 +35,14 @@ pub fn Folder.load(self) -> Ledger {
     fail Failure.local("{e}")
   }
 
-  json.decode_saved<Ledger>(source) catch e { fail Failure.local("ledger.json: {e}") }
+  books = json.decode_saved<Ledger>(source) catch e { fail Failure.local("ledger.json: {e}") }
+  for item, _ in books.stock.counts {
+    if not books.stock.is_in_range(item) {
+      fail Failure.local("ledger.json: the count of {item} is out of range")
+    }
+  }
+
+  books
 }
 
 pub fn Folder.create(self, ledger: Ledger) {

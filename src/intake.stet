@@ -51,7 +51,11 @@ fn count_events(
     match event {
       :order(placed) => {
         id = OrderId { site: shop.site, id: placed.order }
-        books.stock.record_order(id, order_of(goods, placed, Clock.now()))
+        order = order_of(goods, placed, Clock.now())
+        books.stock.record_order(id, order)
+        if order.lines.any(line => line.parts.any((item, _) => not books.stock.is_in_range(item))) {
+          fail error.other("its order {placed.order} takes a count out of range")
+        }
       }
       :cancellation(canceled) => {
         id = OrderId { site: shop.site, id: canceled.order }

@@ -298,6 +298,19 @@ test "offers that exceed the stock are lowered, whether by a loss or by a change
   })
 }
 
+test "a count that's out of range is refused, whether it's in the ledger or an order leads to it" {
+  with_ledger(() => {
+    empty = read_file("ledger.json") else panic("init saves a ledger")
+    write_file("ledger.json", empty.replace(`"counts":{}`, `"counts":{"tea":-9223372036854775808}`))
+    expect run_command("sync") == refusal(2, "ledger.json: the count of tea is out of range")
+
+    write_file("ledger.json", empty.replace(`"counts":{}`, `"counts":{"tea":-1000000000000000000}`))
+    announce("north", "1", "tea", 1)
+    outcome = run_command("sync")
+    expect outcome.exit_code == 3 and outcome.stderr.contains("takes a count out of range")
+  })
+}
+
 // ## The report
 
 test "the report has the new quantities, and the items that limit each bundle" {

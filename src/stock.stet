@@ -26,6 +26,11 @@ pub fn Stock.new() -> Stock { Stock {} }
 
 pub fn Stock.count(self, item: Str) -> Int { @counts.get(item) else 0 }
 
+// Far beyond any real count, and far enough inside 64 bits to leave room for any one order.
+const max_count = 1_000_000_000_000_000_000
+
+pub fn Stock.is_in_range(self, item: Str) -> Bool { -max_count <= @count(item) <= max_count }
+
 pub fn Stock.has_seen(self, id: OrderId) -> Bool { @orders.has(id) }
 
 spec fn units_ordered(lines: [Line], item: Text) -> Int {
