@@ -6,9 +6,12 @@ import server/scenarios { FakeResponse, PeerRequest, Peers }
 data Offer { quantity: Int = 0, version: Int = 1 }
 data Store { offers: Map<Text, Offer>, events: List<Text> = [] }
 
-// Each store lists mugs, tea, and a set of one mug and two teas.
+// Each store lists mugs, tea, a set of one mug and two teas, and a gift card that uses no stock.
 fn new_store() -> Store {
-  Store { offers: Map.of_pairs([("mug", Offer {}), ("tea", Offer {}), ("set", Offer {})]) }
+  var offers: Map<Text, Offer> =
+    Map.of_pairs([("mug", Offer {}), ("tea", Offer {}), ("set", Offer {})])
+  offers["card"] = Offer { quantity: 1000 }
+  Store { offers }
 }
 
 table units_in(sku: Str, item: Str) -> Int {
@@ -19,10 +22,13 @@ table units_in(sku: Str, item: Str) -> Int {
   _     | _     => 0
 }
 
-data Sale { store: Text, sku: Text, quantity: Int, is_canceled: Bool = false }
+// An order's lines, each with a product and a quantity.
+pub type Basket = List<(Text, Int)>
+
+data Sale { store: Text, basket: Basket, is_canceled: Bool = false }
 
 pub type Shopping =
-  | buy(store: Text, sku: Text, quantity: Int)
+  | buy(store: Text, basket: Basket)
   | cancel(order: Int, relists: Bool)
   | list(store: Text, sku: Text)  // The staff add a product.
   | browse
@@ -98,12 +104,14 @@ fn events(store: Store, after: Str) -> FakeResponse {
 }
 
 // Adds an order to a store's events, and changes nothing else.
-pub fn Shops.announce_order(edit self, name: Str, order: Str, sku: Str, quantity: Int, at: Moment) {
+pub fn Shops.announce_order(edit self, name: Str, order: Str, basket: Basket, at: Moment) {
   edit store = @stores[name]
-  line = json.object().put("sku", sku).put("quantity", quantity).finish()
+  lines = basket.map(
+    ((sku, quantity)) => json.object().put("sku", sku).put("quantity", quantity).finish()
+  )
   event =
     json.object().put("number", store.events.size + 1).put("type", "order").put("order", order)
-  store.events.push(event.put("placed_at", "{at}").raw_list("lines", [line]).finish())
+  store.events.push(event.put("placed_at", "{at}").raw_list("lines", lines).finish())
 }
 
 pub fn Shops.announce_cancellation(edit self, name: Str, order: Str) {
@@ -136,22 +144,34 @@ pub fn Shops.plan(edit self, method: Str, shopping: Shopping) {
 
 pub fn Shops.forget_plans(edit self) { @plans.clear() }
 
+fn Shops.can_sell(self, store: Str, basket: Basket) -> Bool {
+  var wanted = Map<Text, Int>()
+  for (sku, quantity) in basket { wanted.get_or_insert(sku, 0) += quantity }
+  wanted.all((sku, quantity) => quantity <= @quantity(store, sku))
+}
+
 // A shopper can only buy what's on offer, and cancel an order that stands.
 pub fn Shops.shop(edit self, shopping: Shopping, now: Moment) {
   match shopping {
-    :buy(store, sku, quantity) => if quantity <= @quantity(store, sku) {
-      @announce_order(store, "{@sales.size}", sku, quantity, now)
-      @list(store, sku, @quantity(store, sku) - quantity)
-      for item in @shelf.keys() { @deliver(item, -quantity * units_in(sku, item)) }
-      @sales.push(Sale { store, sku, quantity })
+    :buy(store, basket) => if @can_sell(store, basket) {
+      @announce_order(store, "{@sales.size}", basket, now)
+      for (sku, quantity) in basket {
+        @list(store, sku, @quantity(store, sku) - quantity)
+        for item in @shelf.keys() { @deliver(item, -quantity * units_in(sku, item)) }
+      }
+
+      @sales.push(Sale { store, basket })
     }
     :cancel(order, relists) => if (copy @sales.get(order)) is some(sale) and not sale.is_canceled {
       @announce_cancellation(sale.store, "{order}")
-      if relists {
-        @list(sale.store, sale.sku, @quantity(sale.store, sale.sku) + sale.quantity)
+      for (sku, quantity) in sale.basket {
+        if relists {
+          @list(sale.store, sku, @quantity(sale.store, sku) + quantity)
+        }
+
+        for item in @shelf.keys() { @deliver(item, quantity * units_in(sku, item)) }
       }
 
-      for item in @shelf.keys() { @deliver(item, sale.quantity * units_in(sale.sku, item)) }
       @sales[order].is_canceled = true
     }
     :list(store, sku) => @list(store, sku, 1)

@@ -5,7 +5,7 @@ import server/scenarios {
   move_clock, peer_address, power_loss, read_file, run_command, set_disk_fault, set_peer,
   set_peer_behavior, start_command, wait, write_file,
 }
-import ./fake_shops { Shops }
+import ./fake_shops { Basket, Shops }
 
 with scenarios, Peers = Shops.new()
 
@@ -117,7 +117,7 @@ test "whatever fails, a delivery is recorded whole or not at all" {
 // ## Reading orders
 
 fn announce(store: Str, order: Str, sku: Str, quantity: Int) {
-  Peers.announce_order(store, order, sku, quantity, Clock.now())
+  Peers.announce_order(store, order, [(sku, quantity)], Clock.now())
 }
 
 test "each order and cancellation counts once, however often it's read or repeated" {
@@ -138,6 +138,35 @@ test "each order and cancellation counts once, however often it's read or repeat
     announce("south", "1", "set", 4)
     succeed("sync")
     expect counts() == [17, 16]
+  })
+}
+
+test "every line of an order counts, and its cancellation gives back every line" {
+  with_ledger(() => {
+    deliver("mug", 30)
+    deliver("tea", 30)
+    var basket: Basket = [("mug", 1), ("set", 2), ("mug", 1), ("tea", 0), ("mug", 4), ("tea", 8)]
+    basket.insert(each(0, 3, 6), ("card", 5))
+    Peers.announce_order("north", "1", basket, Clock.now())
+    Peers.announce_order("north", "empty", [], Clock.now())
+    succeed("sync")
+    expect counts() == [22, 18]
+
+    Peers.announce_cancellation("north", "1")
+    succeed("sync")
+    expect counts() == [30, 30]
+  })
+}
+
+test "an unknown product on a later line holds back the whole order" {
+  with_ledger(() => {
+    deliver("mug", 10)
+    Peers.announce_order("north", "1", [("mug", 1), ("card", 1), ("pair", 3)], Clock.now())
+    expect run_command("sync").exit_code == 3 and counts() == [10, 0]
+
+    write_file("catalog.json", catalog_json.replace(`"set":`, `"pair":{"mug":2},"set":`))
+    succeed("sync")
+    expect counts() == [3, 0]
   })
 }
 
@@ -210,7 +239,9 @@ test "a site that's another store, or has gone back in time, is refused" {
 
 // ## Moving stock
 
-fn buy(store: Str, sku: Str, quantity: Int) { Peers.shop(:buy(store, sku, quantity), Clock.now()) }
+fn buy(store: Str, sku: Str, quantity: Int) {
+  Peers.shop(:buy(store, [(sku, quantity)]), Clock.now())
+}
 
 fn quantities(sku: Str) -> List<Int> {
   [Peers.quantity("north", sku), Peers.quantity("south", sku)]
@@ -235,9 +266,30 @@ test "stock moves to the site that sells, and is withdrawn before it's offered" 
   })
 }
 
+test "every line of an order is a sale of its own product, and a gift card is left alone" {
+  with_ledger(() => {
+    deliver("mug", 32)
+    deliver("tea", 36)
+    Peers.announce_order(
+      "north",
+      "1",
+      [("card", 9), ("mug", 1), ("set", 2), ("mug", 3)],
+      Clock.now(),
+    )
+    Peers.announce_order("south", "1", [("mug", 2), ("tea", 4)], Clock.now())
+    succeed("sync")
+
+    // The weights are 5 and 3 for mugs, 1 and 5 for tea, and 3 and 1 for sets, which all go twice.
+    expect quantities("mug") == [10, 6]
+      and quantities("tea") == [2, 10]
+      and quantities("set") == [6, 2]
+    expect quantities("card") == [1000, 1000]
+  })
+}
+
 test "sales stop counting once they aren't recent, even if they're dated in the future" {
   with_move_due(() => {
-    Peers.announce_order("south", "future", "mug", 2, Clock.now() + 24h * 3650)
+    Peers.announce_order("south", "future", [("mug", 2)], Clock.now() + 24h * 3650)
     succeed("sync")
     move_clock(24h * 13)
     succeed("sync")
@@ -251,7 +303,7 @@ test "sales stop counting once they aren't recent, even if they're dated in the 
 
 test "a sale that slips in fails the write, and the stock is divided again" {
   with_move_due(() => {
-    Peers.plan("PUT", :buy("north", "mug", 9))
+    Peers.plan("PUT", :buy("north", [("mug", 9)]))
     succeed("sync")
     expect Peers.writes == ["south mug 2", "north mug 5"]
     expect counts() == [7, 0]
@@ -439,7 +491,7 @@ test "a site that stops answering writes is waited for once a round, and the oth
 
 test "what was changed is reported even if the next round can't read a site" {
   with_move_due(() => {
-    Peers.plan("PUT", :buy("south", "mug", 1))
+    Peers.plan("PUT", :buy("south", [("mug", 1)]))
     Peers.plan("GET", :list("north", "unknown"))
     outcome = run_command("sync")
     expect outcome.exit_code == 1 and outcome.stderr.contains("can't read site A")
@@ -477,7 +529,7 @@ test "two syncs and a delivery at once, with flaky sites, don't oversell or misc
   set_time_limit(120s)
   with_move_due(() => {
     for store in ["north", "south"] { set_peer(store, :flaky(30)) }
-    Peers.plan("PUT", :buy("north", "mug", 2))
+    Peers.plan("PUT", :buy("north", [("mug", 2)]))
     Peers.deliver("tea", 6)
     commands = ["sync", "receive tea 6", "sync"]
     outcomes = simulate(only: [], () => tasks.map_index(3, at => run_command(commands[at])))
@@ -490,9 +542,10 @@ test "two syncs and a delivery at once, with flaky sites, don't oversell or misc
 }
 
 type Store = north | south
-type Sku = mug | tea | set
+type Sku = mug | tea | set | card
 type Few = Int where 1 <= it <= 4
-type Act = buy(Store, Sku, Few) | cancel(Few, relists: Bool) | browse
+type Line = (Sku, Few)
+type Act = buy(Store, first: Line, more: [Line?; 2]) | cancel(Few, relists: Bool) | browse
 type Weather = fine | flaky(Store) | late(Store)
 
 // A day's delivery, and what shoppers do before its sync and between that sync's calls.
@@ -500,7 +553,14 @@ data Day { mugs: Few, teas: Few, before: [Act; 2], during: [(Bool, Act); 4], wea
 
 fn Act.shopping(self) -> fake_shops.Shopping {
   match self {
-    :buy(store, sku, quantity) => :buy(store.name, sku.name, quantity)
+    :buy(store, first, more) => {
+      var basket: Basket = [(first.0.name, first.1)]
+      for line in more {
+        if line is some((sku, quantity)) { basket.push((sku.name, quantity)) }
+      }
+
+      :buy(store.name, basket)
+    }
     :cancel(order, relists) => :cancel(order - 1, relists)
     :browse => :browse
   }

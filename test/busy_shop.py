@@ -1,5 +1,6 @@
 #!/usr/bin/env python3
-# Syncs again and again while shoppers buy from both stores. One name needs escaping in a URL.
+# Syncs again and again while shoppers buy from both stores, with up to three lines in an order.
+# One name needs escaping in a URL.
 import random
 import threading
 import time
@@ -7,7 +8,7 @@ import time
 from storefronts import Shop
 
 tea = "thé vert 50g/?#%"
-shop = Shop({"items": ["mug", tea], "bundles": {"gift-set": {"mug": 1, tea: 2}}})
+shop = Shop({"items": ["mug", tea], "bundles": {"gift-set": {"mug": 1, tea: 2}}, "ignored": ["card"]})
 shelf = {"mug": 3000, tea: 4000}
 oversold = []
 
@@ -20,16 +21,17 @@ def check_raise(sku):
 def go_shopping():
     choices = random.Random(1)
     for _ in range(1500):
-        store, sku = choices.choice(shop.stores), choices.choice(list(shop.parts))
+        store = choices.choice(shop.stores)
+        basket = [(sku, 1) for sku in choices.choices(list(shop.parts), k=choices.randint(1, 3))]
         with shop.lock:
-            if store.sell(sku, 1):
-                for item, count in shop.parts[sku].items():
-                    shelf[item] -= count
+            if store.sell(basket):
+                shop.take_from(shelf, basket)
         time.sleep(0.002)
 
 
 for store in shop.stores:
     store.on_raise = check_raise
+    store.set("card", 5000)
 shop.run("init")
 for item, count in shelf.items():
     shop.run("receive", item, str(count))

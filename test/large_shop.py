@@ -1,5 +1,6 @@
 #!/usr/bin/env python3
-# Syncs 2,000 items and 500 bundles after 100,000 orders, with one item at the largest count.
+# Syncs 2,000 items and 500 bundles after 100,000 orders of up to three lines, with one item at the
+# largest count.
 import json
 import random
 import time
@@ -33,9 +34,8 @@ sync()
 
 skus = list(shop.parts)
 for _ in range(100_000):
-    sku, quantity = choices.choice(skus), choices.randint(1, 3)
-    if choices.choice(shop.stores).sell(sku, quantity):
-        for item, count in shop.parts[sku].items():
-            shelf[item] -= count * quantity
+    basket = [(sku, choices.randint(1, 3)) for sku in choices.choices(skus, k=choices.randint(1, 3))]
+    if choices.choice(shop.stores).sell(basket):
+        shop.take_from(shelf, basket)
 sync()
 sync()

@@ -1,4 +1,5 @@
 # A storefront on a real socket, for the scripts in this folder.
+import collections
 import datetime
 import http.server
 import json
@@ -24,17 +25,22 @@ class Store:
     def set(self, sku, quantity):
         self.listings[sku].update(quantity=quantity, version=self.listings[sku]["version"] + 1)
 
-    def sell(self, sku, quantity):
-        if self.quantity(sku) < quantity:
+    def sell(self, basket):
+        """Takes an order whose lines are pairs of a product and a quantity, if all of it is on offer."""
+        wanted = collections.Counter()
+        for sku, quantity in basket:
+            wanted[sku] += quantity
+        if any(self.quantity(sku) < quantity for sku, quantity in wanted.items()):
             return False
-        self.set(sku, self.quantity(sku) - quantity)
+        for sku, quantity in wanted.items():
+            self.set(sku, self.quantity(sku) - quantity)
         number = len(self.events) + 1
         self.events.append({
             "number": number,
             "type": "order",
             "order": f"order-{number}",
             "placed_at": datetime.datetime.now(datetime.timezone.utc).isoformat(),
-            "lines": [{"sku": sku, "quantity": quantity}],
+            "lines": [{"sku": sku, "quantity": quantity} for sku, quantity in basket],
         })
         return True
 
@@ -87,6 +93,7 @@ class Shop:
         with open("shop/catalog.json", "w") as file:
             json.dump(catalog, file)
         self.parts = {item: {item: 1} for item in catalog["items"]} | catalog["bundles"]
+        self.parts |= {sku: {} for sku in catalog.get("ignored", [])}
         self.lock = threading.Lock()
         self.stores = [Store(name, self.parts, self.lock) for name in ["north", "south"]]
 
@@ -99,6 +106,11 @@ class Shop:
         done = subprocess.run(command, env=settings, capture_output=True, text=True, timeout=300)
         assert done.returncode in exit_codes, (arguments, done.returncode, done.stderr)
         return done.stdout
+
+    def take_from(self, shelf, basket):
+        for sku, quantity in basket:
+            for item, count in self.parts[sku].items():
+                shelf[item] -= count * quantity
 
     def on_offer(self):
         units = {}
