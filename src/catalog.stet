@@ -80,10 +80,12 @@ pub UnknownProduct is Shown {
   }
 }
 
+pub fn Catalog.is_ignored(self, sku: Str) -> Bool { @ignored.has(sku) }
+
 // Returns none for a product that uses no stock, such as a gift card. It fails for one that the
 // catalog doesn't name, since that may be a new bundle whose units would go uncounted.
 pub fn Catalog.parts_of(self, sku: Str) -> Parts? {
-  if @ignored.has(sku) { return none }
+  if @is_ignored(sku) { return none }
   parts = @products.get(sku) else fail UnknownProduct { sku }
   parts
 }

@@ -3,7 +3,11 @@
 import json
 import server/scenarios { FakeResponse, PeerRequest, Peers }
 
-data Offer { quantity: Int = 0, version: Int = 1 }
+// A listing that's `omitted` is only left out of GET /listings. One that's `removed` can't be
+// bought or written either. Both keep their quantity and version, in case they're shown again.
+pub type Presence = shown | omitted | removed
+
+data Offer { quantity: Int = 0, version: Int = 1, presence: Presence = :shown }
 data Store { offers: Map<Text, Offer>, events: List<Text> = [] }
 
 // Each store lists mugs, tea, a set of one mug and two teas, and a gift card that uses no stock.
@@ -68,6 +72,7 @@ pub Shops is Peers {
 fn Shops.put(edit self, name: Str, sku: Str, request: PeerRequest) -> FakeResponse {
   was = @stores[name].offers[sku]
   tag = request.header("if-match") else panic("a write has to be conditional")
+  if was.presence == :removed { return FakeResponse { status: 404 } }
   if tag != "\"{was.version}\"" { return FakeResponse { status: 412 } }
 
   quantity = request.int_at("quantity")
@@ -83,7 +88,8 @@ fn Shops.put(edit self, name: Str, sku: Str, request: PeerRequest) -> FakeRespon
 }
 
 fn listings(name: Str, store: Store) -> FakeResponse {
-  rows = store.offers.map((sku, offer) => {
+  rows = store.offers.filter_map((sku, offer) => {
+    if offer.presence != :shown { return none }
     json.object()
       .put("sku", sku)
       .put("quantity", offer.quantity)
@@ -123,7 +129,11 @@ pub fn Shops.announce_cancellation(edit self, name: Str, order: Str) {
 // Changes a listing as the shop's staff could, by hand.
 pub fn Shops.list(edit self, name: Str, sku: Str, quantity: Int) {
   edit offer = @stores[name].offers.get_or_insert(sku, Offer {})
-  offer = Offer { quantity, version: offer.version + 1 }
+  offer = Offer { ..offer, quantity, version: offer.version + 1 }
+}
+
+pub fn Shops.set_presence(edit self, name: Str, sku: Str, presence: Presence) {
+  @stores[name].offers[sku].presence = presence
 }
 
 pub fn Shops.quantity(self, name: Str, sku: Str) -> Int { @stores[name].offers[sku].quantity }
@@ -147,7 +157,9 @@ pub fn Shops.forget_plans(edit self) { @plans.clear() }
 fn Shops.can_sell(self, store: Str, basket: Basket) -> Bool {
   var wanted = Map<Text, Int>()
   for (sku, quantity) in basket { wanted.get_or_insert(sku, 0) += quantity }
-  wanted.all((sku, quantity) => quantity <= @quantity(store, sku))
+  wanted.all((sku, quantity) => {
+    quantity <= @quantity(store, sku) and @stores[store].offers[sku].presence != :removed
+  })
 }
 
 // A shopper can only buy what's on offer, and cancel an order that stands.

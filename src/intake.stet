@@ -8,29 +8,30 @@ import ./site { Site }
 import ./stock { Line, Order, OrderId, Stock }
 import ./storefront { Placed, Snapshot, Storefront }
 
-type BySku = Map<(Site, Text), Listing>
-
 // Returns the canceled orders that were never counted, since they're older than the ledger. After a
 // failure the ledger is only partly updated, and isn't to be saved.
 pub fn catch_up(goods: Catalog, shops: [Storefront; 2], edit books: Ledger) -> List<OrderId> {
-  earlier: BySku = Map.of(books.listings, listing => ((listing.site, listing.sku), listing))
-  var current: BySku = Map(), uncounted = List<OrderId>()
+  var listings = List<Listing>(), uncounted = List<OrderId>()
   for shop in shops {
     {
       snapshot = shop.snapshot()
       uncounted += count_events(goods, shop, snapshot, edit books)
-      for listing in listings_in(goods, shop.site, snapshot, earlier) {
-        current[(shop.site, listing.sku)] = listing
-      }
+      listings += listings_in(goods, shop.site, snapshot, books.listings)
     } catch e {
       fail Failure.unreadable("can't read site {shop.site.label}: {e}")
     }
   }
 
-  // Ties go to the earlier listing, so a site's own order could move units back and forth.
-  books.listings =
-    goods.products.keys().flat_map(sku => { Site.all.filter_map(site => current.get((site, sku))) })
+  books.listings = in_catalog_order(goods, listings)
   uncounted
+}
+
+// Ties go to the earlier listing, so a site's own order could move units back and forth.
+fn in_catalog_order(goods: Catalog, take listings: List<Listing>) -> List<Listing> {
+  var positions = Map<Text, Size>()
+  for at, sku in goods.products.keys() { positions[sku] = at }
+  listings.sort_by(listing => (positions.get(listing.sku) else positions.size, Int(listing.site)))
+  listings
 }
 
 // This stops at the snapshot's last event. A later cancellation may have put units back on offer,
@@ -80,14 +81,27 @@ fn order_of(goods: Catalog, placed: Placed, now: Moment) -> Order {
   Order { placed_at: min(placed.placed_at, now), lines }
 }
 
-fn listings_in(goods: Catalog, site: Site, snapshot: Snapshot, earlier: BySku) -> List<Listing> {
-  var listings = List<Listing>()
+// A site's listings, along with those that held units before and are missing from the snapshot.
+fn listings_in(
+  goods: Catalog,
+  site: Site,
+  snapshot: Snapshot,
+  earlier: [Listing],
+) -> List<Listing> {
+  var current = Map<Text, Listing>()
   for listed in snapshot.listings {
     parts = goods.parts_of(listed.sku) else continue
-    var listing = Listing(site, listed.sku, parts, listed.version, listed.quantity)
-    if earlier.get((site, listed.sku)) is some(known) { listing.follow(known) }
-    listings.push(listing)
+    current[listed.sku] = Listing(site, listed.sku, parts, listed.version, listed.quantity)
   }
 
-  listings
+  for known in earlier {
+    if known.site != site or goods.is_ignored(known.sku) { continue }
+    if edit current.get(known.sku) is some(listing) {
+      listing.follow(known)
+    } else if known.ceiling > 0 {
+      current[known.sku] = known.as_missing(goods.products.get(known.sku) else known.parts)
+    }
+  }
+
+  current.values()
 }

@@ -5,7 +5,7 @@ import server/scenarios {
   move_clock, peer_address, power_loss, read_file, run_command, set_disk_fault, set_peer,
   set_peer_behavior, start_command, wait, write_file,
 }
-import ./fake_shops { Basket, Shops }
+import ./fake_shops { Basket, Presence, Shops }
 
 with scenarios, Peers = Shops.new()
 
@@ -541,6 +541,123 @@ test "two syncs and a delivery at once, with flaky sites, don't oversell or misc
   })
 }
 
+// ## Listings that go missing
+// The fake counts a missing listing's units as on offer, since it can be shown again at any time.
+
+fn answer_writes(store: Str, response: PeerResponse) {
+  set_peer_behavior(store, Behavior { response, path: "/listings/" }, optional: true)
+}
+
+test "a raise that may still arrive keeps its units while its listing is missing" {
+  with_ledger(() => {
+    write_file("catalog.json", `{"items":["mug","tea"],"ignored":["set","card"]}`)
+    deliver("mug", 10)
+    answer_writes("south", :late(10m))
+    expect run_command("sync").exit_code == 1 and quantities("mug") == [5, 0]
+
+    Peers.set_presence("south", "mug", each(Presence.omitted, :removed))
+    answer_writes("south", :status(each(404, 500)))
+    for _ in 0..2 {
+      expect run_command("sync").exit_code == 1 and quantities("mug") == [5, 0]
+    }
+
+    Peers.set_presence("south", "mug", :shown)
+    if each(true, false) { expect run_command("sync").exit_code == 1 }
+    wait(11m)
+    expect quantities("mug") == [5, 5]
+
+    answer_writes("south", :ok)
+    expect_recovery()
+  })
+}
+
+test "a missing listing's units aren't offered elsewhere, and the report says so" {
+  with_move_due(() => {
+    if each(true, false) {
+      answer_writes("north", :status(500))
+      expect run_command("sync").exit_code == 1
+      answer_writes("north", :ok)
+    }
+
+    Peers.set_presence("north", "mug", :removed)
+    Peers.set_presence("north", "set", :removed)
+    stdout = """
+      Product  north  south  Limited by
+      mug        10?      6
+      tea          0      0
+      set          -      0  tea
+
+      Item  In stock  On offer
+      mug         16        16
+      tea          0         0
+
+      """
+    stderr = """
+      stockroom: mug at north is no longer listed, and holds 10 in case it comes back
+      stockroom: mug at south should be 16, but its units may still be on offer elsewhere
+
+      """
+    expect run_command("sync") == CommandResult { exit_code: 1, stdout, stderr }
+
+    Peers.set_presence("north", "mug", :shown)
+    succeed("sync")
+    expect quantities("mug") == [3, 13]
+  })
+}
+
+test "a missing listing gives up its units if the site confirms their withdrawal" {
+  with_move_due(() => {
+    Peers.set_presence("north", "mug", :omitted)
+    succeed("sync")
+    succeed("sync")
+    expect Peers.writes == ["north mug 0", "south mug 16"]
+  })
+}
+
+test "a missing bundle holds what the catalog says it contains, or else what it last contained" {
+  with_ledger(() => {
+    deliver("mug", 12)
+    deliver("tea", 18)
+    succeed("sync")
+    expect quantities("set") == [3, 3]
+
+    for store in ["north", "south"] { Peers.set_presence(store, "set", :removed) }
+    (catalog_now, tea_on_offer) = each(
+      (`{"items":["mug","tea"],"ignored":["card"]}`, 18),
+      (catalog_json.replace(`"tea":2`, `"tea":3`), 24),
+    )
+    write_file("catalog.json", catalog_now)
+    outcome = run_command("sync")
+    expect outcome.exit_code == 1 and outcome.stdout.ends_with("18        {tea_on_offer}\n")
+    expect quantities("mug") == [3, 3] and quantities("tea") == [3, 3]
+  })
+}
+
+test "a product that becomes ignored is neither held nor withdrawn" {
+  with_ledger(() => {
+    deliver("tea", 2)
+    succeed("sync")
+    write_file("catalog.json", `{"items":["mug"],"ignored":["tea","set","card"]}`)
+    Peers.set_presence("north", "tea", each(Presence.all))
+    succeed("sync")
+    expect quantities("tea") == [1, 1]
+  })
+}
+
+test "a missing listing that comes back at an older version is refused" {
+  with_move_due(() => {
+    Peers.set_presence("north", "mug", :removed)
+    expect run_command("sync").exit_code == 1
+
+    body = `{"store":"north","last_event":0,"listings":[{"sku":"mug","quantity":0,"version":1}]}`
+    set_peer_behavior("north", Behavior { body })
+    outcome = run_command("sync")
+    expect outcome.exit_code == 3 and outcome.stderr.contains("older")
+  })
+}
+
+// ## Generated days
+
 type Store = north | south
 type Sku = mug | tea | set | card
 type Few = Int where 1 <= it <= 4
@@ -581,7 +698,7 @@ fn live_through(day: Day) {
       else => :ok
     }
 
-    set_peer_behavior(store.name, Behavior { response, path: "/listings/" }, optional: true)
+    answer_writes(store.name, response)
   }
 
   expect run_command("sync").exit_code is 0 | 1
@@ -596,9 +713,7 @@ test "whatever shoppers do between calls, nothing is oversold or miscounted" (da
     succeed("sync")
     for day in days { live_through(day) }
 
-    for store in Store.all {
-      set_peer_behavior(store.name, Behavior { path: "/listings/" }, optional: true)
-    }
+    for store in Store.all { answer_writes(store.name, :ok) }
 
     wait(1m)
     expect_recovery()

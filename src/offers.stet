@@ -17,6 +17,8 @@ pub type Listing {
   // The most that the site may come to offer. It's above `quantity` after a raise that wasn't
   // confirmed, which can still arrive for as long as the version stays the same.
   pub readonly ceiling: Quantity,
+  // The site has stopped listing it. That withdraws nothing, since it may come back as it was.
+  pub readonly is_missing: Bool = false,
 } where quantity <= ceiling
 
 pub Listing is Json
@@ -54,6 +56,11 @@ pub fn Listing.follow(edit self, earlier: Listing) {
 
   if @version < earlier.version { fail OutOfDate { sku: @sku } }
   if @version == earlier.version { @ceiling = max(@ceiling, earlier.ceiling) }
+}
+
+// What's known of a listing that a reading has left out.
+pub fn Listing.as_missing(self, parts: Parts) -> Listing {
+  Listing { ..self, parts, is_missing: true }
 }
 
 // Records a write that the site has confirmed. No other write to the old version can succeed now.

@@ -36,14 +36,19 @@ fn products(goods: Catalog, outcome: Outcome) -> Text {
 fn quantity(outcome: Outcome, position: Size?) -> Text {
   at = position else return "-"
   listing = outcome.books.listings[at]
-  is_in_doubt = listing.quantity < listing.ceiling
+  if listing.is_missing and listing.ceiling == 0 { return "-" }
+  is_in_doubt = listing.is_missing
+    or listing.quantity < listing.ceiling
     or outcome.problems.get(at) is some(:changed | :unconfirmed(_))
   if is_in_doubt { "{listing.quantity}?" } else { "{listing.quantity}" }
 }
 
 // The shorter list is from the listing that dropped out first, before other items had run out too.
 fn limits(outcome: Outcome, positions: [Size?]) -> Text {
-  lists = positions.filter_map(position => position.map(at => outcome.shares[at].limited_by))
+  listed = positions
+    .filter_map(position => position)
+    .filter(at => not outcome.books.listings[at].is_missing)
+  lists = listed.map(at => outcome.shares[at].limited_by)
   shortest = lists.min_by(list => list.size) else return "(not listed)"
   shortest.join(", ")
 }
@@ -66,7 +71,13 @@ pub fn warnings(goods: Catalog, outcome: Outcome) -> List<Text> {
   for at, listing in outcome.books.listings {
     problem = outcome.problems.get(at) else continue
     store = outcome.books.feeds[Int(listing.site)].store
-    lines.push("{listing.sku} at {store} should be {outcome.shares[at].quantity}, but {problem}")
+    trouble = if listing.is_missing {
+      "is no longer listed, and holds {listing.ceiling} in case it comes back"
+    } else {
+      "should be {outcome.shares[at].quantity}, but {problem}"
+    }
+
+    lines.push("{listing.sku} at {store} {trouble}")
   }
 
   for item in goods.items {

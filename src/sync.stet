@@ -71,13 +71,19 @@ fn warn_of_cancellation(order: OrderId) {
   )
 }
 
+// Returns a share for each listing. A missing one gets nothing, so that its units are withdrawn.
 fn divide_by_sales(books: Ledger, since: Moment) -> List<Share> {
   sales = books.stock.sales_since(since)
-  demands = books.listings.map(listing => {
+  listed =
+    List.filled_by(books.listings.size, at => at).filter(at => not books.listings[at].is_missing)
+  demands = listed.map(at => {
+    listing = books.listings[at]
     Demand { parts: listing.parts, recent_sales: sales.get((listing.site, listing.sku)) else 0 }
   })
 
-  shares.divide(books.stock.counts, demands)
+  var division = List.filled(books.listings.size, Share {})
+  for index, share in shares.divide(books.stock.counts, demands) { division[listed[index]] = share }
+  division
 }
 
 // One round's writes.
