@@ -1,6 +1,9 @@
 # Notes
 
 ## Open questions
+- **Is a listing that a site stops showing withdrawn?** The command can't tell one that was deleted
+  from one that will come back with its old quantity, so it holds the units, which puts rule 3 ahead
+  of rule 5. Deleting a listing that has units on offer therefore takes a `forget` as well.
 - **What API do the storefronts have?** SPEC.md names none, so README.md defines a small one. A real
   site needs an adapter, or changes to src/storefront.stet.
 - **Where does the stock count come from?** SPEC.md doesn't say. The shop enters deliveries and
@@ -27,7 +30,8 @@
 - A cancellation of an order from before `init` adds nothing to the stock, and draws one warning.
 - A product that a site doesn't list gets no share there. Listings are never created.
 - A listing that goes missing keeps all that it held, as a quantity or as an unconfirmed raise. Each
-  sync tries to write 0 to it, and exits with 1 until that's confirmed or the listing is back.
+  sync tries to write 0 to it, and exits with 1 until that's confirmed, the listing is back, or
+  the shop runs `forget`.
 - A product that's added to `ignored` holds nothing from then on, and its listings are left alone.
 - A quantity that was changed by hand on a site is put back to its share at the next sync.
 - A count can go below zero, by a loss or an oversold order. The item is then withdrawn, and each

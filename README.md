@@ -26,6 +26,7 @@ STORE_A_TOKEN, STORE_B_URL and STORE_B_TOKEN, and then:
     tmp/main write-off tea 1   # lost or damaged
     tmp/main counts            # the stock count, without calling the sites
     tmp/main sync              # run this every few minutes
+    tmp/main forget south mug  # after sync has reported a listing that you deleted for good
 
 `sync` prints:
 
@@ -38,8 +39,9 @@ STORE_A_TOKEN, STORE_B_URL and STORE_B_TOKEN, and then:
     mug         30        30
     tea         12        12
 
-A `?` marks a quantity whose last write wasn't confirmed, and `-` a product that a site doesn't list.
-"On offer" includes the units inside bundles, and those of unconfirmed raises.
+A `?` marks a quantity whose last write wasn't confirmed, or whose listing has gone missing, and `-` a
+product that a site doesn't list. "On offer" includes the units inside bundles, those of unconfirmed
+raises, and those that missing listings hold in case they come back.
 
 | Exit code | Meaning |
 |-|-|

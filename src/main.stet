@@ -11,6 +11,7 @@ import ./folder { Folder }
 import ./ledger { Feed, Ledger }
 import ./offers { Listing }
 import ./report
+import ./site { Site }
 import ./stock { Stock }
 import ./storefront { Storefront }
 import ./sync
@@ -42,6 +43,7 @@ type Command =
   | write_off(item: Text, count: Count)  // take lost or damaged units out of the stock
   | sync                                 // read new orders, and divide the stock between the sites
   | counts                               // print the stock count, as of the last sync
+  | forget(store: Text, product: Text)   // free the units of a listing that was deleted for good
 
 type Count = Int where 1 <= it <= max_quantity
 
@@ -83,6 +85,20 @@ fn adjust(stockroom: Folder, goods: Catalog, item: Str, change: Int) {
   Console.line("The count of {item} is now {books.stock.count(item)}. Run `sync` next.")
 }
 
+// Only the shop can know that a missing listing will never come back.
+fn forget(stockroom: Folder, store: Str, product: Str) {
+  var books = stockroom.load()
+  site = Site.all.first_where(site => books.feeds[Int(site)].store == store)
+    else fail Failure.local("the ledger has no store named {store}")
+  at = books.listings.find_where(
+    listing => listing.site == site and listing.sku == product and listing.is_missing
+  ) else fail Failure.local("the last sync didn't find {product} missing from {store}")
+
+  books.listings.remove(at)
+  stockroom.save(books)
+  Console.line("Nothing is held for {product} at {store} now. Run `sync` next.")
+}
+
 fn print(lines: Str) { Console.print(lines.trim_suffix("\n")) }
 
 // Prints a sync's report, and returns the exit code.
@@ -102,6 +118,7 @@ fn run(options: Options) -> u8 {
     :init => init(stockroom)
     :receive(item, count) => adjust(stockroom, goods, item, count)
     :write_off(item, count) => adjust(stockroom, goods, item, -count)
+    :forget(store, product) => forget(stockroom, store, product)
     :sync => return show(goods, sync.run(stockroom, goods, connect()))
     :counts => print(report.counts(goods, stockroom.load().stock))
   }

@@ -593,7 +593,7 @@ test "a missing listing's units aren't offered elsewhere, and the report says so
 
       """
     stderr = """
-      stockroom: mug at north is no longer listed, and holds 10 in case it comes back
+      stockroom: mug at north is no longer listed, and holds 10 until it's back or you `forget` it
       stockroom: mug at south should be 16, but its units may still be on offer elsewhere
 
       """
@@ -653,6 +653,30 @@ test "a missing listing that comes back at an older version is refused" {
     set_peer_behavior("north", Behavior { body })
     outcome = run_command("sync")
     expect outcome.exit_code == 3 and outcome.stderr.contains("older")
+  })
+}
+
+test "forget frees the units of one listing, and only if it's missing" {
+  with_move_due(() => {
+    deliver("tea", 2)
+    succeed("sync")
+    for sku in ["mug", "tea"] { Peers.set_presence("north", sku, :removed) }
+    expect run_command("forget north mug")
+      == refusal(2, "the last sync didn't find mug missing from north")
+    expect run_command("sync").exit_code == 1
+    expect run_command("forget south mug")
+      == refusal(2, "the last sync didn't find mug missing from south")
+    expect run_command("forget west mug") == refusal(2, "the ledger has no store named west")
+
+    expect run_command("forget north tea")
+      == CommandResult { stdout: "Nothing is held for tea at north now. Run `sync` next.\n" }
+    Peers.list("north", "tea", 0)
+    expect run_command("sync").exit_code == 1
+    expect Peers.quantity("south", "tea") == 2 and Peers.quantity("south", "mug") == 13
+
+    succeed("forget north mug")
+    Peers.list("north", "mug", 0)
+    expect_recovery()
   })
 }
 

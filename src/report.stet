@@ -72,7 +72,7 @@ pub fn warnings(goods: Catalog, outcome: Outcome) -> List<Text> {
     problem = outcome.problems.get(at) else continue
     store = outcome.books.feeds[Int(listing.site)].store
     trouble = if listing.is_missing {
-      "is no longer listed, and holds {listing.ceiling} in case it comes back"
+      "is no longer listed, and holds {listing.ceiling} until it's back or you `forget` it"
     } else {
       "should be {outcome.shares[at].quantity}, but {problem}"
     }
