@@ -29,9 +29,10 @@
   you change a bundle.
 - A cancellation of an order from before `init` adds nothing to the stock, and draws one warning.
 - A product that a site doesn't list gets no share there. Listings are never created.
-- A listing that goes missing keeps all that it held, as a quantity or as an unconfirmed raise. Each
-  sync tries to write 0 to it, and exits with 1 until that's confirmed, the listing is back, or
-  the shop runs `forget`.
+- A listing that goes missing keeps all that it held, as a quantity or as an unconfirmed raise, and
+  also holds what later cancellations may have put back on it. Each sync tries to write 0 to it, and
+  exits with 1 until that's confirmed, the listing is back, or the shop runs `forget`. If it holds
+  nothing it draws no warning, and may come back at any version.
 - A product that's added to `ignored` holds nothing from then on, and its listings are left alone.
 - A quantity that was changed by hand on a site is put back to its share at the next sync.
 - A count can go below zero, by a loss or an oversold order. The item is then withdrawn, and each

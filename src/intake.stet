@@ -2,11 +2,11 @@
 import error
 import ./catalog { Catalog }
 import ./failure { Failure }
-import ./ledger { Ledger }
+import ./ledger { Feed, Ledger }
 import ./offers { Listing }
 import ./site { Site }
 import ./stock { Line, Order, OrderId, Stock }
-import ./storefront { Placed, Snapshot, Storefront }
+import ./storefront { Event, Placed, Snapshot, Storefront }
 
 // Returns the canceled orders that were never counted, since they're older than the ledger. After a
 // failure the ledger is only partly updated, and isn't to be saved.
@@ -14,9 +14,13 @@ pub fn catch_up(goods: Catalog, shops: [Storefront; 2], edit books: Ledger) -> L
   var listings = List<Listing>(), uncounted = List<OrderId>()
   for shop in shops {
     {
+      edit feed = books.feeds[Int(shop.site)]
       snapshot = shop.snapshot()
-      uncounted += count_events(goods, shop, snapshot, edit books)
-      listings += listings_in(goods, shop.site, snapshot, books.listings)
+      events = new_events(shop, feed, snapshot)
+      returned = books.stock.quantities_in(canceled_in(shop.site, events))
+      listings += listings_in(goods, shop.site, snapshot, books.listings, returned)
+      uncounted += count_events(goods, shop.site, events, Clock.now(), edit books.stock)
+      feed.last_event = snapshot.last_event
     } catch e {
       fail Failure.unreadable("can't read site {shop.site.label}: {e}")
     }
@@ -36,37 +40,49 @@ fn in_catalog_order(goods: Catalog, take listings: List<Listing>) -> List<Listin
 
 // This stops at the snapshot's last event. A later cancellation may have put units back on offer,
 // and counting them as stock beside the older listings would offer them twice.
-fn count_events(
-  goods: Catalog,
-  shop: Storefront,
-  snapshot: Snapshot,
-  edit books: Ledger,
-) -> List<OrderId> {
-  edit feed = books.feeds[Int(shop.site)]
+fn new_events(shop: Storefront, feed: Feed, snapshot: Snapshot) -> List<Event> {
   if snapshot.store != feed.store {
     fail error.other("it's the store {snapshot.store}, but the ledger expects {feed.store}")
   }
 
+  shop.events(feed.last_event, snapshot.last_event)
+}
+
+fn canceled_in(site: Site, events: [Event]) -> Set<OrderId> {
+  var ids = Set<OrderId>()
+  for event in events {
+    if event is :cancellation(canceled) { ids.add(OrderId { site, id: canceled.order }) }
+  }
+
+  ids
+}
+
+fn count_events(
+  goods: Catalog,
+  site: Site,
+  events: [Event],
+  now: Moment,
+  edit stock: Stock,
+) -> List<OrderId> {
   var uncounted = List<OrderId>()
-  for event in shop.events(feed.last_event, snapshot.last_event) {
+  for event in events {
     match event {
       :order(placed) => {
-        id = OrderId { site: shop.site, id: placed.order }
-        order = order_of(goods, placed, Clock.now())
-        books.stock.record_order(id, order)
-        if order.lines.any(line => line.parts.any((item, _) => not books.stock.is_in_range(item))) {
+        id = OrderId { site, id: placed.order }
+        order = order_of(goods, placed, now)
+        stock.record_order(id, order)
+        if order.lines.any(line => line.parts.any((item, _) => not stock.is_in_range(item))) {
           fail error.other("its order {placed.order} takes a count out of range")
         }
       }
       :cancellation(canceled) => {
-        id = OrderId { site: shop.site, id: canceled.order }
-        if not books.stock.has_seen(id) { uncounted.push(id) }
-        books.stock.cancel_order(id)
+        id = OrderId { site, id: canceled.order }
+        if not stock.has_seen(id) { uncounted.push(id) }
+        stock.cancel_order(id)
       }
     }
   }
 
-  feed.last_event = snapshot.last_event
   uncounted
 }
 
@@ -81,12 +97,14 @@ fn order_of(goods: Catalog, placed: Placed, now: Moment) -> Order {
   Order { placed_at: min(placed.placed_at, now), lines }
 }
 
-// A site's listings, along with those that held units before and are missing from the snapshot.
+// A site's listings, along with the earlier ones that are missing from the snapshot. `returned` has
+// how many of each product the site's new cancellations gave back.
 fn listings_in(
   goods: Catalog,
   site: Site,
   snapshot: Snapshot,
   earlier: [Listing],
+  returned: Map<Text, Size>,
 ) -> List<Listing> {
   var current = Map<Text, Listing>()
   for listed in snapshot.listings {
@@ -97,9 +115,11 @@ fn listings_in(
   for known in earlier {
     if known.site != site or goods.is_ignored(known.sku) { continue }
     if edit current.get(known.sku) is some(listing) {
-      listing.follow(known)
-    } else if known.ceiling > 0 {
-      current[known.sku] = known.as_missing(goods.products.get(known.sku) else known.parts)
+      // A product that was deleted and listed again may have started its versions afresh.
+      if known.ceiling > 0 or not known.is_missing { listing.follow(known) }
+    } else {
+      parts = goods.products.get(known.sku) else known.parts
+      current[known.sku] = known.as_missing(parts, returned.get(known.sku) else 0)
     }
   }
 

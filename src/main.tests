@@ -656,6 +656,48 @@ test "a missing listing that comes back at an older version is refused" {
   })
 }
 
+test "units that a cancellation may have put back on a missing listing aren't offered elsewhere" {
+  with_ledger(() => {
+    deliver("mug", 20)
+    succeed("sync")
+    Peers.shop(:buy("south", [("mug", 6), ("card", 1), ("mug", 4)]), Clock.now())
+    succeed("sync")
+    if each(true, false) {
+      buy("south", "mug", Peers.quantity("south", "mug"))
+      buy("north", "mug", Peers.quantity("north", "mug"))
+      succeed("sync")
+    }
+
+    presence = each(Presence.omitted, :removed)
+    Peers.set_presence("south", "mug", presence)
+    if each(true, false) {
+      is_stuck = presence == :removed and Peers.quantity("south", "mug") > 0
+      expect run_command("sync").exit_code == if is_stuck { 1 } else { 0 }
+    }
+
+    Peers.shop(:cancel(0, true), Clock.now())
+    Peers.announce_cancellation("south", "0")
+    outcome = run_command("sync")
+    expect outcome.exit_code == 1
+      and outcome.stderr.contains("holds {Peers.quantity("south", "mug")} until")
+
+    Peers.set_presence("south", "mug", :shown)
+    expect_recovery()
+  })
+}
+
+test "a missing listing that held nothing may come back as a new one, at any version" {
+  with_ledger(() => {
+    succeed("sync")
+    Peers.set_presence("north", "mug", :removed)
+    succeed("sync")
+
+    body = `{"store":"north","last_event":0,"listings":[{"sku":"mug","quantity":0,"version":0}]}`
+    set_peer_behavior("north", Behavior { body })
+    succeed("sync")
+  })
+}
+
 test "forget frees the units of one listing, and only if it's missing" {
   with_move_due(() => {
     deliver("tea", 2)
@@ -689,8 +731,16 @@ type Line = (Sku, Few)
 type Act = buy(Store, first: Line, more: [Line?; 2]) | cancel(Few, relists: Bool) | browse
 type Weather = fine | flaky(Store) | late(Store)
 
-// A day's delivery, and what shoppers do before its sync and between that sync's calls.
-data Day { mugs: Few, teas: Few, before: [Act; 2], during: [(Bool, Act); 4], weather: Weather }
+// A day's delivery, what shoppers do before its sync and between that sync's calls, and a listing
+// that may be missing all day.
+data Day {
+  mugs: Few,
+  teas: Few,
+  before: [Act; 2],
+  during: [(Bool, Act); 4],
+  weather: Weather,
+  missing: (Store, Sku, Presence),
+}
 
 fn Act.shopping(self) -> fake_shops.Shopping {
   match self {
@@ -710,6 +760,8 @@ fn Act.shopping(self) -> fake_shops.Shopping {
 fn live_through(day: Day) {
   deliver("mug", day.mugs)
   deliver("tea", day.teas)
+  (missing_from, missing, presence) = day.missing
+  Peers.set_presence(missing_from.name, missing.name, presence)
   for act in day.before { Peers.shop(act.shopping(), Clock.now()) }
   for (is_write, act) in day.during {
     Peers.plan(if is_write { "PUT" } else { "GET" }, act.shopping())
@@ -727,6 +779,7 @@ fn live_through(day: Day) {
 
   expect run_command("sync").exit_code is 0 | 1
   Peers.forget_plans()
+  Peers.set_presence(missing_from.name, missing.name, :shown)
 }
 
 test "whatever shoppers do between calls, nothing is oversold or miscounted" (days: [Day; 3]) {

@@ -4,7 +4,7 @@
 // are taken at the same point in each site's orders, later sales don't change how many units are
 // free.
 import json { Json }
-import ./catalog { Parts, Quantity, add_units, count_of, most_from, units_in }
+import ./catalog { Parts, Quantity, add_units, count_of, max_quantity, most_from, units_in }
 import ./site { Site }
 
 // One product on one site.
@@ -58,9 +58,12 @@ pub fn Listing.follow(edit self, earlier: Listing) {
   if @version == earlier.version { @ceiling = max(@ceiling, earlier.ceiling) }
 }
 
-// What's known of a listing that a reading has left out.
-pub fn Listing.as_missing(self, parts: Parts) -> Listing {
-  Listing { ..self, parts, is_missing: true }
+// What's known of a listing that a reading has left out. `returned` is how many of it have been
+// canceled since the last reading, which the site may have put back on offer unseen.
+pub fn Listing.as_missing(self, parts: Parts, returned: Int) -> Listing {
+  require returned >= 0
+
+  Listing { ..self, parts, ceiling: min(@ceiling + returned, max_quantity), is_missing: true }
 }
 
 // Records a write that the site has confirmed. No other write to the old version can succeed now.

@@ -84,6 +84,18 @@ fn add_lines(edit counts: Map<Text, Int>, lines: [Line], sign: Int) {
   for line in lines { add_units(edit counts, line.parts, sign * line.quantity) }
 }
 
+// How many of each product are in those of these orders that stand.
+pub fn Stock.quantities_in(self, ids: Set<OrderId>) -> Map<Text, Size> {
+  var quantities = Map<Text, Size>()
+  for id in ids {
+    if @orders.get(id) is some(:standing(order)) {
+      for line in order.lines { quantities.get_or_insert(line.sku, 0) += line.quantity }
+    }
+  }
+
+  quantities
+}
+
 pub data TooMany {}
 
 // Records a delivery, or a loss if `change` is negative. A loss may take the count below zero,
