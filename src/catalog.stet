@@ -90,6 +90,15 @@ pub fn Catalog.parts_of(self, sku: Str) -> Parts? {
   parts
 }
 
+// For claims: how many units of an item the catalog puts in one of a product.
+pub spec fn Catalog.units_of(self, sku: Text, item: Text) -> Int {
+  if @products.get(sku) is some(parts) and not @ignored.has(sku) {
+    units_in(parts, item)
+  } else {
+    0
+  }
+}
+
 // For claims: an item's number in a table of counts, where one that's left out has 0.
 pub spec fn count_of(counts: Map<Text, Int>, item: Text) -> Int { counts.get(item) else 0 }
 

@@ -5,7 +5,7 @@ import ./failure { Failure }
 import ./ledger { Feed, Ledger }
 import ./offers { Listing }
 import ./site { Site }
-import ./stock { Line, Order, OrderId, Stock }
+import ./stock { Line, Order, OrderId, Stock, units_ordered }
 import ./storefront { Event, Placed, Snapshot, Storefront }
 
 // Returns the canceled orders that were never counted, since they're older than the ledger. After a
@@ -57,6 +57,33 @@ fn canceled_in(site: Site, events: [Event]) -> Set<OrderId> {
   ids
 }
 
+// The units of an item that are in an order, on all of its lines.
+spec fn units_placed(goods: Catalog, lines: [storefront.OrderLine], item: Text) -> Int {
+  lines.sum(line => line.quantity * goods.units_of(line.sku, item))
+}
+
+// What an order should have taken of an item after its site's events, if it had taken `before`.
+// Only its first event takes anything, and a cancellation leaves it with nothing for good.
+spec fn due(goods: Catalog, events: [Event], order: Text, item: Text, before: Int?) -> Int? {
+  latest = events.last() else return before
+  so_far = due(goods, events[..events.size - 1], order, item, before)
+  match latest {
+    :order(placed) if placed.order == order and so_far is none =>
+      some(units_placed(goods, placed.lines, item))
+    :cancellation(canceled) if canceled.order == order => some(0)
+    else => so_far
+  }
+}
+
+// Whether each of a site's orders has taken just what these events call for.
+spec fn has_counted(goods: Catalog, site: Site, events: [Event], was: Stock, now: Stock) -> Bool {
+  every id: OrderId, item: Text {
+    if id.site == site {
+      now.taken_by(id, item) == due(goods, events, id.id, item, was.taken_by(id, item))
+    }
+  }
+}
+
 fn count_events(
   goods: Catalog,
   site: Site,
@@ -64,8 +91,17 @@ fn count_events(
   now: Moment,
   edit stock: Stock,
 ) -> List<OrderId> {
+  claim if succeeds { has_counted(goods, site, events, old stock, stock) }
+  claim every id: OrderId, item: Text {
+    id.site == site or stock.taken_by(id, item) == (old stock).taken_by(id, item)
+  }
+
+  claim every item: Text { stock.total(item) == (old stock).total(item) }
+
   var uncounted = List<OrderId>()
-  for event in events {
+  for at, event in events {
+    invariant has_counted(goods, site, events[..at], old stock, stock)
+
     match event {
       :order(placed) => {
         id = OrderId { site, id: placed.order }
@@ -87,8 +123,18 @@ fn count_events(
 }
 
 fn order_of(goods: Catalog, placed: Placed, now: Moment) -> Order {
+  claim if succeeds {
+    every item: Text {
+      units_ordered(result.lines, item) == units_placed(goods, placed.lines, item)
+    }
+  }
+
   var lines = List<Line>()
-  for line in placed.lines {
+  for at, line in placed.lines {
+    invariant every item: Text {
+      units_ordered(lines, item) == units_placed(goods, placed.lines[..at], item)
+    }
+
     parts = goods.parts_of(line.sku) else continue
     lines.push(Line { sku: line.sku, quantity: line.quantity, parts })
   }

@@ -33,8 +33,23 @@ pub fn Stock.is_in_range(self, item: Str) -> Bool { -max_count <= @count(item) <
 
 pub fn Stock.has_seen(self, id: OrderId) -> Bool { @orders.has(id) }
 
-spec fn units_ordered(lines: [Line], item: Text) -> Int {
+pub spec fn units_ordered(lines: [Line], item: Text) -> Int {
   lines.sum(line => line.quantity * units_in(line.parts, item))
+}
+
+spec fn OrderState.units(self, item: Text) -> Int {
+  if self is :standing(order) { units_ordered(order.lines, item) } else { 0 }
+}
+
+// The units of an item that an order has taken and not given back, or none if it hasn't been seen.
+pub spec fn Stock.taken_by(self, id: OrderId, item: Text) -> Int? {
+  if @orders.get(id) is some(state) { some(state.units(item)) } else { none }
+}
+
+// The units of an item that are in stock or were taken by an order. Only deliveries and losses
+// change that.
+pub spec fn Stock.total(self, item: Text) -> Int {
+  count_of(@counts, item) + @orders.values().sum(state => state.units(item))
 }
 
 pub fn Stock.record_order(edit self, id: OrderId, order: Order) {
@@ -50,6 +65,8 @@ pub fn Stock.record_order(edit self, id: OrderId, order: Order) {
   claim every other: OrderId {
     other == id or identical(@orders.get(other), (old @orders).get(other))
   }
+
+  claim every item: Text { @total(item) == (old self).total(item) }
 
   if @has_seen(id) { return }
   add_lines(edit @counts, order.lines, -1)
@@ -71,6 +88,8 @@ pub fn Stock.cancel_order(edit self, id: OrderId) {
   claim every other: OrderId {
     other == id or identical(@orders.get(other), (old @orders).get(other))
   }
+
+  claim every item: Text { @total(item) == (old self).total(item) }
 
   if @orders.get(id) is some(:standing(order)) { add_lines(edit @counts, order.lines, 1) }
   @orders[id] = :canceled

@@ -40,17 +40,33 @@ pub data Placed { number: EventNumber, order: Text, placed_at: Moment, lines: Li
 pub data OrderLine { sku: Text, quantity: Quantity }
 pub data Canceled { number: EventNumber, order: Text }
 
-fn Event.number(self) -> EventNumber {
+pub fn Event.number(self) -> EventNumber {
   match self {
     :order(placed) => placed.number
     :cancellation(canceled) => canceled.number
   }
 }
 
+// Whether these are the events after `after`, up to and including `last`, each once and in order.
+pub spec fn are_numbered(events: [Event], after: Int, last: Int) -> Bool {
+  events.size == last - after and every at, event in events { event.number() == after + 1 + at }
+}
+
 data Page is Json { events: List<Event> }
 
 // Returns every event after `after`, up to and including `last`, or else fails.
 pub fn Storefront.events(self, after: EventNumber, last: EventNumber) -> List<Event> {
+  claim if succeeds { are_numbered(result, after, last) }
+
+  // Each is just as the site gave it.
+  claim if succeeds {
+    every event in result {
+      any web.Client.get_json<Page>(_, _) returned page {
+        any given in page.events { identical(given, event) }
+      }
+    }
+  }
+
   if last < after {
     fail error.other("its events end at {last}, but it gave {after} before")
   }
