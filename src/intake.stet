@@ -3,6 +3,7 @@ import error
 import ./catalog { Catalog }
 import ./failure { Failure }
 import ./ledger { Feed, Ledger }
+import ./merge
 import ./offers { Listing }
 import ./site { Site }
 import ./stock { Line, Order, OrderId, Stock, units_ordered }
@@ -18,7 +19,7 @@ pub fn catch_up(goods: Catalog, shops: [Storefront; 2], edit books: Ledger) -> L
       snapshot = shop.snapshot()
       events = new_events(shop, feed, snapshot)
       returned = books.stock.quantities_in(canceled_in(shop.site, events))
-      listings += listings_in(goods, shop.site, snapshot, books.listings, returned)
+      listings += merge.listings(goods, shop.site, snapshot, books.listings, returned)
       uncounted += count_events(goods, shop.site, events, Clock.now(), edit books.stock)
       feed.last_event = snapshot.last_event
     } catch e {
@@ -141,33 +142,4 @@ fn order_of(goods: Catalog, placed: Placed, now: Moment) -> Order {
 
   // An order that's dated in the future would otherwise stay recent for too long.
   Order { placed_at: min(placed.placed_at, now), lines }
-}
-
-// A site's listings, along with the earlier ones that are missing from the snapshot. `returned` has
-// how many of each product the site's new cancellations gave back.
-fn listings_in(
-  goods: Catalog,
-  site: Site,
-  snapshot: Snapshot,
-  earlier: [Listing],
-  returned: Map<Text, Size>,
-) -> List<Listing> {
-  var current = Map<Text, Listing>()
-  for listed in snapshot.listings {
-    parts = goods.parts_of(listed.sku) else continue
-    current[listed.sku] = Listing(site, listed.sku, parts, listed.version, listed.quantity)
-  }
-
-  for known in earlier {
-    if known.site != site or goods.is_ignored(known.sku) { continue }
-    if edit current.get(known.sku) is some(listing) {
-      // A product that was deleted and listed again may have started its versions afresh.
-      if known.ceiling > 0 or not known.is_missing { listing.follow(known) }
-    } else {
-      parts = goods.products.get(known.sku) else known.parts
-      current[known.sku] = known.as_missing(parts, returned.get(known.sku) else 0)
-    }
-  }
-
-  current.values()
 }

@@ -33,6 +33,17 @@ pub fn Listing.new(
   Listing { site, sku, parts, version, quantity, ceiling: quantity }
 }
 
+// Whether this is the same listing, and still holds as much unless the site has moved it on.
+pub spec fn Listing.holds(self, site: Site, sku: Text, version: Int, quantity: Int) -> Bool {
+  @site == site
+    and @sku == sku
+    and (@version > version or (@version == version and @ceiling >= quantity))
+}
+
+pub spec fn Listing.keeps(self, earlier: Listing) -> Bool {
+  @holds(earlier.site, earlier.sku, earlier.version, earlier.ceiling)
+}
+
 pub data OutOfDate { sku: Text }
 
 pub OutOfDate is Shown {
@@ -62,6 +73,8 @@ pub fn Listing.follow(edit self, earlier: Listing) {
 // canceled since the last reading, which the site may have put back on offer unseen.
 pub fn Listing.as_missing(self, parts: Parts, returned: Int) -> Listing {
   require returned >= 0
+  claim result.keeps(self) and result.version == @version
+  claim result.ceiling == min(@ceiling + returned, max_quantity)
 
   Listing { ..self, parts, ceiling: min(@ceiling + returned, max_quantity), is_missing: true }
 }

@@ -24,7 +24,18 @@ pub type EventNumber = Int where it >= 0
 pub data Snapshot is Json { store: Text, last_event: EventNumber, listings: List<Listed> }
 pub data Listed { sku: Text, quantity: Quantity, version: Int }
 
+pub spec fn Snapshot.lists_each_once(self) -> Bool {
+  every j in 0..@listings.size {
+    every i in 0..j { @listings[i].sku != @listings[j].sku }
+  }
+}
+
 pub fn Storefront.snapshot(self) -> Snapshot {
+  claim if succeeds { result.lists_each_once() }
+  claim if succeeds {
+    last web.Client.get_json<Snapshot>(_, _) returned given and identical(given, result)
+  }
+
   snapshot = @api.get_json<Snapshot>("/listings")
   if Set.of(snapshot.listings.map(listed => listed.sku)).size < snapshot.listings.size {
     fail error.other("it lists a product twice")

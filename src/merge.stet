@@ -1,0 +1,130 @@
+// Merges a new reading of a site's listings with what the ledger knew of them.
+import ./catalog { Catalog }
+import ./offers { Listing }
+import ./site { Site }
+import ./storefront { Listed, Snapshot }
+
+// Whether `now` holds all that the site shows. Only a product that uses no stock is left out.
+pub spec fn holds_shown(goods: Catalog, site: Site, shown: [Listed], now: [Listing]) -> Bool {
+  every listed in shown {
+    goods.is_ignored(listed.sku) or any kept in now {
+      kept.holds(site, listed.sku, listed.version, listed.quantity)
+    }
+  }
+}
+
+// Whether `now` holds all that the site held before, whether or not it's still listed.
+pub spec fn holds_earlier(goods: Catalog, site: Site, earlier: [Listing], now: [Listing]) -> Bool {
+  every known in earlier {
+    known.site != site
+      or known.ceiling == 0
+      or goods.is_ignored(known.sku)
+      or any kept in now { kept.keeps(known) }
+  }
+}
+
+// Whether a listing counts as the items that the catalog gives, if the catalog has it.
+pub spec fn has_its_parts(goods: Catalog, listing: Listing) -> Bool {
+  if goods.products.get(listing.sku) is some(parts) { identical(listing.parts, parts) }
+}
+
+spec fn is_as_shown(listing: Listing, shown: [Listed]) -> Bool {
+  not listing.is_missing and any listed in shown {
+    listed.sku == listing.sku
+      and listed.version == listing.version
+      and listed.quantity == listing.quantity
+  }
+}
+
+spec fn is_as_before(listing: Listing, earlier: [Listing]) -> Bool {
+  listing.is_missing and any known in earlier {
+    known.site == listing.site
+      and known.sku == listing.sku
+      and known.version == listing.version
+      and known.quantity == listing.quantity
+  }
+}
+
+// A site's listings, along with the earlier ones that are missing from the snapshot. `returned` has
+// how many of each product the site's new cancellations gave back.
+pub fn listings(
+  goods: Catalog,
+  site: Site,
+  snapshot: Snapshot,
+  earlier: [Listing],
+  returned: Map<Text, Size>,
+) -> List<Listing> {
+  proved require snapshot.lists_each_once()
+  claim if succeeds { holds_shown(goods, site, snapshot.listings, result) }
+  claim if succeeds { holds_earlier(goods, site, earlier, result) }
+  claim if succeeds {
+    every listing in result { listing.site == site and has_its_parts(goods, listing) }
+  }
+
+  // A later version frees units, so none is made up.
+  claim if succeeds {
+    every listing in result {
+      is_as_shown(listing, snapshot.listings) or is_as_before(listing, earlier)
+    }
+  }
+
+  var current = as_shown(goods, site, snapshot)
+  for at, known in earlier {
+    invariant every sku, listing in current {
+      listing.sku == sku
+        and listing.site == site
+        and has_its_parts(goods, listing)
+        and (is_as_shown(listing, snapshot.listings) or is_as_before(listing, earlier))
+    }
+
+    invariant has_all(goods, site, snapshot.listings, current)
+    invariant every done in earlier[..at] {
+      done.site != site
+        or done.ceiling == 0
+        or goods.is_ignored(done.sku)
+        or (current.get(done.sku) is some(kept) and kept.keeps(done))
+    }
+
+    if known.site != site or goods.is_ignored(known.sku) { continue }
+    if edit current.get(known.sku) is some(listing) {
+      // A product that was deleted and listed again may have started its versions afresh.
+      if known.ceiling > 0 or not known.is_missing { listing.follow(known) }
+    } else {
+      parts = goods.products.get(known.sku) else known.parts
+      current[known.sku] = known.as_missing(parts, returned.get(known.sku) else 0)
+    }
+  }
+
+  current.values()
+}
+
+spec fn has_all(goods: Catalog, site: Site, shown: [Listed], by_sku: Map<Text, Listing>) -> Bool {
+  every listed in shown {
+    goods.is_ignored(listed.sku)
+      or (by_sku.get(listed.sku) is some(kept)
+        and kept.holds(site, listed.sku, listed.version, listed.quantity))
+  }
+}
+
+fn as_shown(goods: Catalog, site: Site, snapshot: Snapshot) -> Map<Text, Listing> {
+  proved require snapshot.lists_each_once()
+  claim if succeeds { has_all(goods, site, snapshot.listings, result) }
+  claim if succeeds {
+    every sku, listing in result {
+      listing.sku == sku
+        and listing.site == site
+        and has_its_parts(goods, listing)
+        and is_as_shown(listing, snapshot.listings)
+    }
+  }
+
+  var by_sku = Map<Text, Listing>()
+  for at, listed in snapshot.listings {
+    invariant has_all(goods, site, snapshot.listings[..at], by_sku)
+
+    parts = goods.parts_of(listed.sku) else continue
+    by_sku[listed.sku] = Listing(site, listed.sku, parts, listed.version, listed.quantity)
+  }
+
+  by_sku
+}
