@@ -7,20 +7,69 @@ import ./merge
 import ./offers { Listing }
 import ./site { Site }
 import ./stock { Line, Order, OrderId, Stock, units_ordered }
-import ./storefront { Event, Placed, Snapshot, Storefront }
+import ./storefront { Event, Placed, Snapshot, Storefront, Storefronts, are_numbered }
+
+// A site's listings, and its events from where the ledger left off up to when those were taken.
+data Reading { site: Site, snapshot: Snapshot, events: List<Event> }
+
+// Whether `now` is the ledger `was`, brought up to date with a reading of each site.
+pub spec fn is_caught_up(goods: Catalog, was: Ledger, now: Ledger) -> Bool {
+  has_taken_in(goods, :a, was, now)
+    and has_taken_in(goods, :b, was, now)
+    and (every item: Text { now.stock.total(item) == was.stock.total(item) })
+    and every listing in now.listings { merge.has_its_parts(goods, listing) }
+}
+
+spec fn has_taken_in(goods: Catalog, site: Site, was: Ledger, now: Ledger) -> Bool {
+  any read(_, _) returned reading {
+    reading.site == site
+      and reflects(goods, reading, was, now.feeds[Int(site)], now.stock, now.listings)
+  }
+}
+
+// The stock and the listings stand at the same point in the site's events, and nothing before that
+// point is skipped.
+spec fn reflects(
+  goods: Catalog,
+  reading: Reading,
+  was: Ledger,
+  feed: Feed,
+  stock: Stock,
+  listings: [Listing],
+) -> Bool {
+  Reading { site, snapshot, events } = reading
+  feed == Feed { store: was.feeds[Int(site)].store, last_event: snapshot.last_event }
+    and are_numbered(events, was.feeds[Int(site)].last_event, feed.last_event)
+    and has_counted(goods, site, events, was.stock, stock)
+    and merge.holds_shown(goods, site, snapshot.listings, listings)
+    and merge.holds_earlier(goods, site, was.listings, listings)
+}
 
 // Returns the canceled orders that were never counted, since they're older than the ledger. After a
 // failure the ledger is only partly updated, and isn't to be saved.
-pub fn catch_up(goods: Catalog, shops: [Storefront; 2], edit books: Ledger) -> List<OrderId> {
+pub fn catch_up(goods: Catalog, shops: Storefronts, edit books: Ledger) -> List<OrderId> {
+  claim if succeeds { is_caught_up(goods, old books, books) }
+
   var listings = List<Listing>(), uncounted = List<OrderId>()
-  for shop in shops {
+  for at, shop in shops {
+    invariant identical(books.listings, (old books).listings)
+    invariant every item: Text { books.stock.total(item) == (old books).stock.total(item) }
+    invariant every listing in listings { merge.has_its_parts(goods, listing) }
+    invariant every site: Site {
+      if Int(site) < at {
+        has_taken_in(goods, site, old books, Ledger { ..books, listings })
+      } else {
+        books.feeds[Int(site)] == (old books).feeds[Int(site)]
+          and has_counted(goods, site, [], (old books).stock, books.stock)
+      }
+    }
+
     {
       edit feed = books.feeds[Int(shop.site)]
-      snapshot = shop.snapshot()
-      events = new_events(shop, feed, snapshot)
-      returned = books.stock.quantities_in(canceled_in(shop.site, events))
-      listings += merge.listings(goods, shop.site, snapshot, books.listings, returned)
-      uncounted += count_events(goods, shop.site, events, Clock.now(), edit books.stock)
+      Reading { site, snapshot, events } = read(shop, feed)
+      returned = books.stock.quantities_in(canceled_in(site, events))
+      listings += merge.listings(goods, site, snapshot, books.listings, returned)
+      uncounted += count_events(goods, site, events, Clock.now(), edit books.stock)
       feed.last_event = snapshot.last_event
     } catch e {
       fail Failure.unreadable("can't read site {shop.site.label}: {e}")
@@ -33,6 +82,8 @@ pub fn catch_up(goods: Catalog, shops: [Storefront; 2], edit books: Ledger) -> L
 
 // Ties go to the earlier listing, so a site's own order could move units back and forth.
 fn in_catalog_order(goods: Catalog, take listings: List<Listing>) -> List<Listing> {
+  claim is_permutation(result, old listings)
+
   var positions = Map<Text, Size>()
   for at, sku in goods.products.keys() { positions[sku] = at }
   listings.sort_by(listing => (positions.get(listing.sku) else positions.size, Int(listing.site)))
@@ -41,12 +92,28 @@ fn in_catalog_order(goods: Catalog, take listings: List<Listing>) -> List<Listin
 
 // This stops at the snapshot's last event. A later cancellation may have put units back on offer,
 // and counting them as stock beside the older listings would offer them twice.
-fn new_events(shop: Storefront, feed: Feed, snapshot: Snapshot) -> List<Event> {
+fn read(shop: Storefront, feed: Feed) -> Reading {
+  claim if succeeds {
+    result.site == shop.site
+      and result.snapshot.store == feed.store
+      and result.snapshot.lists_each_once()
+      and are_numbered(result.events, feed.last_event, result.snapshot.last_event)
+  }
+
+  claim if succeeds {
+    last Storefront.snapshot(_) returned given and identical(given, result.snapshot)
+  }
+
+  claim if succeeds {
+    last Storefront.events(_, _, _) returned given and identical(given, result.events)
+  }
+
+  snapshot = shop.snapshot()
   if snapshot.store != feed.store {
     fail error.other("it's the store {snapshot.store}, but the ledger expects {feed.store}")
   }
 
-  shop.events(feed.last_event, snapshot.last_event)
+  Reading { site: shop.site, snapshot, events: shop.events(feed.last_event, snapshot.last_event) }
 }
 
 fn canceled_in(site: Site, events: [Event]) -> Set<OrderId> {

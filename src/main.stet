@@ -13,7 +13,7 @@ import ./offers { Listing }
 import ./report
 import ./site { Site }
 import ./stock { Stock }
-import ./storefront { Storefront }
+import ./storefront { Storefront, Storefronts }
 import ./sync
 
 // A write that raises a quantity is already in the saved ledger, where all that may be on offer of
@@ -49,7 +49,7 @@ type Count = Int where 1 <= it <= max_quantity
 
 Options is cli.Cli { dir as "--dir DIR", command as "COMMAND" }
 
-fn connect() -> [Storefront; 2] {
+fn connect() -> Storefronts {
   [storefront.connect(:a), storefront.connect(:b)] catch e { fail Failure.local("{e}") }
 }
 

@@ -44,6 +44,12 @@ pub spec fn Listing.keeps(self, earlier: Listing) -> Bool {
   @holds(earlier.site, earlier.sku, earlier.version, earlier.ceiling)
 }
 
+pub spec fn all_kept(was: [Listing], now: [Listing]) -> Bool {
+  now.size == was.size and every at, listing in now {
+    listing.keeps(was[at]) and identical(listing.parts, was[at].parts)
+  }
+}
+
 pub data OutOfDate { sku: Text }
 
 pub OutOfDate is Shown {
@@ -122,7 +128,11 @@ pub fn reserve(
   claim listings.size == (old listings).size
 
   // Nothing that's set aside is released, and nothing more is set aside than the stock has.
-  claim every at, listing in listings { listing.ceiling >= (old listings)[at].ceiling }
+  claim every at, listing in listings {
+    listing.ceiling >= (old listings)[at].ceiling
+      and identical(listing, Listing { ..(old listings)[at], ceiling: listing.ceiling })
+  }
+
   claim every item: Text {
     offered(listings, item) <= max(count_of(counts, item), offered(old listings, item))
   }

@@ -8,6 +8,9 @@ import ./site { Site }
 
 pub type Storefront { pub readonly site: Site, api: web.Client }
 
+// Both of them, in the order of Site.
+pub type Storefronts = [Storefront; 2] where it[0].site == :a and it[1].site == :b
+
 // Each token goes only to its own site.
 pub fn connect(site: Site) -> Storefront {
   api = match site {

@@ -5,11 +5,11 @@ import ./failure { Failure }
 import ./folder { Folder }
 import ./intake
 import ./ledger { Ledger }
-import ./offers { Listing }
+import ./offers { Listing, all_kept }
 import ./shares { Demand, Share }
 import ./site { Site }
 import ./stock { OrderId }
-import ./storefront { Storefront }
+import ./storefront { Storefronts }
 
 // A busy listing can lose any number of races, so what's left after these is for the next run.
 const max_rounds = 3
@@ -31,7 +31,7 @@ pub Problem is Shown {
 // `shares` and `problems` go by the position of a listing in the ledger.
 pub data Outcome { books: Ledger, shares: List<Share>, problems: Map<Size, Problem> }
 
-pub fn run(stockroom: Folder, goods: Catalog, shops: [Storefront; 2]) -> Outcome {
+pub fn run(stockroom: Folder, goods: Catalog, shops: Storefronts) -> Outcome {
   var outcome = run_round(stockroom, goods, shops)
   for _ in 1..max_rounds {
     if outcome.problems.is_empty() { break }
@@ -46,7 +46,13 @@ pub fn run(stockroom: Folder, goods: Catalog, shops: [Storefront; 2]) -> Outcome
   outcome
 }
 
-fn run_round(stockroom: Folder, goods: Catalog, shops: [Storefront; 2]) -> Outcome {
+fn run_round(stockroom: Folder, goods: Catalog, shops: Storefronts) -> Outcome {
+  // Whatever is saved, as before a raise, has all that was saved before and all that the sites
+  // showed.
+  claim before Folder.save(_, saved) {
+    last Folder.load(_) returned was and intake.is_caught_up(goods, was, saved)
+  }
+
   var books = stockroom.load(), writer = Writer { shops }
   uncounted = intake.catch_up(goods, shops, edit books)
   stockroom.save(books)
@@ -88,18 +94,29 @@ fn divide_by_sales(books: Ledger, since: Moment) -> List<Share> {
 
 // One round's writes.
 type Writer {
-  shops: [Storefront; 2],
+  shops: Storefronts,
   problems: Map<Size, Problem> = Map(),
   silent: Set<Site> = Set(),  // Waiting for one of these at every listing could take hours.
 }
 
 fn Writer.lower(edit self, edit listings: List<Listing>, targets: [Quantity]) {
+  claim all_kept(old listings, listings)
+
   for at, target in targets {
+    invariant all_kept(old listings, listings)
+
     if listings[at].withdrawal(target) is some(quantity) { @write(at, edit listings[at], quantity) }
   }
 }
 
+spec fn is_same_but_for_writes(was: Ledger, now: Ledger) -> Bool {
+  identical(now, Ledger { ..was, listings: now.listings }) and all_kept(was.listings, now.listings)
+}
+
 fn Writer.raise(edit self, stockroom: Folder, edit books: Ledger, targets: [Quantity]) {
+  claim is_same_but_for_writes(old books, books)
+  claim before Folder.save(_, saved) { is_same_but_for_writes(old books, saved) }
+
   raised = offers.reserve(books.stock.counts, edit books.listings, targets)
   if raised.is_empty() { return }
 
@@ -107,6 +124,7 @@ fn Writer.raise(edit self, stockroom: Folder, edit books: Ledger, targets: [Quan
   stockroom.save(books)
   spec saved = books
   for done, at in raised {
+    invariant is_same_but_for_writes(old books, books)
     invariant every later in raised[done..] {
       identical(books.listings[later], saved.listings[later])
     }
@@ -118,6 +136,8 @@ fn Writer.raise(edit self, stockroom: Folder, edit books: Ledger, targets: [Quan
 }
 
 fn Writer.write(edit self, at: Size, edit listing: Listing, quantity: Quantity) {
+  claim listing.keeps(old listing) and identical(listing.parts, (old listing).parts)
+
   if @silent.has(listing.site) {
     _ = @problems.get_or_insert(at, :not_tried)
     return
