@@ -27,6 +27,12 @@ pub fn Folder.read_catalog(self) -> Catalog {
 
 // A ledger that's missing or damaged is never taken for an empty one, which would lose orders.
 pub fn Folder.load(self) -> Ledger {
+  claim if succeeds {
+    last io.read(_, _) returned contents
+      and json.decode_saved<Ledger>(contents) returns read
+      and identical(read, result)
+  }
+
   source = io.read("{@path}/ledger.json") catch e {
     if e.reason is :missing {
       fail Failure.local("there's no ledger.json, so run `init` first")
@@ -57,6 +63,7 @@ pub fn Folder.create(self, ledger: Ledger) {
 
 pub fn Folder.save(self, ledger: Ledger) {
   claim if succeeds { io.save returned _ }
+  claim before io.save(_, contents, durable) { durable and json.spells(contents, ledger) }
 
   io.save("{@path}/ledger.json", json.encode(ledger)) catch e { fail Failure.local("{e}") }
 }

@@ -5,10 +5,12 @@
 import cli
 import io
 import system
+import web
 import ./catalog { Catalog, max_quantity }
 import ./failure { Failure }
 import ./folder { Folder }
 import ./ledger { Feed, Ledger }
+import ./merge
 import ./offers { Listing }
 import ./report
 import ./site { Site }
@@ -30,6 +32,16 @@ claim before Listing.confirm(listing, version, quantity) {
     and sent == quantity
     and identical(written, listing)
 }
+
+// A write goes to the listing's own site.
+claim before Storefront.set_quantity(shop, listing, _) { shop.site == listing.site }
+
+// There's no way around the functions that have claims on what's sent, saved or freed.
+claim never uses network except [web.Client.get_json, Storefront.set_quantity]
+claim never uses files except [files.read, folder.open, Folder.create, Folder.save]
+claim never uses Storefront.set_quantity except [sync.run_round]
+claim never uses Folder.save except [sync.run_round, adjust, forget]
+claim never uses Listing.new except [merge.listings]
 
 // Shares one stockroom between two storefronts.
 data Options {
@@ -74,6 +86,13 @@ fn init(stockroom: Folder) {
 }
 
 fn adjust(stockroom: Folder, goods: Catalog, item: Str, change: Int) {
+  // Nothing changes but that item's count.
+  claim before Folder.save(_, saved) {
+    last Folder.load(_) returned was
+      and identical(saved, Ledger { ..was, stock: saved.stock })
+      and saved.stock.is_adjusted(was.stock, item, change)
+  }
+
   if not goods.items.has(item) { fail Failure.local("the catalog has no item named {item}") }
 
   var books = stockroom.load()
@@ -87,6 +106,18 @@ fn adjust(stockroom: Folder, goods: Catalog, item: Str, change: Int) {
 
 // Only the shop can know that a missing listing will never come back.
 fn forget(stockroom: Folder, store: Str, product: Str) {
+  // Nothing changes but that this listing goes, and only if it's missing.
+  claim before Folder.save(_, saved) {
+    last Folder.load(_) returned was
+      and identical(saved, Ledger { ..was, listings: saved.listings })
+      and any at, gone in was.listings {
+        gone.is_missing
+          and gone.sku == product
+          and was.feeds[Int(gone.site)].store == store
+          and identical(saved.listings, was.listings.without(at))
+      }
+  }
+
   var books = stockroom.load()
   site = Site.all.first_where(site => books.feeds[Int(site)].store == store)
     else fail Failure.local("the ledger has no store named {store}")

@@ -117,9 +117,17 @@ pub fn Stock.quantities_in(self, ids: Set<OrderId>) -> Map<Text, Size> {
 
 pub data TooMany {}
 
+pub spec fn Stock.is_adjusted(self, was: Stock, item: Str, change: Int) -> Bool {
+  identical(@orders, was.orders) and every other: Text {
+    count_of(@counts, other) == count_of(was.counts, other) + if other == item { change } else { 0 }
+  }
+}
+
 // Records a delivery, or a loss if `change` is negative. A loss may take the count below zero,
 // since units that are already sold can be lost too.
 pub fn Stock.adjust(edit self, item: Str, change: Int) {
+  claim if succeeds { @is_adjusted(old self, item, change) } else { identical(self, old self) }
+
   count = @count(item) + change
   if change > 0 and count > max_quantity { fail TooMany {} }
   @counts[item] = count

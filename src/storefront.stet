@@ -114,6 +114,24 @@ data Written is Json { quantity: Quantity, version: Int }
 pub fn Storefront.set_quantity(self, listing: Listing, quantity: Quantity) -> WriteResult {
   claim if result is :confirmed(version) { version > listing.version }
 
+  // The write is for this quantity, on the condition that nothing has been sold since the reading.
+  claim before web.Client.send(_, _, request) {
+    request.method == "PUT"
+      and request.headers is [("if-match", condition)]
+      and condition == "\"{listing.version}\""
+      and request.body is :json(text)
+      and json.spells(text, NewQuantity { quantity })
+  }
+
+  // Only the site's own word confirms it.
+  claim if result is :confirmed(version) {
+    last web.Client.send(_, _, _) returned :response(reply)
+      and reply.status == 200
+      and json.try_decode<Written>(reply.lossy_text()) == Written { quantity, version }
+  }
+
+  claim never uses network except [web.Client.send]
+
   tag = "\"{listing.version}\""
   body = json.encode(NewQuantity { quantity })
   call = web.Request { method: "PUT", headers: [("if-match", tag)], body: :json(body) }
