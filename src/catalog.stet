@@ -117,6 +117,8 @@ pub fn add_units(edit counts: Map<Text, Int>, parts: Parts, quantity: Int) {
 // How many of a product could be made from these items.
 pub fn most_from(counts: Map<Text, Int>, parts: Parts) -> Quantity {
   claim every item, units in parts { result == 0 or result * units <= count_of(counts, item) }
+  claim result == max_quantity
+    or any item, units in parts { (result + 1) * units > count_of(counts, item) }
 
   var most: Quantity = max_quantity
   for item, units in parts { most = min(most, max(counts.get(item) else 0, 0) / units) }

@@ -137,6 +137,18 @@ pub fn reserve(
     offered(listings, item) <= max(count_of(counts, item), offered(old listings, item))
   }
 
+  // Each listing gets its target and no more, unless one of its items has run out.
+  claim every at, listing in listings {
+    listing.ceiling <= max(targets[at], (old listings)[at].ceiling)
+      and result.has(at) == (listing.ceiling > (old listings)[at].ceiling)
+  }
+
+  claim every at, listing in listings {
+    listing.ceiling >= targets[at] or any item, units in listing.parts {
+      count_of(counts, item) - offered(listings, item) < units
+    }
+  }
+
   claim every i in 1..result.size { result[i - 1] < result[i] }
   claim every at in result {
     at < listings.size
@@ -151,6 +163,11 @@ pub fn reserve(
 
     invariant every done in raised {
       done < at and every item, _ in listings[done].parts { count_of(free, item) >= 0 }
+    }
+
+    invariant every done in 0..at {
+      listings[done].ceiling >= targets[done]
+        or any item, units in listings[done].parts { count_of(free, item) < units }
     }
 
     edit listing = listings[at]
