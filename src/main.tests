@@ -62,6 +62,18 @@ test "a bad catalog or a damaged ledger is refused" {
   })
 }
 
+test "a ledger from before listings could go missing is read, with what it holds" {
+  with_catalog(() => {
+    feeds = `"feeds":[{"store":"north","last_event":0},{"store":"south","last_event":0}]`
+    stock = `"stock":{"counts":{"mug":10},"orders":[]}`
+    raise = `{"site":"b","sku":"mug","parts":{"mug":1},"version":1,"quantity":0,"ceiling":7}`
+    write_file("ledger.json", "\{{feeds},{stock},\"listings\":[{raise}]}")
+    Peers.deliver("mug", 10)
+    Peers.set_presence("south", "mug", :removed)
+    expect run_command("sync").exit_code == 1 and quantities("mug") == [3, 0]
+  })
+}
+
 // ## Deliveries and losses
 
 fn succeed(command: Str) {
@@ -301,6 +313,48 @@ test "sales stop counting once they aren't recent, even if they're dated in the 
   })
 }
 
+test "a sale is as old as its own date, and the catalog says how long it stays recent" {
+  with_ledger(() => {
+    write_file("catalog.json", catalog_json.replace(`"ignored"`, `"recent_days":3,"ignored"`))
+    deliver("mug", 22)
+    Peers.announce_order("north", "old", [("mug", 8)], Clock.now() - 73h)
+    Peers.announce_order("south", "recent", [("mug", 2)], Clock.now() - 71h)
+    succeed("sync")
+    expect counts() == [12, 0] and quantities("mug") == [3, 9]
+  })
+}
+
+test "a tie goes by the catalog's order and then to site A, whatever order the sites list in" {
+  with_ledger(() => {
+    pairs = each(`"left":{"mug":2},"right":{"mug":2}`, `"right":{"mug":2},"left":{"mug":2}`)
+    write_file("catalog.json", catalog_json.replace(`"set":`, pairs + `,"set":`))
+    for store in ["north", "south"] {
+      for sku in ["left", "right"] { Peers.list(store, sku, 0) }
+    }
+
+    deliver("mug", 4)
+    succeed("sync")
+    (first, second) = if pairs.starts_with(`"left"`) {
+      ("left", "right")
+    } else {
+      ("right", "left")
+    }
+
+    expect quantities("mug") == [1, 1]
+      and quantities(first) == [1, 0]
+      and quantities(second) == [0, 0]
+  })
+}
+
+test "a listing that loses every race is tried in three rounds" {
+  with_move_due(() => {
+    set_peer_behavior("north", Behavior { response: :status(412), path: "/listings/mug" })
+    since = checkpoint()
+    expect run_command("sync").exit_code == 1
+    expect since.outgoing_calls("PUT /listings/mug").size == 3
+  })
+}
+
 test "a sale that slips in fails the write, and the stock is divided again" {
   with_move_due(() => {
     Peers.plan("PUT", :buy("north", [("mug", 9)]))
@@ -383,6 +437,16 @@ test "the report has the new quantities, and the items that limit each bundle" {
 
       """
     expect run_command("sync") == CommandResult { stdout }
+  })
+}
+
+test "a bundle is limited by the item that ran out first for it on either site" {
+  with_ledger(() => {
+    deliver("mug", 7)
+    deliver("tea", 11)
+    announce(each("north", "south"), "1", "set", 4)
+    outcome = run_command("sync")
+    expect outcome.exit_code == 0 and outcome.stdout.lines()[3].ends_with("  tea")
   })
 }
 
@@ -482,7 +546,7 @@ test "a site that stops answering writes is waited for once a round, and the oth
     outcome = run_command("sync")
     expect outcome.exit_code == 1 and outcome.stderr.contains("had stopped answering")
     expect since.outgoing_calls("PUT /listings/tea").all(call => call.peer == "south")
-    expect quantities("tea") == [0, 6]
+    expect quantities("tea") == [0, 6] and outcome.stdout.contains("tea         0?      6")
 
     set_peer_behavior("north", Behavior { path: "/listings/" })
     expect_recovery()
@@ -718,6 +782,19 @@ test "forget frees the units of one listing, and only if it's missing" {
 
     succeed("forget north mug")
     Peers.list("north", "mug", 0)
+    expect_recovery()
+  })
+}
+
+test "forget and a delivery at once are both kept" {
+  with_move_due(() => {
+    Peers.set_presence("north", "mug", :removed)
+    expect run_command("sync").exit_code == 1
+    Peers.list("north", "mug", 0)
+    Peers.deliver("mug", 5)
+    commands = ["forget north mug", "receive mug 5"]
+    outcomes = simulate(only: [], () => tasks.map_index(2, at => run_command(commands[at])))
+    expect outcomes.all(outcome => outcome.exit_code == 0)
     expect_recovery()
   })
 }
