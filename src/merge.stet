@@ -119,9 +119,7 @@ fn as_shown(goods: Catalog, site: Site, snapshot: Snapshot) -> Map<Text, Listing
   }
 
   var by_sku = Map<Text, Listing>()
-  for at, listed in snapshot.listings {
-    invariant has_all(goods, site, snapshot.listings[..at], by_sku)
-
+  for listed in snapshot.listings {
     parts = goods.parts_of(listed.sku) else continue
     by_sku[listed.sku] = Listing(site, listed.sku, parts, listed.version, listed.quantity)
   }

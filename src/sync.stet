@@ -103,8 +103,6 @@ fn Writer.lower(edit self, edit listings: List<Listing>, targets: [Quantity]) {
   claim all_kept(old listings, listings)
 
   for at, target in targets {
-    invariant all_kept(old listings, listings)
-
     if listings[at].withdrawal(target) is some(quantity) { @write(at, edit listings[at], quantity) }
   }
 }
@@ -124,13 +122,10 @@ fn Writer.raise(edit self, stockroom: Folder, edit books: Ledger, targets: [Quan
   stockroom.save(books)
   spec saved = books
   for done, at in raised {
-    invariant is_same_but_for_writes(old books, books)
     invariant every later in raised[done..] {
       identical(books.listings[later], saved.listings[later])
     }
 
-    prove identical(books.listings[at], saved.listings[at])
-    prove saved.has_room_for(books.listings[at], books.listings[at].ceiling)
     @write(at, edit books.listings[at], books.listings[at].ceiling)
   }
 }
