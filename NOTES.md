@@ -16,7 +16,7 @@
 1. No quantity is raised so that the units on offer, counting those inside bundles, exceed the stock.
 2. Each order reduces the stock exactly once, and its cancellation gives back just what it took, once.
 3. Units whose withdrawal is unconfirmed aren't offered elsewhere. Nor are those of a raise that may
-   still arrive, even after a crash.
+   still arrive, even after a crash, or those of a listing that has gone missing.
 4. A write never overwrites a sale that slipped in.
 5. Once the sites answer, all that can be sold is on offer, divided according to recent sales.
 
@@ -46,7 +46,8 @@
 - A site is refused if its store's name isn't the one that `init` saw, if its events have a gap, or
   if its events or versions have gone back. If a site was reset for good, remove ledger.json and
   start again from `init`.
-- The ledger keeps every order's id for good, and the lines of each that stands (about 170 bytes).
+- The ledger keeps every order's id for good, and the lines of each that stands (about 170 bytes for
+  an order of one line).
 - So that totals fit in 64 bits, a quantity or a delivered count is at most 1,000,000,000, a bundle
   holds at most 10,000 of an item, and `recent_days` is at most 36,500. A ledger or an order that
   puts a count beyond 10^18 either way is refused.

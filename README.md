@@ -70,24 +70,43 @@ Every call has a bearer token.
       ]}
 
 - `PUT /listings/mug` with `If-Match: "7"` and `{"quantity": 3}` responds with 200 and
-  `{"quantity": 3, "version": 8}`, or with 412 if the version is no longer 7.
+  `{"quantity": 3, "version": 8}`, or with 412 if the version is no longer 7. It never creates a
+  listing.
 
 ## What's proved
-- Before any write raises a quantity, the raise has been saved in the ledger, and the ledger's stock
-  covers all that it counts as on offer of each item in that product, including inside bundles.
-- Recording a new order takes exactly its units from the stock, and recording it again takes nothing.
-  A cancellation gives back just those units, once.
-- A write is recorded as done, which frees the units that it withdrew, only after it was confirmed.
-  When a listing is read again at the same version, the step that merges the two readings keeps an
-  unconfirmed raise counted.
+The proofs run from what the sites answered and what ledger.json held, to what's saved and sent.
+
+- **Raises fit the stock.** Before any write raises a quantity, the raise has been saved durably in
+  the ledger, and the ledger's stock covers all that it counts as on offer of each item in that
+  product, including inside bundles.
+- **Each order counts once.** Every ledger that `sync` saves has taken in each site's events, from
+  where the last one left off up to the point at which the listings were read, with none skipped. An
+  order takes the units of all its lines, as the catalog gives them, and a repeat takes nothing. A
+  cancellation gives back just those units, once. Nothing else in a sync changes a count.
+- **What's held stays held.** Every ledger that `sync` saves counts all that the sites showed, and all
+  that the last one held, including unconfirmed raises and listings that have gone missing. A listing
+  gives up units only when its site shows a later version of it, or confirms a write with a 200 that
+  has that quantity at a later version. The exceptions are the shop's own: `forget`, and a product
+  that the catalog ignores.
+- **Writes are conditional.** Each one has an `If-Match` with the listing's version in the ledger, and
+  goes through the client for that listing's site. The program sends nothing else but GETs.
+- **Units aren't held back without cause.** The step that sets units aside for raises gives each
+  listing its share, unless one of its items has too few units free.
+- `receive` and `write-off` change one item's count by the amount that they're given, and nothing else
+  in the ledger. `forget` removes only the listing that it names, and only if that's missing.
 
 ## What's only tested
-- That the ledger matches the sites: reading their listings and events, merging every listing,
-  passing each order on to be recorded, and telling a confirmation from other responses.
-- That writes are conditional, that anything is raised at all, the division by recent sales (against
-  a slow model), the report, and deliveries and losses.
+- That the right URL and file are used, with the right token, and that the catalog and the command
+  line are read as they're meant.
+- That a product which the catalog lacks stops the sync, as does a listing whose version has gone back.
+- How much a missing listing holds for cancellations that the site may have put back on it.
+- Where `init` starts counting, and the lock that keeps two runs apart.
+- That a sync goes on to save and write at all, the division by recent sales (against a slow model),
+  the report and the exit codes.
 - The whole command, against fake storefronts that check each raise against the real stock, with
-  shoppers between calls, late and lost writes, crashes, power losses and runs at the same time.
-- Its size: a sync of 2,500 products after 100,000 orders takes about 2 seconds on loopback.
+  orders of several lines, shoppers between calls, listings that go missing, late and lost writes,
+  crashes, power losses and runs at the same time.
+- Its size: a sync of 2,500 products after 100,000 orders takes about 3 seconds on loopback.
 
-The ranges of numbers from outside are checked as they're read, and other arithmetic as it runs.
+Nothing checks that a real site keeps to the API above, and rejects a write to an old version. The
+ranges of numbers from outside are checked as they're read, and other arithmetic as it runs.
