@@ -635,6 +635,20 @@ test "a raise that may still arrive keeps its units while its listing is missing
   })
 }
 
+test "a listing that init saw keeps its units if it's missing at the first sync" {
+  with_catalog(() => {
+    (missing_from, other) = each(("north", "south"), ("south", "north"))
+    Peers.list(missing_from, "mug", 7)
+    succeed("init")
+    deliver("mug", 10)
+    Peers.set_presence(missing_from, "mug", :removed)
+    expect run_command("sync").exit_code == 1 and Peers.quantity(other, "mug") == 3
+
+    Peers.set_presence(missing_from, "mug", :shown)
+    expect_recovery()
+  })
+}
+
 test "a missing listing's units aren't offered elsewhere, and the report says so" {
   with_move_due(() => {
     if each(true, false) {
