@@ -36,6 +36,18 @@ claim before Listing.confirm(listing, version, quantity) {
 // A write goes to the listing's own site.
 claim before Storefront.set_quantity(shop, listing, _) { shop.site == listing.site }
 
+// The first ledger stands at one reading of each site, and holds all that it showed.
+claim before Folder.create(_, first) {
+  last Folder.read_catalog(_) returned goods and every site: Site {
+    any Storefront.snapshot(shop) returned snapshot {
+      shop.site == site
+        and first.feeds[Int(site)]
+          == Feed { store: snapshot.store, last_event: snapshot.last_event }
+        and merge.holds_shown(goods, site, snapshot.listings, first.listings)
+    }
+  }
+}
+
 // There's no way around the functions that have claims on what's sent, saved or freed.
 claim never uses network except [web.Client.get_json, Storefront.set_quantity]
 claim never uses files except [files.read, folder.open, Folder.create, Folder.save]
