@@ -28,6 +28,8 @@
 - An order is counted by the bundle's contents at the sync that first reads it. So sync just before
   you change a bundle.
 - A cancellation of an order from before `init` adds nothing to the stock, and draws one warning.
+- What the sites have on offer at `init` is held like any other quantity, so `init` too refuses a
+  product that the catalog lacks.
 - A product that a site doesn't list gets no share there. Listings are never created.
 - A listing that goes missing keeps all that it held, as a quantity or as an unconfirmed raise, and
   also holds what later cancellations may have put back on it. Each sync tries to write 0 to it, and

@@ -77,23 +77,26 @@ fn connect() -> Storefronts {
   [storefront.connect(:a), storefront.connect(:b)] catch e { fail Failure.local("{e}") }
 }
 
-fn current_feed(shop: Storefront) -> Feed {
-  snapshot = shop.snapshot() catch e {
+// Where a site's events stand, and what it already has on offer.
+fn first_reading(goods: Catalog, shop: Storefront) -> (Feed, List<Listing>) {
+  {
+    snapshot = shop.snapshot()
+    feed = Feed { store: snapshot.store, last_event: snapshot.last_event }
+    (feed, merge.listings(goods, shop.site, snapshot, [], Map()))
+  } catch e {
     fail Failure.unreadable("can't read site {shop.site.label}: {e}")
   }
-
-  Feed { store: snapshot.store, last_event: snapshot.last_event }
 }
 
-fn init(stockroom: Folder) {
+fn init(stockroom: Folder, goods: Catalog) {
   shops = connect()
-  a = current_feed(shops[0])
-  b = current_feed(shops[1])
+  (a, listed_at_a) = first_reading(goods, shops[0])
+  (b, listed_at_b) = first_reading(goods, shops[1])
 
   // Each of that store's orders would be counted twice.
   if a.store == b.store { fail Failure.local("both URLs lead to the store {a.store}") }
 
-  stockroom.create(Ledger { feeds: [a, b], stock: Stock(), listings: [] })
+  stockroom.create(Ledger { feeds: [a, b], stock: Stock(), listings: listed_at_a + listed_at_b })
   Console.line("Counting orders from now on at {a.store} and {b.store}.")
 }
 
@@ -158,7 +161,7 @@ fn run(options: Options) -> u8 {
   stockroom = folder.open(options.dir?.path() else ".")
   goods = stockroom.read_catalog()
   match options.command {
-    :init => init(stockroom)
+    :init => init(stockroom, goods)
     :receive(item, count) => adjust(stockroom, goods, item, count)
     :write_off(item, count) => adjust(stockroom, goods, item, -count)
     :forget(store, product) => forget(stockroom, store, product)

@@ -29,7 +29,7 @@ fn refusal(exit_code: Int, message: Str) -> CommandResult {
 
 // ## Setting up
 
-test "init starts an empty ledger, and never replaces one" {
+test "init starts a ledger with no stock, and never replaces one" {
   with_catalog(() => {
     expect run_command("counts") == refusal(2, "there's no ledger.json, so run `init` first")
     expect run_command("init")
@@ -47,6 +47,15 @@ test "init needs two different stores that answer" {
 
     set_peer_behavior("south", Behavior { body: `{"store":"north","last_event":0,"listings":[]}` })
     expect run_command("init") == refusal(2, `both URLs lead to the store north`)
+    expect read_file("ledger.json") is none
+  })
+}
+
+test "init refuses a product that the catalog lacks, since it can't count what that holds" {
+  with_catalog(() => {
+    Peers.list("south", "pair", 1)
+    complaint = `"pair" isn't in the catalog, so add it there or list it as ignored`
+    expect run_command("init") == refusal(3, "can't read site B: {complaint}")
     expect read_file("ledger.json") is none
   })
 }
