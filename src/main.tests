@@ -692,6 +692,31 @@ test "a missing listing's units aren't offered elsewhere, and the report says so
   })
 }
 
+test "what a missing listing doesn't hold is still divided by sales" {
+  with_ledger(() => {
+    deliver("mug", 12)
+    deliver("tea", 24)
+    succeed("sync")
+    expect quantities("tea") == [6, 6] and quantities("set") == [3, 3]
+
+    // North's sets keep 3 mugs and 6 teas. Of the other 6 mugs, south's single ones earn the most.
+    Peers.set_presence("north", "set", :removed)
+    buy("south", "mug", 3)
+    expect run_command("sync").exit_code == 1
+    expect quantities("mug") == [1, 4] and quantities("set") == [3, 1]
+    expect quantities("tea") == [8, 8]
+  })
+}
+
+test "after a loss, the units that a missing listing holds are withdrawn from the others" {
+  with_move_due(() => {
+    Peers.set_presence("north", "mug", :removed)
+    Peers.deliver("mug", -4)
+    succeed("write-off mug 4")
+    expect run_command("sync").exit_code == 1 and quantities("mug") == [10, 2]
+  })
+}
+
 test "a missing listing gives up its units if the site confirms their withdrawal" {
   with_move_due(() => {
     Peers.set_presence("north", "mug", :omitted)
