@@ -144,6 +144,16 @@ pub fn Shops.on_offer(self, item: Str) -> Int {
   })
 }
 
+pub fn Shops.on_missing_listings(self, item: Str) -> Int {
+  @stores.values().sum(store => {
+    store.offers
+      .map((sku, offer) => {
+        if offer.presence == :shown { 0 } else { offer.quantity * units_in(sku, item) }
+      })
+      .sum()
+  })
+}
+
 pub fn Shops.unsold(self, item: Str) -> Int { @shelf[item] }
 
 pub fn Shops.deliver(edit self, item: Str, count: Int) { @shelf[item] += count }

@@ -95,6 +95,11 @@ fn deliver(item: Str, count: Int) {
   succeed("receive {item} {count}")
 }
 
+fn lose(item: Str, count: Int) {
+  Peers.deliver(item, -count)
+  succeed("write-off {item} {count}")
+}
+
 // The count of mugs, and then of tea.
 fn counts() -> List<Int> {
   run_command("counts").stdout.words().filter_map(word => word.to_int())
@@ -406,8 +411,7 @@ test "nothing is written while a site can't be read" {
 test "offers that exceed the stock are lowered, whether by a loss or by a change made by hand" {
   with_move_due(() => {
     Peers.list("north", "set", 50)
-    Peers.deliver("mug", -10)
-    succeed("write-off mug 10")
+    lose("mug", 10)
     succeed("sync")
     expect quantities("mug") == [1, 5] and quantities("set") == [0, 0]
   })
@@ -711,8 +715,7 @@ test "what a missing listing doesn't hold is still divided by sales" {
 test "after a loss, the units that a missing listing holds are withdrawn from the others" {
   with_move_due(() => {
     Peers.set_presence("north", "mug", :removed)
-    Peers.deliver("mug", -4)
-    succeed("write-off mug 4")
+    lose("mug", 4)
     expect run_command("sync").exit_code == 1 and quantities("mug") == [10, 2]
   })
 }
@@ -919,5 +922,41 @@ test "whatever shoppers do between calls, nothing is oversold or miscounted" (da
 
     wait(1m)
     expect_recovery()
+  })
+}
+
+type Stocked = Int where 1 <= it <= 40
+
+test "the listings that are shown share just the units that missing ones don't hold" (
+  stock: (Stocked, Stocked),
+  sales: [(Store, Line); 3],
+  missing: [(Store, Sku, Presence); 3],
+  lost_mugs: Few?,
+) {
+  set_time_limit(120s)
+  with_ledger(() => {
+    deliver("mug", stock.0)
+    deliver("tea", stock.1)
+    succeed("sync")
+    for (store, (sku, quantity)) in sales { buy(store.name, sku.name, quantity) }
+    succeed("sync")
+
+    for (store, sku, presence) in missing { Peers.set_presence(store.name, sku.name, presence) }
+    if lost_mugs is some(count) { lose("mug", count) }
+    expect run_command("sync").exit_code is 0 | 1
+
+    // If the missing listings and their units then vanish, there's nothing to put right.
+    for item in ["mug", "tea"] {
+      held = Peers.on_missing_listings(item)
+      if held > 0 { lose(item, held) }
+    }
+
+    for (store, sku, _) in missing {
+      was_missing = run_command("forget {store.name} {sku.name}").exit_code == 0
+      if was_missing { Peers.list(store.name, sku.name, 0) }
+    }
+
+    Peers.writes.clear()
+    expect run_command("sync").exit_code == 0 and Peers.writes.is_empty()
   })
 }
