@@ -35,6 +35,8 @@
   also holds what later cancellations may have put back on it. Each sync tries to write 0 to it, and
   exits with 1 until that's confirmed, the listing is back, or the shop runs `forget`. If it holds
   nothing it draws no warning, and may come back at any version.
+- What missing listings hold comes off the stock before it's divided, so others may be lowered for
+  it. A sale from a missing listing doesn't reduce what it holds.
 - A product that's added to `ignored` holds nothing from then on, and its listings are left alone.
 - A quantity that was changed by hand on a site is put back to its share at the next sync.
 - A count can go below zero, by a loss or an oversold order. The item is then withdrawn, and each

@@ -685,7 +685,6 @@ test "a missing listing's units aren't offered elsewhere, and the report says so
       """
     stderr = """
       stockroom: mug at north is no longer listed, and holds 10 until it's back or you `forget` it
-      stockroom: mug at south should be 16, but its units may still be on offer elsewhere
 
       """
     expect run_command("sync") == CommandResult { exit_code: 1, stdout, stderr }
@@ -737,14 +736,14 @@ test "a missing bundle holds what the catalog says it contains, or else what it 
     expect quantities("set") == [3, 3]
 
     for store in ["north", "south"] { Peers.set_presence(store, "set", :removed) }
-    (catalog_now, tea_on_offer) = each(
-      (`{"items":["mug","tea"],"ignored":["card"]}`, 18),
-      (catalog_json.replace(`"tea":2`, `"tea":3`), 24),
+    (catalog_now, single_teas) = each(
+      (`{"items":["mug","tea"],"ignored":["card"]}`, 3),
+      (catalog_json.replace(`"tea":2`, `"tea":3`), 0),
     )
     write_file("catalog.json", catalog_now)
     outcome = run_command("sync")
-    expect outcome.exit_code == 1 and outcome.stdout.ends_with("18        {tea_on_offer}\n")
-    expect quantities("mug") == [3, 3] and quantities("tea") == [3, 3]
+    expect outcome.exit_code == 1 and outcome.stdout.ends_with("18        18\n")
+    expect quantities("mug") == [3, 3] and quantities("tea") == [single_teas, single_teas]
   })
 }
 

@@ -1,5 +1,6 @@
-// The sync command. Each round reads the sites, divides the stock, lowers the listings that have
-// more than their share, and then raises the others.
+// The sync command. Each round reads the sites, withdraws the listings that have gone missing, and
+// divides the stock. It lowers the listings that have more than their share, and then raises the
+// others.
 import ./catalog { Catalog, Quantity }
 import ./failure { Failure }
 import ./folder { Folder }
@@ -58,6 +59,7 @@ fn run_round(stockroom: Folder, goods: Catalog, shops: Storefronts) -> Outcome {
   stockroom.save(books)
   for order in uncounted { warn_of_cancellation(order) }
 
+  writer.withdraw_missing(edit books.listings)
   division = divide_by_sales(books, Clock.now() - goods.recent)
   targets = division.map(share => share.quantity)
   writer.lower(edit books.listings, targets)
@@ -77,8 +79,10 @@ fn warn_of_cancellation(order: OrderId) {
   )
 }
 
-// Returns a share for each listing. A missing one gets nothing, so that its units are withdrawn.
+// Returns a share for each listing. A missing one has none, and what it still holds isn't divided.
 fn divide_by_sales(books: Ledger, since: Moment) -> List<Share> {
+  units =
+    offers.free_units(books.stock.counts, books.listings.filter(listing => listing.is_missing))
   sales = books.stock.sales_since(since)
   listed =
     List.filled_by(books.listings.size, at => at).filter(at => not books.listings[at].is_missing)
@@ -88,7 +92,7 @@ fn divide_by_sales(books: Ledger, since: Moment) -> List<Share> {
   })
 
   var division = List.filled(books.listings.size, Share {})
-  for index, share in shares.divide(books.stock.counts, demands) { division[listed[index]] = share }
+  for index, share in shares.divide(units, demands) { division[listed[index]] = share }
   division
 }
 
@@ -99,10 +103,19 @@ type Writer {
   silent: Set<Site> = Set(),  // Waiting for one of these at every listing could take hours.
 }
 
+fn Writer.withdraw_missing(edit self, edit listings: List<Listing>) {
+  claim all_kept(old listings, listings)
+
+  for at in 0..listings.size {
+    if listings[at].is_missing and listings[at].ceiling > 0 { @write(at, edit listings[at], 0) }
+  }
+}
+
 fn Writer.lower(edit self, edit listings: List<Listing>, targets: [Quantity]) {
   claim all_kept(old listings, listings)
 
   for at, target in targets {
+    if listings[at].is_missing { continue }
     if listings[at].withdrawal(target) is some(quantity) { @write(at, edit listings[at], quantity) }
   }
 }
