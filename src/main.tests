@@ -566,6 +566,20 @@ test "a site that stops answering writes is waited for once a round, and the oth
   })
 }
 
+test "a listing whose writes get no answer doesn't stop the others on its site" {
+  with_ledger(() => {
+    deliver("mug", 12)
+    deliver("tea", 24)
+    succeed("sync")
+    response: PeerResponse = each(:status(502), :drop, :stall)
+    set_peer_behavior("north", Behavior { response, path: "/listings/mug" })
+    lose("mug", 8)
+    lose("tea", 24)
+    expect run_command("sync").exit_code == 1
+    expect Peers.on_offer("tea") == 0
+  })
+}
+
 test "what was changed is reported even if the next round can't read a site" {
   with_move_due(() => {
     Peers.plan("PUT", :buy("south", [("mug", 1)]))
