@@ -7,7 +7,25 @@ import server/scenarios { FakeResponse, PeerRequest, Peers }
 // bought or written either. Both keep their quantity and version, in case they're shown again.
 pub type Presence = shown | omitted | removed
 
-data Offer { quantity: Int = 0, version: Int = 1, presence: Presence = :shown }
+// The ways in which a listing's writes can fail every time.
+pub type Fault = refused | broken | bad_gateway | unavailable | hung_up | hung
+
+table Fault.response(self) -> FakeResponse {
+  :refused     => FakeResponse { status: 403 }
+  :broken      => FakeResponse { status: 500 }
+  :bad_gateway => FakeResponse { status: 502 }
+  :unavailable => FakeResponse { status: 503 }
+  :hung_up     => FakeResponse { status: 0 }
+  :hung        => FakeResponse { status: 504, delay_ms: 60_000 }
+}
+
+data Offer {
+  quantity: Int = 0,
+  version: Int = 1,
+  presence: Presence = :shown,
+  fault: Fault? = none,
+}
+
 data Store { offers: Map<Text, Offer>, events: List<Text> = [] }
 
 // Each store lists mugs, tea, a set of one mug and two teas, and a gift card that uses no stock.
@@ -72,6 +90,7 @@ pub Shops is Peers {
 fn Shops.put(edit self, name: Str, sku: Str, request: PeerRequest) -> FakeResponse {
   was = @stores[name].offers[sku]
   tag = request.header("if-match") else panic("a write has to be conditional")
+  if was.fault is some(fault) { return fault.response() }
   if was.presence == :removed { return FakeResponse { status: 404 } }
   if tag != "\"{was.version}\"" { return FakeResponse { status: 412 } }
 
@@ -134,6 +153,10 @@ pub fn Shops.list(edit self, name: Str, sku: Str, quantity: Int) {
 
 pub fn Shops.set_presence(edit self, name: Str, sku: Str, presence: Presence) {
   @stores[name].offers[sku].presence = presence
+}
+
+pub fn Shops.break_writes(edit self, name: Str, sku: Str, fault: Fault) {
+  @stores[name].offers[sku].fault = fault
 }
 
 pub fn Shops.quantity(self, name: Str, sku: Str) -> Int { @stores[name].offers[sku].quantity }

@@ -5,7 +5,7 @@ import server/scenarios {
   move_clock, peer_address, power_loss, read_file, run_command, set_disk_fault, set_peer,
   set_peer_behavior, start_command, wait, write_file,
 }
-import ./fake_shops { Basket, Presence, Shops }
+import ./fake_shops { Basket, Fault, Presence, Shops }
 
 with scenarios, Peers = Shops.new()
 
@@ -971,5 +971,40 @@ test "the listings that are shown share just the units that missing ones don't h
 
     Peers.writes.clear()
     expect run_command("sync").exit_code == 0 and Peers.writes.is_empty()
+  })
+}
+
+const five_items: List<Text> = ["mug", "tea", "jug", "pot", "tray"]
+type FiveItems = Int where 0 <= it < 5
+
+test "whichever writes fail, and however, each other product gets its shares" (
+  faults: [(Store, FiveItems, Fault); 4],
+  counts_now: [Few; 5],
+) {
+  set_time_limit(120s)
+  with_ledger(() => {
+    write_file(
+      "catalog.json",
+      `{"items":["mug","tea","jug","pot","tray"],"ignored":["set","card"]}`,
+    )
+    for at, item in five_items {
+      // Some have to be lowered, and some raised.
+      for store in Store.all { Peers.list(store.name, item, 2) }
+      if at < 2 { Peers.deliver(item, 2 * counts_now[at]) }
+      succeed("receive {item} {2 * counts_now[at]}")
+    }
+
+    // Each listing that hangs takes up a round, and the last round is needed for the others.
+    var broken = Set<Text>()
+    for index, (store, at, fault) in faults {
+      if fault == :hung and index >= 2 { continue }
+      Peers.break_writes(store.name, five_items[at], fault)
+      broken.add(five_items[at])
+    }
+
+    expect run_command("sync").exit_code is 0 | 1
+    for at, item in five_items {
+      expect broken.has(item) or quantities(item) == [counts_now[at], counts_now[at]]
+    }
   })
 }
