@@ -550,18 +550,27 @@ test "a run gives up after waiting a minute for another" {
   })
 }
 
-test "a site that stops answering writes is waited for once a round, and the other is still served" {
+test "a site that stops answering writes is given up on in each round, and the other is served" {
   with_ledger(() => {
+    write_file("catalog.json", catalog_json.replace(`"tea"]`, `"tea","jug"]`))
+    Peers.list("north", "jug", 0)
+    succeed("receive jug 1")
     deliver("mug", 12)
     deliver("tea", 24)
     set_peer_behavior("north", Behavior { response: :stall, path: "/listings/" })
     since = checkpoint()
     outcome = run_command("sync")
     expect outcome.exit_code == 1 and outcome.stderr.contains("had stopped answering")
-    expect since.outgoing_calls("PUT /listings/tea").all(call => call.peer == "south")
+
+    // The rounds wait for one, two and three listings, and each is tried three times.
+    expect since.outgoing_calls("PUT /listings/mug").count(call => call.peer == "north") == 9
+    expect since.outgoing_calls("PUT /listings/tea").count(call => call.peer == "north") == 6
+    expect since.outgoing_calls("PUT /listings/jug").size == 3
+    expect since.outgoing_calls("PUT /listings/set").all(call => call.peer == "south")
     expect quantities("tea") == [0, 6] and outcome.stdout.contains("tea         0?      6")
 
     set_peer_behavior("north", Behavior { path: "/listings/" })
+    write_file("catalog.json", catalog_json.replace(`"card"`, `"card","jug"`))
     expect_recovery()
   })
 }
@@ -994,7 +1003,7 @@ test "whichever writes fail, and however, each other product gets its shares" (
       succeed("receive {item} {2 * counts_now[at]}")
     }
 
-    // Each listing that hangs takes up a round, and the last round is needed for the others.
+    // A sync gets past at most two listings that hang, as NOTES.md says.
     var broken = Set<Text>()
     for index, (store, at, fault) in faults {
       if fault == :hung and index >= 2 { continue }

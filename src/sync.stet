@@ -8,12 +8,16 @@ import ./intake
 import ./ledger { Ledger }
 import ./offers { Listing, all_kept }
 import ./shares { Demand, Share }
-import ./site { Site }
 import ./stock { OrderId }
 import ./storefront { Storefronts }
 
 // A busy listing can lose any number of races, so what's left after these is for the next run.
 const max_rounds = 3
+
+// How long a round may spend on a site's unanswered writes, since waiting at every listing could
+// take hours. The fault may be one listing's alone, so each round can outlast one more that hangs
+// for all three of its tries.
+fn patience_in(round: Int) -> Duration { 20s + 30s * round }
 
 // Why a listing isn't known to be at its share.
 pub type Problem = changed | unconfirmed(Text) | not_tried | waiting
@@ -33,12 +37,13 @@ pub Problem is Shown {
 pub data Outcome { books: Ledger, shares: List<Share>, problems: Map<Size, Problem> }
 
 pub fn run(stockroom: Folder, goods: Catalog, shops: Storefronts) -> Outcome {
-  var outcome = run_round(stockroom, goods, shops)
-  for _ in 1..max_rounds {
+  var outcome = run_round(stockroom, goods, shops, patience_in(0))
+  for round in 1..max_rounds {
     if outcome.problems.is_empty() { break }
 
     // Quantities may have changed by now, so they're reported even if a site can't be read again.
-    outcome = run_round(stockroom, goods, shops) catch Failure.unreadable(message) {
+    patience = patience_in(round)
+    outcome = run_round(stockroom, goods, shops, patience) catch Failure.unreadable(message) {
       Log.line("stockroom: {message}")
       break
     }
@@ -47,14 +52,14 @@ pub fn run(stockroom: Folder, goods: Catalog, shops: Storefronts) -> Outcome {
   outcome
 }
 
-fn run_round(stockroom: Folder, goods: Catalog, shops: Storefronts) -> Outcome {
+fn run_round(stockroom: Folder, goods: Catalog, shops: Storefronts, patience: Duration) -> Outcome {
   // Whatever is saved, as before a raise, has all that was saved before and all that the sites
   // showed.
   claim before Folder.save(_, saved) {
     last Folder.load(_) returned was and intake.is_caught_up(goods, was, saved)
   }
 
-  var books = stockroom.load(), writer = Writer { shops }
+  var books = stockroom.load(), writer = Writer { shops, patience_left: [patience; 2] }
   uncounted = intake.catch_up(goods, shops, edit books)
   stockroom.save(books)
   for order in uncounted { warn_of_cancellation(order) }
@@ -99,8 +104,8 @@ fn divide_by_sales(books: Ledger, since: Moment) -> List<Share> {
 // One round's writes.
 type Writer {
   shops: Storefronts,
+  patience_left: [Duration; 2],  // in the order of Site
   problems: Map<Size, Problem> = Map(),
-  silent: Set<Site> = Set(),  // Waiting for one of these at every listing could take hours.
 }
 
 fn Writer.withdraw_missing(edit self, edit listings: List<Listing>) {
@@ -146,12 +151,14 @@ fn Writer.raise(edit self, stockroom: Folder, edit books: Ledger, targets: [Quan
 fn Writer.write(edit self, at: Size, edit listing: Listing, quantity: Quantity) {
   claim listing.keeps(old listing) and identical(listing.parts, (old listing).parts)
 
-  if @silent.has(listing.site) {
+  site = Int(listing.site)
+  if @patience_left[site] <= 0s {
     _ = @problems.get_or_insert(at, :not_tried)
     return
   }
 
-  match @shops[Int(listing.site)].set_quantity(listing, quantity) {
+  started = Clock.monotonic()
+  match @shops[site].set_quantity(listing, quantity) {
     :confirmed(version) => {
       listing.confirm(version, quantity)
       _ = @problems.swap_remove(at)
@@ -160,7 +167,7 @@ fn Writer.write(edit self, at: Size, edit listing: Listing, quantity: Quantity) 
     :unconfirmed(reason) => @problems[at] = :unconfirmed(reason)
     :unanswered(reason) => {
       @problems[at] = :unconfirmed(reason)
-      @silent.add(listing.site)
+      @patience_left[site] -= Clock.monotonic() - started
     }
   }
 }
