@@ -575,6 +575,36 @@ test "a site that stops answering writes is given up on in each round, and the o
   })
 }
 
+// Both sites list 100 more items, and have one of each on offer that isn't in stock.
+fn with_many_to_withdraw(story: fn()) {
+  with_ledger(() => {
+    extras = List.filled_by(100, n => "extra{n}")
+    write_file(
+      "catalog.json",
+      catalog_json.replace(`"tea"]`, `"tea","` + extras.join(`","`) + `"]`),
+    )
+    for store in ["north", "south"] {
+      for sku in extras { Peers.list(store, sku, 1) }
+    }
+
+    story()
+  })
+}
+
+test "a site that asks for a wait at every write doesn't keep the stockroom locked" {
+  with_many_to_withdraw(() => {
+    set_peer_behavior("north", Behavior {
+      response: :status(429),
+      path: "/listings/",
+      headers: [("retry-after", "10")],
+    })
+
+    started = Clock.now()
+    expect start_command("sync").wait_for_exit(3h) == 1
+    expect Clock.now() - started < 4m
+  })
+}
+
 test "a listing whose writes get no answer doesn't stop the others on its site" {
   with_ledger(() => {
     deliver("mug", 12)
