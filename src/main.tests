@@ -1047,3 +1047,26 @@ test "whichever writes fail, and however, each other product gets its shares" (
     }
   })
 }
+
+type Seconds = Int where 0 <= it <= 12
+
+test "however slowly a site fails its writes, a sync ends in minutes and serves the other site" (
+  seconds: Seconds,
+  is_retry_after: Bool,
+) {
+  set_time_limit(120s)
+  with_many_to_withdraw(() => {
+    response: PeerResponse = each(:status(429), :status(500), :status(503), :drop)
+    var behavior = Behavior { response, path: "/listings/" }
+    if is_retry_after {
+      behavior.headers = [("retry-after", "{seconds}")]
+    } else {
+      behavior.delay = 1s * seconds
+    }
+
+    set_peer_behavior("north", behavior)
+    started = Clock.now()
+    expect start_command("sync").wait_for_exit(3h) == 1
+    expect Clock.now() - started < 5m and Peers.quantity("south", "extra99") == 0
+  })
+}
