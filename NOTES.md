@@ -45,9 +45,9 @@
   next sync.
 - A sync makes up to three rounds of reading and writing. Each call is tried up to three times, for
   10 s each.
-- A site gets no more writes in a round once its unanswered ones have taken 20 s, or 50 s in the
-  second round and 80 s in the third. A 502, 503 or 504 isn't an answer. So a sync gets past two
-  listings on a site that always hang, but not three.
+- A site gets no more writes in a round once those that got a 429, a 5xx or no response have taken
+  20 s, or 50 s in the second round and 80 s in the third. So a sync gets past two listings on a site
+  that always hang, but not three.
 - A raise that failed, even by a plain refusal, holds its units until the listing's version changes.
   Each later round tries to bring that about, by writing the quantity that's already there, or less.
 - A site is refused if its store's name isn't the one that `init` saw, if its events have a gap, or

@@ -560,7 +560,7 @@ test "a site that stops answering writes is given up on in each round, and the o
     set_peer_behavior("north", Behavior { response: :stall, path: "/listings/" })
     since = checkpoint()
     outcome = run_command("sync")
-    expect outcome.exit_code == 1 and outcome.stderr.contains("had stopped answering")
+    expect outcome.exit_code == 1 and outcome.stderr.contains("had stopped taking writes")
 
     // The rounds wait for one, two and three listings, and each is tried three times.
     expect since.outgoing_calls("PUT /listings/mug").count(call => call.peer == "north") == 9

@@ -104,8 +104,8 @@ pub fn Storefront.events(self, after: EventNumber, last: EventNumber) -> List<Ev
 pub type WriteResult =
   | confirmed(version: Int)
   | conflict           // the listing has changed, as it does in a sale
+  | unavailable(Text)  // no response, a 429 or a 5xx, which the next listing may well get too
   | unconfirmed(Text)  // any other response, or a call that can't be made
-  | unanswered(Text)
 
 data NewQuantity is Json { quantity: Quantity }
 data Written is Json { quantity: Quantity, version: Int }
@@ -139,9 +139,16 @@ pub fn Storefront.set_quantity(self, listing: Listing, quantity: Quantity) -> Wr
 
   // This is about one listing, such as one named "..", and doesn't mean that the site is down.
   if sent is :invalid(_) { return :unconfirmed(sent.describe()) }
-  :response(response) = sent else return :unanswered(sent.describe())
+  :response(response) = sent else return :unavailable(sent.describe())
   if response.status == 412 { return :conflict }
-  if response.status != 200 { return :unconfirmed("it responded with {response.status}") }
+  if response.status != 200 {
+    reason = "it responded with {response.status}"
+    return if response.status is 429 | 500..=599 {
+      :unavailable(reason)
+    } else {
+      :unconfirmed(reason)
+    }
+  }
 
   // A 200 alone could come from a proxy, or from a site that ignored the write.
   written = json.try_decode<Written>(response.lossy_text())

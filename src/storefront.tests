@@ -48,7 +48,9 @@ test "a write is confirmed only by its quantity at a later version" {
   expect lower(web.reply(202, `{"quantity":3,"version":9}`)) is :unconfirmed(_)
   expect lower(web.reply(200, "<html>")) is :unconfirmed(_)
   expect lower(web.reply(412)) == :conflict
-  expect lower(:timed_out) is :unanswered(_)
+  expect lower(web.reply(each(403, 404))) is :unconfirmed(_)
+  expect lower(web.reply(each(429, 500))) is :unavailable(_)
+  expect lower(:timed_out) is :unavailable(_)
 }
 
 test "a name that can't go in a URL isn't taken for a silent site" with Http = web.FakeHttp {} {

@@ -14,7 +14,7 @@ import ./storefront { Storefronts }
 // A busy listing can lose any number of races, so what's left after these is for the next run.
 const max_rounds = 3
 
-// How long a round may spend on a site's unanswered writes, since waiting at every listing could
+// How long a round may spend on a site that's unavailable, since waiting at every listing could
 // take hours. The fault may be one listing's alone, so each round can outlast one more that hangs
 // for all three of its tries.
 fn patience_in(round: Int) -> Duration { 20s + 30s * round }
@@ -27,7 +27,7 @@ pub Problem is Shown {
     match self {
       :changed => "it changed just before the write, as it does in a sale"
       :unconfirmed(reason) => "the write wasn't confirmed: {reason}"
-      :not_tried => "the site had stopped answering"
+      :not_tried => "the site had stopped taking writes"
       :waiting => "its units may still be on offer elsewhere"
     }
   }
@@ -165,7 +165,7 @@ fn Writer.write(edit self, at: Size, edit listing: Listing, quantity: Quantity) 
     }
     :conflict => @problems[at] = :changed
     :unconfirmed(reason) => @problems[at] = :unconfirmed(reason)
-    :unanswered(reason) => {
+    :unavailable(reason) => {
       @problems[at] = :unconfirmed(reason)
       @patience_left[site] -= Clock.monotonic() - started
     }
