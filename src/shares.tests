@@ -81,3 +81,16 @@ test "the shares match the slow method's, fit the stock, and leave nothing that 
   expect left.all((item, count) => count >= min(counts[item], 0))
   expect demands.all(each_demand => each_demand.parts.any((item, units) => left[item] < units))
 }
+
+// ## Large catalogs
+// A test has a time limit, which these would be far beyond if the work grew as the size squared.
+
+const many = 40_000
+
+// Each item runs out at a different point.
+fn many_counts() -> Map<Text, Int> { Map.of(List.filled_by(many, n => n), n => ("{n}", 2 * n)) }
+
+test "a large catalog of single items is divided quickly" {
+  demands = List.filled_by(2 * many, at => demand(0, [("{at / 2}", 1)]))
+  for at, share in divide(many_counts(), demands) { expect share.quantity == at / 2 }
+}
