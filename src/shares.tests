@@ -94,3 +94,27 @@ test "a large catalog of single items is divided quickly" {
   demands = List.filled_by(2 * many, at => demand(0, [("{at / 2}", 1)]))
   for at, share in divide(many_counts(), demands) { expect share.quantity == at / 2 }
 }
+
+type Linking = one_box | neighbors | scattered
+
+test "a large catalog is divided quickly and in full, however its bundles link its items" {
+  linking = each(Linking.all)
+  var counts = many_counts(), demands = List<Demand>()
+  counts["box"] = many * many / 4
+  for n in 0..many {
+    other = match linking {
+      :one_box => "box"
+      :neighbors => "{(n + 1) % many}"
+      :scattered => "{(n * 7919 + 1) % many}"
+    }
+
+    demands.push(demand(n % 3, [("{n}", 1)]))
+    demands.push(demand(n % 5, [("{n}", 2), (other, 1)]))
+  }
+
+  for at, share in divide(counts, demands) {
+    for item, units in demands[at].parts { counts[item] -= share.quantity * units }
+  }
+
+  expect counts.all((item, left) => left == 0 or (item == "box" and left > 0))
+}
