@@ -9,6 +9,8 @@ import ./ledger { Ledger }
 pub type Folder { path: Path, _lock: io.Lock }
 
 pub fn open(path: Path) -> Folder {
+  claim never uses files except [io.lock]
+
   lock = io.lock("{path}/", wait: 1m) catch e {
     if e.reason is :busy {
       fail Failure.local("another run is still using the stockroom")
@@ -52,6 +54,11 @@ pub fn Folder.load(self) -> Ledger {
 }
 
 pub fn Folder.create(self, ledger: Ledger) {
+  // It never replaces a ledger, which would lose the count and what's held.
+  claim never uses files except [io.save_new]
+  claim if succeeds { io.save_new returned _ }
+  claim before io.save_new(_, contents, _) { json.spells(contents, ledger) }
+
   io.save_new("{@path}/ledger.json", json.encode(ledger)) catch e {
     if e.reason is :exists {
       fail Failure.local("this stockroom already has a ledger.json")

@@ -17,7 +17,7 @@ pub spec fn is_caught_up(goods: Catalog, was: Ledger, now: Ledger) -> Bool {
   has_taken_in(goods, :a, was, now)
     and has_taken_in(goods, :b, was, now)
     and (every item: Text { now.stock.total(item) == was.stock.total(item) })
-    and every listing in now.listings { merge.has_its_parts(goods, listing) }
+    and every listing in now.listings { merge.has_its_parts(goods, was.listings, listing) }
 }
 
 spec fn has_taken_in(goods: Catalog, site: Site, was: Ledger, now: Ledger) -> Bool {
@@ -54,7 +54,7 @@ pub fn catch_up(goods: Catalog, shops: Storefronts, edit books: Ledger) -> List<
   for at, shop in shops {
     invariant identical(books.listings, (old books).listings)
     invariant every item: Text { books.stock.total(item) == (old books).stock.total(item) }
-    invariant every listing in listings { merge.has_its_parts(goods, listing) }
+    invariant every listing in listings { merge.has_its_parts(goods, books.listings, listing) }
     invariant every site: Site {
       if Int(site) < at {
         has_taken_in(goods, site, old books, Ledger { ..books, listings })

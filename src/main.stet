@@ -44,6 +44,7 @@ claim before Folder.create(_, first) {
         and first.feeds[Int(site)]
           == Feed { store: snapshot.store, last_event: snapshot.last_event }
         and merge.holds_shown(goods, site, snapshot.listings, first.listings)
+        and every listing in first.listings { merge.has_its_parts(goods, [], listing) }
     }
   }
 }
@@ -158,6 +159,19 @@ fn show(goods: Catalog, outcome: sync.Outcome) -> u8 {
 }
 
 fn run(options: Options) -> u8 {
+  // A count changes just as the command says, and a listing is forgotten only by name.
+  claim before adjust(_, _, item, change) {
+    match options.command {
+      :receive(named, count) => item == named and change == count
+      :write_off(named, count) => item == named and change == -count
+      else => false
+    }
+  }
+
+  claim before forget(_, store, product) {
+    options.command is :forget(at, named) and store == at and product == named
+  }
+
   stockroom = folder.open(options.dir?.path() else ".")
   goods = stockroom.read_catalog()
   match options.command {

@@ -23,9 +23,18 @@ pub spec fn holds_earlier(goods: Catalog, site: Site, earlier: [Listing], now: [
   }
 }
 
-// Whether a listing counts as the items that the catalog gives, if the catalog has it.
-pub spec fn has_its_parts(goods: Catalog, listing: Listing) -> Bool {
-  if goods.products.get(listing.sku) is some(parts) { identical(listing.parts, parts) }
+// Whether a listing counts as the items that the catalog gives, or else as those that it did
+// before.
+pub spec fn has_its_parts(goods: Catalog, earlier: [Listing], listing: Listing) -> Bool {
+  if goods.products.get(listing.sku) is some(parts) {
+    identical(listing.parts, parts)
+  } else {
+    any known in earlier {
+      known.site == listing.site
+        and known.sku == listing.sku
+        and identical(known.parts, listing.parts)
+    }
+  }
 }
 
 spec fn is_as_shown(listing: Listing, shown: [Listed]) -> Bool {
@@ -58,7 +67,9 @@ pub fn listings(
   claim if succeeds { holds_shown(goods, site, snapshot.listings, result) }
   claim if succeeds { holds_earlier(goods, site, earlier, result) }
   claim if succeeds {
-    every listing in result { listing.site == site and has_its_parts(goods, listing) }
+    every listing in result {
+      listing.site == site and has_its_parts(goods, earlier, listing)
+    }
   }
 
   // A later version frees units, so none is made up.
@@ -73,7 +84,7 @@ pub fn listings(
     invariant every sku, listing in current {
       listing.sku == sku
         and listing.site == site
-        and has_its_parts(goods, listing)
+        and has_its_parts(goods, earlier, listing)
         and (is_as_shown(listing, snapshot.listings) or is_as_before(listing, earlier))
     }
 
@@ -113,7 +124,7 @@ fn as_shown(goods: Catalog, site: Site, snapshot: Snapshot) -> Map<Text, Listing
     every sku, listing in result {
       listing.sku == sku
         and listing.site == site
-        and has_its_parts(goods, listing)
+        and has_its_parts(goods, [], listing)
         and is_as_shown(listing, snapshot.listings)
     }
   }
