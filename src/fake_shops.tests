@@ -24,6 +24,7 @@ data Offer {
   version: Int = 1,
   presence: Presence = :shown,
   fault: Fault? = none,
+  refuses_next_write: Bool = false,
 }
 
 data Store { offers: Map<Text, Offer>, events: List<Text> = [] }
@@ -91,6 +92,10 @@ fn Shops.put(edit self, name: Str, sku: Str, request: PeerRequest) -> FakeRespon
   was = @stores[name].offers[sku]
   tag = request.header("if-match") else panic("a write has to be conditional")
   if was.fault is some(fault) { return fault.response() }
+  if replace(edit @stores[name].offers[sku].refuses_next_write, false) {
+    return Fault.refused.response()
+  }
+
   if was.presence == :removed { return FakeResponse { status: 404 } }
   if tag != "\"{was.version}\"" { return FakeResponse { status: 412 } }
 
@@ -157,6 +162,10 @@ pub fn Shops.set_presence(edit self, name: Str, sku: Str, presence: Presence) {
 
 pub fn Shops.break_writes(edit self, name: Str, sku: Str, fault: Fault) {
   @stores[name].offers[sku].fault = fault
+}
+
+pub fn Shops.refuse_next_write(edit self, name: Str, sku: Str) {
+  @stores[name].offers[sku].refuses_next_write = true
 }
 
 pub fn Shops.quantity(self, name: Str, sku: Str) -> Int { @stores[name].offers[sku].quantity }

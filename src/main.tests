@@ -524,6 +524,21 @@ test "a raise that may still arrive keeps its units from the other site, run aft
   })
 }
 
+test "a confirmed raise settles a listing, though calling off its last raise has just failed" {
+  with_move_due(() => {
+    set_peer_behavior("south", Behavior { response: :status(403), path: "/listings/mug" })
+    expect run_command("sync").exit_code == 1
+
+    set_peer_behavior("south", Behavior { path: "/listings/mug" })
+    Peers.refuse_next_write("south", "mug")
+    deliver("mug", 8)
+    since = checkpoint()
+    succeed("sync")
+    expect quantities("mug") == [4, 20]
+    expect since.outgoing_calls("GET /listings").size == 2
+  })
+}
+
 test "a raise is remembered even if its run is killed while it's on its way" {
   with_move_due(() => {
     set_peer_behavior("south", Behavior { response: :slow(10m), path: "/listings/mug" })
@@ -652,6 +667,14 @@ test "whatever fails in a sync, the next one doesn't oversell or miscount" {
     })
 
     expect_recovery()
+  })
+}
+
+test "two syncs at once count an order once, and move the stock once" {
+  with_move_due(() => {
+    outcomes = simulate(only: [], () => tasks.map_index(2, _ => run_command("sync")))
+    expect outcomes.all(outcome => outcome.exit_code == 0)
+    expect Peers.writes == ["north mug 3", "south mug 13"] and counts() == [16, 0]
   })
 }
 
