@@ -216,6 +216,7 @@ test "an order from before init isn't counted, and the user is told if it's canc
     Peers.announce_cancellation("north", "early")
     outcome = run_command("sync")
     expect outcome.exit_code == 0 and outcome.stderr.contains("canceled order early from before")
+    expect outcome.stderr.contains("not while that site is missing a listing")
     succeed("sync")
     expect counts() == [0, 0]
   })

@@ -78,9 +78,11 @@ fn run_round(stockroom: Folder, goods: Catalog, shops: Storefronts, patience: Du
   Outcome { books, shares: division, problems: writer.problems }
 }
 
+// The order's lines aren't known, so nothing is held if the site puts them back on a missing
+// listing.
 fn warn_of_cancellation(order: OrderId) {
   Log.line(
-    "stockroom: site {order.site.label} canceled order {order.id} from before `init`. Use `receive` if its goods are in stock."
+    "stockroom: site {order.site.label} canceled order {order.id} from before `init`. Use `receive` if its goods are in stock, but not while that site is missing a listing for them."
   )
 }
 
