@@ -4,13 +4,26 @@
 - **Is a listing that a site stops showing withdrawn?** The command can't tell one that was deleted
   from one that will come back with its old quantity, so it holds the units, which puts rule 3 ahead
   of rule 5. Deleting a listing that has units on offer therefore takes a `forget` as well.
+- **Should units that no reading has shown be allowed for?** Nothing is held for a listing that was
+  already missing at `init`, for a change made by hand just before one went missing, or for an order
+  from before `init` that's canceled onto a missing one. So rule 1 can be broken when it comes back.
+  The alternative is to raise none of a product's items while either site leaves it out.
+- **If a site won't lower a listing, should the others give way?** They keep to their own shares, and
+  what's free goes out in the catalog's order. So after a loss, offers can exceed the stock until
+  that site takes the write. The alternative is to divide again without it, as for a missing listing.
+- **May a product that's deleted and listed again start its versions afresh?** That looks like a
+  stale reading, so it stops every sync. The way out is to hide the listing, `sync`, `forget` it, and
+  show it again. The alternative is to let `forget` drop a listing that isn't missing.
+- **May an ignored product have any quantity?** One that's negative or above 1,000,000,000, as a gift
+  card's might be, makes its site unreadable. The alternative is not to check those.
 - **What API do the storefronts have?** SPEC.md names none, so README.md defines a small one. A real
   site needs an adapter, or changes to src/storefront.stet.
 - **Where does the stock count come from?** SPEC.md doesn't say. The shop enters deliveries and
   losses by hand, and orders that were placed before the stockroom was set up aren't counted.
 - **What are "recent" sales?** Those of the last 14 days, unless the catalog gives another number.
-- **Which items "limit" a bundle?** Those that ran out first for it while the stock was divided. That
-  needn't be the item with the smallest count, since other products have a share of each item too.
+- **Which items "limit" a bundle?** Those that were short at the first turn that it couldn't take
+  in the division. That needn't be the item with the smallest count, since other products have a
+  share of each item too.
 
 ## Rules that must always hold
 1. No quantity is raised so that the units on offer, counting those inside bundles, exceed the stock.

@@ -49,6 +49,7 @@ raises, and those that missing listings hold in case they come back.
 | 1 | Some listings aren't at their share yet. Standard error says why, and the next sync tries again |
 | 2 | A problem with the command line, a setting or a file, or another run kept the folder for a minute |
 | 3 | A site couldn't be read, or has a product that the catalog lacks. Nothing was changed |
+| 101, 141 | The output couldn't be written, or its pipe was closed. The work may still have been done |
 
 It's safe to interrupt `sync` and run it again. If `receive` or `write-off` fails, look at `counts`
 before you repeat it.
@@ -83,30 +84,36 @@ The proofs run from what the sites answered and what ledger.json held, to what's
   where the last one left off up to the point at which the listings were read, with none skipped. An
   order takes the units of all its lines, as the catalog gives them, and a repeat takes nothing. A
   cancellation gives back just those units, once. Nothing else in a sync changes a count.
-- **What's held stays held.** Every ledger that `sync` saves counts all that the sites showed, and all
-  that the last one held, including unconfirmed raises and listings that have gone missing. A listing
-  gives up units only when its site shows a later version of it, or confirms a write with a 200 that
-  has that quantity at a later version. The exceptions are the shop's own: `forget`, and a product
-  that the catalog ignores.
+- **What's held stays held.** Every ledger that `init` or `sync` saves counts all that the sites
+  showed in that reading, and all that the last one held, including unconfirmed raises and listings
+  that have gone missing. A listing gives up units only when its site shows a later version of it, or
+  confirms a write with a 200 that has that quantity at a later version. The exceptions are the
+  shop's own: `forget`, a product that the catalog ignores, and a bundle whose contents it changes.
 - **Writes are conditional.** Each one has an `If-Match` with the listing's version in the ledger, and
   goes through the client for that listing's site. The program sends nothing else but GETs.
 - **Units aren't held back without cause.** The step that sets units aside for raises gives each
   listing its share, unless one of its items has too few units free.
-- `receive` and `write-off` change one item's count by the amount that they're given, and nothing else
-  in the ledger. `forget` removes only the listing that it names, and only if that's missing.
+- `init` starts counting at the event at which it read each site's listings, and never replaces a
+  ledger.
+- `receive` adds the amount that it's given to one item's count, and `write-off` takes it away. They
+  change nothing else in the ledger. `forget` removes only the listing that it names, and only if
+  that's missing.
 
 ## What's only tested
 - That the right URL and file are used, with the right token, and that the catalog and the command
   line are read as they're meant.
 - That a product which the catalog lacks stops the sync, as does a listing whose version has gone back.
 - How much a missing listing holds for cancellations that the site may have put back on it.
-- Where `init` starts counting, and the lock that keeps two runs apart.
-- That a sync goes on to save and write at all, the division by recent sales (against a slow model),
-  the report and the exit codes.
+- That `init` starts with no stock, and the lock that keeps two runs apart.
+- That a listing whose writes fail doesn't hold up the others, and that a sync gives up on a failing
+  site within minutes.
+- That a sync goes on to save and write at all, the division by recent sales (against a slow model)
+  of what missing listings don't hold, the report and the exit codes.
 - The whole command, against fake storefronts that check each raise against the real stock, with
   orders of several lines, shoppers between calls, listings that go missing, late and lost writes,
   crashes, power losses and runs at the same time.
-- Its size: a sync of 2,500 products after 100,000 orders takes about 3 seconds on loopback.
+- Its size: a sync of 2,500 products after 100,000 orders takes about 3 seconds on loopback. The
+  division alone is also tested with 80,000 listings.
 
 Nothing checks that a real site keeps to the API above, and rejects a write to an old version. The
 ranges of numbers from outside are checked as they're read, and other arithmetic as it runs.
