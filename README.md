@@ -112,7 +112,7 @@ The proofs run from what the sites answered and what ledger.json held, to what's
 - The whole command, against fake storefronts that check each raise against the real stock, with
   orders of several lines, shoppers between calls, listings that go missing, late and lost writes,
   crashes, power losses and runs at the same time.
-- Its size: a sync of 2,500 products after 100,000 orders takes about 3 seconds on loopback. The
+- Its size: a sync of 2,500 products after 100,000 orders takes about 2 seconds on loopback. The
   division alone is also tested with 80,000 listings.
 
 Nothing checks that a real site keeps to the API above, and rejects a write to an old version. The
