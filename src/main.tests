@@ -926,6 +926,117 @@ test "forget and a delivery at once are both kept" {
   })
 }
 
+// ## Listings that can't be lowered
+
+// Each site has 10 of the 20 mugs.
+fn with_mug_shop(story: fn()) {
+  with_ledger(() => {
+    write_file("catalog.json", `{"items":["mug"],"ignored":["tea","set","card"]}`)
+    deliver("mug", 20)
+    succeed("sync")
+    Peers.writes.clear()
+    story()
+  })
+}
+
+// The shop in README.md. Each site has 13 mugs, 2 teas and 2 sets.
+fn with_gift_shop(story: fn()) {
+  with_ledger(() => {
+    deliver("mug", 30)
+    deliver("tea", 12)
+    succeed("sync")
+    Peers.writes.clear()
+    story()
+  })
+}
+
+fn refused_write(sku: Str, store: Str, share: Int) -> Text {
+  reason = "the write wasn't confirmed: it responded with 403"
+  "stockroom: {sku} at {store} should be {share}, but {reason}\n"
+}
+
+test "after a loss, the other site gives way to a listing that can't be lowered" {
+  with_mug_shop(() => {
+    lose("mug", 10)
+    answer_writes("south", :status(403))
+    stdout = """
+      Product  north  south  Limited by
+      mug          0    10?
+
+      Item  In stock  On offer
+      mug         10        10
+
+      """
+    stderr = refused_write("mug", "south", 5)
+    expect run_command("sync") == CommandResult { exit_code: 1, stdout, stderr }
+
+    answer_writes("south", :ok)
+    Peers.writes.clear()
+    succeed("sync")
+    expect Peers.writes == ["south mug 5", "north mug 5"]
+  })
+}
+
+test "each sync tries a stuck listing again, and leaves alone the one that gave way" {
+  with_mug_shop(() => {
+    lose("mug", 6)
+    answer_writes("south", each(:status(503), :status(412), :stall))
+    first = run_command("sync")
+    expect first.exit_code == 1 and quantities("mug") == [4, 10]
+    expect first.stdout.contains("4    10?") and first.stdout.ends_with("14        14\n")
+
+    since = checkpoint()
+    expect run_command("sync") == first
+    writes = since.outgoing_calls("PUT /listings/mug")
+    expect not writes.is_empty() and writes.all(call => call.peer == "south")
+  })
+}
+
+test "what a stuck bundle doesn't hold is divided among the other listings" {
+  with_gift_shop(() => {
+    lose("tea", 8)
+    Peers.break_writes("south", "set", :refused)
+    stdout = """
+      Product  north  south  Limited by
+      mug         14     14
+      tea          0      0
+      set          0     2?  tea
+
+      Item  In stock  On offer
+      mug         30        30
+      tea          4         4
+
+      """
+    expected = CommandResult { exit_code: 1, stdout, stderr: refused_write("set", "south", 0) }
+    expect run_command("sync") == expected
+
+    Peers.writes.clear()
+    expect run_command("sync") == expected and Peers.writes.is_empty()
+  })
+}
+
+test "if stuck listings hold more than the stock, no other offers any" {
+  with_gift_shop(() => {
+    lose("tea", 8)
+    answer_writes("south", :status(403))
+    outcome = run_command("sync")
+    expect outcome.exit_code == 1 and outcome.stdout.ends_with("tea          4         6\n")
+    expect quantities("tea") == [0, 2] and quantities("set") == [0, 2]
+  })
+}
+
+test "a listing that can't be lowered to its new share is stuck too" {
+  with_gift_shop(() => {
+    // North's 2 teas are its share of 8, but not of the 4 that south's sets leave.
+    lose("tea", 4)
+    Peers.break_writes("south", "set", :refused)
+    Peers.break_writes("north", "tea", :refused)
+    expect run_command("sync").stderr
+      == refused_write("tea", "north", 1) + refused_write("set", "south", 1)
+    expect quantities("tea") == [2, 2] and quantities("set") == [0, 2]
+  })
+}
+
 // ## Generated days
 
 type Store = north | south
