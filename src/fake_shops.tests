@@ -8,10 +8,11 @@ import server/scenarios { FakeResponse, PeerRequest, Peers }
 pub type Presence = shown | omitted | removed
 
 // The ways in which a listing's writes can fail every time.
-pub type Fault = refused | broken | bad_gateway | unavailable | hung_up | hung
+pub type Fault = refused | outrun | broken | bad_gateway | unavailable | hung_up | hung
 
 table Fault.response(self) -> FakeResponse {
   :refused     => FakeResponse { status: 403 }
+  :outrun      => FakeResponse { status: 412 }
   :broken      => FakeResponse { status: 500 }
   :bad_gateway => FakeResponse { status: 502 }
   :unavailable => FakeResponse { status: 503 }
@@ -170,20 +171,22 @@ pub fn Shops.refuse_next_write(edit self, name: Str, sku: Str) {
 
 pub fn Shops.quantity(self, name: Str, sku: Str) -> Int { @stores[name].offers[sku].quantity }
 
-pub fn Shops.on_offer(self, item: Str) -> Int {
+fn Shops.units_on(self, item: Str, is_counted: fn(Offer) -> Bool) -> Int {
   @stores.values().sum(store => {
-    store.offers.map((sku, offer) => offer.quantity * units_in(sku, item)).sum()
+    store.offers
+      .map((sku, offer) => if is_counted(offer) { offer.quantity * units_in(sku, item) } else { 0 })
+      .sum()
   })
 }
 
+pub fn Shops.on_offer(self, item: Str) -> Int { @units_on(item, _ => true) }
+
 pub fn Shops.on_missing_listings(self, item: Str) -> Int {
-  @stores.values().sum(store => {
-    store.offers
-      .map((sku, offer) => {
-        if offer.presence == :shown { 0 } else { offer.quantity * units_in(sku, item) }
-      })
-      .sum()
-  })
+  @units_on(item, offer => offer.presence != :shown)
+}
+
+pub fn Shops.on_writable_listings(self, item: Str) -> Int {
+  @units_on(item, offer => offer.presence != :removed and offer.fault is none)
 }
 
 pub fn Shops.unsold(self, item: Str) -> Int { @shelf[item] }

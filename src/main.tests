@@ -1148,6 +1148,55 @@ test "the listings that are shown share just the units that missing ones don't h
   })
 }
 
+type Lost = Int where 0 <= it <= 20
+
+test "whichever listings can't be written, the others share just what's left, and stay there" (
+  stock: (Stocked, Stocked),
+  sales: [(Store, Line); 2],
+  lost: (Lost, Lost),
+  faults: [(Store, Sku, Fault); 4],
+  missing: (Store, Sku, Presence),
+) {
+  set_time_limit(120s)
+  with_ledger(() => {
+    deliver("mug", stock.0)
+    deliver("tea", stock.1)
+    succeed("sync")
+    for (store, (sku, quantity)) in sales { buy(store.name, sku.name, quantity) }
+    if lost.0 > 0 { lose("mug", lost.0) }
+    if lost.1 > 0 { lose("tea", lost.1) }
+    Peers.set_presence(missing.0.name, missing.1.name, missing.2)
+
+    // A sync gets past at most two listings that hang, as NOTES.md says.
+    for index, (store, sku, fault) in faults {
+      if fault != :hung or index < 2 { Peers.break_writes(store.name, sku.name, fault) }
+    }
+
+    outcome = run_command("sync")
+    for item in ["mug", "tea"] {
+      expect Peers.on_offer(item) <= Peers.unsold(item) or Peers.on_writable_listings(item) == 0
+    }
+
+    Peers.writes.clear()
+    expect run_command("sync") == outcome and Peers.writes.is_empty()
+
+    // Only a listing that can't be written draws a warning, and it counts as a missing one does.
+    var exit_code = 0
+    for store in Store.all {
+      for sku in Sku.all {
+        if not outcome.stderr.contains("{sku.name} at {store.name}") { continue }
+        expect missing == (store, sku, :removed)
+          or faults.any(fault => fault.0 == store and fault.1 == sku)
+        Peers.set_presence(store.name, sku.name, :removed)
+        exit_code = 1
+      }
+    }
+
+    expect outcome.exit_code == exit_code
+    expect run_command("sync").exit_code == exit_code and Peers.writes.is_empty()
+  })
+}
+
 const five_items: List<Text> = ["mug", "tea", "jug", "pot", "tray"]
 type FiveItems = Int where 0 <= it < 5
 
