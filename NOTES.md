@@ -8,9 +8,6 @@
   already missing at `init`, for a change made by hand just before one went missing, or for an order
   from before `init` that's canceled onto a missing one. So rule 1 can be broken when it comes back.
   The alternative is to raise none of a product's items while either site leaves it out.
-- **If a site won't lower a listing, should the others give way?** They keep to their own shares, and
-  what's free goes out in the catalog's order. So after a loss, offers can exceed the stock until
-  that site takes the write. The alternative is to divide again without it, as for a missing listing.
 - **May a product that's deleted and listed again start its versions afresh?** That looks like a
   stale reading, so it stops every sync. The way out is to hide the listing, `sync`, `forget` it, and
   show it again. The alternative is to let `forget` drop a listing that isn't missing.
@@ -29,9 +26,11 @@
 1. No quantity is raised so that the units on offer, counting those inside bundles, exceed the stock.
 2. Each order reduces the stock exactly once, and its cancellation gives back just what it took, once.
 3. Units whose withdrawal is unconfirmed aren't offered elsewhere. Nor are those of a raise that may
-   still arrive, even after a crash, or those of a listing that has gone missing.
+   still arrive, even after a crash, or those of a listing that's stuck or has gone missing.
 4. A write never overwrites a sale that slipped in.
 5. Once the sites answer, all that can be sold is on offer, divided according to recent sales.
+6. A sync that reads both sites ends with more of an item on offer than in stock only if all of those
+   units are on stuck or missing listings.
 
 ## Other rules
 - A listing's weight is its recent sales on its own site, plus one. Units go out one at a time by the
@@ -50,6 +49,10 @@
   nothing it draws no warning, and may come back at any version.
 - What missing listings hold comes off the stock before it's divided, so others may be lowered for
   it. A sale from a missing listing doesn't reduce what it holds.
+- Each round finds afresh which listings are stuck. A lowering that gets a 412 counts, and so does one
+  that isn't tried because its site has been given up on. So others may give way in one round, and get
+  their units back in the next.
+- A stuck listing's warning gives the share that it couldn't be lowered to.
 - A product that's added to `ignored` holds nothing from then on, and its listings are left alone.
 - A quantity that was changed by hand on a site is put back to its share at the next sync.
 - A count can go below zero, by a loss or an oversold order. The item is then withdrawn, and each

@@ -43,6 +43,11 @@ A `?` marks a quantity whose last write wasn't confirmed, or whose listing has g
 product that a site doesn't list. "On offer" includes the units inside bundles, those of unconfirmed
 raises, and those that missing listings hold in case they come back.
 
+A listing is *stuck* if it holds more than its share, as a quantity or an unconfirmed raise, and the
+sync can't get its lowering confirmed. What it holds comes off the stock, and the same sync divides the
+rest among the other listings. One that can't be lowered to its new share is stuck too. Each sync tries
+the stuck listings first, and if nothing has changed, rewrites none of those that gave way.
+
 | Exit code | Meaning |
 |-|-|
 | 0 | Done |

@@ -186,7 +186,7 @@ pub fn Shops.on_missing_listings(self, item: Str) -> Int {
 }
 
 pub fn Shops.on_writable_listings(self, item: Str) -> Int {
-  @units_on(item, offer => offer.presence != :removed and offer.fault is none)
+  @units_on(item, offer => offer.presence == :shown and offer.fault is none)
 }
 
 pub fn Shops.unsold(self, item: Str) -> Int { @shelf[item] }

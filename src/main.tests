@@ -481,7 +481,6 @@ test "the report marks what's in doubt, and says what was left undone" {
       """
     stderr = """
       stockroom: mug at north should be 3, but the write wasn't confirmed: it responded with 403
-      stockroom: mug at south should be 13, but its units may still be on offer elsewhere
       stockroom: the stock of tea is 2 short of what has been ordered
 
       """
@@ -950,6 +949,13 @@ fn with_gift_shop(story: fn()) {
   })
 }
 
+// Leaves out the HTTP client's own log, whose lines depend on how the retries were timed.
+fn sync_without_client_log() -> CommandResult {
+  outcome = run_command("sync")
+  lines = outcome.stderr.lines().filter(line => not line.starts_with("client: "))
+  CommandResult { ..outcome, stderr: lines.join("\n") }
+}
+
 fn refused_write(sku: Str, store: Str, share: Int) -> Text {
   reason = "the write wasn't confirmed: it responded with 403"
   "stockroom: {sku} at {store} should be {share}, but {reason}\n"
@@ -981,12 +987,12 @@ test "each sync tries a stuck listing again, and leaves alone the one that gave 
   with_mug_shop(() => {
     lose("mug", 6)
     answer_writes("south", each(:status(503), :status(412), :stall))
-    first = run_command("sync")
+    first = sync_without_client_log()
     expect first.exit_code == 1 and quantities("mug") == [4, 10]
     expect first.stdout.contains("4    10?") and first.stdout.ends_with("14        14\n")
 
     since = checkpoint()
-    expect run_command("sync") == first
+    expect sync_without_client_log() == first
     writes = since.outgoing_calls("PUT /listings/mug")
     expect not writes.is_empty() and writes.all(call => call.peer == "south")
   })
@@ -1034,6 +1040,28 @@ test "a listing that can't be lowered to its new share is stuck too" {
     expect run_command("sync").stderr
       == refused_write("tea", "north", 1) + refused_write("set", "south", 1)
     expect quantities("tea") == [2, 2] and quantities("set") == [0, 2]
+  })
+}
+
+test "a listing is stuck by a raise that can't be called off" {
+  with_mug_shop(() => {
+    answer_writes("south", :status(403))
+    deliver("mug", 10)
+    expect run_command("sync").exit_code == 1 and quantities("mug") == [15, 10]
+
+    lose("mug", 10)
+    expect run_command("sync").stderr == refused_write("mug", "south", 10)
+    expect quantities("mug") == [5, 10]
+  })
+}
+
+test "a bundle that's stuck on one site is limited by what ran out for the other" {
+  with_gift_shop(() => {
+    // At first only mugs are short for a set, but south's sets also hold all of the tea.
+    lose("mug", 28)
+    lose("tea", 8)
+    Peers.break_writes("south", "set", :refused)
+    expect run_command("sync").stdout.contains("0     2?  mug, tea\n")
   })
 }
 
@@ -1165,28 +1193,32 @@ test "whichever listings can't be written, the others share just what's left, an
     for (store, (sku, quantity)) in sales { buy(store.name, sku.name, quantity) }
     if lost.0 > 0 { lose("mug", lost.0) }
     if lost.1 > 0 { lose("tea", lost.1) }
+
+    // A sale takes a missing listing to a version that can't be read.
     Peers.set_presence(missing.0.name, missing.1.name, missing.2)
+    was_sold = sales.any(((store, (sku, _))) => missing == (store, sku, :omitted))
+    var unwritable = faults.map(((store, sku, _)) => (store, sku))
+    if missing.2 == :removed or was_sold { unwritable.push((missing.0, missing.1)) }
 
     // A sync gets past at most two listings that hang, as NOTES.md says.
     for index, (store, sku, fault) in faults {
       if fault != :hung or index < 2 { Peers.break_writes(store.name, sku.name, fault) }
     }
 
-    outcome = run_command("sync")
+    outcome = sync_without_client_log()
     for item in ["mug", "tea"] {
       expect Peers.on_offer(item) <= Peers.unsold(item) or Peers.on_writable_listings(item) == 0
     }
 
     Peers.writes.clear()
-    expect run_command("sync") == outcome and Peers.writes.is_empty()
+    expect sync_without_client_log() == outcome and Peers.writes.is_empty()
 
     // Only a listing that can't be written draws a warning, and it counts as a missing one does.
     var exit_code = 0
     for store in Store.all {
       for sku in Sku.all {
         if not outcome.stderr.contains("{sku.name} at {store.name}") { continue }
-        expect missing == (store, sku, :removed)
-          or faults.any(fault => fault.0 == store and fault.1 == sku)
+        expect unwritable.has((store, sku))
         Peers.set_presence(store.name, sku.name, :removed)
         exit_code = 1
       }

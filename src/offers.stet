@@ -19,6 +19,8 @@ pub type Listing {
   pub readonly ceiling: Quantity,
   // The site has stopped listing it. That withdraws nothing, since it may come back as it was.
   pub readonly is_missing: Bool = false,
+  // At the last division it held more than its share, and its lowering wasn't confirmed.
+  pub is_stuck: Bool = false,
 } where quantity <= ceiling
 
 pub Listing is Json
@@ -32,6 +34,9 @@ pub fn Listing.new(
 ) -> Listing {
   Listing { site, sku, parts, version, quantity, ceiling: quantity }
 }
+
+// Whether what it holds comes off the stock before that's divided among the others.
+pub fn Listing.is_out_of_reach(self) -> Bool { @is_missing or @is_stuck }
 
 // Whether this is the same listing, and still holds as much unless the site has moved it on.
 pub spec fn Listing.holds(self, site: Site, sku: Text, version: Int, quantity: Int) -> Bool {
@@ -69,10 +74,11 @@ pub fn Listing.follow(edit self, earlier: Listing) {
     @ceiling == old @ceiling
   }
 
-  claim identical(self, Listing { ..old self, ceiling: @ceiling })
+  claim identical(self, Listing { ..old self, ceiling: @ceiling, is_stuck: @is_stuck })
 
   if @version < earlier.version { fail OutOfDate { sku: @sku } }
   if @version == earlier.version { @ceiling = max(@ceiling, earlier.ceiling) }
+  @is_stuck = earlier.is_stuck
 }
 
 // What's known of a listing that a reading has left out. `returned` is how many of it have been

@@ -44,13 +44,13 @@ fn quantity(outcome: Outcome, position: Size?) -> Text {
 }
 
 // The shorter list is from the listing that dropped out first, before other items had run out too.
+// A stuck listing's is from a division that has since been redone.
 fn limits(outcome: Outcome, positions: [Size?]) -> Text {
-  listed = positions
-    .filter_map(position => position)
-    .filter(at => not outcome.books.listings[at].is_missing)
-  lists = listed.map(at => outcome.shares[at].limited_by)
-  shortest = lists.min_by(list => list.size) else return "(not listed)"
-  shortest.join(", ")
+  listings = outcome.books.listings
+  listed = positions.filter_map(position => position).filter(at => not listings[at].is_missing)
+  first = listed.min_by(at => (listings[at].is_stuck, outcome.shares[at].limited_by.size))
+    else return "(not listed)"
+  outcome.shares[first].limited_by.join(", ")
 }
 
 fn items(goods: Catalog, outcome: Outcome) -> Text {

@@ -1,6 +1,6 @@
 // The sync command. Each round reads the sites, withdraws the listings that have gone missing, and
-// divides the stock. It lowers the listings that have more than their share, and then raises the
-// others.
+// divides the stock. It lowers the listings that have more than their share, dividing again without
+// any that are stuck, and then raises the others.
 import ./catalog { Catalog, Quantity }
 import ./failure { Failure }
 import ./folder { Folder }
@@ -8,6 +8,7 @@ import ./intake
 import ./ledger { Ledger }
 import ./offers { Listing, all_kept }
 import ./shares { Demand, Share }
+import ./site { Site }
 import ./stock { OrderId }
 import ./storefront { Storefronts }
 
@@ -20,7 +21,7 @@ const max_rounds = 3
 fn patience_in(round: Int) -> Duration { 20s + 30s * round }
 
 // Why a listing isn't known to be at its share.
-pub type Problem = changed | unconfirmed(Text) | not_tried | waiting
+pub type Problem = changed | unconfirmed(Text) | not_tried
 
 pub Problem is Shown {
   fn text(self) -> Text {
@@ -28,7 +29,6 @@ pub Problem is Shown {
       :changed => "it changed just before the write, as it does in a sale"
       :unconfirmed(reason) => "the write wasn't confirmed: {reason}"
       :not_tried => "the site had stopped taking writes"
-      :waiting => "its units may still be on offer elsewhere"
     }
   }
 }
@@ -65,15 +65,12 @@ fn run_round(stockroom: Folder, goods: Catalog, shops: Storefronts, patience: Du
   for order in uncounted { warn_of_cancellation(order) }
 
   writer.withdraw_missing(edit books.listings)
-  division = divide_by_sales(books, Clock.now() - goods.recent)
+  sales = books.stock.sales_since(Clock.now() - goods.recent)
+  division = writer.lower(books.stock.counts, sales, edit books.listings)
   targets = division.map(share => share.quantity)
-  writer.lower(edit books.listings, targets)
+  writer.call_off_raises(edit books.listings, targets)
   writer.raise(stockroom, edit books, targets)
   stockroom.save(books)
-
-  for at, listing in books.listings {
-    if listing.quantity < targets[at] { _ = writer.problems.get_or_insert(at, :waiting) }
-  }
 
   Outcome { books, shares: division, problems: writer.problems }
 }
@@ -86,21 +83,27 @@ fn warn_of_cancellation(order: OrderId) {
   )
 }
 
-// Returns a share for each listing. A missing one has none, and what it still holds isn't divided.
-fn divide_by_sales(books: Ledger, since: Moment) -> List<Share> {
-  units =
-    offers.free_units(books.stock.counts, books.listings.filter(listing => listing.is_missing))
-  sales = books.stock.sales_since(since)
-  listed =
-    List.filled_by(books.listings.size, at => at).filter(at => not books.listings[at].is_missing)
-  demands = listed.map(at => {
-    listing = books.listings[at]
+type Sales = Map<(Site, Text), Int>
+
+fn within_reach(listings: [Listing]) -> List<Size> {
+  List.filled_by(listings.size, at => Size(at)).filter(at => not listings[at].is_out_of_reach())
+}
+
+// Divides what missing and stuck listings don't hold among the others, and sets only their shares.
+fn divide_by_sales(
+  counts: Map<Text, Int>,
+  sales: Sales,
+  listings: [Listing],
+  edit division: [Share],
+) {
+  units = offers.free_units(counts, listings.filter(listing => listing.is_out_of_reach()))
+  sharing = within_reach(listings)
+  demands = sharing.map(at => {
+    listing = listings[at]
     Demand { parts: listing.parts, recent_sales: sales.get((listing.site, listing.sku)) else 0 }
   })
 
-  var division = List.filled(books.listings.size, Share {})
-  for index, share in shares.divide(units, demands) { division[listed[index]] = share }
-  division
+  for index, share in shares.divide(units, demands) { division[sharing[index]] = share }
 }
 
 // One round's writes.
@@ -118,13 +121,52 @@ fn Writer.withdraw_missing(edit self, edit listings: List<Listing>) {
   }
 }
 
-fn Writer.lower(edit self, edit listings: List<Listing>, targets: [Quantity]) {
+// Lowers each listing to its share, and returns the shares. A missing listing has none, and a stuck
+// one keeps the share that it couldn't be lowered to.
+fn Writer.lower(
+  edit self,
+  counts: Map<Text, Int>,
+  sales: Sales,
+  edit listings: List<Listing>,
+) -> List<Share> {
+  claim all_kept(old listings, listings)
+  claim result.size == listings.size and every at, listing in listings {
+    listing.is_missing or listing.is_stuck or listing.ceiling <= result[at].quantity
+  }
+
+  was_stuck = listings.map(listing => listing.is_stuck)
+  for edit listing in listings { listing.is_stuck = false }
+
+  var division = List.filled(listings.size, Share {})
+  divide_by_sales(counts, sales, listings, edit division)
+  loop {
+    too_high = within_reach(listings).filter(at => listings[at].ceiling > division[at].quantity)
+    if too_high.is_empty() { return division }
+
+    // Those that were stuck go first, and alone. If they still are, the rest may be right as they
+    // stand, since a listing can gain the units that a bundle gave up in giving way.
+    retries = too_high.filter(at => was_stuck[at])
+    batch = if retries.is_empty() { too_high } else { retries }
+    for at in batch {
+      @withdraw(at, edit listings[at], division[at].quantity)
+      listings[at].is_stuck = listings[at].ceiling > division[at].quantity
+    }
+
+    if batch.any(at => listings[at].is_stuck) {
+      divide_by_sales(counts, sales, listings, edit division)
+    }
+  }
+}
+
+// Calls off the unconfirmed raises that are within their listings' shares.
+fn Writer.call_off_raises(edit self, edit listings: List<Listing>, targets: [Quantity]) {
   claim all_kept(old listings, listings)
 
-  for at, target in targets {
-    if listings[at].is_missing { continue }
-    if listings[at].withdrawal(target) is some(quantity) { @write(at, edit listings[at], quantity) }
-  }
+  for at in within_reach(listings) { @withdraw(at, edit listings[at], targets[at]) }
+}
+
+fn Writer.withdraw(edit self, at: Size, edit listing: Listing, target: Quantity) {
+  if listing.withdrawal(target) is some(quantity) { @write(at, edit listing, quantity) }
 }
 
 spec fn is_same_but_for_writes(was: Ledger, now: Ledger) -> Bool {
