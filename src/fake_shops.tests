@@ -157,6 +157,11 @@ pub fn Shops.list(edit self, name: Str, sku: Str, quantity: Int) {
   offer = Offer { ..offer, quantity, version: offer.version + 1 }
 }
 
+// Deletes a listing and makes a new one in its place, whose versions start afresh.
+pub fn Shops.list_again(edit self, name: Str, sku: Str, quantity: Int, version: Int = 1) {
+  @stores[name].offers[sku] = Offer { quantity, version }
+}
+
 pub fn Shops.set_presence(edit self, name: Str, sku: Str, presence: Presence) {
   @stores[name].offers[sku].presence = presence
 }

@@ -1065,6 +1065,53 @@ test "a bundle that's stuck on one site is limited by what ran out for the other
   })
 }
 
+// ## Products that are listed again
+
+test "a product that's listed again stops the sync until it's forgotten, which works once" {
+  with_mug_shop(() => {
+    Peers.list_again("south", "mug", 3)
+    complaint = "can't read site B: its version of mug is older than one that it gave before"
+    stopped = refusal(3, "{complaint}. If you listed it again, run `forget south mug`")
+    expect run_command("sync") == stopped and Peers.writes.is_empty()
+
+    stdout = "The next sync accepts mug at south at any version. Run `sync` next.\n"
+    expect run_command("forget south mug") == CommandResult { stdout }
+
+    unreadable = each("north", "south")
+    set_peer(unreadable, :status(503))
+    expect run_command("sync").exit_code == 3
+    set_peer(unreadable, :ok)
+    succeed("sync")
+    expect Peers.writes == ["south mug 10"] and quantities("mug") == [10, 10]
+
+    Peers.list_again("south", "mug", 3)
+    expect run_command("sync") == stopped
+  })
+}
+
+test "forget by mistake frees nothing, even if the listing then goes missing" {
+  with_mug_shop(() => {
+    for _ in 0..each(1, 2) { succeed("forget south mug") }
+    Peers.set_presence("south", "mug", :removed)
+    outcome = run_command("sync")
+    expect outcome.exit_code == 1 and outcome.stdout.contains("10    10?")
+
+    Peers.list_again("south", "mug", 3)
+    expect run_command("sync").exit_code == 3 and Peers.writes.is_empty()
+  })
+}
+
+test "forget by mistake keeps the hold on a raise that may still arrive" {
+  with_mug_shop(() => {
+    answer_writes("south", :status(403))
+    deliver("mug", 10)
+    expect run_command("sync").exit_code == 1
+    lose("mug", 10)
+    succeed("forget south mug")
+    expect run_command("sync").exit_code == 1 and quantities("mug") == [5, 10]
+  })
+}
+
 // ## Generated days
 
 type Store = north | south
