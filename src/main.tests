@@ -1276,6 +1276,43 @@ test "whichever listings can't be written, the others share just what's left, an
   })
 }
 
+test "whatever is listed again, the sync stops once for each that went back, and says how to go on" (
+  relisted: [(Store, Sku, Few, Few); 4],
+  forgotten: [(Store, Sku); 2],
+) {
+  set_time_limit(120s)
+  with_gift_shop(() => {
+    // Every listing was last seen at version 2.
+    var went_back = Map<Text, Bool>()
+    for (store, sku, quantity, version) in relisted {
+      Peers.list_again(store.name, sku.name, quantity, version - 1)
+      went_back["forget {store.name} {sku.name}"] = version - 1 < 2 and sku != :card
+    }
+
+    for (store, sku) in forgotten {
+      command = "forget {store.name} {sku.name}"
+      expect run_command(command).exit_code == if sku == :card { 2 } else { 0 }
+      went_back[command] = false
+    }
+
+    while went_back.any((_, is_back) => is_back) {
+      outcome = run_command("sync")
+      expect outcome.exit_code == 3 and Peers.writes.is_empty()
+      command = outcome.stderr.split('`').get(1) else "no command"
+      expect went_back.get(command) == true
+      succeed(command)
+      went_back[command] = false
+    }
+
+    expect_recovery()
+
+    // No permission is left over, whether or not it was needed.
+    (store, sku) = forgotten[0]
+    Peers.list_again(store.name, sku.name, 1, version: -1)
+    expect run_command("sync").exit_code == if sku == :card { 0 } else { 3 }
+  })
+}
+
 const five_items: List<Text> = ["mug", "tea", "jug", "pot", "tray"]
 type FiveItems = Int where 0 <= it < 5
 
