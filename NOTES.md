@@ -8,9 +8,6 @@
   already missing at `init`, for a change made by hand just before one went missing, or for an order
   from before `init` that's canceled onto a missing one. So rule 1 can be broken when it comes back.
   The alternative is to raise none of a product's items while either site leaves it out.
-- **May a product that's deleted and listed again start its versions afresh?** That looks like a
-  stale reading, so it stops every sync. The way out is to hide the listing, `sync`, `forget` it, and
-  show it again. The alternative is to let `forget` drop a listing that isn't missing.
 - **May an ignored product have any quantity?** One that's negative or above 1,000,000,000, as a gift
   card's might be, makes its site unreadable. The alternative is not to check those.
 - **What API do the storefronts have?** SPEC.md names none, so README.md defines a small one. A real
@@ -69,6 +66,9 @@
 - A site is refused if its store's name isn't the one that `init` saw, if its events have a gap, or
   if its events or versions have gone back. If a site was reset for good, remove ledger.json and
   start again from `init`.
+- A sync names one listing whose version has gone back at a time. One that exits with 3 uses up no
+  `forget`, so several can be given in turn.
+- A listing that's taken as new after `forget` holds nothing for a raise that was sent to the old one.
 - The ledger keeps every order's id for good, and the lines of each that stands (about 170 bytes for
   an order of one line).
 - So that totals fit in 64 bits, a quantity or a delivered count is at most 1,000,000,000, a bundle

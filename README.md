@@ -26,7 +26,7 @@ STORE_A_TOKEN, STORE_B_URL and STORE_B_TOKEN, and then:
     tmp/main write-off tea 1   # lost or damaged
     tmp/main counts            # the stock count, without calling the sites
     tmp/main sync              # run this every few minutes
-    tmp/main forget south mug  # after sync has reported a listing that you deleted for good
+    tmp/main forget south mug  # after sync has reported a listing that you deleted, or listed again
 
 `sync` prints:
 
@@ -48,12 +48,17 @@ sync can't get its lowering confirmed. What it holds comes off the stock, and th
 rest among the other listings. One that can't be lowered to its new share is stuck too. Each sync tries
 the stuck listings first, and if nothing has changed, rewrites none of those that gave way.
 
+`forget` frees the units of a missing listing. For one that isn't missing, it frees nothing, and is how
+you say that you've listed the product again. The next sync that reads both sites then takes the listing
+as new if its version has gone back, which would otherwise stop the sync. That sync uses up the
+permission, whether or not it needed it.
+
 | Exit code | Meaning |
 |-|-|
 | 0 | Done |
 | 1 | Some listings aren't at their share yet. Standard error says why, and the next sync tries again |
 | 2 | A problem with the command line, a setting or a file, or another run kept the folder for a minute |
-| 3 | A site couldn't be read, or has a product that the catalog lacks. Nothing was changed |
+| 3 | A site couldn't be read, or has a product that the catalog lacks or a version that has gone back. Nothing was changed |
 | 101, 141 | The output couldn't be written, or its pipe was closed. The work may still have been done |
 
 It's safe to interrupt `sync` and run it again. If `receive` or `write-off` fails, look at `counts`
@@ -93,7 +98,8 @@ The proofs run from what the sites answered and what ledger.json held, to what's
   showed in that reading, and all that the last one held, including unconfirmed raises and listings
   that have gone missing. A listing gives up units only when its site shows a later version of it, or
   confirms a write with a 200 that has that quantity at a later version. The exceptions are the
-  shop's own: `forget`, a product that the catalog ignores, and a bundle whose contents it changes.
+  shop's own: `forget` of a listing that's missing or then shows an older version, a product that the
+  catalog ignores, and a bundle whose contents it changes.
 - **Writes are conditional.** Each one has an `If-Match` with the listing's version in the ledger, and
   goes through the client for that listing's site. The program sends nothing else but GETs.
 - **Units aren't held back without cause.** The step that sets units aside for raises gives each
@@ -101,8 +107,8 @@ The proofs run from what the sites answered and what ledger.json held, to what's
 - `init` starts counting at the event at which it read each site's listings, and never replaces a
   ledger.
 - `receive` adds the amount that it's given to one item's count, and `write-off` takes it away. They
-  change nothing else in the ledger. `forget` removes only the listing that it names, and only if
-  that's missing.
+  change nothing else in the ledger. `forget` changes only the listing that it names, and frees
+  nothing unless that's missing.
 
 ## What's only tested
 - That the right URL and file are used, with the right token, and that the catalog and the command

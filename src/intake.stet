@@ -42,7 +42,7 @@ spec fn reflects(
     and are_numbered(events, was.feeds[Int(site)].last_event, feed.last_event)
     and has_counted(goods, site, events, was.stock, stock)
     and merge.holds_shown(goods, site, snapshot.listings, listings)
-    and merge.holds_earlier(goods, site, was.listings, listings)
+    and merge.holds_earlier(goods, site, snapshot.listings, was.listings, listings)
 }
 
 // Returns the canceled orders that were never counted, since they're older than the ledger. After a

@@ -68,7 +68,7 @@ type Command =
   | write_off(item: Text, count: Count)  // take lost or damaged units out of the stock
   | sync                                 // read new orders, and divide the stock between the sites
   | counts                               // print the stock count, as of the last sync
-  | forget(store: Text, product: Text)   // free the units of a listing that was deleted for good
+  | forget(store: Text, product: Text)   // accept that a listing was deleted, or listed again
 
 type Count = Int where 1 <= it <= max_quantity
 
@@ -120,30 +120,41 @@ fn adjust(stockroom: Folder, goods: Catalog, item: Str, change: Int) {
   Console.line("The count of {item} is now {books.stock.count(item)}. Run `sync` next.")
 }
 
-// Only the shop can know that a missing listing will never come back.
+// Only the shop can know that a missing listing will never come back, or that an older version is
+// a new listing and not a stale reading.
 fn forget(stockroom: Folder, store: Str, product: Str) {
-  // Nothing changes but that this listing goes, and only if it's missing.
+  // Nothing changes but this listing. It goes if it's missing, and otherwise holds all that it did.
   claim before Folder.save(_, saved) {
     last Folder.load(_) returned was
       and identical(saved, Ledger { ..was, listings: saved.listings })
-      and any at, gone in was.listings {
-        gone.is_missing
-          and gone.sku == product
-          and was.feeds[Int(gone.site)].store == store
-          and identical(saved.listings, was.listings.without(at))
+      and any at, named in was.listings {
+        named.sku == product
+          and was.feeds[Int(named.site)].store == store
+          and if named.is_missing {
+            identical(saved.listings, was.listings.without(at))
+          } else {
+            saved.listings.size == was.listings.size and every other, kept in saved.listings {
+              identical(kept, if other == at { named.as_forgotten() } else { was.listings[other] })
+            }
+          }
       }
   }
 
   var books = stockroom.load()
   site = Site.all.first_where(site => books.feeds[Int(site)].store == store)
     else fail Failure.local("the ledger has no store named {store}")
-  at = books.listings.find_where(
-    listing => listing.site == site and listing.sku == product and listing.is_missing
-  ) else fail Failure.local("the last sync didn't find {product} missing from {store}")
+  at = books.listings.find_where(listing => listing.site == site and listing.sku == product)
+    else fail Failure.local("the last sync didn't find {product} missing from {store}")
 
-  books.listings.remove(at)
-  stockroom.save(books)
-  Console.line("Nothing is held for {product} at {store} now. Run `sync` next.")
+  if books.listings[at].is_missing {
+    books.listings.remove(at)
+    stockroom.save(books)
+    Console.line("Nothing is held for {product} at {store} now. Run `sync` next.")
+  } else {
+    books.listings[at].may_be_relisted = true
+    stockroom.save(books)
+    Console.line("The next sync accepts {product} at {store} at any version. Run `sync` next.")
+  }
 }
 
 fn print(lines: Str) { Console.print(lines.trim_suffix("\n")) }

@@ -893,11 +893,11 @@ test "forget frees the units of one listing, and only if it's missing" {
     deliver("tea", 2)
     succeed("sync")
     for sku in ["mug", "tea"] { Peers.set_presence("north", sku, :removed) }
-    expect run_command("forget north mug")
-      == refusal(2, "the last sync didn't find mug missing from north")
+    succeed("forget north mug")
     expect run_command("sync").exit_code == 1
-    expect run_command("forget south mug")
-      == refusal(2, "the last sync didn't find mug missing from south")
+    succeed("forget south mug")
+    expect run_command("forget south jug")
+      == refusal(2, "the last sync didn't find jug missing from south")
     expect run_command("forget west mug") == refusal(2, "the ledger has no store named west")
 
     expect run_command("forget north tea")
@@ -1067,6 +1067,10 @@ test "a bundle that's stuck on one site is limited by what ran out for the other
 
 // ## Products that are listed again
 
+fn suggested_command(outcome: CommandResult) -> Text {
+  outcome.stderr.split('`').get(1) else panic("the message gives a command")
+}
+
 test "a product that's listed again stops the sync until it's forgotten, which works once" {
   with_mug_shop(() => {
     Peers.list_again("south", "mug", 3)
@@ -1109,6 +1113,18 @@ test "forget by mistake keeps the hold on a raise that may still arrive" {
     lose("mug", 10)
     succeed("forget south mug")
     expect run_command("sync").exit_code == 1 and quantities("mug") == [5, 10]
+  })
+}
+
+test "the command in the message works as it's given, whatever the product is called" {
+  with_ledger(() => {
+    sku = each("big mug", "-mug", "mum's $5 thé")
+    write_file("catalog.json", catalog_json.replace(`"tea"]`, "\"tea\",\"{sku}\"]"))
+    Peers.list("south", sku, 0)
+    succeed("sync")
+    Peers.list_again("south", sku, 0)
+    succeed(suggested_command(run_command("sync")))
+    succeed("sync")
   })
 }
 
@@ -1214,7 +1230,7 @@ test "the listings that are shown share just the units that missing ones don't h
     }
 
     for (store, sku, _) in missing {
-      was_missing = run_command("forget {store.name} {sku.name}").exit_code == 0
+      was_missing = run_command("forget {store.name} {sku.name}").stdout.contains("Nothing is held")
       if was_missing { Peers.list(store.name, sku.name, 0) }
     }
 
@@ -1298,7 +1314,7 @@ test "whatever is listed again, the sync stops once for each that went back, and
     while went_back.any((_, is_back) => is_back) {
       outcome = run_command("sync")
       expect outcome.exit_code == 3 and Peers.writes.is_empty()
-      command = outcome.stderr.split('`').get(1) else "no command"
+      command = suggested_command(outcome)
       expect went_back.get(command) == true
       succeed(command)
       went_back[command] = false

@@ -1,4 +1,7 @@
 // Merges a new reading of a site's listings with what the ledger knew of them.
+import error
+import shlex
+import system
 import ./catalog { Catalog }
 import ./offers { Listing }
 import ./site { Site }
@@ -14,13 +17,26 @@ pub spec fn holds_shown(goods: Catalog, site: Site, shown: [Listed], now: [Listi
 }
 
 // Whether `now` holds all that the site held before, whether or not it's still listed.
-pub spec fn holds_earlier(goods: Catalog, site: Site, earlier: [Listing], now: [Listing]) -> Bool {
+pub spec fn holds_earlier(
+  goods: Catalog,
+  site: Site,
+  shown: [Listed],
+  earlier: [Listing],
+  now: [Listing],
+) -> Bool {
   every known in earlier {
     known.site != site
       or known.ceiling == 0
       or goods.is_ignored(known.sku)
+      or is_relisted(known, shown)
       or any kept in now { kept.keeps(known) }
   }
+}
+
+// It takes both the shop's word and a version that has gone back.
+spec fn is_relisted(known: Listing, shown: [Listed]) -> Bool {
+  known.may_be_relisted
+    and any listed in shown { listed.sku == known.sku and listed.version < known.version }
 }
 
 // Whether a listing counts as the items that the catalog gives, or else as those that it did
@@ -65,7 +81,14 @@ pub fn listings(
 ) -> List<Listing> {
   proved require snapshot.lists_each_once()
   claim if succeeds { holds_shown(goods, site, snapshot.listings, result) }
-  claim if succeeds { holds_earlier(goods, site, earlier, result) }
+  claim if succeeds {
+    holds_earlier(goods, site, snapshot.listings, earlier, result)
+  }
+
+  claim if succeeds {
+    every listing in result { not listing.may_be_relisted }
+  }
+
   claim if succeeds {
     every listing in result {
       listing.site == site and has_its_parts(goods, earlier, listing)
@@ -85,6 +108,7 @@ pub fn listings(
       listing.sku == sku
         and listing.site == site
         and has_its_parts(goods, earlier, listing)
+        and not listing.may_be_relisted
         and (is_as_shown(listing, snapshot.listings) or is_as_before(listing, earlier))
     }
 
@@ -93,13 +117,22 @@ pub fn listings(
       done.site != site
         or done.ceiling == 0
         or goods.is_ignored(done.sku)
+        or is_relisted(done, snapshot.listings)
         or (current.get(done.sku) is some(kept) and kept.keeps(done))
     }
 
     if known.site != site or goods.is_ignored(known.sku) { continue }
     if edit current.get(known.sku) is some(listing) {
       // A product that was deleted and listed again may have started its versions afresh.
-      if known.ceiling > 0 or not known.is_missing { listing.follow(known) }
+      if known.is_missing and known.ceiling == 0 { continue }
+      if known.may_be_relisted and not listing.is_missing and listing.version < known.version {
+        continue
+      }
+
+      listing.follow(known) catch e {
+        command = system.unquoted_line(forget_command(snapshot.store, known.sku))
+        fail error.other("{e}. If you listed it again, run `{command}`")
+      }
     } else {
       parts = goods.products.get(known.sku) else known.parts
       current[known.sku] = known.as_missing(parts, returned.get(known.sku) else 0)
@@ -107,6 +140,12 @@ pub fn listings(
   }
 
   current.values()
+}
+
+// As it has to be typed, whatever is in the names.
+fn forget_command(store: Str, sku: Str) -> Text {
+  start = if store.starts_with("-") or sku.starts_with("-") { "forget --" } else { "forget" }
+  "{start} {shlex.join([store, sku])}"
 }
 
 spec fn has_all(goods: Catalog, site: Site, shown: [Listed], by_sku: Map<Text, Listing>) -> Bool {
@@ -125,6 +164,7 @@ fn as_shown(goods: Catalog, site: Site, snapshot: Snapshot) -> Map<Text, Listing
       listing.sku == sku
         and listing.site == site
         and has_its_parts(goods, [], listing)
+        and not listing.may_be_relisted
         and is_as_shown(listing, snapshot.listings)
     }
   }

@@ -21,6 +21,8 @@ pub type Listing {
   pub readonly is_missing: Bool = false,
   // At the last division it held more than its share, and its lowering wasn't confirmed.
   pub is_stuck: Bool = false,
+  // The shop has run `forget`, so the next reading may show a new listing at an older version.
+  pub may_be_relisted: Bool = false,
 } where quantity <= ceiling
 
 pub Listing is Json
@@ -88,8 +90,17 @@ pub fn Listing.as_missing(self, parts: Parts, returned: Int) -> Listing {
   claim result.keeps(self) and result.version == @version
   claim result.ceiling == min(@ceiling + returned, max_quantity)
 
-  Listing { ..self, parts, ceiling: min(@ceiling + returned, max_quantity), is_missing: true }
+  Listing {
+    ..self,
+    parts,
+    ceiling: min(@ceiling + returned, max_quantity),
+    is_missing: true,
+    may_be_relisted: false,
+  }
 }
+
+// For claims: all that `forget` does to a listing that isn't missing.
+pub spec fn Listing.as_forgotten(self) -> Listing { Listing { ..self, may_be_relisted: true } }
 
 // Records a write that the site has confirmed. No other write to the old version can succeed now.
 pub fn Listing.confirm(edit self, version: Int, quantity: Quantity) {
