@@ -26,6 +26,7 @@ data Offer {
   presence: Presence = :shown,
   fault: Fault? = none,
   refuses_next_write: Bool = false,
+  shown_as: Text? = none,  // JSON to give in its place
 }
 
 data Store { offers: Map<Text, Offer>, events: List<Text> = [] }
@@ -115,6 +116,7 @@ fn Shops.put(edit self, name: Str, sku: Str, request: PeerRequest) -> FakeRespon
 fn listings(name: Str, store: Store) -> FakeResponse {
   rows = store.offers.filter_map((sku, offer) => {
     if offer.presence != :shown { return none }
+    if offer.shown_as is some(row) { return row }
     json.object()
       .put("sku", sku)
       .put("quantity", offer.quantity)
@@ -160,6 +162,10 @@ pub fn Shops.list(edit self, name: Str, sku: Str, quantity: Int) {
 // Deletes a listing and makes a new one in its place, whose versions start afresh.
 pub fn Shops.list_again(edit self, name: Str, sku: Str, quantity: Int, version: Int = 1) {
   @stores[name].offers[sku] = Offer { quantity, version }
+}
+
+pub fn Shops.show_as(edit self, name: Str, sku: Str, row: Str) {
+  @stores[name].offers[sku].shown_as = row
 }
 
 pub fn Shops.set_presence(edit self, name: Str, sku: Str, presence: Presence) {

@@ -1128,6 +1128,30 @@ test "the command in the message works as it's given, whatever the product is ca
   })
 }
 
+// ## Ignored products
+
+test "a gift card may show any quantity, or none" {
+  row = each(
+    `{"sku":"card","quantity":9999999999,"version":1}`,
+    `{"sku":"card","quantity":-1,"version":1}`,
+    `{"sku":"card","quantity":null,"version":1}`,
+    `{"sku":"card","quantity":"unlimited","version":1}`,
+    `{"sku":"card"}`,
+  )
+  if each(true, false) {
+    with_gift_shop(() => {
+      usual = run_command("sync").stdout
+      Peers.show_as("south", "card", row)
+      expect run_command("sync") == CommandResult { stdout: usual } and Peers.writes.is_empty()
+    })
+  } else {
+    with_catalog(() => {
+      Peers.show_as("south", "card", row)
+      succeed("init")
+    })
+  }
+}
+
 // ## Generated days
 
 type Store = north | south
