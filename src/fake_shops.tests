@@ -138,10 +138,15 @@ fn events(store: Store, after: Str) -> FakeResponse {
 
 // Adds an order to a store's events, and changes nothing else.
 pub fn Shops.announce_order(edit self, name: Str, order: Str, basket: Basket, at: Moment) {
-  edit store = @stores[name]
   lines = basket.map(
     ((sku, quantity)) => json.object().put("sku", sku).put("quantity", quantity).finish()
   )
+  @announce_lines(name, order, lines, at)
+}
+
+// The same, with each line given as JSON.
+pub fn Shops.announce_lines(edit self, name: Str, order: Str, lines: [Text], at: Moment) {
+  edit store = @stores[name]
   event =
     json.object().put("number", store.events.size + 1).put("type", "order").put("order", order)
   store.events.push(event.put("placed_at", "{at}").raw_list("lines", lines).finish())

@@ -1353,6 +1353,60 @@ test "whatever is listed again, the sync stops once for each that went back, and
   })
 }
 
+type Value = absent | null | whole(Int) | huge | fraction | word | list | object
+
+// The member of a JSON object that has this value, with a comma before it.
+fn Value.as_member(self, name: Str) -> Text {
+  text: Text = match self {
+    :absent => return ""
+    :null => "null"
+    :whole(number) => "{number}"
+    :huge => "9".repeat(400)
+    :fraction => "1.5e999"
+    :word => `"unlimited"`
+    :list => "[true]"
+    :object => `{"left":null}`
+  }
+
+  ",\"{name}\":{text}"
+}
+
+test "an ignored product's numbers change nothing, in its listing or in an order" (
+  quantity: Value,
+  version: Value,
+  ordered: Value,
+) {
+  set_time_limit(120s)
+  with_gift_shop(() => {
+    usual = run_command("sync").stdout
+    start = `{"sku":"card"`
+    Peers.show_as(
+      "south",
+      "card",
+      start + quantity.as_member("quantity") + version.as_member("version") + "}",
+    )
+    Peers.announce_lines("south", "1", [start + ordered.as_member("quantity") + "}"], Clock.now())
+    expect run_command("sync") == CommandResult { stdout: usual } and Peers.writes.is_empty()
+  })
+}
+
+test "any other product's numbers have to be whole and in range" {
+  with_gift_shop(() => {
+    saved = read_file("ledger.json")
+    bad: Value = each(:absent, :null, :whole(-1), :whole(1_000_000_001), :huge, :fraction, :word)
+    row = `{"sku":"mug","version":2` + bad.as_member("quantity") + "}"
+    if each(true, false) {
+      Peers.announce_lines("south", "1", [row], Clock.now())
+    } else if bad is :whole(_) or each(true, false) {
+      Peers.show_as("south", "mug", row)
+    } else {
+      Peers.show_as("south", "mug", `{"sku":"mug","quantity":13` + bad.as_member("version") + "}")
+    }
+
+    expect run_command("sync").exit_code == 3 and read_file("ledger.json") == saved
+  })
+}
+
 const five_items: List<Text> = ["mug", "tea", "jug", "pot", "tray"]
 type FiveItems = Int where 0 <= it < 5
 
