@@ -8,8 +8,6 @@
   already missing at `init`, for a change made by hand just before one went missing, or for an order
   from before `init` that's canceled onto a missing one. So rule 1 can be broken when it comes back.
   The alternative is to raise none of a product's items while either site leaves it out.
-- **May an ignored product have any quantity?** One that's negative or above 1,000,000,000, as a gift
-  card's might be, makes its site unreadable. The alternative is not to check those.
 - **What API do the storefronts have?** SPEC.md names none, so README.md defines a small one. A real
   site needs an adapter, or changes to src/storefront.stet.
 - **Where does the stock count come from?** SPEC.md doesn't say. The shop enters deliveries and
@@ -28,6 +26,8 @@
 5. Once the sites answer, all that can be sold is on offer, divided according to recent sales.
 6. A sync that reads both sites ends with more of an item on offer than in stock only if all of those
    units are on stuck or missing listings.
+7. `forget` of a listing that isn't missing frees nothing by itself.
+8. An ignored product's quantity or version never changes an answer.
 
 ## Other rules
 - A listing's weight is its recent sales on its own site, plus one. Units go out one at a time by the

@@ -65,7 +65,8 @@ It's safe to interrupt `sync` and run it again. If `receive` or `write-off` fail
 before you repeat it.
 
 ## What a storefront has to provide
-Every call has a bearer token.
+Every call has a bearer token. An ignored product may have any quantity and version, or none, in its
+listing or in an order.
 
 - `GET /listings` gives all of the listings as they stood when `last_event` was the latest event:
   `{"store": "north", "last_event": 2, "listings": [{"sku": "mug", "quantity": 5, "version": 7}]}`.

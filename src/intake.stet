@@ -1,13 +1,15 @@
 // Brings the ledger up to date with the storefronts.
 import error
-import ./catalog { Catalog }
+import ./catalog { Catalog, max_quantity }
 import ./failure { Failure }
 import ./ledger { Feed, Ledger }
 import ./merge
 import ./offers { Listing }
 import ./site { Site }
 import ./stock { Line, Order, OrderId, Stock, units_ordered }
-import ./storefront { Event, Placed, Snapshot, Storefront, Storefronts, are_numbered }
+import ./storefront {
+  Event, Placed, Snapshot, Storefront, Storefronts, are_numbered, read_quantity,
+}
 
 // A site's listings, and its events from where the ledger left off up to when those were taken.
 data Reading { site: Site, snapshot: Snapshot, events: List<Event> }
@@ -127,7 +129,7 @@ fn canceled_in(site: Site, events: [Event]) -> Set<OrderId> {
 
 // The units of an item that are in an order, on all of its lines.
 spec fn units_placed(goods: Catalog, lines: [storefront.OrderLine], item: Text) -> Int {
-  lines.sum(line => line.quantity * goods.units_of(line.sku, item))
+  lines.sum(line => (read_quantity(line.quantity) else 0) * goods.units_of(line.sku, item))
 }
 
 // What an order should have taken of an item after its site's events, if it had taken `before`.
@@ -204,7 +206,9 @@ fn order_of(goods: Catalog, placed: Placed, now: Moment) -> Order {
     }
 
     parts = goods.parts_of(line.sku) else continue
-    lines.push(Line { sku: line.sku, quantity: line.quantity, parts })
+    quantity = read_quantity(line.quantity)
+      else fail error.other("its order {placed.order} needs quantities from 0 to {max_quantity}")
+    lines.push(Line { sku: line.sku, quantity, parts })
   }
 
   // An order that's dated in the future would otherwise stay recent for too long.

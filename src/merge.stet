@@ -2,18 +2,22 @@
 import error
 import shlex
 import system
-import ./catalog { Catalog }
+import ./catalog { Catalog, max_quantity }
 import ./offers { Listing }
 import ./site { Site }
-import ./storefront { Listed, Snapshot }
+import ./storefront { Listed, Snapshot, read_number, read_quantity }
 
 // Whether `now` holds all that the site shows. Only a product that uses no stock is left out.
 pub spec fn holds_shown(goods: Catalog, site: Site, shown: [Listed], now: [Listing]) -> Bool {
   every listed in shown {
-    goods.is_ignored(listed.sku) or any kept in now {
-      kept.holds(site, listed.sku, listed.version, listed.quantity)
-    }
+    goods.is_ignored(listed.sku) or any kept in now { holds_listed(kept, site, listed) }
   }
+}
+
+spec fn holds_listed(kept: Listing, site: Site, listed: Listed) -> Bool {
+  read_number(listed.version) is some(version)
+    and read_quantity(listed.quantity) is some(quantity)
+    and kept.holds(site, listed.sku, version, quantity)
 }
 
 // Whether `now` holds all that the site held before, whether or not it's still listed.
@@ -35,8 +39,11 @@ pub spec fn holds_earlier(
 
 // It takes both the shop's word and a version that has gone back.
 spec fn is_relisted(known: Listing, shown: [Listed]) -> Bool {
-  known.may_be_relisted
-    and any listed in shown { listed.sku == known.sku and listed.version < known.version }
+  known.may_be_relisted and any listed in shown {
+    listed.sku == known.sku
+      and read_number(listed.version) is some(version)
+      and version < known.version
+  }
 }
 
 // Whether a listing counts as the items that the catalog gives, or else as those that it did
@@ -56,8 +63,8 @@ pub spec fn has_its_parts(goods: Catalog, earlier: [Listing], listing: Listing) 
 spec fn is_as_shown(listing: Listing, shown: [Listed]) -> Bool {
   not listing.is_missing and any listed in shown {
     listed.sku == listing.sku
-      and listed.version == listing.version
-      and listed.quantity == listing.quantity
+      and read_number(listed.version) == listing.version
+      and read_quantity(listed.quantity) == listing.quantity
   }
 }
 
@@ -151,8 +158,7 @@ fn forget_command(store: Str, sku: Str) -> Text {
 spec fn has_all(goods: Catalog, site: Site, shown: [Listed], by_sku: Map<Text, Listing>) -> Bool {
   every listed in shown {
     goods.is_ignored(listed.sku)
-      or (by_sku.get(listed.sku) is some(kept)
-        and kept.holds(site, listed.sku, listed.version, listed.quantity))
+      or (by_sku.get(listed.sku) is some(kept) and holds_listed(kept, site, listed))
   }
 }
 
@@ -172,7 +178,11 @@ fn as_shown(goods: Catalog, site: Site, snapshot: Snapshot) -> Map<Text, Listing
   var by_sku = Map<Text, Listing>()
   for listed in snapshot.listings {
     parts = goods.parts_of(listed.sku) else continue
-    by_sku[listed.sku] = Listing(site, listed.sku, parts, listed.version, listed.quantity)
+    quantity = read_quantity(listed.quantity)
+      else fail error.other("its listing of {listed.sku} needs a quantity from 0 to {max_quantity}")
+    version = read_number(listed.version)
+      else fail error.other("its listing of {listed.sku} needs a whole number as its version")
+    by_sku[listed.sku] = Listing(site, listed.sku, parts, version, quantity)
   }
 
   by_sku

@@ -1,6 +1,6 @@
 // A storefront's HTTP API, which README.md describes.
 import error
-import json { Json }
+import json { Json, RawJson }
 import web
 import ./catalog { Quantity }
 import ./offers { Listing }
@@ -25,7 +25,14 @@ pub type EventNumber = Int where it >= 0
 
 // A site's listings as they stood when `last_event` was its latest event.
 pub data Snapshot is Json { store: Text, last_event: EventNumber, listings: List<Listed> }
-pub data Listed { sku: Text, quantity: Quantity, version: Int }
+
+// An ignored product may have anything in place of its numbers, here or in an order. So they're
+// kept as they came, and only read for a product that uses stock.
+pub data Listed { sku: Text, quantity: RawJson?, version: RawJson? }
+
+// These return none for a number that's missing, malformed or out of range.
+pub fn read_quantity(given: RawJson?) -> Quantity? { Quantity.of(try read_number(given)) }
+pub fn read_number(given: RawJson?) -> Int? { (try given).text().to_int() }
 
 pub spec fn Snapshot.lists_each_once(self) -> Bool {
   every j in 0..@listings.size {
@@ -51,7 +58,7 @@ pub type Event = order(Placed) | cancellation(Canceled)
 pub Event is Json { tag = :member("type") }
 
 pub data Placed { number: EventNumber, order: Text, placed_at: Moment, lines: List<OrderLine> }
-pub data OrderLine { sku: Text, quantity: Quantity }
+pub data OrderLine { sku: Text, quantity: RawJson? }
 pub data Canceled { number: EventNumber, order: Text }
 
 pub fn Event.number(self) -> EventNumber {

@@ -24,10 +24,9 @@ test "a feed that has gone back is refused" with Http = web.FakeHttp {} {
   expect shop().events(5, 4) fails error.Error { .. }
 }
 
-test "a listing that's repeated or out of range is refused" {
+test "a listing that's repeated is refused" {
   mug = `{"sku":"mug","quantity":1,"version":1}`
-  listings = each("{mug},{mug}", mug.replace(":1,", ":-1,"), mug.replace(":1,", ":1000000001,"))
-  body = `{"store":"north","last_event":0,"listings":[` + listings + "]}"
+  body = `{"store":"north","last_event":0,"listings":[` + "{mug},{mug}]}"
   with Http = web.FakeHttp { replies: [web.reply(200, body)] } {
     expect shop().snapshot() fails error.Error { .. }
   }
