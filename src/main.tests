@@ -1152,6 +1152,68 @@ test "a gift card may show any quantity, or none" {
   }
 }
 
+// ## Bundles that change
+
+fn changed_bundle(store: Str, order: Str, bundle: Str) -> Text {
+  "stockroom: order {order} at {store} was counted by the new contents of {bundle}. If you ship the old ones, correct the count with `receive` or `write-off`.\n"
+}
+
+// The fake still puts two teas in a set, so it's given spare ones.
+fn cut_set_to_one_tea() {
+  write_file("catalog.json", catalog_json.replace(`"tea":2`, `"tea":1`))
+  Peers.deliver("tea", 12)
+}
+
+test "a new order of a bundle that has just changed draws one warning" {
+  with_gift_shop(() => {
+    announce("north", "A1", "set", 2)
+    Peers.list("north", "set", 0)
+    cut_set_to_one_tea()
+    outcome = run_command("sync")
+    expect outcome.exit_code == 0 and counts() == [28, 10]
+    expect outcome.stderr == changed_bundle("north", "A1", "set")
+
+    announce("north", "A2", "set", 1)
+    succeed("sync")
+  })
+}
+
+test "an order that slips in during the sync after a change draws the warning too" {
+  with_gift_shop(() => {
+    cut_set_to_one_tea()
+    Peers.plan("PUT", :buy("south", [("set", 1)]))
+    outcome = run_command("sync")
+    expect outcome.exit_code == 0 and outcome.stderr == changed_bundle("south", "0", "set")
+  })
+}
+
+test "the warning comes from the sync that counts the order, and not from one that fails" {
+  with_gift_shop(() => {
+    buy("north", "set", 1)
+    cut_set_to_one_tea()
+    set_peer("south", :status(403))
+    failed = run_command("sync")
+    expect failed.exit_code == 3 and not failed.stderr.contains("contents")
+
+    set_peer("south", :ok)
+    deliver("mug", 1)
+    expect run_command("sync").stderr == changed_bundle("north", "0", "set")
+  })
+}
+
+test "a change is noticed in a ledger that has a bundle's contents only in its listing" {
+  with_catalog(() => {
+    feeds = `"feeds":[{"store":"north","last_event":0},{"store":"south","last_event":0}]`
+    stock = `"stock":{"counts":{"mug":1,"tea":1},"orders":[]}`
+    listing =
+      `{"site":"b","sku":"set","parts":{"mug":1,"tea":2},"version":1,"quantity":0,"ceiling":0}`
+    write_file("ledger.json", "\{{feeds},{stock},\"listings\":[{listing}]}")
+    announce("north", "A1", "set", 1)
+    cut_set_to_one_tea()
+    expect run_command("sync").stderr == changed_bundle("north", "A1", "set")
+  })
+}
+
 // ## Generated days
 
 type Store = north | south
