@@ -1469,6 +1469,63 @@ test "any other product's numbers have to be whole and in range" {
   })
 }
 
+type Contents = one_each | one_each_reversed | more_tea | no_tea
+
+table Contents.json(self) -> Str {
+  :one_each          => `{"mug":1,"tea":1}`
+  :one_each_reversed => `{"tea":1,"mug":1}`
+  :more_tea          => `{"mug":1,"tea":2}`
+  :no_tea            => `{"mug":1}`
+}
+
+fn fill_box(contents: Contents) {
+  write_file("catalog.json", catalog_json.replace(`"set":`, "\"box\":{contents.json()},\"set\":"))
+}
+
+test "each new order of a changed bundle draws one warning, and no other order does" (
+  was: Contents,
+  now: Contents,
+  listed_at: Store?,
+  is_first_sync: Bool,
+  orders: [(Store, Few, [Bool; 2]); 5],
+) {
+  set_time_limit(120s)
+  with_catalog(() => {
+    fill_box(was)
+    if listed_at is some(store) { Peers.list(store.name, "box", 0) }
+    succeed("init")
+    for item in ["mug", "tea"] { deliver(item, 30) }
+
+    var seen = Set<(Store, Int)>()
+    if not is_first_sync {
+      announce("north", "1", "box", 1)
+      seen.add((:north, 1))
+      succeed("sync")
+    }
+
+    is_same = was == now or [was, now].all(contents => contents is :one_each | :one_each_reversed)
+    var warnings: List<Text> = ["", ""]
+    for (store, id, are_boxes) in orders {
+      var basket: Basket = []
+      for is_box in are_boxes {
+        basket.push((if is_box { "box" } else { "set" }, 1))
+      }
+
+      Peers.announce_order(store.name, "{id}", basket, Clock.now())
+      if seen.add((store, id)) and are_boxes.has(true) and not is_same {
+        warnings[Int(store)] += changed_bundle(store.name, "{id}", "box")
+      }
+    }
+
+    fill_box(now)
+    outcome = run_command("sync")
+    expect outcome.exit_code == 0 and outcome.stderr == warnings.join("")
+
+    announce("south", "later", "box", 1)
+    succeed("sync")
+  })
+}
+
 const five_items: List<Text> = ["mug", "tea", "jug", "pot", "tray"]
 type FiveItems = Int where 0 <= it < 5
 
