@@ -34,8 +34,9 @@
   Sainte-Laguë method, and a tie goes to the earlier product in the catalog (items before bundles),
   and then to site A.
 - A canceled order isn't a sale. An order that's dated in the future counts from when it was read.
-- An order is counted by the bundle's contents at the sync that first reads it. So sync just before
-  you change a bundle.
+- An order is counted by the bundle's contents at the sync that first reads it. It draws one
+  warning for each of its bundles that has changed since the last sync, or since `init`, even if it's
+  placed during this sync or already canceled.
 - A cancellation of an order from before `init` adds nothing to the stock, and draws one warning.
 - What the sites have on offer at `init` is held like any other quantity, so `init` too refuses a
   product that the catalog lacks.

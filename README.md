@@ -53,6 +53,10 @@ you say that you've listed the product again. The next sync that reads both site
 as new if its version has gone back, which would otherwise stop the sync. That sync uses up the
 permission, whether or not it needed it.
 
+Sync just before you change a bundle, since an order is counted by the bundle's contents at the sync
+that first reads it. If those have changed since the last sync, it warns once, naming the store, the
+order and the bundle. If you ship the old contents, correct the count by `receive` or `write-off`.
+
 | Exit code | Meaning |
 |-|-|
 | 0 | Done |

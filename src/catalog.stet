@@ -80,6 +80,10 @@ pub UnknownProduct is Shown {
   }
 }
 
+pub fn Catalog.bundles(self) -> Map<Text, Parts> {
+  @products.filter((sku, _) => not @items.has(sku))
+}
+
 pub fn Catalog.is_ignored(self, sku: Str) -> Bool { @ignored.has(sku) }
 
 // Returns none for a product that uses no stock, such as a gift card. It fails for one that the

@@ -14,6 +14,11 @@ import ./storefront {
 // A site's listings, and its events from where the ledger left off up to when those were taken.
 data Reading { site: Site, snapshot: Snapshot, events: List<Event> }
 
+// An event after which the shop may have to correct the count.
+pub type Notice =
+  | early_cancellation(OrderId)  // its order is older than the ledger, and so was never counted
+  | changed_bundle(order: OrderId, bundle: Text)
+
 // Whether `now` is the ledger `was`, brought up to date with a reading of each site.
 pub spec fn is_caught_up(goods: Catalog, was: Ledger, now: Ledger) -> Bool {
   has_taken_in(goods, :a, was, now)
@@ -47,12 +52,17 @@ spec fn reflects(
     and merge.holds_earlier(goods, site, snapshot.listings, was.listings, listings)
 }
 
-// Returns the canceled orders that were never counted, since they're older than the ledger. After a
-// failure the ledger is only partly updated, and isn't to be saved.
-pub fn catch_up(goods: Catalog, shops: Storefronts, edit books: Ledger) -> List<OrderId> {
+// `changed` has the bundles whose new orders call for a notice. After a failure the ledger is only
+// partly updated, and isn't to be saved.
+pub fn catch_up(
+  goods: Catalog,
+  changed: Set<Text>,
+  shops: Storefronts,
+  edit books: Ledger,
+) -> List<Notice> {
   claim if succeeds { is_caught_up(goods, old books, books) }
 
-  var listings = List<Listing>(), uncounted = List<OrderId>()
+  var listings = List<Listing>(), notices = List<Notice>()
   for at, shop in shops {
     invariant identical(books.listings, (old books).listings)
     invariant every item: Text { books.stock.total(item) == (old books).stock.total(item) }
@@ -71,7 +81,7 @@ pub fn catch_up(goods: Catalog, shops: Storefronts, edit books: Ledger) -> List<
       Reading { site, snapshot, events } = read(shop, feed)
       returned = books.stock.quantities_in(canceled_in(site, events))
       listings += merge.listings(goods, site, snapshot, books.listings, returned)
-      uncounted += count_events(goods, site, events, Clock.now(), edit books.stock)
+      notices += count_events(goods, changed, site, events, Clock.now(), edit books.stock)
       feed.last_event = snapshot.last_event
     } catch e {
       fail Failure.unreadable("can't read site {shop.site.label}: {e}")
@@ -79,7 +89,8 @@ pub fn catch_up(goods: Catalog, shops: Storefronts, edit books: Ledger) -> List<
   }
 
   books.listings = in_catalog_order(goods, listings)
-  uncounted
+  books.bundles = goods.bundles()
+  notices
 }
 
 // Ties go to the earlier listing, so a site's own order could move units back and forth.
@@ -156,11 +167,12 @@ spec fn has_counted(goods: Catalog, site: Site, events: [Event], was: Stock, now
 
 fn count_events(
   goods: Catalog,
+  changed: Set<Text>,
   site: Site,
   events: [Event],
   now: Moment,
   edit stock: Stock,
-) -> List<OrderId> {
+) -> List<Notice> {
   claim if succeeds { has_counted(goods, site, events, old stock, stock) }
   claim every id: OrderId, item: Text {
     id.site == site or stock.taken_by(id, item) == (old stock).taken_by(id, item)
@@ -168,7 +180,7 @@ fn count_events(
 
   claim every item: Text { stock.total(item) == (old stock).total(item) }
 
-  var uncounted = List<OrderId>()
+  var notices = List<Notice>()
   for at, event in events {
     invariant has_counted(goods, site, events[..at], old stock, stock)
 
@@ -176,6 +188,11 @@ fn count_events(
       :order(placed) => {
         id = OrderId { site, id: placed.order }
         order = order_of(goods, placed, now)
+        if not stock.has_seen(id) {
+          skus = order.lines.filter(line => changed.has(line.sku)).map(line => line.sku)
+          for sku in Set.of(skus) { notices.push(:changed_bundle(id, sku)) }
+        }
+
         stock.record_order(id, order)
         if order.lines.any(line => line.parts.any((item, _) => not stock.is_in_range(item))) {
           fail error.other("its order {placed.order} takes a count out of range")
@@ -183,13 +200,13 @@ fn count_events(
       }
       :cancellation(canceled) => {
         id = OrderId { site, id: canceled.order }
-        if not stock.has_seen(id) { uncounted.push(id) }
+        if not stock.has_seen(id) { notices.push(:early_cancellation(id)) }
         stock.cancel_order(id)
       }
     }
   }
 
-  uncounted
+  notices
 }
 
 fn order_of(goods: Catalog, placed: Placed, now: Moment) -> Order {

@@ -1,7 +1,7 @@
 // All that's kept between runs. It's saved as one file, so the counts always match the place that
 // has been reached in each site's events.
 import json { Json }
-import ./catalog { count_of }
+import ./catalog { Catalog, Parts, count_of }
 import ./offers { Listing, offered }
 import ./stock { Stock }
 import ./storefront { EventNumber }
@@ -13,9 +13,21 @@ pub data Ledger {
   feeds: [Feed; 2],  // in the order of Site
   stock: Stock,
   listings: List<Listing>,
+  bundles: Map<Text, Parts> = Map(),  // as the catalog had them at the last reading
 }
 
 pub Ledger is Json { is_saved = true }
+
+// The bundles whose contents have changed since the last reading. Only its listings have those of a
+// bundle that had left the catalog, or of any bundle in a ledger from before `bundles` was saved.
+pub fn Ledger.changed_bundles(self, goods: Catalog) -> List<Text> {
+  var before = copy @bundles
+  for listing in @listings {
+    if not goods.items.has(listing.sku) { before[listing.sku] = listing.parts }
+  }
+
+  goods.bundles().filter((sku, parts) => before.get(sku) is some(was) and was != parts).keys()
+}
 
 // Whether this quantity is set aside for the listing, and the stock covers every offer of its
 // items.

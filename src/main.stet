@@ -97,7 +97,8 @@ fn init(stockroom: Folder, goods: Catalog) {
   // Each of that store's orders would be counted twice.
   if a.store == b.store { fail Failure.local("both URLs lead to the store {a.store}") }
 
-  stockroom.create(Ledger { feeds: [a, b], stock: Stock(), listings: listed_at_a + listed_at_b })
+  listings = listed_at_a + listed_at_b
+  stockroom.create(Ledger { feeds: [a, b], stock: Stock(), listings, bundles: goods.bundles() })
   Console.line("Counting orders from now on at {a.store} and {b.store}.")
 }
 

@@ -4,12 +4,11 @@
 import ./catalog { Catalog, Quantity }
 import ./failure { Failure }
 import ./folder { Folder }
-import ./intake
+import ./intake { Notice }
 import ./ledger { Ledger }
 import ./offers { Listing, all_kept }
 import ./shares { Demand, Share }
 import ./site { Site }
-import ./stock { OrderId }
 import ./storefront { Storefronts }
 
 // A busy listing can lose any number of races, so what's left after these is for the next run.
@@ -37,13 +36,22 @@ pub Problem is Shown {
 pub data Outcome { books: Ledger, shares: List<Share>, problems: Map<Size, Problem> }
 
 pub fn run(stockroom: Folder, goods: Catalog, shops: Storefronts) -> Outcome {
-  var outcome = run_round(stockroom, goods, shops, patience_in(0))
+  // The first round saves the bundles' new contents, but a later one may count more of their
+  // orders.
+  var changed_bundles = Set<Text>()
+  var outcome = run_round(stockroom, goods, shops, patience_in(0), edit changed_bundles)
   for round in 1..max_rounds {
     if outcome.problems.is_empty() { break }
 
     // Quantities may have changed by now, so they're reported even if a site can't be read again.
     patience = patience_in(round)
-    outcome = run_round(stockroom, goods, shops, patience) catch Failure.unreadable(message) {
+    outcome = run_round(
+      stockroom,
+      goods,
+      shops,
+      patience,
+      edit changed_bundles,
+    ) catch Failure.unreadable(message) {
       Log.line("stockroom: {message}")
       break
     }
@@ -52,7 +60,13 @@ pub fn run(stockroom: Folder, goods: Catalog, shops: Storefronts) -> Outcome {
   outcome
 }
 
-fn run_round(stockroom: Folder, goods: Catalog, shops: Storefronts, patience: Duration) -> Outcome {
+fn run_round(
+  stockroom: Folder,
+  goods: Catalog,
+  shops: Storefronts,
+  patience: Duration,
+  edit changed_bundles: Set<Text>,
+) -> Outcome {
   // Whatever is saved, as before a raise, has all that was saved before and all that the sites
   // showed.
   claim before Folder.save(_, saved) {
@@ -60,9 +74,10 @@ fn run_round(stockroom: Folder, goods: Catalog, shops: Storefronts, patience: Du
   }
 
   var books = stockroom.load(), writer = Writer { shops, patience_left: [patience; 2] }
-  uncounted = intake.catch_up(goods, shops, edit books)
+  changed_bundles.extend(books.changed_bundles(goods))
+  notices = intake.catch_up(goods, changed_bundles, shops, edit books)
   stockroom.save(books)
-  for order in uncounted { warn_of_cancellation(order) }
+  for notice in notices { warn(books, notice) }
 
   writer.withdraw_missing(edit books.listings)
   sales = books.stock.sales_since(Clock.now() - goods.recent)
@@ -75,12 +90,20 @@ fn run_round(stockroom: Folder, goods: Catalog, shops: Storefronts, patience: Du
   Outcome { books, shares: division, problems: writer.problems }
 }
 
-// The order's lines aren't known, so nothing is held if the site puts them back on a missing
-// listing.
-fn warn_of_cancellation(order: OrderId) {
-  Log.line(
-    "stockroom: site {order.site.label} canceled order {order.id} from before `init`. Use `receive` if its goods are in stock, but not while that site is missing a listing for them."
-  )
+fn warn(books: Ledger, notice: Notice) {
+  match notice {
+    // The order's lines aren't known, so nothing is held if the site puts them back on a missing
+    // listing.
+    :early_cancellation(order) => Log.line(
+      "stockroom: site {order.site.label} canceled order {order.id} from before `init`. Use `receive` if its goods are in stock, but not while that site is missing a listing for them."
+    )
+    :changed_bundle(order, bundle) => {
+      store = books.feeds[Int(order.site)].store
+      Log.line(
+        "stockroom: order {order.id} at {store} was counted by the new contents of {bundle}. If you ship the old ones, correct the count with `receive` or `write-off`."
+      )
+    }
+  }
 }
 
 type Sales = Map<(Site, Text), Int>
