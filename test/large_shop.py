@@ -1,6 +1,6 @@
 #!/usr/bin/env python3
 # Syncs 2,000 items and 500 bundles after 100,000 orders of up to three lines, with one item at the
-# largest count.
+# largest count. Then a third of the stock is lost, while south refuses every write.
 import json
 import random
 import time
@@ -16,20 +16,26 @@ shop = Shop({"items": items, "bundles": bundles})
 shelf = {item: choices.randint(200, 100_000) for item in items} | {"item-0": 1_000_000_000}
 
 
-def sync():
+def sync(exit_code=0):
     start = time.monotonic()
-    shop.run("sync")
+    shop.run("sync", exit_codes=(exit_code,))
     print(f"sync took {time.monotonic() - start:.1f} s")
-    assert shop.counts() == shop.on_offer() == shelf
+    assert shop.counts() == shelf
+    if exit_code == 0:
+        assert shop.on_offer() == shelf
 
 
-# This stands in for a `receive` of each item.
+def enter_counts():
+    """This stands in for a `receive` or a `write-off` of each item."""
+    with open("shop/ledger.json") as file:
+        ledger = json.load(file)
+    ledger["stock"]["counts"] = shelf
+    with open("shop/ledger.json", "w") as file:
+        json.dump(ledger, file)
+
+
 shop.run("init")
-with open("shop/ledger.json") as file:
-    ledger = json.load(file)
-ledger["stock"]["counts"] = shelf
-with open("shop/ledger.json", "w") as file:
-    json.dump(ledger, file)
+enter_counts()
 sync()
 
 skus = list(shop.parts)
@@ -38,4 +44,19 @@ for _ in range(100_000):
     if choices.choice(shop.stores).sell(basket):
         shop.take_from(shelf, basket)
 sync()
+sync()
+
+north, south = shop.stores
+south.refuses_writes = True
+shelf = {item: count * 2 // 3 for item, count in shelf.items()}
+enter_counts()
+sync(exit_code=1)
+oversold = {item for item, count in shop.on_offer().items() if count > shelf[item]}
+assert not any(north.quantity(sku) and oversold & parts.keys() for sku, parts in shop.parts.items())
+
+settled = json.dumps(north.listings)
+sync(exit_code=1)
+assert json.dumps(north.listings) == settled
+
+south.refuses_writes = False
 sync()

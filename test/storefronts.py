@@ -14,6 +14,7 @@ class Store:
         self.name, self.lock, self.events = name, lock, []
         self.listings = {sku: {"sku": sku, "quantity": 0, "version": 1} for sku in skus}
         self.on_raise = lambda sku: None
+        self.refuses_writes = False
         server = http.server.ThreadingHTTPServer(("127.0.0.1", 0), Handler)
         server.store = self
         self.url = f"http://127.0.0.1:{server.server_port}"
@@ -64,6 +65,8 @@ class Handler(http.server.BaseHTTPRequestHandler):
         sku = urllib.parse.unquote(self.path.removeprefix("/listings/"))
         quantity = json.loads(self.rfile.read(int(self.headers["Content-Length"])))["quantity"]
         with store.lock:
+            if store.refuses_writes:
+                return self.reply(403, {})
             if self.headers["If-Match"] != f'"{store.listings[sku]["version"]}"':
                 return self.reply(412, {})
             was = store.quantity(sku)
