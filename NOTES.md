@@ -1,21 +1,7 @@
 # Notes
 
 ## Open questions
-- **Is a listing that a site stops showing withdrawn?** The command can't tell one that was deleted
-  from one that will come back with its old quantity, so it holds the units, which puts rule 3 ahead
-  of rule 5. Deleting a listing that has units on offer therefore takes a `forget` as well.
-- **Should units that no reading has shown be allowed for?** Nothing is held for a listing that was
-  already missing at `init`, for a change made by hand just before one went missing, or for an order
-  from before `init` that's canceled onto a missing one. So rule 1 can be broken when it comes back.
-  The alternative is to raise none of a product's items while either site leaves it out.
-- **What API do the storefronts have?** SPEC.md names none, so README.md defines a small one. A real
-  site needs an adapter, or changes to src/storefront.stet.
-- **Where does the stock count come from?** SPEC.md doesn't say. The shop enters deliveries and
-  losses by hand, and orders that were placed before the stockroom was set up aren't counted.
-- **What are "recent" sales?** Those of the last 14 days, unless the catalog gives another number.
-- **Which items "limit" a bundle?** Those that were short at the first turn that it couldn't take
-  in the division. That needn't be the item with the smallest count, since other products have a
-  share of each item too.
+None.
 
 ## Rules that must always hold
 1. No quantity is raised so that the units on offer, counting those inside bundles, exceed the stock.
@@ -30,9 +16,15 @@
 8. An ignored product's quantity or version never changes an answer.
 
 ## Other rules
+- The storefronts have the API that README.md defines. A site with another needs an adapter.
+- The shop enters deliveries and losses by hand, and orders from before `init` aren't counted.
+- Recent sales are those of the last 14 days, unless the catalog gives another number.
 - A listing's weight is its recent sales on its own site, plus one. Units go out one at a time by the
   Sainte-Laguë method, and a tie goes to the earlier product in the catalog (items before bundles),
   and then to site A.
+- A bundle is limited by the items that were short at the first turn that it couldn't take in the
+  division, which needn't be those with the smallest counts. If it's stuck on one site, that goes by
+  its listing on the other.
 - A canceled order isn't a sale. An order that's dated in the future counts from when it was read.
 - An order is counted by the bundle's contents at the sync that first reads it. It draws one
   warning for each of its bundles that has changed since the last sync, or since `init`, even if it's
@@ -44,7 +36,7 @@
 - A listing that goes missing keeps all that it held, as a quantity or as an unconfirmed raise, and
   also holds what later cancellations may have put back on it. Each sync tries to write 0 to it, and
   exits with 1 until that's confirmed, the listing is back, or the shop runs `forget`. If it holds
-  nothing it draws no warning, and may come back at any version.
+  nothing it draws no warning, and may come back at any version. Here rule 3 outranks rule 5.
 - What missing listings hold comes off the stock before it's divided, so others may be lowered for
   it. A sale from a missing listing doesn't reduce what it holds.
 - Each round finds afresh which listings are stuck. A lowering that gets a 412 counts, and so does one
@@ -65,8 +57,8 @@
 - A raise that failed, even by a plain refusal, holds its units until the listing's version changes.
   Each later round tries to bring that about, by writing the quantity that's already there, or less.
 - A site is refused if its store's name isn't the one that `init` saw, if its events have a gap, or
-  if its events or versions have gone back. If a site was reset for good, remove ledger.json and
-  start again from `init`.
+  if its events have gone back, or a version has without `forget`. If a site was reset for good,
+  remove ledger.json and start again from `init`.
 - A sync names one listing whose version has gone back at a time. One that exits with 3 uses up no
   `forget`, so several can be given in turn.
 - A listing that's taken as new after `forget` holds nothing for a raise that was sent to the old one.

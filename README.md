@@ -53,6 +53,10 @@ you say that you've listed the product again. The next sync that reads both site
 as new if its version has gone back, which would otherwise stop the sync. That sync uses up the
 permission, whether or not it needed it.
 
+Nothing is held for units that no reading has shown: those of a listing that was already missing at
+`init`, of a change made by hand just before one went missing, or of an order from before `init` that's
+canceled onto a missing one. So more can be on offer than in stock when such a listing comes back.
+
 Sync just before you change a bundle, since an order is counted by the bundle's contents at the sync
 that first reads it. If those have changed since the last sync, it warns once, naming the store, the
 order and the bundle. If you ship the old contents, correct the count by `receive` or `write-off`.
@@ -109,6 +113,8 @@ The proofs run from what the sites answered and what ledger.json held, to what's
   goes through the client for that listing's site. The program sends nothing else but GETs.
 - **Units aren't held back without cause.** The step that sets units aside for raises gives each
   listing its share, unless one of its items has too few units free.
+- The step that lowers listings leaves each one within the share that it worked out, unless that
+  listing is missing or marked as stuck.
 - `init` starts counting at the event at which it read each site's listings, and never replaces a
   ledger.
 - `receive` adds the amount that it's given to one item's count, and `write-off` takes it away. They
@@ -116,20 +122,24 @@ The proofs run from what the sites answered and what ledger.json held, to what's
   nothing unless that's missing.
 
 ## What's only tested
-- That the right URL and file are used, with the right token, and that the catalog and the command
-  line are read as they're meant.
+- That the right URL and file are used, with the right token, and that the catalog, the command line
+  and a site's quantities and versions are read as they're meant. An ignored product's change nothing.
 - That a product which the catalog lacks stops the sync, as does a listing whose version has gone back.
+  That `forget` lets such a listing through, once.
+- Which listings are marked as stuck, that after a sync an item is offered beyond its stock only on
+  stuck or missing listings, and that the next sync leaves alone those that gave way.
+- The warning about a bundle that has changed.
 - How much a missing listing holds for cancellations that the site may have put back on it.
 - That `init` starts with no stock, and the lock that keeps two runs apart.
 - That a listing whose writes fail doesn't hold up the others, and that a sync gives up on a failing
   site within minutes.
 - That a sync goes on to save and write at all, the division by recent sales (against a slow model)
-  of what missing listings don't hold, the report and the exit codes.
+  of what stuck and missing listings don't hold, the report and the exit codes.
 - The whole command, against fake storefronts that check each raise against the real stock, with
   orders of several lines, shoppers between calls, listings that go missing, late and lost writes,
   crashes, power losses and runs at the same time.
-- Its size: a sync of 2,500 products after 100,000 orders takes about 2 seconds on loopback. The
-  division alone is also tested with 80,000 listings.
+- Its size: a sync of 2,500 products after 100,000 orders takes about 2 seconds on loopback, or 7 if
+  one site refuses every write. The division alone is also tested with 80,000 listings.
 
 Nothing checks that a real site keeps to the API above, and rejects a write to an old version. The
 ranges of numbers from outside are checked as they're read, and other arithmetic as it runs.
