@@ -123,7 +123,8 @@ The proofs run from what the sites answered and what ledger.json held, to what's
 
 ## What's only tested
 - That the right URL and file are used, with the right token, and that the catalog, the command line
-  and a site's quantities and versions are read as they're meant. An ignored product's change nothing.
+  and a site's quantities and versions are read as they're meant.
+- That an ignored product's quantity and version change nothing.
 - That a product which the catalog lacks stops the sync, as does a listing whose version has gone back.
   That `forget` lets such a listing through, once.
 - Which listings are marked as stuck, that after a sync an item is offered beyond its stock only on

@@ -130,7 +130,8 @@ pub fn listings(
 
     if known.site != site or goods.is_ignored(known.sku) { continue }
     if edit current.get(known.sku) is some(listing) {
-      // A product that was deleted and listed again may have started its versions afresh.
+      // A product that was deleted and listed again may have started its versions afresh. That's
+      // accepted if the old listing was missing and held nothing, or on the shop's word.
       if known.is_missing and known.ceiling == 0 { continue }
       if known.may_be_relisted and not listing.is_missing and listing.version < known.version {
         continue

@@ -36,23 +36,15 @@ pub Problem is Shown {
 pub data Outcome { books: Ledger, shares: List<Share>, problems: Map<Size, Problem> }
 
 pub fn run(stockroom: Folder, goods: Catalog, shops: Storefronts) -> Outcome {
-  // The first round saves the bundles' new contents, but a later one may count more of their
-  // orders.
-  var changed_bundles = Set<Text>()
-  var outcome = run_round(stockroom, goods, shops, patience_in(0), edit changed_bundles)
+  // The bundles that have changed. Later rounds need them too, after the first has saved over them.
+  var changed = Set<Text>()
+  var outcome = run_round(stockroom, goods, shops, 0, edit changed)
   for round in 1..max_rounds {
     if outcome.problems.is_empty() { break }
 
     // Quantities may have changed by now, so they're reported even if a site can't be read again.
-    patience = patience_in(round)
-    outcome = run_round(
-      stockroom,
-      goods,
-      shops,
-      patience,
-      edit changed_bundles,
-    ) catch Failure.unreadable(message) {
-      Log.line("stockroom: {message}")
+    outcome = run_round(stockroom, goods, shops, round, edit changed) catch Failure.unreadable(e) {
+      Log.line("stockroom: {e}")
       break
     }
   }
@@ -64,7 +56,7 @@ fn run_round(
   stockroom: Folder,
   goods: Catalog,
   shops: Storefronts,
-  patience: Duration,
+  round: Int,
   edit changed_bundles: Set<Text>,
 ) -> Outcome {
   // Whatever is saved, as before a raise, has all that was saved before and all that the sites
@@ -73,7 +65,7 @@ fn run_round(
     last Folder.load(_) returned was and intake.is_caught_up(goods, was, saved)
   }
 
-  var books = stockroom.load(), writer = Writer { shops, patience_left: [patience; 2] }
+  var books = stockroom.load(), writer = Writer { shops, patience_left: [patience_in(round); 2] }
   changed_bundles.extend(books.changed_bundles(goods))
   notices = intake.catch_up(goods, changed_bundles, shops, edit books)
   stockroom.save(books)
