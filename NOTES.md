@@ -4,27 +4,39 @@
 None.
 
 ## Rules that must always hold
-1. No quantity is raised so that the units on offer, counting those inside bundles, exceed the stock.
+1. No quantity is raised above its maximum, or so that an item's units on offer, counting those inside
+   bundles and unconfirmed ones, exceed its stock less what's kept back.
 2. Each order reduces the stock exactly once, and its cancellation gives back just what it took, once.
 3. Units whose withdrawal is unconfirmed aren't offered elsewhere. Nor are those of a raise that may
    still arrive, even after a crash, or those of a listing that's stuck or has gone missing.
 4. A write never overwrites a sale that slipped in.
-5. Once the sites answer, all that can be sold is on offer, divided according to recent sales.
-6. A sync that reads both sites ends with more of an item on offer than in stock only if all of those
-   units are on stuck or missing listings.
+5. Once the sites answer, all that can be sold within the maximums, and isn't kept back, is on offer.
+   Minimums go out first, and the rest is divided according to recent sales.
+6. A sync that reads both sites ends with more of an item on offer than its stock less what's kept back
+   only if all of those units are on stuck or missing listings.
 7. `forget` of a listing that isn't missing frees nothing by itself.
 8. An ignored product's quantity or version never changes an answer.
+9. After a sync that exits with 0, a listing is below its minimum only if one more couldn't be made from
+   the unoffered units that aren't kept back, together with those that other listings have beyond their
+   minimums.
 
 ## Other rules
 - The storefronts have the API that README.md defines. A site with another needs an adapter.
 - The shop enters deliveries and losses by hand, and orders from before `init` aren't counted.
 - Recent sales are those of the last 14 days, unless the catalog gives another number.
-- A listing's weight is its recent sales on its own site, plus one. Units go out one at a time by the
-  Sainte-Laguë method, and a tie goes to the earlier product in the catalog (items before bundles),
-  and then to site A.
+- Minimums go out one at a time, to the listing with the fewest so far, and then to the one with the
+  most recent sales. The rules for stuck and missing listings outrank them.
+- The Sainte-Laguë method goes on from those quantities, so a minimum counts toward a listing's share.
+  A listing's weight is its recent sales on its own site, plus one.
+- In both stages, a tie goes to the earlier product in the catalog (items before bundles), and then to
+  site A.
 - A bundle is limited by the items that were short at the first turn that it couldn't take in the
-  division, which needn't be those with the smallest counts. If it's stuck on one site, that goes by
-  its listing on the other.
+  division, even a turn for its minimum. They needn't be those with the smallest counts. If it's stuck
+  on one site, that goes by its listing on the other.
+- A listing that can't be lowered to its maximum is stuck like any other. For "Limited by", it counts
+  as at its maximum if that's the share that it couldn't be lowered to.
+- A null in `keep_back` or `limits` is a mistake, and isn't taken for a key that's left out.
+- `sync` checks each `store` in `limits` against the names that `init` saw, before it calls a site.
 - A canceled order isn't a sale. An order that's dated in the future counts from when it was read.
 - An order is counted by the bundle's contents at the sync that first reads it. It draws one
   warning for each of its bundles that has changed since the last sync, or since `init`, even if it's
@@ -67,3 +79,5 @@ None.
 - So that totals fit in 64 bits, a quantity or a delivered count is at most 1,000,000,000, a bundle
   holds at most 10,000 of an item, and `recent_days` is at most 36,500. A ledger or an order that
   puts a count beyond 10^18 either way is refused.
+- If cancellations take a count, less what's kept back, above 1,000,000,000, only minimums can put more
+  than that on offer.
