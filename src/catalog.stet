@@ -18,12 +18,14 @@ data CatalogFile is Json {
   bundles: Map<Text, Parts> = Map(),
   ignored: List<Text> = [],
   recent_days: Days = 14,
+  keep_back: Map<Text, Quantity> = Map(),
 }
 
 pub type Catalog {
   pub readonly items: Set<Text>,
   pub readonly products: Map<Text, Parts>,  // the items, and then the bundles
   pub readonly recent: Duration,            // how long a sale counts as recent
+  pub readonly keep_back: Map<Text, Quantity>,
   ignored: Set<Text>,
 }
 
@@ -32,6 +34,7 @@ pub type CatalogError =
   | repeated(Text)
   | empty_bundle(Text)
   | unknown_part(bundle: Text, part: Text)
+  | unknown_kept_item(Text)
 
 pub CatalogError is Shown {
   fn text(self) -> LogLine {
@@ -40,6 +43,7 @@ pub CatalogError is Shown {
       :repeated(name) => "{name} is named twice"
       :empty_bundle(bundle) => "the bundle {bundle} is empty"
       :unknown_part(bundle, part) => "the bundle {bundle} holds {part}, which isn't an item"
+      :unknown_kept_item(name) => "keep_back names {name}, which isn't an item"
     }
   }
 }
@@ -60,7 +64,17 @@ pub fn parse(source: [u8]) -> Catalog {
     products[bundle] = parts
   }
 
-  Catalog { items, products, recent: 24h * file.recent_days, ignored: Set.of(file.ignored) }
+  for name, _ in file.keep_back {
+    if not items.has(name) { fail CatalogError.unknown_kept_item(name) }
+  }
+
+  Catalog {
+    items,
+    products,
+    recent: 24h * file.recent_days,
+    keep_back: file.keep_back,
+    ignored: Set.of(file.ignored),
+  }
 }
 
 fn check_names(names: [Text]) {
@@ -85,6 +99,15 @@ pub fn Catalog.bundles(self) -> Map<Text, Parts> {
 }
 
 pub fn Catalog.is_ignored(self, sku: Str) -> Bool { @ignored.has(sku) }
+
+pub fn Catalog.kept_back(self, item: Str) -> Quantity { @keep_back.get(item) else 0 }
+
+// The stock less what's kept back, which may be negative.
+pub fn Catalog.for_sale(self, counts: Map<Text, Int>) -> Map<Text, Int> {
+  var units = copy counts
+  for item, kept in @keep_back { units.get_or_insert(item, 0) -= kept }
+  units
+}
 
 // Returns none for a product that uses no stock, such as a gift card. It fails for one that the
 // catalog doesn't name, since that may be a new bundle whose units would go uncounted.

@@ -61,6 +61,7 @@ pub type Shopping =
 pub shared type Shops {
   stores: Map<Text, Store> = Map.of_pairs([("north", new_store()), ("south", new_store())]),
   shelf: Map<Text, Int> = Map.of_pairs([("mug", 0), ("tea", 0)]),  // units that aren't sold
+  spares: Map<Text, Int> = Map(),  // units on the shelf that no raise may use
   sales: List<Sale> = [],  // an order's id is its position here
   // What shoppers will do, each just before the next call with this method reaches either store.
   plans: Deque<(Text, Shopping)> = Deque(),
@@ -104,8 +105,10 @@ fn Shops.put(edit self, name: Str, sku: Str, request: PeerRequest) -> FakeRespon
   quantity = request.int_at("quantity")
   @list(name, sku, quantity)
   @writes.push("{name} {sku} {quantity}")
-  for item, count in @shelf {
-    if quantity > was.quantity and units_in(sku, item) > 0 { expect @on_offer(item) <= count }
+  for item, _ in @shelf {
+    if quantity > was.quantity and units_in(sku, item) > 0 {
+      expect @on_offer(item) <= @for_sale(item)
+    }
   }
 
   FakeResponse {
@@ -206,6 +209,10 @@ pub fn Shops.on_writable_listings(self, item: Str) -> Int {
 }
 
 pub fn Shops.unsold(self, item: Str) -> Int { @shelf[item] }
+
+pub fn Shops.for_sale(self, item: Str) -> Int { @shelf[item] - (@spares.get(item) else 0) }
+
+pub fn Shops.keep_back(edit self, item: Str, count: Int) { @spares[item] = count }
 
 pub fn Shops.deliver(edit self, item: Str, count: Int) { @shelf[item] += count }
 

@@ -927,10 +927,12 @@ test "forget and a delivery at once are both kept" {
 
 // ## Listings that can't be lowered
 
+const mug_shop_json = `{"items":["mug"],"ignored":["tea","set","card"]}`
+
 // Each site has 10 of the 20 mugs.
 fn with_mug_shop(story: fn()) {
   with_ledger(() => {
-    write_file("catalog.json", `{"items":["mug"],"ignored":["tea","set","card"]}`)
+    write_file("catalog.json", mug_shop_json)
     deliver("mug", 20)
     succeed("sync")
     Peers.writes.clear()
@@ -1211,6 +1213,79 @@ test "a change is noticed in a ledger that has a bundle's contents only in its l
     announce("north", "A1", "set", 1)
     cut_set_to_one_tea()
     expect run_command("sync").stderr == changed_bundle("north", "A1", "set")
+  })
+}
+
+// ## Keeping stock back
+
+fn write_catalog(shop: Str, more_keys: Str) {
+  write_file("catalog.json", shop.trim_suffix("}") + "," + more_keys + "}")
+}
+
+fn keep_back(item: Str, count: Int) {
+  write_catalog(catalog_json, "\"keep_back\":\{\"{item}\":{count}}")
+  Peers.keep_back(item, count)
+}
+
+test "an item that's down to what's kept back is withdrawn with its bundles, without a warning" {
+  with_gift_shop(() => {
+    keep_back("tea", 15)
+    stdout = """
+      Product  north  south  Limited by
+      mug         15     15
+      tea          0      0
+      set          0      0  tea
+
+      Item  In stock  Kept back  On offer
+      mug         30          0        30
+      tea         12         15         0
+
+      """
+    expect run_command("sync") == CommandResult { stdout }
+
+    keep_back("tea", 8)
+    succeed("sync")
+    expect quantities("mug") == [15, 14] and quantities("tea") == [1, 1]
+    expect quantities("set") == [1, 0] and counts() == [30, 12]
+  })
+}
+
+test "the report has a column for what's kept back only if the catalog names an item" {
+  with_gift_shop(() => {
+    usual = run_command("sync")
+    write_catalog(catalog_json, `"keep_back":{}`)
+    expect run_command("sync") == usual
+
+    keep_back("mug", 0)
+    expect run_command("sync").stdout.contains("Kept back") and Peers.writes.is_empty()
+  })
+}
+
+test "what's kept back comes off the stock along with what a missing listing holds" {
+  with_mug_shop(() => {
+    write_catalog(mug_shop_json, `"keep_back":{"mug":6}`)
+    Peers.set_presence("south", "mug", :removed)
+    expect run_command("sync").exit_code == 1 and quantities("mug") == [4, 10]
+  })
+}
+
+fn expect_bad_catalog(command: Str, complaint: Str) {
+  saved = read_file("ledger.json")
+  expect run_command(command) == refusal(2, "catalog.json: {complaint}")
+  expect Peers.writes.is_empty() and read_file("ledger.json") == saved
+}
+
+test "a mistake in keep_back is refused, and changes nothing" {
+  with_gift_shop(() => {
+    buy("north", "mug", 5)
+    (kept, complaint) = each(
+      (`{"set":1}`, `keep_back names set, which isn't an item`),
+      (`{"card":1}`, `keep_back names card, which isn't an item`),
+      (`{"mug":-1}`, `"keep_back.*": must be 0 to 1000000000`),
+      (`{"mug":1000000001}`, `"keep_back.*": must be 0 to 1000000000`),
+    )
+    write_catalog(catalog_json, `"keep_back":` + kept)
+    expect_bad_catalog(each("sync", "receive mug 1"), complaint)
   })
 }
 

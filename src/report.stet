@@ -56,13 +56,17 @@ fn limits(outcome: Outcome, positions: [Size?]) -> Text {
 fn items(goods: Catalog, outcome: Outcome) -> Text {
   stock = outcome.books.stock
   free = offers.free_units(stock.counts, outcome.books.listings)
-  var rows: List<List<Text>> = [["Item", "In stock", "On offer"]]
+  var rows: List<List<Text>> = [["Item", "In stock", "Kept back", "On offer"]]
   for item in goods.items {
     count = stock.count(item)
-    rows.push([item, "{count}", "{count - (free.get(item) else 0)}"])
+    rows.push([item, "{count}", "{goods.kept_back(item)}", "{count - (free.get(item) else 0)}"])
   }
 
-  unicode.format_table(rows, [:left, :right, :right])
+  if goods.keep_back.is_empty() {
+    for edit row in rows { row.remove(2) }
+  }
+
+  unicode.format_table(rows, [:left, :right, :right, :right])
 }
 
 // A line for each listing that isn't at its share, and for each item that's oversold.

@@ -73,10 +73,10 @@ fn run_round(
 
   writer.withdraw_missing(edit books.listings)
   sales = books.stock.sales_since(Clock.now() - goods.recent)
-  division = writer.lower(books.stock.counts, sales, edit books.listings)
+  division = writer.lower(goods.for_sale(books.stock.counts), sales, edit books.listings)
   targets = division.map(share => share.quantity)
   writer.call_off_raises(edit books.listings, targets)
-  writer.raise(stockroom, edit books, targets)
+  writer.raise(stockroom, goods, edit books, targets)
   stockroom.save(books)
 
   Outcome { books, shares: division, problems: writer.problems }
@@ -188,11 +188,17 @@ spec fn is_same_but_for_writes(was: Ledger, now: Ledger) -> Bool {
   identical(now, Ledger { ..was, listings: now.listings }) and all_kept(was.listings, now.listings)
 }
 
-fn Writer.raise(edit self, stockroom: Folder, edit books: Ledger, targets: [Quantity]) {
+fn Writer.raise(
+  edit self,
+  stockroom: Folder,
+  goods: Catalog,
+  edit books: Ledger,
+  targets: [Quantity],
+) {
   claim is_same_but_for_writes(old books, books)
   claim before Folder.save(_, saved) { is_same_but_for_writes(old books, saved) }
 
-  raised = offers.reserve(books.stock.counts, edit books.listings, targets)
+  raised = offers.reserve(goods.for_sale(books.stock.counts), edit books.listings, targets)
   if raised.is_empty() { return }
 
   // A raise can arrive after this run has died, so the next one has to know of it.
