@@ -3,9 +3,9 @@
 // The listings take turns. The next is the one with the highest weight / (2 * quantity + 1), or the
 // earlier one in a tie. It gets one more, or drops out if one of its items has run short.
 //
-// The turns repeat in laps, in which each listing has as many as its weight. So this skips from one
-// lap in which an item runs short to the next, and takes single turns only for those items.
-import ./catalog { Parts, Quantity, max_quantity }
+// The order of turns only matters where an item runs short. So a listing takes all of its turns in
+// a span at once if its items cover everyone's, and the others take each half of the span in turn.
+import ./catalog { Parts, Quantity, add_units, max_quantity, most_from }
 
 pub data Demand { parts: Parts, recent_sales: Int } where not parts.is_empty() and recent_sales >= 0
 
@@ -19,106 +19,92 @@ pub data Share {
 
 // Returns a share for each demand.
 pub fn divide(counts: Map<Text, Int>, demands: [Demand]) -> List<Share> {
-  var division = Division(counts, demands)
+  var division = Division { demands, left: counts, shares: List.filled(demands.size, Share {}) }
 
-  // A listing that drops out can only put a shortage off, so no forecast is ever too late.
-  var forecasts = Heap.of(division.supplies.map((item, _) => Forecast { lap: 0, item }), is_sooner)
-  while forecasts.peek()?.lap is some(lap) {
-    var due = List<Text>()
-    while forecasts.peek()?.lap == lap and forecasts.pop(is_sooner) is some(forecast) {
-      due.push(forecast.item)
-    }
+  // Cancellations can take a count above what a listing may hold.
+  for item, count in counts { division.left[item] -= max(count - max_quantity, 0) }
 
-    division.run_lap(lap, due.filter(item => division.supplies[item].short_lap() == lap))
-    for item in due {
-      if division.supplies[item].short_lap() is some(later) {
-        forecasts.push(Forecast { lap: later, item }, is_sooner)
-      }
-    }
-  }
-
+  division.run(List.filled_by(demands.size, at => Player { at, weight: demands[at].weight() }))
   division.shares
 }
 
-// The item won't run short before this lap.
-data Forecast { lap: Int, item: Text }
+// A listing that takes turns.
+data Player { at: Size, weight: Int }
 
-fn is_sooner(a: Forecast, b: Forecast) -> Bool { a.lap < b.lap }
+// The ticks from `start` up to `end`. In each lap a listing has as many turns as its weight, and in
+// each tick it has at most one.
+data Span { start: i128, end: i128, ticks_per_lap: Int }
 
-// One item, and the listings that it's in.
-data Supply {
-  units: Int,        // those that haven't gone to a listing that has dropped out
-  per_lap: Int = 0,  // what the other listings take in each lap
-  users: List<Size> = [],
+// Its quantity at the end of the span, if nothing runs short.
+fn Player.due(self, span: Span) -> Int {
+  lap = i128(span.ticks_per_lap)
+  turns = span.end / lap * @weight + (span.end % lap * @weight + lap / 2) / lap
+  Int(min(turns, max_quantity + 1))
 }
 
-// The first lap that it can't cover, counting from 0, or none if no listing wants any more of it.
-fn Supply.short_lap(self) -> Int? {
-  if @per_lap > 0 { @units / @per_lap } else { none }
+type Division { demands: [Demand], left: Map<Text, Int>, shares: List<Share> }
+
+// Takes all of the turns. A tie goes to the earlier player.
+fn Division.run(edit self, players: [Player]) {
+  ticks_per_lap = players.map(player => player.weight).max() else return
+  @run_span(players, Span {
+    start: 0,
+    end: i128(ticks_per_lap) * (max_quantity + 1),
+    ticks_per_lap,
+  })
 }
 
-// A listing's share is filled in when it drops out.
-type Division { demands: [Demand], supplies: Map<Text, Supply>, shares: List<Share> }
+// The turns that a listing has in one span.
+data Turns { player: Player, count: Int }
 
-fn Division.new(counts: Map<Text, Int>, demands: [Demand]) -> Division {
-  var supplies = Map<Text, Supply>()
-  for at, demand in demands {
-    for item, units in demand.parts {
-      // Cancellations can take a count above what a listing may hold.
-      count = (counts.get(item) else 0).clamp(0, max_quantity)
-      edit supply = supplies.get_or_insert(item, Supply { units: count })
-      supply.per_lap += demand.weight() * units
-      supply.users.push(at)
+fn Division.run_span(edit self, players: [Player], span: Span) {
+  var waiting = List<Turns>()
+  for player in players {
+    share = @shares[player.at]
+    if not share.limited_by.is_empty() { continue }
+    count = player.due(span) - share.quantity
+    if count > 0 { waiting.push(Turns { player, count }) }
+  }
+
+  if waiting.size <= 1 or span.end - span.start == 1 {
+    waiting.sort_with((a, b) => @comes_before(a.player, b.player))
+    for turns in waiting { @take_turns(turns) }
+    return
+  }
+
+  var wanted = Map<Text, Int>()
+  for turns in waiting {
+    add_units(edit wanted, @demands[turns.player.at].parts, turns.count)
+  }
+
+  scarce = wanted.filter((item, units) => units > (@left.get(item) else 0))
+
+  var contested = List<Player>()
+  for turns in waiting {
+    if @demands[turns.player.at].parts.any((item, _) => scarce.has(item)) {
+      contested.push(turns.player)
+    } else {
+      @take_turns(turns)
     }
   }
 
-  Division { demands, supplies, shares: List.filled(demands.size, Share {}) }
+  middle = (span.start + span.end) / 2
+  @run_span(contested, Span { ..span, end: middle })
+  @run_span(contested, Span { ..span, start: middle })
 }
 
-// A listing's next turn, after it has had `taken` of them in this lap.
-data Turn { at: Int, weight: Int, taken: Int }
-
-fn comes_before(a: Turn, b: Turn) -> Bool {
-  (i128(2 * a.taken + 1) * i128(b.weight), a.at) < (i128(2 * b.taken + 1) * i128(a.weight), b.at)
+fn Division.comes_before(self, a: Player, b: Player) -> Bool {
+  i128(2 * @shares[a.at].quantity + 1) * b.weight < i128(2 * @shares[b.at].quantity + 1) * a.weight
 }
 
-// Takes the turns that need a scarce item. Every other item covers the whole lap.
-fn Division.run_lap(edit self, lap: Int, scarce: [Text]) {
-  var left = Map<Text, Int>(), players = Set<Size>()
-  for item in scarce {
-    supply = @supplies[item]
-    left[item] = supply.units - lap * supply.per_lap
-    players.extend(supply.users.filter(at => @shares[at].limited_by.is_empty()))
+fn Division.take_turns(edit self, turns: Turns) {
+  parts = @demands[turns.player.at].parts
+  taken = min(turns.count, most_from(@left, parts))
+  add_units(edit @left, parts, -taken)
+
+  edit share = @shares[turns.player.at]
+  share.quantity += taken
+  if taken < turns.count {
+    share.limited_by = parts.filter((item, units) => (@left.get(item) else 0) < units).keys()
   }
-
-  first_turns = players.map(at => Turn { at, weight: @demands[at].weight(), taken: 0 })
-  var turns = Heap.of(first_turns, comes_before)
-  while turns.pop(comes_before) is some(turn) {
-    parts = @demands[turn.at].parts
-    limited_by = parts.filter_map((item, units) => {
-      if left.get(item) is some(count) and count < units { some(item) } else { none }
-    })
-
-    if not limited_by.is_empty() {
-      @drop_out(turn.at, Share { quantity: lap * turn.weight + turn.taken, limited_by })
-      continue
-    }
-
-    for item, units in parts {
-      if edit left.get(item) is some(count) { count -= units }
-    }
-
-    taken = turn.taken + 1
-    if taken < turn.weight { turns.push(Turn { ..turn, taken }, comes_before) }
-  }
-}
-
-fn Division.drop_out(edit self, at: Int, take share: Share) {
-  for item, units in @demands[at].parts {
-    edit supply = @supplies[item]
-    supply.units -= share.quantity * units
-    supply.per_lap -= @demands[at].weight() * units
-  }
-
-  @shares[at] = share
 }

@@ -13,6 +13,8 @@ expect mugs_for(1, [0, 0]) == [1, 0]
 expect mugs_for(1, [2, 3]) == [0, 1]
 expect mugs_for(-4, [2, 3]) == [0, 0]
 expect mugs_for(1_000_000_000, [2, 0]) == [750_000_000, 250_000_000]
+expect mugs_for(600_000_000, [899_999_999, 299_999_999]) == [450_000_000, 150_000_000]
+expect mugs_for(7, [0, Int.max_value() - 1, Int.max_value() - 1]) == [0, 4, 3]
 expect mugs_for(1_000_000_005, [0]) == [1_000_000_000]
 
 test "what a bundle can't use goes to the single items" {
