@@ -1,6 +1,7 @@
 // What the shop sells. An item is a thing on a shelf. A product is what a storefront lists, and is
 // either one item or a bundle of them.
 import json { Json }
+import ./limits { Limits }
 
 // These ranges keep every total inside 64 bits.
 pub const max_quantity = 1_000_000_000
@@ -19,6 +20,7 @@ data CatalogFile is Json {
   ignored: List<Text> = [],
   recent_days: Days = 14,
   keep_back: Map<Text, Quantity> = Map(),
+  limits: List<limits.Entry> = [],
 }
 
 pub type Catalog {
@@ -26,6 +28,7 @@ pub type Catalog {
   pub readonly products: Map<Text, Parts>,  // the items, and then the bundles
   pub readonly recent: Duration,            // how long a sale counts as recent
   pub readonly keep_back: Map<Text, Quantity>,
+  pub readonly limits: Limits,
   ignored: Set<Text>,
 }
 
@@ -35,6 +38,9 @@ pub type CatalogError =
   | empty_bundle(Text)
   | unknown_part(bundle: Text, part: Text)
   | unknown_kept_item(Text)
+  | limit_on_unknown(Text)
+  | limit_on_ignored(Text)
+  | unknown_store(Text)
 
 pub CatalogError is Shown {
   fn text(self) -> LogLine {
@@ -44,6 +50,9 @@ pub CatalogError is Shown {
       :empty_bundle(bundle) => "the bundle {bundle} is empty"
       :unknown_part(bundle, part) => "the bundle {bundle} holds {part}, which isn't an item"
       :unknown_kept_item(name) => "keep_back names {name}, which isn't an item"
+      :limit_on_unknown(sku) => "limits names the product {sku}, which isn't an item or a bundle"
+      :limit_on_ignored(sku) => "limits names the product {sku}, which is ignored"
+      :unknown_store(store) => "limits names the store {store}, which is neither site's name"
     }
   }
 }
@@ -68,11 +77,19 @@ pub fn parse(source: [u8]) -> Catalog {
     if not items.has(name) { fail CatalogError.unknown_kept_item(name) }
   }
 
+  for entry in file.limits {
+    sku = entry.product else continue
+    if products.has(sku) { continue }
+    if file.ignored.has(sku) { fail CatalogError.limit_on_ignored(sku) }
+    fail CatalogError.limit_on_unknown(sku)
+  }
+
   Catalog {
     items,
     products,
     recent: 24h * file.recent_days,
     keep_back: file.keep_back,
+    limits: Limits(file.limits),
     ignored: Set.of(file.ignored),
   }
 }
@@ -83,6 +100,15 @@ fn check_names(names: [Text]) {
     if name.is_blank() { fail CatalogError.blank_name }
     if seen.has(name) { fail CatalogError.repeated(name) }
     seen.add(name)
+  }
+}
+
+// The stores' names come from the sites, so `parse` can't check them.
+pub fn Catalog.check_stores(self, names: [Text]) {
+  for entry in @limits.entries {
+    if entry.store is some(store) and not names.has(store) {
+      fail CatalogError.unknown_store(store)
+    }
   }
 }
 

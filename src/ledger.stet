@@ -2,6 +2,7 @@
 // has been reached in each site's events.
 import json { Json }
 import ./catalog { Catalog, Parts, count_of }
+import ./limits { Bounds }
 import ./offers { Listing, offered }
 import ./stock { Stock }
 import ./storefront { EventNumber }
@@ -27,6 +28,10 @@ pub fn Ledger.changed_bundles(self, goods: Catalog) -> List<Text> {
   }
 
   goods.bundles().filter((sku, parts) => before.get(sku) is some(was) and was != parts).keys()
+}
+
+pub fn Ledger.bounds_of(self, goods: Catalog, listing: Listing) -> Bounds {
+  goods.limits.of(listing.sku, @feeds[Int(listing.site)].store)
 }
 
 // Whether this quantity is set aside for the listing, and the stock covers every offer of its

@@ -96,6 +96,7 @@ fn init(stockroom: Folder, goods: Catalog) {
 
   // Each of that store's orders would be counted twice.
   if a.store == b.store { fail Failure.local("both URLs lead to the store {a.store}") }
+  goods.check_stores([a.store, b.store]) catch e { fail Failure.local("catalog.json: {e}") }
 
   listings = listed_at_a + listed_at_b
   stockroom.create(Ledger { feeds: [a, b], stock: Stock(), listings, bundles: goods.bundles() })

@@ -1289,6 +1289,108 @@ test "a mistake in keep_back is refused, and changes nothing" {
   })
 }
 
+// ## Maximums
+
+fn set_limits(shop: Str, entries: Str) { write_catalog(shop, `"limits":[` + entries + "]") }
+
+test "what a bundle's maximum leaves goes to the single items" {
+  with_gift_shop(() => {
+    set_limits(catalog_json, `{"product":"set","max":1}`)
+    stdout = """
+      Product  north  south  Limited by
+      mug         14     14
+      tea          4      4
+      set          1      1  (maximum)
+
+      Item  In stock  On offer
+      mug         30        30
+      tea         12        12
+
+      """
+    expect run_command("sync") == CommandResult { stdout }
+  })
+}
+
+test "the last entry gives a listing its maximum, and what nobody can take stays off sale" {
+  with_mug_shop(() => {
+    set_limits(mug_shop_json, `{"max":3},{"store":"north","max":8}`)
+    outcome = run_command("sync")
+    expect outcome.exit_code == 0 and outcome.stdout.ends_with("20        11\n")
+    expect quantities("mug") == [8, 3]
+
+    set_limits(mug_shop_json, `{"store":"north","max":8},{"max":3}`)
+    succeed("sync")
+    expect quantities("mug") == [3, 3]
+  })
+}
+
+test "a bundle that's at its maximum on one site is limited by what ran out for the other" {
+  with_gift_shop(() => {
+    set_limits(catalog_json, `{"product":"set","store":"south","max":1}`)
+    is_stuck = each(false, true)
+    if is_stuck { Peers.break_writes("south", "set", :refused) }
+    expect run_command("sync").stdout.lines()[3]
+      == if is_stuck { "set          2     2?  tea" } else { "set          2      1  tea" }
+  })
+}
+
+test "a bundle is limited by its maximum if its other listing is stuck or missing" {
+  with_gift_shop(() => {
+    set_limits(catalog_json, `{"product":"set","store":"north","max":0}`)
+    lose("tea", 6)
+    if each(true, false) {
+      Peers.break_writes("south", "set", :refused)
+    } else {
+      Peers.set_presence("south", "set", :removed)
+    }
+
+    expect run_command("sync").stdout.lines()[3] == "set          0     2?  (maximum)"
+  })
+}
+
+test "a limit creates no listing, and doesn't cover an ignored product" {
+  with_gift_shop(() => {
+    set_limits(catalog_json.replace(`}},`, `},"pair":{"mug":2}},`), `{"max":1}`)
+    expect run_command("sync").stdout.lines()[4] == "pair         -      -  (not listed)"
+
+    Peers.list("south", "pair", 0)
+    expect run_command("sync").stdout.lines()[4] == "pair         -      1  (maximum)"
+    expect quantities("card") == [1000, 1000]
+  })
+}
+
+const unknown_west = "limits names the store west, which is neither site's name"
+
+test "a mistake in limits is refused, and changes nothing" {
+  with_gift_shop(() => {
+    buy("north", "mug", 5)
+    (entry, complaint) = each(
+      (
+        `{"product":"cup","max":1}`,
+        "limits names the product cup, which isn't an item or a bundle",
+      ),
+      (`{"product":"card","max":1}`, "limits names the product card, which is ignored"),
+      (`{"product":null,"max":1}`, `"limits[0].product": is null`),
+      (`{"product":"mug"}`, `"limits[0]": needs a max`),
+      (`{"max":1.5}`, `"limits[0].max": must be a whole number`),
+      (`{"max":1000000001}`, `"limits[0].max": must be 0 to 1000000000`),
+      (`{"store":"west","max":0}`, unknown_west),
+    )
+    set_limits(catalog_json, entry)
+    expect_bad_catalog("sync", complaint)
+  })
+}
+
+test "init refuses a limit on a store that's neither site" {
+  with_catalog(() => {
+    set_limits(catalog_json, `{"store":"north","max":1},{"store":"west","max":1}`)
+    expect_bad_catalog("init", unknown_west)
+
+    set_limits(catalog_json, `{"store":"north","max":1},{"store":"south","max":1}`)
+    succeed("init")
+  })
+}
+
 // ## Generated days
 
 type Store = north | south

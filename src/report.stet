@@ -26,7 +26,7 @@ fn products(goods: Catalog, outcome: Outcome) -> Text {
     a = positions.get((Site.a, sku))
     b = positions.get((Site.b, sku))
     var row: List<Text> = [sku, quantity(outcome, a), quantity(outcome, b)]
-    if not goods.items.has(sku) { row.push(limits(outcome, [a, b])) }
+    if not goods.items.has(sku) { row.push(limited_by(outcome, [a, b])) }
     rows.push(row)
   }
 
@@ -45,11 +45,15 @@ fn quantity(outcome: Outcome, position: Size?) -> Text {
 
 // The shorter list is from the listing that dropped out first, before other items had run out too.
 // A stuck listing's is from a division that has since been redone.
-fn limits(outcome: Outcome, positions: [Size?]) -> Text {
+fn limited_by(outcome: Outcome, positions: [Size?]) -> Text {
   listings = outcome.books.listings
   listed = positions.filter_map(position => position).filter(at => not listings[at].is_missing)
-  first = listed.min_by(at => (listings[at].is_stuck, outcome.shares[at].limited_by.size))
-    else return "(not listed)"
+  if listed.is_empty() { return "(not listed)" }
+
+  short = listed.filter(at => not outcome.shares[at].is_maximum())
+  first = short.min_by(at => (listings[at].is_stuck, outcome.shares[at].limited_by.size))
+    else return "(maximum)"
+  if listings[first].is_stuck and short.size < listed.size { return "(maximum)" }
   outcome.shares[first].limited_by.join(", ")
 }
 

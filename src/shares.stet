@@ -1,13 +1,16 @@
 // Divides the stock among the listings by the Sainte-Laguë method, as seats are divided by votes.
 //
 // The listings take turns. The next is the one with the highest weight / (2 * quantity + 1), or the
-// earlier one in a tie. It gets one more, or drops out if one of its items has run short.
+// earlier one in a tie. It gets one more, or drops out if one of its items has run short. One
+// that's at its maximum takes no more turns.
 //
 // The order of turns only matters where an item runs short. So a listing takes all of its turns in
 // a span at once if its items cover everyone's, and the others take each half of the span in turn.
 import ./catalog { Parts, Quantity, add_units, max_quantity, most_from }
+import ./limits { Bounds }
 
-pub data Demand { parts: Parts, recent_sales: Int } where not parts.is_empty() and recent_sales >= 0
+pub data Demand { parts: Parts, recent_sales: Int, bounds: Bounds = Bounds {} }
+  where not parts.is_empty() and recent_sales >= 0
 
 // With the extra one, a listing that has sold nothing still has a share, and so a chance to sell.
 fn Demand.weight(self) -> Int { @recent_sales + 1 }
@@ -17,6 +20,9 @@ pub data Share {
   limited_by: List<Text> = [],  // the items that were short when the listing dropped out
 }
 
+// Every other listing takes turns until it drops out.
+pub fn Share.is_maximum(self) -> Bool { @limited_by.is_empty() }
+
 // Returns a share for each demand.
 pub fn divide(counts: Map<Text, Int>, demands: [Demand]) -> List<Share> {
   var division = Division { demands, left: counts, shares: List.filled(demands.size, Share {}) }
@@ -24,12 +30,18 @@ pub fn divide(counts: Map<Text, Int>, demands: [Demand]) -> List<Share> {
   // Cancellations can take a count above what a listing may hold.
   for item, count in counts { division.left[item] -= max(count - max_quantity, 0) }
 
-  division.run(List.filled_by(demands.size, at => Player { at, weight: demands[at].weight() }))
+  division.run(List.filled_by(demands.size, at => {
+    Player { at, weight: demands[at].weight(), goal: demands[at].bounds.max else endless }
+  }))
+
   division.shares
 }
 
-// A listing that takes turns.
-data Player { at: Size, weight: Int }
+// More turns than any listing can take.
+const endless = max_quantity + 1
+
+// A listing that takes turns until its quantity is `goal`.
+data Player { at: Size, weight: Int, goal: Int }
 
 // The ticks from `start` up to `end`. In each lap a listing has as many turns as its weight, and in
 // each tick it has at most one.
@@ -39,7 +51,7 @@ data Span { start: i128, end: i128, ticks_per_lap: Int }
 fn Player.due(self, span: Span) -> Int {
   lap = i128(span.ticks_per_lap)
   turns = span.end / lap * @weight + (span.end % lap * @weight + lap / 2) / lap
-  Int(min(turns, max_quantity + 1))
+  Int(min(turns, @goal))
 }
 
 type Division { demands: [Demand], left: Map<Text, Int>, shares: List<Share> }
@@ -47,11 +59,7 @@ type Division { demands: [Demand], left: Map<Text, Int>, shares: List<Share> }
 // Takes all of the turns. A tie goes to the earlier player.
 fn Division.run(edit self, players: [Player]) {
   ticks_per_lap = players.map(player => player.weight).max() else return
-  @run_span(players, Span {
-    start: 0,
-    end: i128(ticks_per_lap) * (max_quantity + 1),
-    ticks_per_lap,
-  })
+  @run_span(players, Span { start: 0, end: i128(ticks_per_lap) * endless, ticks_per_lap })
 }
 
 // The turns that a listing has in one span.

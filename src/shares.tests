@@ -35,7 +35,9 @@ fn divide_slowly(counts: Map<Text, Int>, demands: [Demand]) -> List<Share> {
   loop {
     at = List
         .filled_by(demands.size, i => i)
-        .filter(i => shares[i].limited_by.is_empty())
+        .filter(
+          i => shares[i].limited_by.is_empty() and shares[i].quantity != demands[i].bounds.max
+        )
         .min_by(i => (F64(2 * shares[i].quantity + 1) / F64(demands[i].recent_sales + 1), i))
       else return shares
 
@@ -53,7 +55,8 @@ fn divide_slowly(counts: Map<Text, Int>, demands: [Demand]) -> List<Share> {
 type Count = Int where -3 <= it <= 200
 type Units = Int where 0 <= it <= 3
 type Sales = Int where 0 <= it <= 30
-data Product { units: [Units; 3], sales: Sales }
+type Limit = Int where 0 <= it <= 40
+data Product { units: [Units; 3], sales: Sales, max: Limit? }
 
 const items: List<Text> = ["mug", "tea", "box"]
 
@@ -69,7 +72,10 @@ test "the shares match the slow method's, fit the stock, and leave nothing that 
       if units > 0 { parts[items[i]] = units }
     }
 
-    if not parts.is_empty() { demands.push(Demand { parts, recent_sales: product.sales }) }
+    bounds = Bounds { max: product.max }
+    if not parts.is_empty() {
+      demands.push(Demand { parts, recent_sales: product.sales, bounds })
+    }
   }
 
   shares = divide(counts, demands)
@@ -81,7 +87,10 @@ test "the shares match the slow method's, fit the stock, and leave nothing that 
   }
 
   expect left.all((item, count) => count >= min(counts[item], 0))
-  expect demands.all(each_demand => each_demand.parts.any((item, units) => left[item] < units))
+  for at, share in shares {
+    expect share.is_maximum() == (share.quantity == demands[at].bounds.max)
+    expect share.is_maximum() or demands[at].parts.any((item, units) => left[item] < units)
+  }
 }
 
 // ## Large catalogs

@@ -8,7 +8,6 @@ import ./intake { Notice }
 import ./ledger { Ledger }
 import ./offers { Listing, all_kept }
 import ./shares { Demand, Share }
-import ./site { Site }
 import ./storefront { Storefronts }
 
 // A busy listing can lose any number of races, so what's left after these is for the next run.
@@ -66,14 +65,18 @@ fn run_round(
   }
 
   var books = stockroom.load(), writer = Writer { shops, patience_left: [patience_in(round); 2] }
+  goods.check_stores(books.feeds.map(feed => feed.store)) catch e {
+    fail Failure.local("catalog.json: {e}")
+  }
+
   changed_bundles.extend(books.changed_bundles(goods))
   notices = intake.catch_up(goods, changed_bundles, shops, edit books)
   stockroom.save(books)
   for notice in notices { warn(books, notice) }
 
   writer.withdraw_missing(edit books.listings)
-  sales = books.stock.sales_since(Clock.now() - goods.recent)
-  division = writer.lower(goods.for_sale(books.stock.counts), sales, edit books.listings)
+  demands = demands_of(goods, books, Clock.now())
+  division = writer.lower(goods.for_sale(books.stock.counts), demands, edit books.listings)
   targets = division.map(share => share.quantity)
   writer.call_off_raises(edit books.listings, targets)
   writer.raise(stockroom, goods, edit books, targets)
@@ -98,27 +101,32 @@ fn warn(books: Ledger, notice: Notice) {
   }
 }
 
-type Sales = Map<(Site, Text), Int>
+// Returns a demand for each listing.
+fn demands_of(goods: Catalog, books: Ledger, now: Moment) -> List<Demand> {
+  sales = books.stock.sales_since(now - goods.recent)
+  books.listings.map(listing => Demand {
+    parts: listing.parts,
+    recent_sales: sales.get((listing.site, listing.sku)) else 0,
+    bounds: books.bounds_of(goods, listing),
+  })
+}
 
 fn within_reach(listings: [Listing]) -> List<Size> {
   List.filled_by(listings.size, at => Size(at)).filter(at => not listings[at].is_out_of_reach())
 }
 
 // Divides what missing and stuck listings don't hold among the others, and sets only their shares.
-fn divide_by_sales(
+fn divide_within_reach(
   counts: Map<Text, Int>,
-  sales: Sales,
+  demands: [Demand],
   listings: [Listing],
   edit division: [Share],
 ) {
   units = offers.free_units(counts, listings.filter(listing => listing.is_out_of_reach()))
   sharing = within_reach(listings)
-  demands = sharing.map(at => {
-    listing = listings[at]
-    Demand { parts: listing.parts, recent_sales: sales.get((listing.site, listing.sku)) else 0 }
-  })
-
-  for index, share in shares.divide(units, demands) { division[sharing[index]] = share }
+  for index, share in shares.divide(units, sharing.map(at => demands[at])) {
+    division[sharing[index]] = share
+  }
 }
 
 // One round's writes.
@@ -141,7 +149,7 @@ fn Writer.withdraw_missing(edit self, edit listings: List<Listing>) {
 fn Writer.lower(
   edit self,
   counts: Map<Text, Int>,
-  sales: Sales,
+  demands: [Demand],
   edit listings: List<Listing>,
 ) -> List<Share> {
   claim all_kept(old listings, listings)
@@ -153,7 +161,7 @@ fn Writer.lower(
   for edit listing in listings { listing.is_stuck = false }
 
   var division = List.filled(listings.size, Share {})
-  divide_by_sales(counts, sales, listings, edit division)
+  divide_within_reach(counts, demands, listings, edit division)
   loop {
     too_high = within_reach(listings).filter(at => listings[at].ceiling > division[at].quantity)
     if too_high.is_empty() { return division }
@@ -168,7 +176,7 @@ fn Writer.lower(
     }
 
     if batch.any(at => listings[at].is_stuck) {
-      divide_by_sales(counts, sales, listings, edit division)
+      divide_within_reach(counts, demands, listings, edit division)
     }
   }
 }
