@@ -1,9 +1,11 @@
 // The least and the most of a product that the shop wants each listing to offer.
 import json { Json }
-import ./catalog { Quantity }
+import ./catalog { Quantity, max_quantity }
 
 // One of the catalog's `limits`. A product or a store that's left out matches all.
-pub data Entry { product: Text?, store: Text?, max: Quantity? } where max is not none, "needs a max"
+pub data Entry { product: Text?, store: Text?, min: Quantity?, max: Quantity? }
+  where min is not none or max is not none, "needs a min or a max",
+    (min else 0) <= (max else max_quantity), "has a min above its max"
 
 // A null in place of a name would otherwise cover every listing.
 pub Entry is Json { null_is_none = false }
@@ -15,29 +17,35 @@ pub type Limits {
   pub readonly entries: List<Entry>,
   // The position of each scope's last entry that gives one. There may be an entry for every
   // listing, which is too many to search for each of them.
+  last_minimums: Map<Scope, Size>,
   last_maximums: Map<Scope, Size>,
 }
 
 pub fn Limits.new(take entries: List<Entry>) -> Limits {
-  var last_maximums = Map<Scope, Size>()
+  var last_minimums = Map<Scope, Size>(), last_maximums = Map<Scope, Size>()
   for at, entry in entries {
+    if entry.min is not none { last_minimums[(entry.product, entry.store)] = at }
     if entry.max is not none { last_maximums[(entry.product, entry.store)] = at }
   }
 
-  Limits { entries, last_maximums }
+  Limits { entries, last_minimums, last_maximums }
 }
 
 // The limits of one listing.
-pub data Bounds { max: Quantity? = none }
+pub data Bounds { min: Quantity = 0, max: Quantity? = none } where min <= (max else min)
 
 pub fn Limits.of(self, product: Str, store: Str) -> Bounds {
-  Bounds {
-    max: if last_covering(@last_maximums, product, store) is some(at) {
-      @entries[at].max
-    } else {
-      none
-    },
-  }
+  least = @minimum(product, store) else 0
+  most = @maximum(product, store)
+  Bounds { min: min(least, most else least), max: most }
+}
+
+fn Limits.minimum(self, product: Str, store: Str) -> Quantity? {
+  @entries[try last_covering(@last_minimums, product, store)].min
+}
+
+fn Limits.maximum(self, product: Str, store: Str) -> Quantity? {
+  @entries[try last_covering(@last_maximums, product, store)].max
 }
 
 fn last_covering(positions: Map<Scope, Size>, product: Str, store: Str) -> Size? {

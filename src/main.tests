@@ -1366,12 +1366,18 @@ test "a mistake in limits is refused, and changes nothing" {
     buy("north", "mug", 5)
     (entry, complaint) = each(
       (
-        `{"product":"cup","max":1}`,
+        `{"product":"cup","min":1}`,
         "limits names the product cup, which isn't an item or a bundle",
       ),
       (`{"product":"card","max":1}`, "limits names the product card, which is ignored"),
       (`{"product":null,"max":1}`, `"limits[0].product": is null`),
-      (`{"product":"mug"}`, `"limits[0]": needs a max`),
+      (`{"product":"mug"}`, `"limits[0]": needs a min or a max`),
+      (`{"min":3,"max":2}`, `"limits[0]": has a min above its max`),
+      (`{"min":-1}`, `"limits[0].min": must be 0 to 1000000000`),
+      (
+        `{"minimum":1}`,
+        `"limits[0]": line 1: the name at column 90 isn't allowed here. Did you mean min?`,
+      ),
       (`{"max":1.5}`, `"limits[0].max": must be a whole number`),
       (`{"max":1000000001}`, `"limits[0].max": must be 0 to 1000000000`),
       (`{"store":"west","max":0}`, unknown_west),
@@ -1388,6 +1394,109 @@ test "init refuses a limit on a store that's neither site" {
 
     set_limits(catalog_json, `{"store":"north","max":1},{"store":"south","max":1}`)
     succeed("init")
+  })
+}
+
+// ## Minimums
+
+// Leaves the stock as it was.
+fn sell_and_restock(store: Str, item: Str, count: Int) {
+  announce(store, "recent", item, count)
+  succeed("receive {item} {count}")
+}
+
+test "minimums, a maximum and what's kept back all apply, and a second sync writes nothing" {
+  with_gift_shop(() => {
+    entries = `{"min":1},{"product":"set","min":3},{"product":"mug","store":"south","max":5}`
+    counted = run_command("counts")
+    write_catalog(catalog_json, `"keep_back":{"mug":2},"limits":[` + entries + "]")
+    stdout = """
+      Product  north  south  Limited by
+      mug         18      5
+      tea          1      1
+      set          3     2!  tea
+
+      Item  In stock  Kept back  On offer
+      mug         30          2        28
+      tea         12          0        12
+
+      """
+    expect run_command("sync") == CommandResult { stdout }
+
+    Peers.writes.clear()
+    expect run_command("sync") == CommandResult { stdout } and Peers.writes.is_empty()
+    expect run_command("counts") == counted
+  })
+}
+
+test "a minimum keeps a best seller from taking everything" {
+  with_gift_shop(() => {
+    sell_and_restock("north", "tea", 40)
+    succeed("sync")
+    expect quantities("mug") == [15, 15] and quantities("tea") == [12, 0]
+    expect quantities("set") == [0, 0]
+
+    set_limits(catalog_json, `{"min":1}`)
+    outcome = run_command("sync")
+    expect outcome.exit_code == 0 and not outcome.stdout.contains("Kept back")
+    expect quantities("mug") == [14, 14] and quantities("tea") == [7, 1]
+    expect quantities("set") == [1, 1]
+  })
+}
+
+// The rows for the products, from a sync that has nothing to warn of.
+fn synced_rows() -> List<Text> {
+  outcome = run_command("sync")
+  expect outcome.stderr == "" and outcome.exit_code == 0
+  outcome.stdout.cut_text("\n\n").0.lines()[1..].map(line => line.words().list().join(" "))
+}
+
+test "minimums go to the listing with the fewest, then the most sales, and then to site A" {
+  with_mug_shop(() => {
+    (sold, left, row) = each((9, 20, "mug 5 15"), (9, 7, "mug 3! 4!"), (0, 7, "mug 4! 3!"))
+    set_limits(mug_shop_json, `{"min":5}`)
+    if sold > 0 { sell_and_restock("south", "mug", sold) }
+    if left < 20 { lose("mug", 20 - left) }
+    expect synced_rows() == [row]
+  })
+}
+
+test "a minimum is cut down to its listing's maximum" {
+  with_gift_shop(() => {
+    set_limits(catalog_json, `{"store":"south","max":0},{"min":2}`)
+    expect synced_rows() == ["mug 26 0", "tea 4 0", "set 4 0 tea"]
+  })
+}
+
+test "a stuck listing outranks a minimum" {
+  with_mug_shop(() => {
+    write_catalog(mug_shop_json, `"keep_back":{"mug":6},"limits":[{"store":"north","min":8}]`)
+    answer_writes("south", :status(403))
+    stdout = """
+      Product  north  south  Limited by
+      mug         4!    10?
+
+      Item  In stock  Kept back  On offer
+      mug         20          6        14
+
+      """
+    expected = CommandResult { exit_code: 1, stdout, stderr: refused_write("mug", "south", 6) }
+    expect run_command("sync") == expected
+
+    Peers.writes.clear()
+    expect run_command("sync") == expected and Peers.writes.is_empty()
+
+    answer_writes("south", :ok)
+    succeed("sync")
+    expect Peers.writes == ["south mug 6", "north mug 8"]
+  })
+}
+
+test "the largest minimums don't slow a sync" {
+  with_mug_shop(() => {
+    deliver("mug", 999_999_980)
+    set_limits(mug_shop_json, `{"min":400000000},{"store":"south","min":900000000}`)
+    expect synced_rows() == ["mug 400000000 600000000!"]
   })
 }
 

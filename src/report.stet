@@ -25,7 +25,7 @@ fn products(goods: Catalog, outcome: Outcome) -> Text {
   for sku, _ in goods.products {
     a = positions.get((Site.a, sku))
     b = positions.get((Site.b, sku))
-    var row: List<Text> = [sku, quantity(outcome, a), quantity(outcome, b)]
+    var row: List<Text> = [sku, quantity(goods, outcome, a), quantity(goods, outcome, b)]
     if not goods.items.has(sku) { row.push(limited_by(outcome, [a, b])) }
     rows.push(row)
   }
@@ -33,14 +33,17 @@ fn products(goods: Catalog, outcome: Outcome) -> Text {
   unicode.format_table(rows, [:left, :right, :right])
 }
 
-fn quantity(outcome: Outcome, position: Size?) -> Text {
+fn quantity(goods: Catalog, outcome: Outcome, position: Size?) -> Text {
   at = position else return "-"
   listing = outcome.books.listings[at]
   if listing.is_missing and listing.ceiling == 0 { return "-" }
   is_in_doubt = listing.is_missing
     or listing.quantity < listing.ceiling
     or outcome.problems.get(at) is some(:changed | :unconfirmed(_))
-  if is_in_doubt { "{listing.quantity}?" } else { "{listing.quantity}" }
+  if is_in_doubt { return "{listing.quantity}?" }
+
+  is_too_low = listing.quantity < outcome.books.bounds_of(goods, listing).min
+  if is_too_low { "{listing.quantity}!" } else { "{listing.quantity}" }
 }
 
 // The shorter list is from the listing that dropped out first, before other items had run out too.

@@ -1,8 +1,9 @@
-// Divides the stock among the listings by the Sainte-Laguë method, as seats are divided by votes.
+// Divides the stock among the listings. They take turns, and in each a listing gets one more, or
+// drops out if one of its items has run short.
 //
-// The listings take turns. The next is the one with the highest weight / (2 * quantity + 1), or the
-// earlier one in a tie. It gets one more, or drops out if one of its items has run short. One
-// that's at its maximum takes no more turns.
+// Those that are below their minimums go first. The rest is divided by the Sainte-Laguë method, as
+// seats are divided by votes: of the listings below their maximums, the next is the one with the
+// highest weight / (2 * quantity + 1), or the earlier one in a tie.
 //
 // The order of turns only matters where an item runs short. So a listing takes all of its turns in
 // a span at once if its items cover everyone's, and the others take each half of the span in turn.
@@ -26,11 +27,16 @@ pub fn Share.is_maximum(self) -> Bool { @limited_by.is_empty() }
 // Returns a share for each demand.
 pub fn divide(counts: Map<Text, Int>, demands: [Demand]) -> List<Share> {
   var division = Division { demands, left: counts, shares: List.filled(demands.size, Share {}) }
+  positions = List.filled_by(demands.size, at => Size(at))
+
+  // With equal weights, the turn goes to the listing that has the fewest so far.
+  best_sellers_first = positions.sorted_by(at => -demands[at].recent_sales)
+  division.run(best_sellers_first.map(at => Player { at, weight: 1, goal: demands[at].bounds.min }))
 
   // Cancellations can take a count above what a listing may hold.
   for item, count in counts { division.left[item] -= max(count - max_quantity, 0) }
 
-  division.run(List.filled_by(demands.size, at => {
+  division.run(positions.map(at => {
     Player { at, weight: demands[at].weight(), goal: demands[at].bounds.max else endless }
   }))
 

@@ -29,17 +29,30 @@ test "a plentiful item limits a bundle if it sells well alone" {
     == Share { quantity: 5, limited_by: ["mug"] }
 }
 
+test "minimums are met even from a count that cancellations have taken beyond the largest" {
+  mugs = Demand { ..demand(0, [("mug", 1)]), bounds: Bounds { min: 600_000_000 } }
+  shares = divide(Map.of_pairs([("mug", 1_300_000_000)]), [mugs, mugs])
+  expect shares.map(share => share.quantity) == [600_000_000, 600_000_000]
+}
+
+test "a bundle that misses its minimum is limited by what was short at that turn" {
+  set = Demand { ..demand(0, [("mug", 1), ("tea", 2)]), bounds: Bounds { min: 3 } }
+  expect divide(Map.of_pairs([("mug", 3), ("tea", 5)]), [demand(9, [("mug", 1)]), set])
+    == [Share { quantity: 1, limited_by: ["mug"] }, Share { quantity: 2, limited_by: ["tea"] }]
+}
+
 // The method as it's usually told, one turn at a time.
 fn divide_slowly(counts: Map<Text, Int>, demands: [Demand]) -> List<Share> {
   var left = copy counts, shares = List.filled(demands.size, Share {})
   loop {
-    at = List
-        .filled_by(demands.size, i => i)
-        .filter(
-          i => shares[i].limited_by.is_empty() and shares[i].quantity != demands[i].bounds.max
-        )
-        .min_by(i => (F64(2 * shares[i].quantity + 1) / F64(demands[i].recent_sales + 1), i))
-      else return shares
+    still_in = List.filled_by(demands.size, i => i).filter(i => shares[i].limited_by.is_empty())
+    for_minimum = still_in
+      .filter(i => shares[i].quantity < demands[i].bounds.min)
+      .min_by(i => (shares[i].quantity, -demands[i].recent_sales, i))
+    by_sales = still_in
+      .filter(i => shares[i].quantity != demands[i].bounds.max)
+      .min_by(i => (F64(2 * shares[i].quantity + 1) / F64(demands[i].recent_sales + 1), i))
+    at = for_minimum else by_sales else return shares
 
     for item, units in demands[at].parts {
       if left[item] < units { shares[at].limited_by.push(item) }
@@ -56,7 +69,7 @@ type Count = Int where -3 <= it <= 200
 type Units = Int where 0 <= it <= 3
 type Sales = Int where 0 <= it <= 30
 type Limit = Int where 0 <= it <= 40
-data Product { units: [Units; 3], sales: Sales, max: Limit? }
+data Product { units: [Units; 3], sales: Sales, min: Limit?, max: Limit? }
 
 const items: List<Text> = ["mug", "tea", "box"]
 
@@ -72,7 +85,7 @@ test "the shares match the slow method's, fit the stock, and leave nothing that 
       if units > 0 { parts[items[i]] = units }
     }
 
-    bounds = Bounds { max: product.max }
+    bounds = Bounds { min: min(product.min else 0, product.max else 40), max: product.max }
     if not parts.is_empty() {
       demands.push(Demand { parts, recent_sales: product.sales, bounds })
     }
@@ -128,4 +141,19 @@ test "a large catalog is divided quickly and in full, however its bundles link i
   }
 
   expect counts.all((item, left) => left == 0 or (item == "box" and left > 0))
+}
+
+test "a large catalog is divided quickly when every listing has its own limits and shares a box" {
+  demands = List.filled_by(many, n => Demand {
+    ..demand(n % 7, [("box", 1 + n % 3)]),
+    bounds: Bounds { min: n / 4, max: n },
+  })
+
+  boxes = each(max_quantity / 4, max_quantity)
+  var left = boxes
+  for at, share in divide(Map.of_pairs([("box", boxes)]), demands) {
+    left -= share.quantity * demands[at].parts["box"]
+  }
+
+  expect left == 0
 }
