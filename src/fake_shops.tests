@@ -25,6 +25,7 @@ data Offer {
   version: Int = 1,
   presence: Presence = :shown,
   fault: Fault? = none,
+  maximum: Int? = none,  // what no raise may go above
   refuses_next_write: Bool = false,
   shown_as: Text? = none,  // JSON to give in its place
 }
@@ -105,6 +106,7 @@ fn Shops.put(edit self, name: Str, sku: Str, request: PeerRequest) -> FakeRespon
   quantity = request.int_at("quantity")
   @list(name, sku, quantity)
   @writes.push("{name} {sku} {quantity}")
+  if was.maximum is some(maximum) { expect quantity <= max(was.quantity, maximum) }
   for item, _ in @shelf {
     if quantity > was.quantity and units_in(sku, item) > 0 {
       expect @on_offer(item) <= @for_sale(item)
@@ -178,6 +180,10 @@ pub fn Shops.show_as(edit self, name: Str, sku: Str, row: Str) {
 
 pub fn Shops.set_presence(edit self, name: Str, sku: Str, presence: Presence) {
   @stores[name].offers[sku].presence = presence
+}
+
+pub fn Shops.set_maximum(edit self, name: Str, sku: Str, maximum: Int?) {
+  @stores[name].offers[sku].maximum = maximum
 }
 
 pub fn Shops.break_writes(edit self, name: Str, sku: Str, fault: Fault) {

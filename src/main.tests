@@ -1611,6 +1611,104 @@ test "the listings that are shown share just the units that missing ones don't h
   })
 }
 
+type Limit = Int where 0 <= it <= 10
+type Range = min(Limit) | max(Limit) | both(min: Limit, room: Limit)
+
+// What a catalog has in `keep_back` and `limits`.
+data Policy { kept_mugs: Limit, kept_teas: Limit, entries: [(Sku?, Store?, Range); 4] }
+
+// A listing's minimum and maximum.
+fn Policy.bounds(self, store: Store, sku: Sku) -> (Int, Int?) {
+  var least = 0, most: Int? = none
+  for (product, site, range) in @entries {
+    if (product else sku) != sku or (site else store) != store { continue }
+    if range is :min(low) | :both(low, _) { least = low }
+    if range is :max(high) { most = high }
+    if range is :both(low, room) { most = low + room }
+  }
+
+  (min(least, most else least), most)
+}
+
+// Each product that uses stock, with the mugs and the teas that are in it.
+const recipes: [(Sku, [Int; 2]); 3] = [(:mug, [1, 0]), (:tea, [0, 1]), (:set, [1, 2])]
+
+// From here on, the fake checks each raise against it.
+fn Policy.adopt(self) {
+  var entries = List<Text>()
+  for (product, store, range) in @entries {
+    if product == :card { continue }
+    var entry: Text = match range {
+      :min(low) => "\"min\":{low}"
+      :max(high) => "\"max\":{high}"
+      :both(low, room) => "\"min\":{low},\"max\":{low + room}"
+    }
+
+    if product is some(sku) { entry += ",\"product\":\"{sku.name}\"" }
+    if store is some(site) { entry += ",\"store\":\"{site.name}\"" }
+    entries.push("\{{entry}}")
+  }
+
+  kept = "\"keep_back\":\{\"mug\":{@kept_mugs},\"tea\":{@kept_teas}}"
+  write_catalog(catalog_json, kept + `,"limits":[` + entries.join(",") + "]")
+  Peers.keep_back("mug", @kept_mugs)
+  Peers.keep_back("tea", @kept_teas)
+  for store in Store.all {
+    for (sku, _) in recipes {
+      Peers.set_maximum(store.name, sku.name, @bounds(store, sku).1)
+    }
+  }
+}
+
+fn is_short_for(parts: [Int; 2], units: [Int]) -> Bool {
+  [0, 1].any(item => parts[item] > max(units[item], 0))
+}
+
+// What has to hold after a sync that exits with 0.
+fn Policy.expect_met(self) {
+  unoffered = ["mug", "tea"].map(item => Peers.for_sale(item) - Peers.on_offer(item))
+  for item in ["mug", "tea"] { expect Peers.on_offer(item) <= max(Peers.for_sale(item), 0) }
+
+  var spare = copy unoffered
+  for store in Store.all {
+    for (sku, parts) in recipes {
+      beyond_minimum = max(Peers.quantity(store.name, sku.name) - @bounds(store, sku).0, 0)
+      for item, units in parts { spare[item] += beyond_minimum * units }
+    }
+  }
+
+  for store in Store.all {
+    for (sku, parts) in recipes {
+      (least, most) = @bounds(store, sku)
+      quantity = Peers.quantity(store.name, sku.name)
+      expect quantity <= (most else quantity)
+      expect quantity >= least or is_short_for(parts, spare)
+      expect quantity == most or is_short_for(parts, unoffered)
+    }
+  }
+}
+
+test "whatever the limits, no raise goes beyond them, and they're met once the trouble is over" (
+  stock: (Stocked, Stocked),
+  policy: Policy,
+  days: [Day; 2],
+) {
+  set_time_limit(120s)
+  with_ledger(() => {
+    deliver("mug", stock.0)
+    deliver("tea", stock.1)
+    succeed("sync")
+    policy.adopt()
+    for day in days { live_through(day) }
+    for store in Store.all { answer_writes(store.name, :ok) }
+
+    wait(1m)
+    succeed("sync")
+    policy.expect_met()
+    expect counts() == [Peers.unsold("mug"), Peers.unsold("tea")]
+  })
+}
+
 type Lost = Int where 0 <= it <= 20
 
 test "whichever listings can't be written, the others share just what's left, and stay there" (
@@ -1619,6 +1717,7 @@ test "whichever listings can't be written, the others share just what's left, an
   lost: (Lost, Lost),
   faults: [(Store, Sku, Fault); 4],
   missing: (Store, Sku, Presence),
+  policy: Policy?,
 ) {
   set_time_limit(120s)
   with_ledger(() => {
@@ -1628,6 +1727,7 @@ test "whichever listings can't be written, the others share just what's left, an
     for (store, (sku, quantity)) in sales { buy(store.name, sku.name, quantity) }
     if lost.0 > 0 { lose("mug", lost.0) }
     if lost.1 > 0 { lose("tea", lost.1) }
+    if policy is some(given) { given.adopt() }
 
     // A sale takes a missing listing to a version that can't be read.
     Peers.set_presence(missing.0.name, missing.1.name, missing.2)
@@ -1642,7 +1742,7 @@ test "whichever listings can't be written, the others share just what's left, an
 
     outcome = sync_without_client_log()
     for item in ["mug", "tea"] {
-      expect Peers.on_offer(item) <= Peers.unsold(item) or Peers.on_writable_listings(item) == 0
+      expect Peers.on_offer(item) <= Peers.for_sale(item) or Peers.on_writable_listings(item) == 0
     }
 
     Peers.writes.clear()
