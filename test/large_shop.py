@@ -1,6 +1,7 @@
 #!/usr/bin/env python3
 # Syncs 2,000 items and 500 bundles after 100,000 orders of up to three lines, with one item at the
-# largest count. Then a third of the stock is lost, while south refuses every write.
+# largest count. Then a third of the stock is lost, while south refuses every write. Last, every
+# item has some kept back, and every listing gets limits of its own.
 import json
 import random
 import time
@@ -16,12 +17,12 @@ shop = Shop({"items": items, "bundles": bundles})
 shelf = {item: choices.randint(200, 100_000) for item in items} | {"item-0": 1_000_000_000}
 
 
-def sync(exit_code=0):
+def sync(exit_code=0, offers_all=True):
     start = time.monotonic()
     shop.run("sync", exit_codes=(exit_code,))
     print(f"sync took {time.monotonic() - start:.1f} s")
     assert shop.counts() == shelf
-    if exit_code == 0:
+    if exit_code == 0 and offers_all:
         assert shop.on_offer() == shelf
 
 
@@ -60,3 +61,25 @@ assert json.dumps(north.listings) == settled
 
 south.refuses_writes = False
 sync()
+
+kept = {item: max(count, 0) // 10 for item, count in shelf.items()}
+bounds = {}
+for store in shop.stores:
+    for sku, parts in shop.parts.items():
+        most = max(min(shelf[item] // count for item, count in parts.items()), 0)
+        bounds[store, sku] = sorted(choices.randint(0, most) for _ in range(2))
+limits = [
+    {"product": sku, "store": store.name, "min": low, "max": high} for (store, sku), (low, high) in bounds.items()
+]
+with open("shop/catalog.json", "w") as file:
+    json.dump({"items": items, "bundles": bundles, "keep_back": kept, "limits": limits}, file)
+sync(offers_all=False)
+
+spare = {item: max(shelf[item] - kept[item], 0) - count for item, count in shop.on_offer().items()}
+assert min(spare.values()) >= 0
+for (store, sku), (low, _) in bounds.items():
+    for item, count in shop.parts[sku].items():
+        spare[item] += count * max(store.quantity(sku) - low, 0)
+for (store, sku), (low, high) in bounds.items():
+    assert store.quantity(sku) <= high
+    assert store.quantity(sku) >= low or any(spare[item] < count for item, count in shop.parts[sku].items())
