@@ -13,8 +13,27 @@ import ./limits { Bounds }
 pub data Demand { parts: Parts, recent_sales: Int, bounds: Bounds = Bounds {} }
   where not parts.is_empty() and recent_sales >= 0
 
-// With the extra one, a listing that has sold nothing still has a share, and so a chance to sell.
-fn Demand.weight(self) -> Int { @recent_sales + 1 }
+type Stage = minimums | by_sales
+
+fn Demand.weight(self, stage: Stage) -> Int {
+  match stage {
+    // With equal weights, the turn goes to the listing that has the fewest so far.
+    :minimums => 1
+    // With the extra one, a listing that has sold nothing still has a chance to sell.
+    :by_sales => @recent_sales + 1
+  }
+}
+
+// More turns than any listing can take.
+const endless = max_quantity + 1
+
+// The quantity at which it takes no more turns.
+fn Demand.goal(self, stage: Stage) -> Int {
+  match stage {
+    :minimums => @bounds.min
+    :by_sales => @bounds.max else endless
+  }
+}
 
 pub data Share {
   quantity: Quantity = 0,
@@ -26,79 +45,45 @@ pub fn Share.is_maximum(self) -> Bool { @limited_by.is_empty() }
 
 // Returns a share for each demand.
 pub fn divide(counts: Map<Text, Int>, demands: [Demand]) -> List<Share> {
-  var division = Division { demands, left: counts, shares: List.filled(demands.size, Share {}) }
+  shares = List.filled(demands.size, Share {})
   positions = List.filled_by(demands.size, at => Size(at))
-
-  // With equal weights, the turn goes to the listing that has the fewest so far.
-  best_sellers_first = positions.sorted_by(at => -demands[at].recent_sales)
-  division.run(best_sellers_first.map(at => Player { at, weight: 1, goal: demands[at].bounds.min }))
+  var division = Division { demands, stage: :minimums, left: counts, shares }
+  division.run_stage(positions.sorted_by(at => -demands[at].recent_sales))
 
   // Cancellations can take a count above what a listing may hold.
   for item, count in counts { division.left[item] -= max(count - max_quantity, 0) }
 
-  division.run(positions.map(at => {
-    Player { at, weight: demands[at].weight(), goal: demands[at].bounds.max else endless }
-  }))
-
+  division.stage = :by_sales
+  division.run_stage(positions)
   division.shares
 }
-
-// More turns than any listing can take.
-const endless = max_quantity + 1
-
-// A listing that takes turns until its quantity is `goal`.
-data Player { at: Size, weight: Int, goal: Int }
 
 // The ticks from `start` up to `end`. In each lap a listing has as many turns as its weight, and in
 // each tick it has at most one.
 data Span { start: i128, end: i128, ticks_per_lap: Int }
 
-// Its quantity at the end of the span, if nothing runs short.
-fn Player.due(self, span: Span) -> Int {
-  lap = i128(span.ticks_per_lap)
-  turns = span.end / lap * @weight + (span.end % lap * @weight + lap / 2) / lap
-  Int(min(turns, @goal))
-}
+type Division { demands: [Demand], stage: Stage, left: Map<Text, Int>, shares: List<Share> }
 
-type Division { demands: [Demand], left: Map<Text, Int>, shares: List<Share> }
-
-// Takes all of the turns. A tie goes to the earlier player.
-fn Division.run(edit self, players: [Player]) {
-  ticks_per_lap = players.map(player => player.weight).max() else return
+// `players` has the listings' positions, in the order in which they win ties.
+fn Division.run_stage(edit self, players: [Size]) {
+  ticks_per_lap = @demands.map(demand => demand.weight(@stage)).max() else return
   @run_span(players, Span { start: 0, end: i128(ticks_per_lap) * endless, ticks_per_lap })
 }
 
-// The turns that a listing has in one span.
-data Turns { player: Player, count: Int }
-
-fn Division.run_span(edit self, players: [Player], span: Span) {
-  var waiting = List<Turns>()
-  for player in players {
-    share = @shares[player.at]
-    if not share.limited_by.is_empty() { continue }
-    count = player.due(span) - share.quantity
-    if count > 0 { waiting.push(Turns { player, count }) }
-  }
-
+fn Division.run_span(edit self, players: [Size], span: Span) {
+  waiting = players.filter(at => @turns_due(at, span) > 0)
   if waiting.size <= 1 or span.end - span.start == 1 {
-    waiting.sort_with((a, b) => @comes_before(a.player, b.player))
-    for turns in waiting { @take_turns(turns) }
+    for at in @in_turn_order(waiting) { @take_turns(at, span) }
     return
   }
 
-  var wanted = Map<Text, Int>()
-  for turns in waiting {
-    add_units(edit wanted, @demands[turns.player.at].parts, turns.count)
-  }
-
-  scarce = wanted.filter((item, units) => units > (@left.get(item) else 0))
-
-  var contested = List<Player>()
-  for turns in waiting {
-    if @demands[turns.player.at].parts.any((item, _) => scarce.has(item)) {
-      contested.push(turns.player)
+  spare = @spare_after(waiting, span)
+  var contested = List<Size>()
+  for at in waiting {
+    if @demands[at].parts.all((item, _) => spare[item] >= 0) {
+      @take_turns(at, span)
     } else {
-      @take_turns(turns)
+      contested.push(at)
     }
   }
 
@@ -107,18 +92,50 @@ fn Division.run_span(edit self, players: [Player], span: Span) {
   @run_span(contested, Span { ..span, start: middle })
 }
 
-fn Division.comes_before(self, a: Player, b: Player) -> Bool {
-  i128(2 * @shares[a.at].quantity + 1) * b.weight < i128(2 * @shares[b.at].quantity + 1) * a.weight
+// How many more turns a listing has by the end of the span, if nothing runs short.
+fn Division.turns_due(self, at: Size, span: Span) -> Int {
+  if not @shares[at].limited_by.is_empty() { return 0 }
+
+  lap = i128(span.ticks_per_lap)
+  weight = @demands[at].weight(@stage)
+  turns = span.end / lap * weight + (span.end % lap * weight + lap / 2) / lap
+
+  // Its minimum may have taken it further than that already.
+  max(Int(min(turns, @demands[at].goal(@stage))) - @shares[at].quantity, 0)
 }
 
-fn Division.take_turns(edit self, turns: Turns) {
-  parts = @demands[turns.player.at].parts
-  taken = min(turns.count, most_from(@left, parts))
+// What the span's turns would leave of each item, or a negative number if it can't cover them.
+fn Division.spare_after(self, players: [Size], span: Span) -> Map<Text, Int> {
+  var spare = Map<Text, Int>()
+  for at in players {
+    turns = @turns_due(at, span)
+    for item, units in @demands[at].parts {
+      edit count = spare.get_or_insert_by(item, () => @left.get(item) else 0)
+      if count >= 0 { count -= turns * units }
+    }
+  }
+
+  spare
+}
+
+fn Division.in_turn_order(self, take players: List<Size>) -> List<Size> {
+  players.sort_with((a, b) => {
+    i128(2 * @shares[a].quantity + 1) * @demands[b].weight(@stage)
+      < i128(2 * @shares[b].quantity + 1) * @demands[a].weight(@stage)
+  })
+
+  players
+}
+
+fn Division.take_turns(edit self, at: Size, span: Span) {
+  parts = @demands[at].parts
+  due = @turns_due(at, span)
+  taken = min(due, most_from(@left, parts))
   add_units(edit @left, parts, -taken)
 
-  edit share = @shares[turns.player.at]
+  edit share = @shares[at]
   share.quantity += taken
-  if taken < turns.count {
+  if taken < due {
     share.limited_by = parts.filter((item, units) => (@left.get(item) else 0) < units).keys()
   }
 }
