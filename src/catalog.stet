@@ -130,6 +130,10 @@ pub fn Catalog.kept_back(self, item: Str) -> Quantity { @keep_back.get(item) els
 
 // The stock less what's kept back, which may be negative.
 pub fn Catalog.for_sale(self, counts: Map<Text, Int>) -> Map<Text, Int> {
+  claim every item: Text {
+    count_of(result, item) == count_of(counts, item) - @kept_back(item)
+  }
+
   var units = copy counts
   for item, kept in @keep_back { units.get_or_insert(item, 0) -= kept }
   units

@@ -34,10 +34,13 @@ pub fn Ledger.bounds_of(self, goods: Catalog, listing: Listing) -> Bounds {
   goods.limits.of(listing.sku, @feeds[Int(listing.site)].store)
 }
 
-// Whether this quantity is set aside for the listing, and the stock covers every offer of its
-// items.
-pub spec fn Ledger.has_room_for(self, listing: Listing, quantity: Int) -> Bool {
+// Whether this quantity is set aside for the listing and is within its maximum, and the stock
+// covers every offer of its items as well as what's kept back.
+pub spec fn Ledger.has_room_for(self, goods: Catalog, listing: Listing, quantity: Int) -> Bool {
   quantity <= listing.ceiling
     and (any kept in @listings { identical(kept, listing) })
-    and every item, _ in listing.parts { offered(@listings, item) <= count_of(@stock.counts, item) }
+    and @bounds_of(goods, listing).allows(quantity)
+    and every item, _ in listing.parts {
+      offered(@listings, item) + goods.kept_back(item) <= count_of(@stock.counts, item)
+    }
 }

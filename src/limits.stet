@@ -34,6 +34,10 @@ pub fn Limits.new(take entries: List<Entry>) -> Limits {
 // The limits of one listing.
 pub data Bounds { min: Quantity = 0, max: Quantity? = none } where min <= (max else min)
 
+pub spec fn Bounds.allows(self, quantity: Int) -> Bool {
+  if @max is some(most) { quantity <= most } else { true }
+}
+
 pub fn Limits.of(self, product: Str, store: Str) -> Bounds {
   least = @minimum(product, store) else 0
   most = @maximum(product, store)

@@ -18,11 +18,13 @@ import ./stock { Stock }
 import ./storefront { Storefront, Storefronts }
 import ./sync
 
-// A write that raises a quantity is already in the saved ledger, where all that may be on offer of
-// each of its items is within the stock.
+// A write that raises a quantity is within its maximum. It's already in the saved ledger, where all
+// that may be on offer of each of its items is within the stock, less what's kept back.
 claim before Storefront.set_quantity(_, listing, quantity) {
   quantity <= listing.quantity
-    or (last Folder.save(_, saved) returned _ and saved.has_room_for(listing, quantity))
+    or (last Folder.read_catalog(_) returned goods
+      and last Folder.save(_, saved) returned _
+      and saved.has_room_for(goods, listing, quantity))
 }
 
 // A listing gives up units only to a write that the site has confirmed.

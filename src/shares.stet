@@ -45,6 +45,9 @@ pub fn Share.is_maximum(self) -> Bool { @limited_by.is_empty() }
 
 // Returns a share for each demand.
 pub fn divide(counts: Map<Text, Int>, demands: [Demand]) -> List<Share> {
+  claim result.size == demands.size
+  claim every at, share in result { demands[at].bounds.allows(share.quantity) }
+
   shares = List.filled(demands.size, Share {})
   positions = List.filled_by(demands.size, at => Size(at))
   var division = Division { demands, stage: :minimums, left: counts, shares }
@@ -63,6 +66,8 @@ pub fn divide(counts: Map<Text, Int>, demands: [Demand]) -> List<Share> {
 data Span { start: i128, end: i128, ticks_per_lap: Int }
 
 type Division { demands: [Demand], stage: Stage, left: Map<Text, Int>, shares: List<Share> }
+  claim @shares.size == @demands.size
+  claim every at, share in @shares { share.quantity <= @demands[at].goal(@stage) }
 
 // `players` has the listings' positions, in the order in which they win ties.
 fn Division.run_stage(edit self, players: [Size]) {
@@ -71,6 +76,8 @@ fn Division.run_stage(edit self, players: [Size]) {
 }
 
 fn Division.run_span(edit self, players: [Size], span: Span) {
+  claim identical(@demands, old @demands) and @stage == old @stage
+
   waiting = players.filter(at => @turns_due(at, span) > 0)
   if waiting.size <= 1 or span.end - span.start == 1 {
     for at in @in_turn_order(waiting) { @take_turns(at, span) }

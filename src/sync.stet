@@ -69,6 +69,7 @@ fn run_round(
     fail Failure.local("catalog.json: {e}")
   }
 
+  spec loaded = books
   changed_bundles.extend(books.changed_bundles(goods))
   notices = intake.catch_up(goods, changed_bundles, shops, edit books)
   stockroom.save(books)
@@ -79,6 +80,10 @@ fn run_round(
   division = writer.lower(goods.for_sale(books.stock.counts), demands, edit books.listings)
   targets = division.map(share => share.quantity)
   writer.call_off_raises(edit books.listings, targets)
+  prove every later: Ledger {
+    if is_same_but_for_writes(books, later) { intake.is_caught_up(goods, loaded, later) }
+  }
+
   writer.raise(stockroom, goods, edit books, targets)
   stockroom.save(books)
 
@@ -103,6 +108,9 @@ fn warn(books: Ledger, notice: Notice) {
 
 // Returns a demand for each listing.
 fn demands_of(goods: Catalog, books: Ledger, now: Moment) -> List<Demand> {
+  claim result.size == books.listings.size
+    and every at, listing in books.listings { result[at].bounds == books.bounds_of(goods, listing) }
+
   sales = books.stock.sales_since(now - goods.recent)
   books.listings.map(listing => Demand {
     parts: listing.parts,
@@ -115,6 +123,11 @@ fn within_reach(listings: [Listing]) -> List<Size> {
   List.filled_by(listings.size, at => Size(at)).filter(at => not listings[at].is_out_of_reach())
 }
 
+spec fn are_within_maximums(demands: [Demand], division: [Share]) -> Bool {
+  division.size == demands.size
+    and every at, share in division { demands[at].bounds.allows(share.quantity) }
+}
+
 // Divides what missing and stuck listings don't hold among the others, and sets only their shares.
 fn divide_within_reach(
   counts: Map<Text, Int>,
@@ -122,6 +135,9 @@ fn divide_within_reach(
   listings: [Listing],
   edit division: [Share],
 ) {
+  proved require are_within_maximums(demands, division)
+  claim are_within_maximums(demands, division)
+
   units = offers.free_units(counts, listings.filter(listing => listing.is_out_of_reach()))
   sharing = within_reach(listings)
   for index, share in shares.divide(units, sharing.map(at => demands[at])) {
@@ -152,7 +168,9 @@ fn Writer.lower(
   demands: [Demand],
   edit listings: List<Listing>,
 ) -> List<Share> {
+  require demands.size == listings.size
   claim all_kept(old listings, listings)
+  claim are_within_maximums(demands, result)
   claim result.size == listings.size and every at, listing in listings {
     listing.is_missing or listing.is_stuck or listing.ceiling <= result[at].quantity
   }
@@ -203,6 +221,9 @@ fn Writer.raise(
   edit books: Ledger,
   targets: [Quantity],
 ) {
+  proved require targets.size == books.listings.size
+    and every at, listing in books.listings { books.bounds_of(goods, listing).allows(targets[at]) }
+
   claim is_same_but_for_writes(old books, books)
   claim before Folder.save(_, saved) { is_same_but_for_writes(old books, saved) }
 
@@ -217,6 +238,7 @@ fn Writer.raise(
       identical(books.listings[later], saved.listings[later])
     }
 
+    prove saved.bounds_of(goods, saved.listings[at]).allows(saved.listings[at].ceiling)
     @write(at, edit books.listings[at], books.listings[at].ceiling)
   }
 }
