@@ -10,6 +10,10 @@ pub data Entry { product: Text?, store: Text?, min: Quantity?, max: Quantity? }
 // A null in place of a name would otherwise cover every listing.
 pub Entry is Json { null_is_none = false }
 
+spec fn Entry.covers(self, product: Str, store: Str) -> Bool {
+  (@product is none or @product == product) and (@store is none or @store == store)
+}
+
 // An entry's product and store.
 type Scope = (Text?, Text?)
 
@@ -20,10 +24,31 @@ pub type Limits {
   last_minimums: Map<Scope, Size>,
   last_maximums: Map<Scope, Size>,
 }
+  claim is_index(@last_minimums, @entries, entry => entry.min)
+  claim is_index(@last_maximums, @entries, entry => entry.max)
+
+spec fn is_index(
+  positions: Map<Scope, Size>,
+  entries: [Entry],
+  limit: fn(Entry) -> Quantity?,
+) -> Bool {
+  (every scope, at in positions {
+    at < entries.size
+      and scope == (entries[at].product, entries[at].store)
+      and limit(entries[at]) is not none
+  })
+    and every at, entry in entries {
+      limit(entry) is none
+        or (positions.get((entry.product, entry.store)) is some(latest) and at <= latest)
+    }
+}
 
 pub fn Limits.new(take entries: List<Entry>) -> Limits {
   var last_minimums = Map<Scope, Size>(), last_maximums = Map<Scope, Size>()
   for at, entry in entries {
+    invariant is_index(last_minimums, entries[..at], done => done.min)
+    invariant is_index(last_maximums, entries[..at], done => done.max)
+
     if entry.min is not none { last_minimums[(entry.product, entry.store)] = at }
     if entry.max is not none { last_maximums[(entry.product, entry.store)] = at }
   }
@@ -39,16 +64,25 @@ pub spec fn Bounds.allows(self, quantity: Int) -> Bool {
 }
 
 pub fn Limits.of(self, product: Str, store: Str) -> Bounds {
+  claim result.max == @maximum(product, store)
+  claim result.min == min(@minimum(product, store) else 0, result.max else max_quantity)
+
   least = @minimum(product, store) else 0
   most = @maximum(product, store)
   Bounds { min: min(least, most else least), max: most }
 }
 
 fn Limits.minimum(self, product: Str, store: Str) -> Quantity? {
+  claim result
+    == @entries.last_where(entry => entry.covers(product, store) and entry.min is not none)?.min
+
   @entries[try last_covering(@last_minimums, product, store)].min
 }
 
 fn Limits.maximum(self, product: Str, store: Str) -> Quantity? {
+  claim result
+    == @entries.last_where(entry => entry.covers(product, store) and entry.max is not none)?.max
+
   @entries[try last_covering(@last_maximums, product, store)].max
 }
 
