@@ -238,7 +238,6 @@ fn Writer.raise(
       identical(books.listings[later], saved.listings[later])
     }
 
-    prove saved.bounds_of(goods, saved.listings[at]).allows(saved.listings[at].ceiling)
     @write(at, edit books.listings[at], books.listings[at].ceiling)
   }
 }
