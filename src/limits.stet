@@ -87,6 +87,7 @@ fn Limits.maximum(self, product: Str, store: Str) -> Quantity? {
 }
 
 fn last_covering(positions: Map<Scope, Size>, product: Str, store: Str) -> Size? {
+  if positions.is_empty() { return none }  // Making the scopes copies both names.
   scopes: [Scope] = [(product, store), (product, none), (none, store), (none, none)]
   scopes.filter_map(scope => positions.get(scope)).max()
 }

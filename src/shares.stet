@@ -5,9 +5,12 @@
 // seats are divided by votes: of the listings below their maximums, the next is the one with the
 // highest weight / (2 * quantity + 1), or the earlier one in a tie.
 //
-// The order of turns only matters where an item runs short. So a listing takes all of its turns in
-// a span at once if its items cover everyone's, and the others take each half of the span in turn.
-import ./catalog { Parts, Quantity, add_units, count_of, max_quantity, most_from, units_in }
+// The order of turns only matters where an item runs short. So this halves each span of time until
+// it finds those moments, and takes single turns only there. A listing's other turns can wait, and
+// are taken all at once.
+import ./catalog {
+  PartCount, Parts, Quantity, add_units, count_of, max_quantity, most_from, units_in,
+}
 import ./limits { Bounds }
 
 pub data Demand { parts: Parts, recent_sales: Int, bounds: Bounds = Bounds {} }
@@ -72,9 +75,11 @@ pub fn divide(counts: Map<Text, Int>, demands: [Demand]) -> List<Share> {
 
   shares = List.filled(demands.size, Share {})
   positions = List.filled_by(demands.size, at => Size(at))
-  var division = Division { demands, stage: :minimums, left: counts, shares }
+  var left = copy counts
+  var tally = Tally(demands, edit left)
+  var division = Division { demands, stage: :minimums, left, shares }
   prove every item: Text { units_shared(demands, division.shares, item) == 0 }
-  division.run_stage(positions.sorted_by(at => -demands[at].recent_sales))
+  division.run_stage(positions.sorted_by(at => -demands[at].recent_sales), edit tally)
   spec first = division
   prove every at in 0..demands.size { first.has_tried_for(at, demands[at].bounds.min) }
 
@@ -97,7 +102,7 @@ pub fn divide(counts: Map<Text, Int>, demands: [Demand]) -> List<Share> {
 
   prove every item: Text { count_of(first.left, item) <= count_of(counts, item) }
   division.stage = :by_sales
-  division.run_stage(positions)
+  division.run_stage(positions, edit tally)
   prove every item: Text {
     units_shared(demands, first.shares, item) <= units_in_minimums(demands, division.shares, item)
   }
@@ -116,7 +121,8 @@ fn Demand.due(self, stage: Stage, span: Span) -> Int {
 
   lap = i128(span.ticks_per_lap)
   weight = @weight(stage)
-  turns = span.end / lap * weight + (span.end % lap * weight + lap / 2) / lap
+  laps = span.end / lap
+  turns = laps * weight + ((span.end - laps * lap) * weight + lap / 2) / lap
   Int(min(turns, @goal(stage)))
 }
 
@@ -150,44 +156,44 @@ spec fn Division.has_tried_for(self, at: Int, quantity: Int) -> Bool {
 }
 
 // `players` has the listings' positions, in the order in which they win ties.
-fn Division.run_stage(edit self, players: [Size]) {
+fn Division.run_stage(edit self, players: [Size], edit tally: Tally) {
   proved require every at in players { at < @demands.size }
   claim @follows(old self)
   claim every at in players { @has_tried_for(at, @demands[at].goal(@stage)) }
 
   ticks_per_lap = @demands.map(demand => demand.weight(@stage)).max() else return
-  @run_span(players, Span { start: 0, end: i128(ticks_per_lap) * endless, ticks_per_lap })
+  whole = Span { start: 0, end: i128(ticks_per_lap) * endless, ticks_per_lap }
+
+  // Each lap adds at least one to what a listing is due, so by then nobody can take another.
+  most = (@shares.map(share => share.quantity).max() else 0) + (@left.values().max() else 0)
+  laps = most.clamp(0, max_quantity) + 1
+  @run_span(players, Span { ..whole, end: i128(ticks_per_lap) * laps }, edit tally)
+  @catch_up(players, whole)
 }
 
-fn Division.run_span(edit self, players: [Size], span: Span) {
-  proved require every at in players { at < @demands.size }
+// Settles who drops out in the span. It may leave turns untaken, but only those that will succeed.
+fn Division.run_span(edit self, players: [Size], span: Span, edit tally: Tally) {
+  claim @follows(old self)
+
+  contested = tally.contested(@left, players.map(at => (at, @turns_due(at, span))))
+  if contested.size <= 1 {
+    @catch_up(contested, span)
+  } else if span.end - span.start == 1 {
+    @catch_up(contested, Span { ..span, end: span.start })
+    @catch_up(@in_turn_order(contested), span)
+  } else {
+    middle = (span.start + span.end) / 2
+    @run_span(contested, Span { ..span, end: middle }, edit tally)
+    @run_span(contested, Span { ..span, start: middle }, edit tally)
+  }
+}
+
+// One listing after another takes all of its turns up to the end of the span.
+fn Division.catch_up(edit self, players: [Size], span: Span) {
   claim @follows(old self)
   claim every at in players { @has_tried_for(at, @demands[at].due(@stage, span)) }
 
-  waiting = players.filter(at => @turns_due(at, span) > 0)
-  if waiting.size <= 1 or span.end - span.start == 1 {
-    for at in @in_turn_order(waiting) { @take_turns(at, span) }
-    return
-  }
-
-  spare = @spare_after(waiting, span)
-  var contested = List<Size>()
-  for done, at in waiting {
-    invariant @follows(old self)
-    invariant every earlier in waiting[..done] {
-      contested.has(earlier) or @has_tried_for(earlier, @demands[earlier].due(@stage, span))
-    }
-
-    if @demands[at].parts.all((item, _) => spare[item] >= 0) {
-      @take_turns(at, span)
-    } else {
-      contested.push(at)
-    }
-  }
-
-  middle = (span.start + span.end) / 2
-  @run_span(contested, Span { ..span, end: middle })
-  @run_span(contested, Span { ..span, start: middle })
+  for at in players { @take_turns(at, span) }
 }
 
 // How many more turns a listing has by the end of the span, if nothing runs short.
@@ -196,20 +202,6 @@ fn Division.turns_due(self, at: Size, span: Span) -> Int {
 
   // Its minimum may have taken it further than that already.
   max(@demands[at].due(@stage, span) - @shares[at].quantity, 0)
-}
-
-// What the span's turns would leave of each item, or a negative number if it can't cover them.
-fn Division.spare_after(self, players: [Size], span: Span) -> Map<Text, Int> {
-  var spare = Map<Text, Int>()
-  for at in players {
-    turns = @turns_due(at, span)
-    for item, units in @demands[at].parts {
-      edit count = spare.get_or_insert_by(item, () => @left.get(item) else 0)
-      if count >= 0 { count -= turns * units }
-    }
-  }
-
-  spare
 }
 
 fn Division.in_turn_order(self, take players: List<Size>) -> List<Size> {
@@ -242,6 +234,42 @@ fn Division.take_turns(edit self, at: Size, span: Span) {
   } by {
     one_share_changes(@demands, old @shares, @shares, at, item)
   }
+}
+
+// Finds the items that a span's turns would run out of. It goes by their positions among the
+// counts, since looking up their names in every span would double the time of a large sync.
+type Tally {
+  parts: List<List<(Size, PartCount)>>,  // for each listing
+  spare: List<Int>,                      // for each item, and only meaningful during a call
+}
+
+// Gives each item a position, by adding a count of 0 if it has none.
+fn Tally.new(demands: [Demand], edit counts: Map<Text, Int>) -> Tally {
+  claim every item: Text { count_of(counts, item) == count_of(old counts, item) }
+
+  parts = demands.map(demand => {
+    demand.parts.map((item, units) => (Size(counts.position_or_insert(item, 0)), units))
+  })
+
+  Tally { parts, spare: List.filled(counts.size, 0) }
+}
+
+// `due` has listings' positions and their numbers of turns. Returns the listings that have a turn,
+// and an item that can't cover everyone's.
+fn Tally.contested(edit self, left: Map<Text, Int>, due: [(Size, Int)]) -> List<Size> {
+  for (at, _) in due {
+    for (item, _) in @parts[at] { @spare[item] = left.value_at(item) }
+  }
+
+  for (at, turns) in due {
+    for (item, units) in @parts[at] {
+      if @spare[item] >= 0 { @spare[item] -= turns * units }
+    }
+  }
+
+  due.filter_map(((at, turns)) => {
+    if turns > 0 and @parts[at].any(((item, _)) => @spare[item] < 0) { some(at) } else { none }
+  })
 }
 
 proof fn one_share_changes(demands: [Demand], was: [Share], now: [Share], at: Int, item: Text) {

@@ -1,3 +1,5 @@
+import random
+
 fn demand(recent_sales: Int, parts: [(Text, catalog.PartCount)]) -> Demand {
   Demand { parts: Map.of_pairs(parts), recent_sales }
 }
@@ -104,6 +106,25 @@ test "the shares match the slow method's, fit the stock, and leave nothing that 
     expect share.is_maximum() == (share.quantity == demands[at].bounds.max)
     expect share.is_maximum() or demands[at].parts.any((item, units) => left[item] < units)
   }
+}
+
+// With this many items, most listings' turns wait while other items run short.
+test "the shares match the slow method's when a dozen items run short at different times" (
+  seed: u32,
+) {
+  var rng = random.new(seed), counts = Map<Text, Int>(), demands = List<Demand>()
+  for item in 0..12 { counts["{item}"] = rng.below(120) }
+  for _ in 0..20 {
+    var parts: Parts = Map()
+    for _ in 0..=rng.below(3) { parts["{rng.below(12)}"] = 1 + rng.below(3) }
+
+    least = if rng.below(3) == 0 { rng.below(25) } else { 0 }
+    most: Quantity? = if rng.below(3) == 0 { least + rng.below(25) } else { none }
+    bounds = Bounds { min: least, max: most }
+    demands.push(Demand { parts, recent_sales: rng.below(1 + rng.below(40)), bounds })
+  }
+
+  expect divide(counts, demands) == divide_slowly(counts, demands)
 }
 
 // ## Large catalogs
