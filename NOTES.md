@@ -35,7 +35,8 @@ None.
   on one site, that goes by its listing on the other.
 - A listing that can't be lowered to its maximum is stuck like any other. For "Limited by", it counts
   as at its maximum if that's the share that it couldn't be lowered to.
-- A null in `keep_back` or `limits` is a mistake, and isn't taken for a key that's left out.
+- A null in `keep_back` or `limits` is a mistake, and isn't taken for a key that's left out. So is a
+  number with a point or an exponent, even `2.0`.
 - `sync` checks each `store` in `limits` against the names that `init` saw, before it calls a site.
 - A canceled order isn't a sale. An order that's dated in the future counts from when it was read.
 - An order is counted by the bundle's contents at the sync that first reads it. It draws one

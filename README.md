@@ -1,8 +1,8 @@
 # Two Storefront Stock
 A command that shares one stockroom between two online storefronts. It reads each site's new orders
 and cancellations, updates the stock count, and divides what's left among single items and bundles
-according to recent sales. It lowers quantities before it raises any, by conditional writes that
-fail if a sale slipped in.
+according to recent sales, within any limits that the shop sets. It lowers quantities before it raises
+any, by conditional writes that fail if a sale slipped in.
 
 ## Running it
 Build it with `stet build`, which writes tmp/main, or with `stet release` to ship it. Put a
@@ -40,8 +40,9 @@ STORE_A_TOKEN, STORE_B_URL and STORE_B_TOKEN, and then:
     tea         12        12
 
 A `?` marks a quantity whose last write wasn't confirmed, or whose listing has gone missing, and `-` a
-product that a site doesn't list. "On offer" includes the units inside bundles, those of unconfirmed
-raises, and those that missing listings hold in case they come back.
+product that a site doesn't list. A `!` marks any other quantity that's below its minimum. "On offer"
+includes the units inside bundles, those of unconfirmed raises, and those that missing listings hold in
+case they come back.
 
 A listing is *stuck* if it holds more than its share, as a quantity or an unconfirmed raise, and the
 sync can't get its lowering confirmed. What it holds comes off the stock, and the same sync divides the
@@ -72,6 +73,49 @@ order and the bundle. If you ship the old contents, correct the count by `receiv
 It's safe to interrupt `sync` and run it again. If `receive` or `write-off` fails, look at `counts`
 before you repeat it.
 
+## Minimums, maximums and stock to keep back
+Two more keys in the catalog say what goes on sale. They take effect at the next sync.
+
+```json
+"keep_back": {"mug": 2},
+"limits": [
+  {"min": 1},
+  {"product": "gift-set", "min": 3},
+  {"product": "mug", "store": "south", "max": 5}
+]
+```
+
+With those, the same shop's sync prints:
+
+    Product   north  south  Limited by
+    mug          18      5
+    tea           1      1
+    gift-set      3     2!  tea
+
+    Item  In stock  Kept back  On offer
+    mug         30          2        28
+    tea         12          0        12
+
+Units that are kept back stay in the count, but come off it before it's divided. An item that's down
+to that number is withdrawn, with its bundles. The column is there only if `keep_back` names an item.
+
+An entry in `limits` covers the listings that match its `product` and `store`, and leaving either out
+matches all. A listing takes its minimum from the last entry that covers it and gives one, and likewise
+its maximum, so put general entries first. A minimum above the listing's maximum is cut down to it.
+
+Minimums go out first, as evenly as the stock allows, and the rest is divided by recent sales. What
+nobody can take stays off sale. What stuck and missing listings hold comes off before any minimum is
+met. Neither a `!` nor an item that's withdrawn for `keep_back` draws a warning or changes the exit code.
+
+"Limited by" passes over a listing whose share is its maximum. It says `(maximum)` if the bundle's other
+listing is also at its maximum, or is stuck, missing or not listed.
+
+A command exits with 2, and changes nothing, if the catalog has:
+- a name in `keep_back` that isn't an item, or a `product` that's unknown or ignored;
+- a number in either key that isn't a whole one from 0 to 1,000,000,000;
+- an entry with an unknown key, with neither `min` nor `max`, or with its `min` above its `max`;
+- a `store` that's neither site's name. Only `init` and `sync` check this.
+
 ## What a storefront has to provide
 Every call has a bearer token. An ignored product may have any quantity and version, or none, in its
 listing or in an order.
@@ -96,9 +140,16 @@ listing or in an order.
 ## What's proved
 The proofs run from what the sites answered and what ledger.json held, to what's saved and sent.
 
-- **Raises fit the stock.** Before any write raises a quantity, the raise has been saved durably in
-  the ledger, and the ledger's stock covers all that it counts as on offer of each item in that
-  product, including inside bundles.
+- **Raises fit the stock and the maximums.** Before any write raises a quantity, the raise has been
+  saved durably in the ledger, and the ledger's stock, less what's kept back, covers all that it counts
+  as on offer of each item in that product, including inside bundles. The new quantity is within the
+  listing's maximum.
+- **The last entry gives a limit.** The minimum for a product and a store is from the last entry that
+  covers them and gives one, and so is the maximum. A minimum is cut down to its maximum.
+- **Shares keep to their limits.** A division hands out no more of an item than it's given, and no share
+  is above its maximum. A share is below its minimum only if one of its items is too short for one
+  more, even with all the units that other shares have beyond their minimums. That a sync divides the
+  right units, and that the sites end at those shares, is only tested.
 - **Each order counts once.** Every ledger that `sync` saves has taken in each site's events, from
   where the last one left off up to the point at which the listings were read, with none skipped. An
   order takes the units of all its lines, as the catalog gives them, and a repeat takes nothing. A
@@ -112,7 +163,7 @@ The proofs run from what the sites answered and what ledger.json held, to what's
 - **Writes are conditional.** Each one has an `If-Match` with the listing's version in the ledger, and
   goes through the client for that listing's site. The program sends nothing else but GETs.
 - **Units aren't held back without cause.** The step that sets units aside for raises gives each
-  listing its share, unless one of its items has too few units free.
+  listing its share, unless one of its items has too few free among the units that it's given.
 - The step that lowers listings leaves each one within the share that it worked out, unless that
   listing is missing or marked as stuck.
 - `init` starts counting at the event at which it read each site's listings, and never replaces a
@@ -124,23 +175,28 @@ The proofs run from what the sites answered and what ledger.json held, to what's
 ## What's only tested
 - That the right URL and file are used, with the right token, and that the catalog, the command line
   and a site's quantities and versions are read as they're meant.
+- That a listing's limits are looked up by its own product and store, and that a mistake in `keep_back`
+  or `limits` is refused.
 - That an ignored product's quantity and version change nothing.
 - That a product which the catalog lacks stops the sync, as does a listing whose version has gone back.
   That `forget` lets such a listing through, once.
-- Which listings are marked as stuck, that after a sync an item is offered beyond its stock only on
-  stuck or missing listings, and that the next sync leaves alone those that gave way.
+- Which listings are marked as stuck, that after a sync an item is offered beyond its stock less what's
+  kept back only on stuck or missing listings, and that the next sync leaves alone those that gave way.
+- That after a sync that exits with 0, the sites meet every minimum that they could.
 - The warning about a bundle that has changed.
 - How much a missing listing holds for cancellations that the site may have put back on it.
 - That `init` starts with no stock, and the lock that keeps two runs apart.
 - That a listing whose writes fail doesn't hold up the others, and that a sync gives up on a failing
   site within minutes.
-- That a sync goes on to save and write at all, the division by recent sales (against a slow model)
-  of what stuck and missing listings don't hold, the report and the exit codes.
+- That a sync goes on to save and write at all, the report and the exit codes.
+- That a sync divides what isn't kept back or held by stuck and missing listings, and the order of
+  turns for minimums and by recent sales (against a slow model).
 - The whole command, against fake storefronts that check each raise against the real stock, with
   orders of several lines, shoppers between calls, listings that go missing, late and lost writes,
   crashes, power losses and runs at the same time.
-- Its size: a sync of 2,500 products after 100,000 orders takes about 2 seconds on loopback, or 7 if
-  one site refuses every write. The division alone is also tested with 80,000 listings.
+- Its size: a sync of 2,500 products after 100,000 orders takes about 2 seconds on loopback, as does one
+  with new limits on every listing, or 7 if one site refuses every write. The division alone is also
+  tested with 80,000 listings.
 
 Nothing checks that a real site keeps to the API above, and rejects a write to an old version. The
 ranges of numbers from outside are checked as they're read, and other arithmetic as it runs.
