@@ -182,7 +182,8 @@ The proofs run from what the sites answered and what ledger.json held, to what's
   That `forget` lets such a listing through, once.
 - Which listings are marked as stuck, that after a sync an item is offered beyond its stock less what's
   kept back only on stuck or missing listings, and that the next sync leaves alone those that gave way.
-- That after a sync that exits with 0, the sites meet every minimum that they could.
+- That after a sync that exits with 0, a listing is below its minimum only if one more couldn't be made
+  from the unoffered units that aren't kept back and those that others have beyond their minimums.
 - The warning about a bundle that has changed.
 - How much a missing listing holds for cancellations that the site may have put back on it.
 - That `init` starts with no stock, and the lock that keeps two runs apart.
