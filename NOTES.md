@@ -1,24 +1,33 @@
 # Notes
 
 ## Open questions
-None.
+- While a site is down, is the other meant to get all of the stock? The ticket says that sync "divides
+  the stock among that site's listings", but a site that we can't read may still be selling. So rules 1
+  and 3 decide: what it last held comes off first. With 20 mugs and 10 on each site, the site that
+  answers keeps 10, and gets none if 10 are then written off. Nothing frees those units but the site's
+  return, however long that takes.
 
 ## Rules that must always hold
 1. No quantity is raised above its maximum, or so that an item's units on offer, counting those inside
    bundles and unconfirmed ones, exceed its stock less what's kept back.
 2. Each order reduces the stock exactly once, and its cancellation gives back just what it took, once.
 3. Units whose withdrawal is unconfirmed aren't offered elsewhere. Nor are those of a raise that may
-   still arrive, even after a crash, or those of a listing that's stuck or has gone missing.
+   still arrive, even after a crash, or those of a listing that's stuck, has gone missing or is on a
+   site that's down.
 4. A write never overwrites a sale that slipped in.
 5. Once the sites answer, all that can be sold within the maximums, and isn't kept back, is on offer.
    Minimums go out first, and the rest is divided according to recent sales.
-6. A sync that reads both sites ends with more of an item on offer than its stock less what's kept back
-   only if all of those units are on stuck or missing listings.
+6. A sync that reads a site ends with more of an item on offer than its stock less what's kept back
+   only if all of those units are on stuck or missing listings, or on a site that's down.
 7. `forget` of a listing that isn't missing frees nothing by itself.
 8. An ignored product's quantity or version never changes an answer.
 9. After a sync that exits with 0, a listing is below its minimum only if one more couldn't be made from
    the unoffered units that aren't kept back, together with those that other listings have beyond their
    minimums.
+10. One site being down never stops the other's orders from being counted, or its listings from being
+    updated.
+11. A site that's back needs nothing from the shop: the next sync catches up with it, and divides between
+    both again.
 
 ## Other rules
 - The storefronts have the API that README.md defines. A site with another needs an adapter.
@@ -40,8 +49,8 @@ None.
 - `sync` checks each `store` in `limits` against the names that `init` saw, before it calls a site.
 - A canceled order isn't a sale. An order that's dated in the future counts from when it was read.
 - An order is counted by the bundle's contents at the sync that first reads it. It draws one
-  warning for each of its bundles that has changed since the last sync, or since `init`, even if it's
-  placed during this sync or already canceled.
+  warning for each of its bundles that has changed since the last sync that read its site, or since
+  `init`, even if it's placed during this sync or already canceled.
 - A cancellation of an order from before `init` adds nothing to the stock, and draws one warning.
 - What the sites have on offer at `init` is held like any other quantity, so `init` too refuses a
   product that the catalog lacks.
@@ -72,8 +81,18 @@ None.
 - A site is refused if its store's name isn't the one that `init` saw, if its events have a gap, or
   if its events have gone back, or a version has without `forget`. If a site was reset for good,
   remove ledger.json and start again from `init`.
+- A response whose body breaks off counts as none, so its site is down. A redirect, or a whole response
+  that's too large or isn't the expected JSON, is refused. Failed writes never make a site down.
+- The listings of a site that's down hold what they did at its last reading or write, by the catalog's
+  present contents for a bundle. One that's missing and holds nothing still shows `-`.
+- A site that goes down in a later round is down from then on. If that leaves neither, or a site is
+  refused in a later round, the sync stops there, reports the round before and exits with 1. Each site
+  that's down still gets its line and its `?`s, and "Limited by" is from that round's division.
+- A sync that exits with 3 prints one line, which gives the refusal or both sites' reasons.
+- A sync prints none of the HTTP client's own lines about tries that got no response, so that a site
+  that's down has just one. The runtime's warnings about a failed TLS handshake can't be turned off.
 - A sync names one listing whose version has gone back at a time. One that exits with 3 uses up no
-  `forget`, so several can be given in turn.
+  `forget`, so several can be given in turn. Nor is one used up while its listing's site is down.
 - A listing that's taken as new after `forget` holds nothing for a raise that was sent to the old one.
 - The ledger keeps every order's id for good, and the lines of each that stands (about 170 bytes for
   an order of one line).
