@@ -4,5 +4,7 @@ stet 55 sha384:26ddffcae810c9e652173bd82c143449b901fbec22662ef3d37be99e9c436ea6b
 limits src/main.stet
   may connect to $STORE_A_URL with STORE_A_TOKEN, $STORE_B_URL with STORE_B_TOKEN
   may edit $--dir, .
-  only src/storefront may use network
+  // main only sets up the connection pool. Every call is made by storefront.
+  only src/storefront, src/main may use network
+  only src/storefront may use web.Client.get_json, web.Client.send
   only src/folder may use files

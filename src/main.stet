@@ -3,6 +3,7 @@
 // Shares one stockroom between two storefronts. STORE_A_URL and STORE_B_URL say where they are, and
 // STORE_A_TOKEN and STORE_B_TOKEN are their tokens.
 import cli
+import client
 import io
 import system
 import web
@@ -194,7 +195,10 @@ fn run(options: Options) -> u8 {
     :receive(item, count) => adjust(stockroom, goods, item, count)
     :write_off(item, count) => adjust(stockroom, goods, item, -count)
     :forget(store, product) => forget(stockroom, store, product)
-    :sync => return show(goods, sync.run(stockroom, goods, connect()))
+    // The client would log each try that gets no response, but a sync says itself what failed.
+    :sync => with Http = client.new_pool(quiet: true) {
+      return show(goods, sync.run(stockroom, goods, connect()))
+    }
     :counts => print(report.counts(goods, stockroom.load().stock))
   }
 

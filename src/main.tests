@@ -951,13 +951,6 @@ fn with_gift_shop(story: fn()) {
   })
 }
 
-// Leaves out the HTTP client's own log, whose lines depend on how the retries were timed.
-fn sync_without_client_log() -> CommandResult {
-  outcome = run_command("sync")
-  lines = outcome.stderr.lines().filter(line => not line.starts_with("client: "))
-  CommandResult { ..outcome, stderr: lines.join("\n") }
-}
-
 fn refused_write(sku: Str, store: Str, share: Int) -> Text {
   reason = "the write wasn't confirmed: it responded with 403"
   "stockroom: {sku} at {store} should be {share}, but {reason}\n"
@@ -989,12 +982,13 @@ test "each sync tries a stuck listing again, and leaves alone the one that gave 
   with_mug_shop(() => {
     lose("mug", 6)
     answer_writes("south", each(:status(503), :status(412), :stall))
-    first = sync_without_client_log()
+    first = run_command("sync")
     expect first.exit_code == 1 and quantities("mug") == [4, 10]
+    expect first.stderr.lines().size == 1
     expect first.stdout.contains("4    10?") and first.stdout.ends_with("14        14\n")
 
     since = checkpoint()
-    expect sync_without_client_log() == first
+    expect run_command("sync") == first
     writes = since.outgoing_calls("PUT /listings/mug")
     expect not writes.is_empty() and writes.all(call => call.peer == "south")
   })
@@ -1740,13 +1734,13 @@ test "whichever listings can't be written, the others share just what's left, an
       if fault != :hung or index < 2 { Peers.break_writes(store.name, sku.name, fault) }
     }
 
-    outcome = sync_without_client_log()
+    outcome = run_command("sync")
     for item in ["mug", "tea"] {
       expect Peers.on_offer(item) <= Peers.for_sale(item) or Peers.on_writable_listings(item) == 0
     }
 
     Peers.writes.clear()
-    expect sync_without_client_log() == outcome and Peers.writes.is_empty()
+    expect run_command("sync") == outcome and Peers.writes.is_empty()
 
     // Only a listing that can't be written draws a warning, and it counts as a missing one does.
     var exit_code = 0
