@@ -1,5 +1,6 @@
 // Brings the ledger up to date with the storefronts.
 import error
+import system
 import ./catalog { Catalog, max_quantity }
 import ./failure { Failure }
 import ./ledger { Feed, Ledger }
@@ -13,6 +14,9 @@ import ./storefront {
 
 // A site's listings, and its events from where the ledger left off up to when those were taken.
 data Reading { site: Site, snapshot: Snapshot, events: List<Event> }
+
+// The sites that a sync has found to be down, each with the reason.
+pub type Outages = Map<Site, Text>
 
 // An event after which the shop may have to correct the count.
 pub type Notice =
@@ -58,6 +62,7 @@ pub fn catch_up(
   goods: Catalog,
   changed: Set<Text>,
   shops: Storefronts,
+  edit outages: Outages,
   edit books: Ledger,
 ) -> List<Notice> {
   claim if succeeds { is_caught_up(goods, old books, books) }
@@ -78,7 +83,11 @@ pub fn catch_up(
 
     {
       edit feed = books.feeds[Int(shop.site)]
-      Reading { site, snapshot, events } = read(shop, feed)
+      Reading { site, snapshot, events } = read_unless_down(shop, feed, edit outages) else {
+        listings += merge.unread(goods, shop.site, books.listings)
+        continue
+      }
+
       returned = books.stock.quantities_in(canceled_in(site, events))
       listings += merge.listings(goods, site, snapshot, books.listings, returned)
       notices += count_events(goods, changed, site, events, Clock.now(), edit books.stock)
@@ -86,6 +95,11 @@ pub fn catch_up(
     } catch e {
       fail Failure.unreadable("can't read site {shop.site.label}: {e}")
     }
+  }
+
+  if outages.get(:a) is some(at_a) and outages.get(:b) is some(at_b) {
+    reasons = system.unquoted_line("site A: {at_a}, or site B: {at_b}")
+    fail Failure.unreadable("can't read {reasons}")
   }
 
   books.listings = in_catalog_order(goods, listings)
@@ -101,6 +115,15 @@ fn in_catalog_order(goods: Catalog, take listings: List<Listing>) -> List<Listin
   for at, sku in goods.products.keys() { positions[sku] = at }
   listings.sort_by(listing => (positions.get(listing.sku) else positions.size, Int(listing.site)))
   listings
+}
+
+fn read_unless_down(shop: Storefront, feed: Feed, edit outages: Outages) -> Reading? {
+  if outages.has(shop.site) { return none }
+  read(shop, feed) catch e {
+    if not storefront.is_outage(e) { fail e }
+    outages[shop.site] = e.operator_message()
+    return none
+  }
 }
 
 // This stops at the snapshot's last event. A later cancellation may have put units back on offer,

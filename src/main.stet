@@ -171,7 +171,7 @@ fn show(goods: Catalog, outcome: sync.Outcome) -> u8 {
     Log.line("stockroom: {system.unquoted_line(warning)}")
   }
 
-  if outcome.problems.is_empty() { 0 } else { 1 }
+  if outcome.problems.is_empty() and outcome.outages.is_empty() { 0 } else { 1 }
 }
 
 fn run(options: Options) -> u8 {

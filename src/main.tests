@@ -402,9 +402,9 @@ test "units whose withdrawal is unconfirmed stay where they are" {
   })
 }
 
-test "nothing is written while a site can't be read" {
+test "nothing is written while neither site can be read" {
   with_move_due(() => {
-    set_peer(each("north", "south"), :status(503))
+    for store in ["north", "south"] { set_peer(store, :status(503)) }
     expect run_command("sync").exit_code == 3 and Peers.writes.is_empty()
   })
 }
@@ -1077,10 +1077,12 @@ test "a product that's listed again stops the sync until it's forgotten, which w
     stdout = "The next sync accepts mug at south at any version. Run `sync` next.\n"
     expect run_command("forget south mug") == CommandResult { stdout }
 
-    unreadable = each("north", "south")
-    set_peer(unreadable, :status(503))
-    expect run_command("sync").exit_code == 3
-    set_peer(unreadable, :ok)
+    // A sync that doesn't read south leaves the permission for the next.
+    is_north_down = each(false, true)
+    if is_north_down { set_peer("north", :status(503)) }
+    set_peer("south", :status(503))
+    expect run_command("sync").exit_code == if is_north_down { 3 } else { 1 }
+    for store in ["north", "south"] { set_peer(store, :ok) }
     succeed("sync")
     expect Peers.writes == ["south mug 10"] and quantities("mug") == [10, 10]
 
@@ -1187,11 +1189,11 @@ test "the warning comes from the sync that counts the order, and not from one th
   with_gift_shop(() => {
     buy("north", "set", 1)
     cut_set_to_one_tea()
-    set_peer("south", :status(403))
+    Peers.list("south", "cup", 0)
     failed = run_command("sync")
     expect failed.exit_code == 3 and not failed.stderr.contains("contents")
 
-    set_peer("south", :ok)
+    Peers.set_presence("south", "cup", :removed)
     deliver("mug", 1)
     expect run_command("sync").stderr == changed_bundle("north", "0", "set")
   })
@@ -1491,6 +1493,164 @@ test "the largest minimums don't slow a sync" {
     deliver("mug", 999_999_980)
     set_limits(mug_shop_json, `{"min":400000000},{"store":"south","min":900000000}`)
     expect synced_rows() == ["mug 400000000 600000000!"]
+  })
+}
+
+// ## A site that's down
+
+// It sells only mugs, and had none at the last sync. Since then 20 have been received.
+fn with_restocked_shop(story: fn()) {
+  with_ledger(() => {
+    write_file("catalog.json", mug_shop_json)
+    succeed("sync")
+    deliver("mug", 20)
+    story()
+  })
+}
+
+const south_is_down = "stockroom: south is down: the peer responded with 503\n"
+
+// The report's lines for the products and then the items, with one space between their columns.
+fn rows(outcome: CommandResult) -> List<Text> {
+  outcome.stdout.lines()
+    .filter(
+      line => not (line.is_empty() or line.starts_with("Product") or line.starts_with("Item"))
+    )
+    .map(line => line.words().list().join(" "))
+}
+
+// The same, from a sync that has nothing to warn of but that south responds with 503.
+fn rows_without_south() -> List<Text> {
+  outcome = run_command("sync")
+  expect outcome.exit_code == 1 and outcome.stderr == south_is_down
+  rows(outcome)
+}
+
+test "the site that answers gets a delivery, and gives up half when the other is back" {
+  with_restocked_shop(() => {
+    set_peer("south", :status(503))
+    stdout = """
+      Product  north  south  Limited by
+      mug         20     0?
+
+      Item  In stock  On offer
+      mug         20        20
+
+      """
+    since = checkpoint()
+    for _ in 0..2 {
+      expect run_command("sync") == CommandResult { exit_code: 1, stdout, stderr: south_is_down }
+      expect since.outgoing_calls("PUT /listings/mug").map(call => call.peer) == ["north"]
+    }
+
+    set_peer("south", :ok)
+    expect synced_rows() == ["mug 10 10"]
+    expect Peers.writes == ["north mug 20", "north mug 10", "south mug 10"]
+  })
+}
+
+test "a site that refuses connections or its token, or never responds, gets one line" {
+  with_restocked_shop(() => {
+    (response, reason): (PeerResponse, Str) = each(
+      (:down, "it wasn't sent, because the connection failed: connection refused"),
+      (:status(401), "the peer refused it: 401"),
+      (:stall, "no response arrived in time"),
+    )
+    set_peer("north", response)
+    since = checkpoint()
+    outcome = run_command("sync")
+    expect outcome.exit_code == 1 and rows(outcome) == ["mug 0? 20", "mug 20 20"]
+    expect outcome.stderr == "stockroom: north is down: {reason}\n"
+    if response == :stall { expect calls_to("north", since) == [3, 0, 0] }
+  })
+}
+
+// How many calls a store has had for its listings, for its events, and to write its mugs.
+fn calls_to(store: Str, since: scenarios.Checkpoint) -> List<Int> {
+  ["GET /listings", "GET /events", "PUT /listings/mug"].map(
+    route => since.outgoing_calls(route).count(call => call.peer == store)
+  )
+}
+
+test "orders and cancellations are counted at the site that answers" {
+  with_restocked_shop(() => {
+    set_peer("south", :status(503))
+    expect rows_without_south() == ["mug 20 0?", "mug 20 20"]
+
+    buy("north", "mug", 3)
+    buy("north", "mug", 2)
+    Peers.shop(:cancel(1, false), Clock.now())
+    expect quantities("mug") == [15, 0]
+    expect rows_without_south() == ["mug 17 0?", "mug 17 17"] and counts() == [17]
+  })
+}
+
+test "the site that answers keeps to the limits, and says what a bundle is limited by" {
+  with_ledger(() => {
+    succeed("sync")
+    deliver("mug", 30)
+    deliver("tea", 12)
+    (limit, products) = each(
+      (`"min":5`, ["mug 23 0?", "tea 2 0?", "set 5 0? tea"]),
+      (`"max":1`, ["mug 27 0?", "tea 10 0?", "set 1 0? (maximum)"]),
+    )
+    write_catalog(catalog_json, `"keep_back":{"mug":2},"limits":[{"product":"set",` + limit + "}]")
+    set_peer("south", :status(503))
+    expect rows_without_south().join("; ") == products.join("; ") + "; mug 30 2 28; tea 12 0 12"
+  })
+}
+
+test "a loss is withdrawn from the site that answers, and from the other when it's back" {
+  with_mug_shop(() => {
+    lose("mug", 20)
+    set_peer("south", :status(503))
+    expect rows_without_south() == ["mug 0 10?", "mug 0 10"]
+
+    set_peer("south", :ok)
+    expect synced_rows() == ["mug 0 0"]
+  })
+}
+
+test "nothing is used from a reading whose events fail" {
+  with_mug_shop(() => {
+    buy("south", "mug", 3)
+    lose("mug", 20)
+    set_peer_behavior("south", Behavior { response: :status(500), path: "/events" })
+    outcome = run_command("sync")
+    expect outcome.exit_code == 1 and rows(outcome) == ["mug 0 10?", "mug 0 10"]
+
+    set_peer_behavior("south", Behavior { path: "/events" })
+    back = run_command("sync")
+    expect back.exit_code == 0 and rows(back) == ["mug 0 0", "mug -3 0"]
+    expect back.stderr == "stockroom: the stock of mug is 3 short of what has been ordered\n"
+  })
+}
+
+test "a sync changes nothing if both sites are down, or one is refused while the other is" {
+  with_restocked_shop(() => {
+    saved = read_file("ledger.json")
+    unknown = `"cup" isn't in the catalog, so add it there or list it as ignored`
+    busy = "the peer responded with 503"
+    (down, lists_cup, complaint): (List<Text>, Str?, Text) = each(
+      (["north", "south"], none, "can't read site A: {busy}, or site B: {busy}"),
+      ([], "south", "can't read site B: {unknown}"),
+      (["north"], "south", "can't read site B: {unknown}"),
+      (["south"], "north", "can't read site A: {unknown}"),
+    )
+    for store in down {
+      set_peer_behavior(store, Behavior { response: :status(503) }, optional: true)
+    }
+
+    if lists_cup is some(store) { Peers.list(store, "cup", 0) }
+    expect run_command("sync") == refusal(3, complaint)
+    expect Peers.writes.is_empty() and read_file("ledger.json") == saved
+  })
+}
+
+test "init needs both sites" {
+  with_catalog(() => {
+    set_peer(each("north", "south"), each(:status(503), :down))
+    expect run_command("init").exit_code == 3 and read_file("ledger.json") is none
   })
 }
 

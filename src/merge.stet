@@ -150,6 +150,13 @@ pub fn listings(
   current.values()
 }
 
+// The listings of a site that's down. It may still be selling, so they hold what they did.
+pub fn unread(goods: Catalog, site: Site, earlier: [Listing]) -> List<Listing> {
+  earlier
+    .filter(known => known.site == site and not goods.is_ignored(known.sku))
+    .map(known => known.with_parts(goods.products.get(known.sku) else known.parts))
+}
+
 // As it has to be typed, whatever is in the names.
 fn forget_command(store: Str, sku: Str) -> Text {
   start = if store.starts_with("-") or sku.starts_with("-") { "forget --" } else { "forget" }

@@ -37,9 +37,6 @@ pub fn Listing.new(
   Listing { site, sku, parts, version, quantity, ceiling: quantity }
 }
 
-// Whether what it holds comes off the stock before that's divided among the others.
-pub fn Listing.is_out_of_reach(self) -> Bool { @is_missing or @is_stuck }
-
 // Whether this is the same listing, and still holds as much unless the site has moved it on.
 pub spec fn Listing.holds(self, site: Site, sku: Text, version: Int, quantity: Int) -> Bool {
   @site == site
@@ -98,6 +95,8 @@ pub fn Listing.as_missing(self, parts: Parts, returned: Int) -> Listing {
     may_be_relisted: false,
   }
 }
+
+pub fn Listing.with_parts(self, parts: Parts) -> Listing { Listing { ..self, parts } }
 
 // For claims: all that `forget` does to a listing that isn't missing.
 pub spec fn Listing.as_forgotten(self) -> Listing { Listing { ..self, may_be_relisted: true } }

@@ -38,6 +38,7 @@ fn quantity(goods: Catalog, outcome: Outcome, position: Size?) -> Text {
   listing = outcome.books.listings[at]
   if listing.is_missing and listing.ceiling == 0 { return "-" }
   is_in_doubt = listing.is_missing
+    or outcome.outages.has(listing.site)
     or listing.quantity < listing.ceiling
     or outcome.problems.get(at) is some(:changed | :unconfirmed(_))
   if is_in_doubt { return "{listing.quantity}?" }
@@ -50,7 +51,9 @@ fn quantity(goods: Catalog, outcome: Outcome, position: Size?) -> Text {
 // A stuck listing's is from a division that has since been redone.
 fn limited_by(outcome: Outcome, positions: [Size?]) -> Text {
   listings = outcome.books.listings
-  listed = positions.filter_map(position => position).filter(at => not listings[at].is_missing)
+  listed = positions
+    .filter_map(position => position)
+    .filter(at => not listings[at].is_missing and not outcome.outages.has(listings[at].site))
   if listed.is_empty() { return "(not listed)" }
 
   short = listed.filter(at => not outcome.shares[at].is_maximum())
@@ -76,9 +79,12 @@ fn items(goods: Catalog, outcome: Outcome) -> Text {
   unicode.format_table(rows, [:left, :right, :right, :right])
 }
 
-// A line for each listing that isn't at its share, and for each item that's oversold.
+// A line for each site that's down, each listing elsewhere that isn't at its share, and each item
+// that's oversold.
 pub fn warnings(goods: Catalog, outcome: Outcome) -> List<Text> {
-  var lines = List<Text>()
+  var lines = outcome.outages.map(
+    (site, reason) => "{outcome.books.feeds[Int(site)].store} is down: {reason}"
+  )
   for at, listing in outcome.books.listings {
     problem = outcome.problems.get(at) else continue
     store = outcome.books.feeds[Int(listing.site)].store

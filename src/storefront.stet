@@ -21,6 +21,14 @@ pub fn connect(site: Site) -> Storefront {
   Storefront { site, api: web.Client { ..api, retry: web.Retry { max_attempts: 3 } } }
 }
 
+// Whether a reading failed because a call got no response, one that broke off, or a status of 400
+// or more. After any other failure the site has answered, with something that can't be used.
+pub fn is_outage(failure: error.Error) -> Bool {
+  if failure.source != :peer { return false }
+  if failure.code.to_int() is some(status) { return status >= 400 }
+  failure.cause is not :invalid | :too_large
+}
+
 pub type EventNumber = Int where it >= 0
 
 // A site's listings as they stood when `last_event` was its latest event.

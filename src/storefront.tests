@@ -1,3 +1,5 @@
+import tls
+
 fn shop() -> Storefront {
   Storefront { site: :a, api: web.Client { site: web.site("https://shop.example") } }
 }
@@ -30,6 +32,33 @@ test "a listing that's repeated is refused" {
   with Http = web.FakeHttp { replies: [web.reply(200, body)] } {
     expect shop().snapshot() fails error.Error { .. }
   }
+}
+
+fn is_down_after(reply: web.SendResult) -> Bool {
+  with Http = web.FakeHttp { replies: [reply] } {
+    _ = shop().snapshot() catch e { return is_outage(e) }
+  }
+
+  panic("the reading should have failed")
+}
+
+test "a site is down if it gives no whole response, or a status of 400 or more" {
+  status: u16 = each(400, 401, 404, 409, 413, 422, 429, 500, 503, 599)
+  expect is_down_after(web.reply(status, each("<html>", `{"code":"invalid","error":"no"}`)))
+  expect is_down_after(each(:timed_out, :lost(:no_response)))
+  expect is_down_after(
+    :not_sent(each(:timed_out, :tls_mismatch, :untrusted(each(tls.CertificateError.all))))
+  )
+  expect is_down_after(:truncated(200, each(:ended_early, :stalled)))
+}
+
+test "a site that answers with something else is refused, and isn't down" {
+  mug = `{"sku":"mug"}`
+  twice = `{"store":"north","last_event":0,"listings":[` + "{mug},{mug}]}"
+  negative = `{"store":"north","last_event":-1,"listings":[]}`
+  expect not is_down_after(web.reply(200, each("", "<html>", `{"store":"north"}`, negative, twice)))
+  expect not is_down_after(web.reply(each(204, 301, 399)))
+  expect not is_down_after(:too_large(200, :body))
 }
 
 // Lowers a listing at version 7 to 3, and gets this reply.

@@ -1,10 +1,11 @@
 // The sync command. Each round reads the sites, withdraws the listings that have gone missing, and
 // divides the stock. It lowers the listings that have more than their share, dividing again without
-// any that are stuck, and then raises the others.
+// any that are stuck, and then raises the others. A site that's down is left out from then on, and
+// what its listings hold comes off the stock.
 import ./catalog { Catalog, Quantity }
 import ./failure { Failure }
 import ./folder { Folder }
-import ./intake { Notice }
+import ./intake { Notice, Outages }
 import ./ledger { Ledger }
 import ./offers { Listing, all_kept }
 import ./shares { Demand, Share }
@@ -32,17 +33,30 @@ pub Problem is Shown {
 }
 
 // `shares` and `problems` go by the position of a listing in the ledger.
-pub data Outcome { books: Ledger, shares: List<Share>, problems: Map<Size, Problem> }
+pub data Outcome {
+  books: Ledger,
+  shares: List<Share>,
+  problems: Map<Size, Problem>,
+  outages: Outages,
+}
 
 pub fn run(stockroom: Folder, goods: Catalog, shops: Storefronts) -> Outcome {
   // The bundles that have changed. Later rounds need them too, after the first has saved over them.
   var changed = Set<Text>()
-  var outcome = run_round(stockroom, goods, shops, 0, edit changed)
+  var outages = Outages()
+  var outcome = run_round(stockroom, goods, shops, 0, edit changed, edit outages)
   for round in 1..max_rounds {
     if outcome.problems.is_empty() { break }
 
     // Quantities may have changed by now, so they're reported even if a site can't be read again.
-    outcome = run_round(stockroom, goods, shops, round, edit changed) catch Failure.unreadable(e) {
+    outcome = run_round(
+      stockroom,
+      goods,
+      shops,
+      round,
+      edit changed,
+      edit outages,
+    ) catch Failure.unreadable(e) {
       Log.line("stockroom: {e}")
       break
     }
@@ -57,6 +71,7 @@ fn run_round(
   shops: Storefronts,
   round: Int,
   edit changed_bundles: Set<Text>,
+  edit outages: Outages,
 ) -> Outcome {
   // Whatever is saved, as before a raise, has all that was saved before and all that the sites
   // showed.
@@ -64,17 +79,18 @@ fn run_round(
     last Folder.load(_) returned was and intake.is_caught_up(goods, was, saved)
   }
 
-  var books = stockroom.load(), writer = Writer { shops, patience_left: [patience_in(round); 2] }
+  var books = stockroom.load()
   goods.check_stores(books.feeds.map(feed => feed.store)) catch e {
     fail Failure.local("catalog.json: {e}")
   }
 
   spec loaded = books
   changed_bundles.extend(books.changed_bundles(goods))
-  notices = intake.catch_up(goods, changed_bundles, shops, edit books)
+  notices = intake.catch_up(goods, changed_bundles, shops, edit outages, edit books)
   stockroom.save(books)
   for notice in notices { warn(books, notice) }
 
+  var writer = Writer { shops, outages: copy outages, patience_left: [patience_in(round); 2] }
   writer.withdraw_missing(edit books.listings)
   demands = demands_of(goods, books, Clock.now())
   division = writer.lower(goods.for_sale(books.stock.counts), demands, edit books.listings)
@@ -87,7 +103,7 @@ fn run_round(
   writer.raise(stockroom, goods, edit books, targets)
   stockroom.save(books)
 
-  Outcome { books, shares: division, problems: writer.problems }
+  Outcome { books, shares: division, problems: writer.problems, outages }
 }
 
 fn warn(books: Ledger, notice: Notice) {
@@ -119,8 +135,15 @@ fn demands_of(goods: Catalog, books: Ledger, now: Moment) -> List<Demand> {
   })
 }
 
-fn within_reach(listings: [Listing]) -> List<Size> {
-  List.filled_by(listings.size, at => Size(at)).filter(at => not listings[at].is_out_of_reach())
+// Whether what it holds comes off the stock before that's divided among the others.
+fn is_out_of_reach(listing: Listing, outages: Outages) -> Bool {
+  listing.is_missing or listing.is_stuck or outages.has(listing.site)
+}
+
+fn within_reach(listings: [Listing], outages: Outages) -> List<Size> {
+  List
+    .filled_by(listings.size, at => Size(at))
+    .filter(at => not is_out_of_reach(listings[at], outages))
 }
 
 spec fn are_within_maximums(demands: [Demand], division: [Share]) -> Bool {
@@ -128,18 +151,20 @@ spec fn are_within_maximums(demands: [Demand], division: [Share]) -> Bool {
     and every at, share in division { demands[at].bounds.allows(share.quantity) }
 }
 
-// Divides what missing and stuck listings don't hold among the others, and sets only their shares.
+// Divides what the listings that are out of reach don't hold among the others, and sets only their
+// shares.
 fn divide_within_reach(
   counts: Map<Text, Int>,
   demands: [Demand],
   listings: [Listing],
+  outages: Outages,
   edit division: [Share],
 ) {
   proved require are_within_maximums(demands, division)
   claim are_within_maximums(demands, division)
 
-  units = offers.free_units(counts, listings.filter(listing => listing.is_out_of_reach()))
-  sharing = within_reach(listings)
+  units = offers.free_units(counts, listings.filter(listing => is_out_of_reach(listing, outages)))
+  sharing = within_reach(listings, outages)
   for index, share in shares.divide(units, sharing.map(at => demands[at])) {
     division[sharing[index]] = share
   }
@@ -148,6 +173,7 @@ fn divide_within_reach(
 // One round's writes.
 type Writer {
   shops: Storefronts,
+  outages: Outages,
   patience_left: [Duration; 2],  // in the order of Site
   problems: Map<Size, Problem> = Map(),
 }
@@ -156,12 +182,13 @@ fn Writer.withdraw_missing(edit self, edit listings: List<Listing>) {
   claim all_kept(old listings, listings)
 
   for at in 0..listings.size {
+    if @outages.has(listings[at].site) { continue }
     if listings[at].is_missing and listings[at].ceiling > 0 { @write(at, edit listings[at], 0) }
   }
 }
 
-// Lowers each listing to its share, and returns the shares. A missing listing has none, and a stuck
-// one keeps the share that it couldn't be lowered to.
+// Lowers each listing to its share, and returns the shares. A listing that's missing or whose site
+// is down has none, and a stuck one keeps the share that it couldn't be lowered to.
 fn Writer.lower(
   edit self,
   counts: Map<Text, Int>,
@@ -172,16 +199,22 @@ fn Writer.lower(
   claim all_kept(old listings, listings)
   claim are_within_maximums(demands, result)
   claim result.size == listings.size and every at, listing in listings {
-    listing.is_missing or listing.is_stuck or listing.ceiling <= result[at].quantity
+    listing.is_missing
+      or listing.is_stuck
+      or @outages.has(listing.site)
+      or listing.ceiling <= result[at].quantity
   }
 
   was_stuck = listings.map(listing => listing.is_stuck)
-  for edit listing in listings { listing.is_stuck = false }
+  for edit listing in listings {
+    if not @outages.has(listing.site) { listing.is_stuck = false }
+  }
 
   var division = List.filled(listings.size, Share {})
-  divide_within_reach(counts, demands, listings, edit division)
+  divide_within_reach(counts, demands, listings, @outages, edit division)
   loop {
-    too_high = within_reach(listings).filter(at => listings[at].ceiling > division[at].quantity)
+    too_high =
+      within_reach(listings, @outages).filter(at => listings[at].ceiling > division[at].quantity)
     if too_high.is_empty() { return division }
 
     // Those that were stuck go first, and alone. If they still are, the rest may be right as they
@@ -194,7 +227,7 @@ fn Writer.lower(
     }
 
     if batch.any(at => listings[at].is_stuck) {
-      divide_within_reach(counts, demands, listings, edit division)
+      divide_within_reach(counts, demands, listings, @outages, edit division)
     }
   }
 }
@@ -203,7 +236,7 @@ fn Writer.lower(
 fn Writer.call_off_raises(edit self, edit listings: List<Listing>, targets: [Quantity]) {
   claim all_kept(old listings, listings)
 
-  for at in within_reach(listings) { @withdraw(at, edit listings[at], targets[at]) }
+  for at in within_reach(listings, @outages) { @withdraw(at, edit listings[at], targets[at]) }
 }
 
 fn Writer.withdraw(edit self, at: Size, edit listing: Listing, target: Quantity) {
