@@ -30,7 +30,7 @@ data Offer {
   shown_as: Text? = none,  // JSON to give in its place
 }
 
-data Store { offers: Map<Text, Offer>, events: List<Text> = [] }
+data Store { offers: Map<Text, Offer>, events: List<Text> = [], is_down: Bool = false }
 
 // Each store lists mugs, tea, a set of one mug and two teas, and a gift card that uses no stock.
 fn new_store() -> Store {
@@ -57,6 +57,7 @@ pub type Shopping =
   | buy(store: Text, basket: Basket)
   | cancel(order: Int, relists: Bool)
   | list(store: Text, sku: Text)  // The staff add a product.
+  | go_down(store: Text)          // It responds to everything with 503 from now on.
   | browse
 
 pub shared type Shops {
@@ -83,6 +84,7 @@ pub Shops is Peers {
       _ = @plans.pop_front()
     }
 
+    if @stores[name].is_down { return Fault.unavailable.response() }
     match request.route {
       ["GET", "listings"] => listings(name, @stores[name])
       ["GET", "events"] => events(@stores[name], request.query["after"])
@@ -226,6 +228,8 @@ pub fn Shops.plan(edit self, method: Str, shopping: Shopping) {
   @plans.push_back((method, shopping))
 }
 
+pub fn Shops.come_back(edit self, name: Str) { @stores[name].is_down = false }
+
 pub fn Shops.forget_plans(edit self) { @plans.clear() }
 
 fn Shops.can_sell(self, store: Str, basket: Basket) -> Bool {
@@ -261,6 +265,7 @@ pub fn Shops.shop(edit self, shopping: Shopping, now: Moment) {
       @sales[order].is_canceled = true
     }
     :list(store, sku) => @list(store, sku, 1)
+    :go_down(store) => @stores[store].is_down = true
     :browse => {}
   }
 }

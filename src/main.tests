@@ -1654,6 +1654,55 @@ test "init needs both sites" {
   })
 }
 
+test "a site that's down isn't called again in a later round" {
+  with_restocked_shop(() => {
+    (path, calls) = each(("/listings", [3, 0, 0]), ("/events", [1, 3, 0]))
+    announce("south", "1", "mug", 0)
+    set_peer_behavior("south", Behavior { response: :status(503), path })
+    for _ in 0..2 { Peers.plan("PUT", :list("north", "mug")) }
+    since = checkpoint()
+    expect rows_without_south() == ["mug 20 0?", "mug 20 20"]
+    expect calls_to("north", since) == [3, 0, 3] and calls_to("south", since) == calls
+  })
+}
+
+test "a site that goes down during a sync keeps its raise, and the other is still served" {
+  with_mug_shop(() => {
+    // North's raise to 15 loses a race, and south's gets no further than a 503.
+    deliver("mug", 10)
+    Peers.plan("PUT", :buy("north", [("mug", 2)]))
+    Peers.plan("PUT", :go_down("south"))
+    expect rows_without_south() == ["mug 13 10?", "mug 28 28"]
+
+    Peers.come_back("south")
+    expect synced_rows() == ["mug 21 7"]
+  })
+}
+
+test "what was changed is reported even if both sites are down by the next round" {
+  with_gift_shop(() => {
+    deliver("mug", 10)
+    if each(true, false) { set_peer("south", :status(503)) }
+    Peers.plan("PUT", :go_down("north"))
+    Peers.plan("PUT", :go_down("south"))
+    outcome = run_command("sync")
+    expect outcome.exit_code == 1
+    expect outcome.stderr == south_is_down.replace("south", "north") + south_is_down
+    expect rows(outcome) == ["mug 13? 13?", "tea 2? 2?", "set 2? 2? tea", "mug 40 40", "tea 12 12"]
+  })
+}
+
+test "a site that goes down is reported even if the other is refused in the same round" {
+  with_restocked_shop(() => {
+    Peers.plan("PUT", :go_down("north"))
+    Peers.plan("PUT", :list("south", "cup"))
+    outcome = run_command("sync")
+    expect outcome.exit_code == 1 and rows(outcome) == ["mug 0? 10", "mug 20 20"]
+    [refused, down] = outcome.stderr.lines() else panic("each site has one line")
+    expect refused.contains("can't read site B") and down.contains("north is down")
+  })
+}
+
 // ## Generated days
 
 type Store = north | south

@@ -53,7 +53,7 @@ fn limited_by(outcome: Outcome, positions: [Size?]) -> Text {
   listings = outcome.books.listings
   listed = positions
     .filter_map(position => position)
-    .filter(at => not listings[at].is_missing and not outcome.outages.has(listings[at].site))
+    .filter(at => not listings[at].is_missing and not outcome.left_out.has(listings[at].site))
   if listed.is_empty() { return "(not listed)" }
 
   short = listed.filter(at => not outcome.shares[at].is_maximum())
@@ -82,10 +82,14 @@ fn items(goods: Catalog, outcome: Outcome) -> Text {
 // A line for each site that's down, each listing elsewhere that isn't at its share, and each item
 // that's oversold.
 pub fn warnings(goods: Catalog, outcome: Outcome) -> List<Text> {
-  var lines = outcome.outages.map(
-    (site, reason) => "{outcome.books.feeds[Int(site)].store} is down: {reason}"
-  )
+  var lines = List<Text>()
+  for site in Site.all {
+    reason = outcome.outages.get(site) else continue
+    lines.push("{outcome.books.feeds[Int(site)].store} is down: {reason}")
+  }
+
   for at, listing in outcome.books.listings {
+    if outcome.outages.has(listing.site) { continue }
     problem = outcome.problems.get(at) else continue
     store = outcome.books.feeds[Int(listing.site)].store
     trouble = if listing.is_missing {

@@ -9,6 +9,7 @@ import ./intake { Notice, Outages }
 import ./ledger { Ledger }
 import ./offers { Listing, all_kept }
 import ./shares { Demand, Share }
+import ./site { Site }
 import ./storefront { Storefronts }
 
 // A busy listing can lose any number of races, so what's left after these is for the next run.
@@ -38,6 +39,7 @@ pub data Outcome {
   shares: List<Share>,
   problems: Map<Size, Problem>,
   outages: Outages,
+  left_out: List<Site>,  // those that were already down when the shares were worked out
 }
 
 pub fn run(stockroom: Folder, goods: Catalog, shops: Storefronts) -> Outcome {
@@ -57,8 +59,9 @@ pub fn run(stockroom: Folder, goods: Catalog, shops: Storefronts) -> Outcome {
       edit changed,
       edit outages,
     ) catch Failure.unreadable(e) {
-      Log.line("stockroom: {e}")
-      break
+      // If both are down, the report gives the reasons.
+      if outages.size < Site.all.size { Log.line("stockroom: {e}") }
+      return Outcome { ..outcome, outages }
     }
   }
 
@@ -103,7 +106,7 @@ fn run_round(
   writer.raise(stockroom, goods, edit books, targets)
   stockroom.save(books)
 
-  Outcome { books, shares: division, problems: writer.problems, outages }
+  Outcome { books, shares: division, problems: writer.problems, outages, left_out: outages.keys() }
 }
 
 fn warn(books: Ledger, notice: Notice) {
