@@ -56,17 +56,18 @@ spec fn reflects(
     and merge.holds_earlier(goods, site, snapshot.listings, was.listings, listings)
 }
 
-// `changed` has the bundles whose new orders call for a notice. After a failure the ledger is only
-// partly updated, and isn't to be saved.
+// `changed` collects, for each site, the bundles whose new orders call for a notice. After a
+// failure the ledger is only partly updated, and isn't to be saved.
 pub fn catch_up(
   goods: Catalog,
-  changed: Set<Text>,
   shops: Storefronts,
+  edit changed: [Set<Text>; 2],
   edit outages: Outages,
   edit books: Ledger,
 ) -> List<Notice> {
   claim if succeeds { is_caught_up(goods, old books, books) }
 
+  newly_changed = books.changed_bundles(goods)
   var listings = List<Listing>(), notices = List<Notice>()
   for at, shop in shops {
     invariant identical(books.listings, (old books).listings)
@@ -83,6 +84,7 @@ pub fn catch_up(
 
     {
       edit feed = books.feeds[Int(shop.site)]
+      feed.changed_bundles.extend(newly_changed)
       Reading { site, snapshot, events } = read_unless_down(shop, feed, edit outages) else {
         listings += merge.unread(goods, shop.site, books.listings)
         continue
@@ -90,8 +92,9 @@ pub fn catch_up(
 
       returned = books.stock.quantities_in(canceled_in(site, events))
       listings += merge.listings(goods, site, snapshot, books.listings, returned)
-      notices += count_events(goods, changed, site, events, Clock.now(), edit books.stock)
-      feed.last_event = snapshot.last_event
+      changed[at].add_all(feed.changed_bundles)
+      notices += count_events(goods, changed[at], site, events, Clock.now(), edit books.stock)
+      feed = Feed { ..feed, last_event: snapshot.last_event, changed_bundles: Set() }
     } catch e {
       fail Failure.unreadable("can't read site {shop.site.label}: {e}")
     }

@@ -8,7 +8,11 @@ import ./stock { Stock }
 import ./storefront { EventNumber }
 
 // A site's own name, and the last of its events that has been counted.
-pub data Feed { store: Text, last_event: EventNumber }
+pub data Feed {
+  store: Text,
+  last_event: EventNumber,
+  changed_bundles: Set<Text> = Set(),  // those that have changed while the site has been down
+}
 
 pub data Ledger {
   feeds: [Feed; 2],  // in the order of Site

@@ -1703,6 +1703,25 @@ test "a site that goes down is reported even if the other is refused in the same
   })
 }
 
+test "a bundle that changes while a site is down draws its warning when that site is back" {
+  with_gift_shop(() => {
+    for store in ["north", "south"] { announce(store, "A1", "set", 1) }
+    cut_set_to_one_tea()
+    set_peer("south", :status(503))
+    expect run_command("sync").stderr == changed_bundle("north", "A1", "set") + south_is_down
+
+    announce("north", "A2", "set", 1)
+    expect run_command("sync").stderr == south_is_down
+
+    set_peer("south", :ok)
+    announce("north", "A3", "set", 1)
+    expect run_command("sync").stderr == changed_bundle("south", "A1", "set")
+
+    announce("south", "A2", "set", 1)
+    succeed("sync")
+  })
+}
+
 // ## Generated days
 
 type Store = north | south

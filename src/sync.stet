@@ -44,7 +44,7 @@ pub data Outcome {
 
 pub fn run(stockroom: Folder, goods: Catalog, shops: Storefronts) -> Outcome {
   // The bundles that have changed. Later rounds need them too, after the first has saved over them.
-  var changed = Set<Text>()
+  var changed: [Set<Text>; 2] = [Set(), Set()]
   var outages = Outages()
   var outcome = run_round(stockroom, goods, shops, 0, edit changed, edit outages)
   for round in 1..max_rounds {
@@ -73,7 +73,7 @@ fn run_round(
   goods: Catalog,
   shops: Storefronts,
   round: Int,
-  edit changed_bundles: Set<Text>,
+  edit changed_bundles: [Set<Text>; 2],
   edit outages: Outages,
 ) -> Outcome {
   // Whatever is saved, as before a raise, has all that was saved before and all that the sites
@@ -88,8 +88,7 @@ fn run_round(
   }
 
   spec loaded = books
-  changed_bundles.extend(books.changed_bundles(goods))
-  notices = intake.catch_up(goods, changed_bundles, shops, edit outages, edit books)
+  notices = intake.catch_up(goods, shops, edit changed_bundles, edit outages, edit books)
   stockroom.save(books)
   for notice in notices { warn(books, notice) }
 
