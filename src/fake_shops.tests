@@ -196,6 +196,8 @@ pub fn Shops.refuse_next_write(edit self, name: Str, sku: Str) {
   @stores[name].offers[sku].refuses_next_write = true
 }
 
+pub fn Shops.event_count(self, name: Str) -> Int { @stores[name].events.size }
+
 pub fn Shops.quantity(self, name: Str, sku: Str) -> Int { @stores[name].offers[sku].quantity }
 
 fn Shops.units_on(self, item: Str, is_counted: fn(Offer) -> Bool) -> Int {

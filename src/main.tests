@@ -1722,6 +1722,94 @@ test "a bundle that changes while a site is down draws its warning when that sit
   })
 }
 
+test "what a site that's down may be selling isn't offered on the other" {
+  with_mug_shop(() => {
+    set_peer("south", :status(503))
+    expect rows_without_south() == ["mug 10 10?", "mug 20 20"] and Peers.writes.is_empty()
+
+    buy("south", "mug", 4)
+    deliver("mug", 5)
+    expect rows_without_south() == ["mug 15 10?", "mug 25 25"]
+
+    lose("mug", 12)
+    expect rows_without_south() == ["mug 3 10?", "mug 13 13"]
+  })
+}
+
+test "a bundle on a site that's down holds its present contents, or else its last" {
+  with_gift_shop(() => {
+    // Only south lists the set, so that it can leave the catalog.
+    Peers.list("north", "set", 0)
+    Peers.set_presence("north", "set", :removed)
+    expect run_command("sync").exit_code == 1
+    succeed("forget north set")
+
+    (catalog_now, row) = each(
+      (catalog_json, "tea 6 2?"),
+      (catalog_json.replace(`"tea":2`, `"tea":3`), "tea 4 2?"),
+      (`{"items":["mug","tea"],"ignored":["card"]}`, "tea 6 2?"),
+      (`{"items":["mug","tea"],"ignored":["set","card"]}`, "tea 10 2?"),
+    )
+    write_file("catalog.json", catalog_now)
+
+    // The fake would go on counting the teas in a set that's ignored.
+    if catalog_now.contains(`["set"`) { Peers.list("south", "set", 0) }
+    set_peer("south", :status(503))
+    expect rows_without_south()[1] == row
+  })
+}
+
+test "a bundle that only the site that's down lists is said not to be listed" {
+  with_catalog(() => {
+    for (store, sku) in [("north", "set"), ("south", "tea")] {
+      Peers.set_presence(store, sku, :removed)
+    }
+
+    succeed("init")
+    set_limits(catalog_json, `{"min":1}`)
+    set_peer("south", :status(503))
+    expect rows_without_south()[..3] == ["mug 0! 0?", "tea 0! -", "set - 0? (not listed)"]
+  })
+}
+
+test "a stuck or missing listing on a site that's down gets no write and no warning" {
+  with_mug_shop(() => {
+    lose("mug", 6)
+    if each(true, false) {
+      Peers.break_writes("south", "mug", :refused)
+    } else {
+      Peers.set_presence("south", "mug", :removed)
+    }
+
+    expect run_command("sync").exit_code == 1
+    set_peer("south", :status(503))
+    since = checkpoint()
+    expect rows_without_south() == ["mug 4 10?", "mug 14 14"]
+    expect calls_to("south", since) == [3, 0, 0]
+  })
+}
+
+test "forget lets a listing through at the site that answers" {
+  with_mug_shop(() => {
+    Peers.list_again("north", "mug", 3)
+    set_peer("south", :status(503))
+    succeed(suggested_command(run_command("sync")))
+    expect rows_without_south() == ["mug 10 10?", "mug 20 20"]
+  })
+}
+
+test "whatever fails in syncs while a site is down, the next one doesn't oversell or miscount" {
+  set_time_limit(120s)
+  with_move_due(() => {
+    Peers.shop(:go_down("south"), Clock.now())
+    buy("north", "mug", 2)
+    deliver("mug", 5)
+    _ = simulate(() => tasks.map_index(2, _ => run_command("sync")))
+    Peers.come_back("south")
+    expect_recovery()
+  })
+}
+
 // ## Generated days
 
 type Store = north | south
@@ -1729,10 +1817,11 @@ type Sku = mug | tea | set | card
 type Few = Int where 1 <= it <= 4
 type Line = (Sku, Few)
 type Act = buy(Store, first: Line, more: [Line?; 2]) | cancel(Few, relists: Bool) | browse
+type Calls = Int where 0 <= it <= 3
 type Weather = fine | flaky(Store) | late(Store)
 
-// A day's delivery, what shoppers do before its sync and between that sync's calls, and a listing
-// that may be missing all day.
+// A day's delivery, what shoppers do before its sync and between that sync's calls, a listing
+// that may be missing all day, and a store that may go down after some of those calls.
 data Day {
   mugs: Few,
   teas: Few,
@@ -1740,6 +1829,7 @@ data Day {
   during: [(Bool, Act); 4],
   weather: Weather,
   missing: (Store, Sku, Presence),
+  outage: (Store, Calls)?,
 }
 
 fn Act.shopping(self) -> fake_shops.Shopping {
@@ -1763,7 +1853,11 @@ fn live_through(day: Day) {
   (missing_from, missing, presence) = day.missing
   Peers.set_presence(missing_from.name, missing.name, presence)
   for act in day.before { Peers.shop(act.shopping(), Clock.now()) }
-  for (is_write, act) in day.during {
+  for calls, (is_write, act) in day.during {
+    if day.outage is some((store, after)) and after == calls {
+      Peers.plan(if after == 0 { "GET" } else { "PUT" }, :go_down(store.name))
+    }
+
     Peers.plan(if is_write { "PUT" } else { "GET" }, act.shopping())
   }
 
@@ -1779,6 +1873,7 @@ fn live_through(day: Day) {
 
   expect run_command("sync").exit_code is 0 | 1
   Peers.forget_plans()
+  for store in Store.all { Peers.come_back(store.name) }
   Peers.set_presence(missing_from.name, missing.name, :shown)
 }
 
@@ -1886,20 +1981,35 @@ fn is_short_for(parts: [Int; 2], units: [Int]) -> Bool {
   [0, 1].any(item => parts[item] > max(units[item], 0))
 }
 
+// The mugs and the teas that these stores have on offer.
+fn offered_at(stores: [Store]) -> List<Int> {
+  [0, 1].map(item => {
+    stores.sum(store => {
+      recipes.sum(((sku, parts)) => Peers.quantity(store.name, sku.name) * parts[item])
+    })
+  })
+}
+
 // What has to hold after a sync that exits with 0.
 fn Policy.expect_met(self) {
-  unoffered = ["mug", "tea"].map(item => Peers.for_sale(item) - Peers.on_offer(item))
-  for item in ["mug", "tea"] { expect Peers.on_offer(item) <= max(Peers.for_sale(item), 0) }
+  @expect_met_at(Store.all, ["mug", "tea"].map(item => Peers.for_sale(item)))
+}
+
+// The same, for stores that have these mugs and teas to share.
+fn Policy.expect_met_at(self, stores: [Store], for_sale: [Int]) {
+  offered = offered_at(stores)
+  unoffered = [0, 1].map(item => for_sale[item] - offered[item])
+  for item in 0..2 { expect offered[item] <= max(for_sale[item], 0) }
 
   var spare = copy unoffered
-  for store in Store.all {
+  for store in stores {
     for (sku, parts) in recipes {
       beyond_minimum = max(Peers.quantity(store.name, sku.name) - @bounds(store, sku).0, 0)
       for item, units in parts { spare[item] += beyond_minimum * units }
     }
   }
 
-  for store in Store.all {
+  for store in stores {
     for (sku, parts) in recipes {
       (least, most) = @bounds(store, sku)
       quantity = Peers.quantity(store.name, sku.name)
@@ -1932,6 +2042,55 @@ test "whatever the limits, no raise goes beyond them, and they're met once the t
 }
 
 type Lost = Int where 0 <= it <= 20
+
+test "whichever site is down, the other gets all that it doesn't hold, and both share on its return" (
+  stock: (Stocked, Stocked),
+  policy: Policy,
+  down: Store,
+  days: [(Stocked, Lost, [Act; 3]); 2],
+) {
+  set_time_limit(120s)
+  with_ledger(() => {
+    deliver("mug", stock.0)
+    deliver("tea", stock.1)
+    succeed("sync")
+    held = offered_at([down])
+    policy.adopt()
+    Peers.shop(:go_down(down.name), Clock.now())
+
+    // What its shoppers have taken from the shelf since then.
+    var unseen = [0, 0]
+    for (mugs, lost_teas, acts) in days {
+      deliver("mug", mugs)
+      if lost_teas > 0 { lose("tea", lost_teas) }
+      for act in acts {
+        (events, before) = (Peers.event_count(down.name), unsold())
+        Peers.shop(act.shopping(), Clock.now())
+        if Peers.event_count(down.name) == events { continue }
+        for item in 0..2 { unseen[item] += before[item] - unsold()[item] }
+      }
+
+      outcome = run_command("sync")
+      warnings = outcome.stderr.lines().filter(line => not line.contains("short of"))
+      expect outcome.exit_code == 1
+        and warnings == [south_is_down.replace("south", down.name).trim()]
+
+      known = [0, 1].map(item => unsold()[item] + unseen[item])
+      kept = [policy.kept_mugs, policy.kept_teas]
+      expect counts() == known
+      policy.expect_met_at(
+        Store.all.filter(store => store != down),
+        [0, 1].map(item => known[item] - kept[item] - held[item]),
+      )
+    }
+
+    Peers.come_back(down.name)
+    expect run_command("sync").exit_code == 0 and counts() == unsold()
+    policy.expect_met()
+  })
+}
+
+fn unsold() -> List<Int> { [Peers.unsold("mug"), Peers.unsold("tea")] }
 
 test "whichever listings can't be written, the others share just what's left, and stay there" (
   stock: (Stocked, Stocked),
