@@ -23,12 +23,34 @@ pub type Notice =
   | early_cancellation(OrderId)  // its order is older than the ledger, and so was never counted
   | changed_bundle(order: OrderId, bundle: Text)
 
-// Whether `now` is the ledger `was`, brought up to date with a reading of each site.
-pub spec fn is_caught_up(goods: Catalog, was: Ledger, now: Ledger) -> Bool {
-  has_taken_in(goods, :a, was, now)
-    and has_taken_in(goods, :b, was, now)
+// Whether a reading of the site has failed in a way that means it's down.
+pub spec fn was_found_down(site: Site) -> Bool {
+  any read(shop, _) failed e { shop.site == site and storefront.is_outage(e) }
+}
+
+// Whether `now` is the ledger `was`, brought up to date with a reading of each site that isn't
+// down. `known` has those that an earlier round found to be.
+pub spec fn is_caught_up(goods: Catalog, known: Outages, was: Ledger, now: Ledger) -> Bool {
+  is_settled(goods, known, :a, was, now)
+    and is_settled(goods, known, :b, was, now)
     and (every item: Text { now.stock.total(item) == was.stock.total(item) })
     and every listing in now.listings { merge.has_its_parts(goods, was.listings, listing) }
+}
+
+spec fn is_settled(goods: Catalog, known: Outages, site: Site, was: Ledger, now: Ledger) -> Bool {
+  if known.has(site) or was_found_down(site) {
+    is_left_alone(goods, site, was, now)
+  } else {
+    has_taken_in(goods, site, was, now)
+  }
+}
+
+// No event is counted or passed over, and the site's listings hold all that they did.
+spec fn is_left_alone(goods: Catalog, site: Site, was: Ledger, now: Ledger) -> Bool {
+  now.feeds[Int(site)].store == was.feeds[Int(site)].store
+    and now.feeds[Int(site)].last_event == was.feeds[Int(site)].last_event
+    and has_counted(goods, site, [], was.stock, now.stock)
+    and merge.holds_earlier(goods, site, [], was.listings, now.listings)
 }
 
 spec fn has_taken_in(goods: Catalog, site: Site, was: Ledger, now: Ledger) -> Bool {
@@ -49,7 +71,8 @@ spec fn reflects(
   listings: [Listing],
 ) -> Bool {
   Reading { site, snapshot, events } = reading
-  feed == Feed { store: was.feeds[Int(site)].store, last_event: snapshot.last_event }
+  feed.store == was.feeds[Int(site)].store
+    and feed.last_event == snapshot.last_event
     and are_numbered(events, was.feeds[Int(site)].last_event, feed.last_event)
     and has_counted(goods, site, events, was.stock, stock)
     and merge.holds_shown(goods, site, snapshot.listings, listings)
@@ -65,7 +88,10 @@ pub fn catch_up(
   edit outages: Outages,
   edit books: Ledger,
 ) -> List<Notice> {
-  claim if succeeds { is_caught_up(goods, old books, books) }
+  claim if succeeds { is_caught_up(goods, old outages, old books, books) }
+  claim every site: Site {
+    outages.has(site) == ((old outages).has(site) or was_found_down(site))
+  }
 
   newly_changed = books.changed_bundles(goods)
   var listings = List<Listing>(), notices = List<Notice>()
@@ -74,10 +100,15 @@ pub fn catch_up(
     invariant every item: Text { books.stock.total(item) == (old books).stock.total(item) }
     invariant every listing in listings { merge.has_its_parts(goods, books.listings, listing) }
     invariant every site: Site {
+      outages.has(site) == ((old outages).has(site) or was_found_down(site))
+    }
+
+    invariant every site: Site {
       if Int(site) < at {
-        has_taken_in(goods, site, old books, Ledger { ..books, listings })
+        is_settled(goods, old outages, site, old books, Ledger { ..books, listings })
       } else {
-        books.feeds[Int(site)] == (old books).feeds[Int(site)]
+        not was_found_down(site)
+          and identical(books.feeds[Int(site)], (old books).feeds[Int(site)])
           and has_counted(goods, site, [], (old books).stock, books.stock)
       }
     }

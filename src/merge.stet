@@ -152,6 +152,11 @@ pub fn listings(
 
 // The listings of a site that's down. It may still be selling, so they hold what they did.
 pub fn unread(goods: Catalog, site: Site, earlier: [Listing]) -> List<Listing> {
+  claim holds_earlier(goods, site, [], earlier, result)
+  claim every listing in result {
+    listing.site == site and has_its_parts(goods, earlier, listing)
+  }
+
   earlier
     .filter(known => known.site == site and not goods.is_ignored(known.sku))
     .map(known => known.with_parts(goods.products.get(known.sku) else known.parts))

@@ -10,7 +10,7 @@ import ./ledger { Ledger }
 import ./offers { Listing, all_kept }
 import ./shares { Demand, Share }
 import ./site { Site }
-import ./storefront { Storefronts }
+import ./storefront { Storefront, Storefronts }
 
 // A busy listing can lose any number of races, so what's left after these is for the next run.
 const max_rounds = 3
@@ -77,9 +77,9 @@ fn run_round(
   edit outages: Outages,
 ) -> Outcome {
   // Whatever is saved, as before a raise, has all that was saved before and all that the sites
-  // showed.
+  // showed, unless they're down.
   claim before Folder.save(_, saved) {
-    last Folder.load(_) returned was and intake.is_caught_up(goods, was, saved)
+    last Folder.load(_) returned was and intake.is_caught_up(goods, old outages, was, saved)
   }
 
   var books = stockroom.load()
@@ -99,9 +99,16 @@ fn run_round(
   targets = division.map(share => share.quantity)
   writer.call_off_raises(edit books.listings, targets)
   prove every later: Ledger {
-    if is_same_but_for_writes(books, later) { intake.is_caught_up(goods, loaded, later) }
+    if is_same_but_for_writes(books, later) {
+      intake.is_caught_up(goods, old outages, loaded, later)
+    }
   }
 
+  prove every at, listing in books.listings {
+    demands[at].bounds == books.bounds_of(goods, listing)
+  }
+
+  prove every at, listing in books.listings { books.bounds_of(goods, listing).allows(targets[at]) }
   writer.raise(stockroom, goods, edit books, targets)
   stockroom.save(books)
 
@@ -261,6 +268,11 @@ fn Writer.raise(
 
   claim is_same_but_for_writes(old books, books)
   claim before Folder.save(_, saved) { is_same_but_for_writes(old books, saved) }
+  claim before Storefront.set_quantity(shop, listing, quantity) {
+    shop.site == listing.site
+      and last Folder.save(_, saved) returned _
+      and saved.has_room_for(goods, listing, quantity)
+  }
 
   raised = offers.reserve(goods.for_sale(books.stock.counts), edit books.listings, targets)
   if raised.is_empty() { return }
@@ -273,6 +285,7 @@ fn Writer.raise(
       identical(books.listings[later], saved.listings[later])
     }
 
+    prove saved.has_room_for(goods, books.listings[at], books.listings[at].ceiling)
     @write(at, edit books.listings[at], books.listings[at].ceiling)
   }
 }
