@@ -28,8 +28,11 @@ pub spec fn was_found_down(site: Site) -> Bool {
   any read(shop, _) failed e { shop.site == site and storefront.is_outage(e) }
 }
 
+// `known` has the sites that an earlier round found to be down.
+pub spec fn is_down(known: Outages, site: Site) -> Bool { known.has(site) or was_found_down(site) }
+
 // Whether `now` is the ledger `was`, brought up to date with a reading of each site that isn't
-// down. `known` has those that an earlier round found to be.
+// down.
 pub spec fn is_caught_up(goods: Catalog, known: Outages, was: Ledger, now: Ledger) -> Bool {
   is_settled(goods, known, :a, was, now)
     and is_settled(goods, known, :b, was, now)
@@ -38,7 +41,7 @@ pub spec fn is_caught_up(goods: Catalog, known: Outages, was: Ledger, now: Ledge
 }
 
 spec fn is_settled(goods: Catalog, known: Outages, site: Site, was: Ledger, now: Ledger) -> Bool {
-  if known.has(site) or was_found_down(site) {
+  if is_down(known, site) {
     is_left_alone(goods, site, was, now)
   } else {
     has_taken_in(goods, site, was, now)
@@ -89,9 +92,7 @@ pub fn catch_up(
   edit books: Ledger,
 ) -> List<Notice> {
   claim if succeeds { is_caught_up(goods, old outages, old books, books) }
-  claim every site: Site {
-    outages.has(site) == ((old outages).has(site) or was_found_down(site))
-  }
+  claim every site: Site { outages.has(site) == is_down(old outages, site) }
 
   newly_changed = books.changed_bundles(goods)
   var listings = List<Listing>(), notices = List<Notice>()
@@ -99,9 +100,7 @@ pub fn catch_up(
     invariant identical(books.listings, (old books).listings)
     invariant every item: Text { books.stock.total(item) == (old books).stock.total(item) }
     invariant every listing in listings { merge.has_its_parts(goods, books.listings, listing) }
-    invariant every site: Site {
-      outages.has(site) == ((old outages).has(site) or was_found_down(site))
-    }
+    invariant every site: Site { outages.has(site) == is_down(old outages, site) }
 
     invariant every site: Site {
       if Int(site) < at {

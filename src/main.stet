@@ -10,6 +10,7 @@ import web
 import ./catalog { Catalog, max_quantity }
 import ./failure { Failure }
 import ./folder { Folder }
+import ./intake
 import ./ledger { Feed, Ledger }
 import ./merge
 import ./offers { Listing }
@@ -39,6 +40,10 @@ claim before Listing.confirm(listing, version, quantity) {
 // A write goes to the listing's own site.
 claim before Storefront.set_quantity(shop, listing, _) { shop.site == listing.site }
 
+// A site that a sync has found to be down isn't read or written again.
+claim before intake.read(shop, _) { not intake.was_found_down(shop.site) }
+claim before Storefront.set_quantity(shop, _, _) { not intake.was_found_down(shop.site) }
+
 // The first ledger stands at one reading of each site, and holds all that it showed.
 claim before Folder.create(_, first) {
   last Folder.read_catalog(_) returned goods and every site: Site {
@@ -55,6 +60,8 @@ claim before Folder.create(_, first) {
 // There's no way around the functions that have claims on what's sent, saved or freed.
 claim never uses network except [web.Client.get_json, Storefront.set_quantity]
 claim never uses files except [files.read, folder.open, Folder.create, Folder.save]
+claim never uses Storefront.snapshot except [intake.read, first_reading]
+claim never uses Storefront.events except [intake.read]
 claim never uses Storefront.set_quantity except [sync.run_round]
 claim never uses Folder.save except [sync.run_round, adjust, forget]
 claim never uses Listing.new except [merge.listings]

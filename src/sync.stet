@@ -48,6 +48,8 @@ pub fn run(stockroom: Folder, goods: Catalog, shops: Storefronts) -> Outcome {
   var outages = Outages()
   var outcome = run_round(stockroom, goods, shops, 0, edit changed, edit outages)
   for round in 1..max_rounds {
+    invariant every site: Site { outages.has(site) == intake.was_found_down(site) }
+
     if outcome.problems.is_empty() { break }
 
     // Quantities may have changed by now, so they're reported even if a site can't be read again.
@@ -81,6 +83,17 @@ fn run_round(
   claim before Folder.save(_, saved) {
     last Folder.load(_) returned was and intake.is_caught_up(goods, old outages, was, saved)
   }
+
+  // No write goes to a site that's down, and a raise has been saved where there's room for it.
+  claim before Storefront.set_quantity(shop, listing, quantity) {
+    shop.site == listing.site
+      and not intake.is_down(old outages, shop.site)
+      and (quantity <= listing.quantity
+        or (last Folder.save(_, saved) returned _ and saved.has_room_for(goods, listing, quantity)))
+  }
+
+  // The next round knows of just the sites that are down.
+  claim every site: Site { outages.has(site) == intake.is_down(old outages, site) }
 
   var books = stockroom.load()
   goods.check_stores(books.feeds.map(feed => feed.store)) catch e {
@@ -187,11 +200,17 @@ type Writer {
   problems: Map<Size, Problem> = Map(),
 }
 
+spec fn may_call(outages: Outages, shop: Storefront, listing: Listing) -> Bool {
+  shop.site == listing.site and not outages.has(shop.site)
+}
+
 fn Writer.withdraw_missing(edit self, edit listings: List<Listing>) {
   claim all_kept(old listings, listings)
+  claim before Storefront.set_quantity(shop, listing, quantity) {
+    may_call(old @outages, shop, listing) and quantity <= listing.quantity
+  }
 
   for at in 0..listings.size {
-    if @outages.has(listings[at].site) { continue }
     if listings[at].is_missing and listings[at].ceiling > 0 { @write(at, edit listings[at], 0) }
   }
 }
@@ -206,6 +225,10 @@ fn Writer.lower(
 ) -> List<Share> {
   require demands.size == listings.size
   claim all_kept(old listings, listings)
+  claim before Storefront.set_quantity(shop, listing, quantity) {
+    may_call(old @outages, shop, listing) and quantity <= listing.quantity
+  }
+
   claim are_within_maximums(demands, result)
   claim result.size == listings.size and every at, listing in listings {
     listing.is_missing
@@ -244,6 +267,9 @@ fn Writer.lower(
 // Calls off the unconfirmed raises that are within their listings' shares.
 fn Writer.call_off_raises(edit self, edit listings: List<Listing>, targets: [Quantity]) {
   claim all_kept(old listings, listings)
+  claim before Storefront.set_quantity(shop, listing, quantity) {
+    may_call(old @outages, shop, listing) and quantity <= listing.quantity
+  }
 
   for at in within_reach(listings, @outages) { @withdraw(at, edit listings[at], targets[at]) }
 }
@@ -269,7 +295,7 @@ fn Writer.raise(
   claim is_same_but_for_writes(old books, books)
   claim before Folder.save(_, saved) { is_same_but_for_writes(old books, saved) }
   claim before Storefront.set_quantity(shop, listing, quantity) {
-    shop.site == listing.site
+    may_call(old @outages, shop, listing)
       and last Folder.save(_, saved) returned _
       and saved.has_room_for(goods, listing, quantity)
   }
@@ -292,6 +318,8 @@ fn Writer.raise(
 
 fn Writer.write(edit self, at: Size, edit listing: Listing, quantity: Quantity) {
   claim listing.keeps(old listing) and identical(listing.parts, (old listing).parts)
+
+  if @outages.has(listing.site) { return }
 
   site = Int(listing.site)
   if @patience_left[site] <= 0s {
