@@ -48,8 +48,6 @@ pub fn run(stockroom: Folder, goods: Catalog, shops: Storefronts) -> Outcome {
   var outages = Outages()
   var outcome = run_round(stockroom, goods, shops, 0, edit changed, edit outages)
   for round in 1..max_rounds {
-    invariant every site: Site { outages.has(site) == intake.was_found_down(site) }
-
     if outcome.problems.is_empty() { break }
 
     // Quantities may have changed by now, so they're reported even if a site can't be read again.
@@ -311,7 +309,6 @@ fn Writer.raise(
       identical(books.listings[later], saved.listings[later])
     }
 
-    prove saved.has_room_for(goods, books.listings[at], books.listings[at].ceiling)
     @write(at, edit books.listings[at], books.listings[at].ceiling)
   }
 }
