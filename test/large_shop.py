@@ -1,7 +1,8 @@
 #!/usr/bin/env python3
 # Syncs 2,000 items and 500 bundles after 100,000 orders of up to three lines, with one item at the
-# largest count. Then a third of the stock is lost, while south refuses every write. Last, every
-# item has some kept back, and every listing gets limits of its own.
+# largest count. Then a third of the stock is lost, while south refuses every write. Then more
+# arrives while south is down. Last, every item has some kept back, and every listing gets limits of
+# its own.
 import json
 import random
 import time
@@ -60,6 +61,16 @@ sync(exit_code=1)
 assert json.dumps(north.listings) == settled
 
 south.refuses_writes = False
+sync()
+
+south.is_down = True
+last_seen = json.dumps(south.listings)
+shelf = {item: count + 1000 for item, count in shelf.items()}
+enter_counts()
+sync(exit_code=1)
+assert shop.on_offer() == shelf and json.dumps(south.listings) == last_seen
+
+south.is_down = False
 sync()
 
 kept = {item: max(count, 0) // 10 for item, count in shelf.items()}

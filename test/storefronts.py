@@ -15,6 +15,7 @@ class Store:
         self.listings = {sku: {"sku": sku, "quantity": 0, "version": 1} for sku in skus}
         self.on_raise = lambda sku: None
         self.refuses_writes = False
+        self.is_down = False
         server = http.server.ThreadingHTTPServer(("127.0.0.1", 0), Handler)
         server.store = self
         self.url = f"http://127.0.0.1:{server.server_port}"
@@ -53,7 +54,9 @@ class Handler(http.server.BaseHTTPRequestHandler):
     def do_GET(self):
         store = self.server.store
         with store.lock:
-            if self.path == "/listings":
+            if store.is_down:
+                self.reply(503, {})
+            elif self.path == "/listings":
                 listings = list(store.listings.values())
                 self.reply(200, {"store": store.name, "last_event": len(store.events), "listings": listings})
             else:
