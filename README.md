@@ -39,10 +39,10 @@ STORE_A_TOKEN, STORE_B_URL and STORE_B_TOKEN, and then:
     mug         30        30
     tea         12        12
 
-A `?` marks a quantity whose last write wasn't confirmed, or whose listing has gone missing, and `-` a
-product that a site doesn't list. A `!` marks any other quantity that's below its minimum. "On offer"
-includes the units inside bundles, those of unconfirmed raises, and those that missing listings hold in
-case they come back.
+A `?` marks a quantity whose last write wasn't confirmed, whose listing has gone missing or whose site
+is down, and `-` a product that a site doesn't list. A `!` marks any other quantity that's below its
+minimum. "On offer" includes the units inside bundles, those of unconfirmed raises, those on a site
+that's down, and those that missing listings hold in case they come back.
 
 A listing is *stuck* if it holds more than its share, as a quantity or an unconfirmed raise, and the
 sync can't get its lowering confirmed. What it holds comes off the stock, and the same sync divides the
@@ -50,7 +50,7 @@ rest among the other listings. One that can't be lowered to its new share is stu
 the stuck listings first, and if nothing has changed, rewrites none of those that gave way.
 
 `forget` frees the units of a missing listing. For one that isn't missing, it frees nothing, and is how
-you say that you've listed the product again. The next sync that reads both sites then takes the listing
+you say that you've listed the product again. The next sync that reads its site then takes the listing
 as new if its version has gone back, which would otherwise stop the sync. That sync uses up the
 permission, whether or not it needed it.
 
@@ -59,19 +59,44 @@ Nothing is held for units that no reading has shown: those of a listing that was
 canceled onto a missing one. So more can be on offer than in stock when such a listing comes back.
 
 Sync just before you change a bundle, since an order is counted by the bundle's contents at the sync
-that first reads it. If those have changed since the last sync, it warns once, naming the store, the
-order and the bundle. If you ship the old contents, correct the count by `receive` or `write-off`.
+that first reads it. If those have changed since the last sync that read the order's site, it warns
+once, naming the store, the order and the bundle. If you ship the old contents, correct the count by
+`receive` or `write-off`.
 
 | Exit code | Meaning |
 |-|-|
 | 0 | Done |
-| 1 | Some listings aren't at their share yet. Standard error says why, and the next sync tries again |
+| 1 | A site is down, or some listings aren't at their share yet. Standard error says why, and the next sync tries again |
 | 2 | A problem with the command line, a setting or a file, or another run kept the folder for a minute |
-| 3 | A site couldn't be read, or has a product that the catalog lacks or a version that has gone back. Nothing was changed |
+| 3 | Both sites are down (for `init`, either is), or one's answer was refused, as for a product that the catalog lacks or a version that has gone back. Nothing was changed |
 | 101, 141 | The output couldn't be written, or its pipe was closed. The work may still have been done |
 
 It's safe to interrupt `sync` and run it again. If `receive` or `write-off` fails, look at `counts`
 before you repeat it.
+
+## When a site is down
+A site is *down* if a call for its listings or its events, after the usual tries, gets no response or a
+status of 400 or more. The sync uses nothing from that reading and doesn't call the site again. It
+counts the other site's orders and updates its listings as usual, and exits with 1. If each site had 10
+mugs and you receive 5 more, it prints:
+
+    Product  north  south  Limited by
+    mug         15    10?
+
+    Item  In stock  On offer
+    mug         25        25
+    stockroom: south is down: the peer responded with 503
+
+That last line, on standard error, is the only warning about the site. Its column has the last known
+quantities, and "Limited by" goes by the site that answers.
+
+Shoppers may still be buying at a site that's down. So what it last had on offer, with any unconfirmed
+raises, comes off the stock before the rest is divided. After a loss, the site that answers gives way
+first. Nothing is held for a listing that the ledger doesn't have, so while a site is down, don't put
+stock on it by hand, or take a product that it offers out of `ignored`.
+
+Each sync tries the site afresh. The first that reads it counts the orders that it took meanwhile, and
+divides between both again.
 
 ## Minimums, maximums and stock to keep back
 Two more keys in the catalog say what goes on sale. They take effect at the next sync.
@@ -150,22 +175,25 @@ The proofs run from what the sites answered and what ledger.json held, to what's
   is above its maximum. A share is below its minimum only if one of its items is too short for one
   more, even with all the units that other shares have beyond their minimums. That a sync divides the
   right units, and that the sites end at those shares, is only tested.
-- **Each order counts once.** Every ledger that `sync` saves has taken in each site's events, from
-  where the last one left off up to the point at which the listings were read, with none skipped. An
+- **Each order counts once.** Every ledger that `sync` saves has taken in the events of each site that
+  isn't down, from where the last one left off up to the point at which the listings were read, with
+  none skipped. For a site that's down it counts nothing, and stays where the last one left off. An
   order takes the units of all its lines, as the catalog gives them, and a repeat takes nothing. A
   cancellation gives back just those units, once. Nothing else in a sync changes a count.
 - **What's held stays held.** Every ledger that `init` or `sync` saves counts all that the sites
-  showed in that reading, and all that the last one held, including unconfirmed raises and listings
-  that have gone missing. A listing gives up units only when its site shows a later version of it, or
-  confirms a write with a 200 that has that quantity at a later version. The exceptions are the
-  shop's own: `forget` of a listing that's missing or then shows an older version, a product that the
-  catalog ignores, and a bundle whose contents it changes.
+  showed in that reading, and all that the last one held, including unconfirmed raises, listings
+  that have gone missing and those on a site that's down. A listing gives up units only when its site
+  shows a later version of it, or confirms a write with a 200 that has that quantity at a later version.
+  The exceptions are the shop's own: `forget` of a listing that's missing or then shows an older
+  version, a product that the catalog ignores, and a bundle whose contents it changes.
+- **A site that's down is left alone.** Once a sync has found a site down, it doesn't read or write it
+  again. Which failures mean that it's down is only tested.
 - **Writes are conditional.** Each one has an `If-Match` with the listing's version in the ledger, and
   goes through the client for that listing's site. The program sends nothing else but GETs.
 - **Units aren't held back without cause.** The step that sets units aside for raises gives each
   listing its share, unless one of its items has too few free among the units that it's given.
 - The step that lowers listings leaves each one within the share that it worked out, unless that
-  listing is missing or marked as stuck.
+  listing is missing, marked as stuck or on a site that's down.
 - `init` starts counting at the event at which it read each site's listings, and never replaces a
   ledger.
 - `receive` adds the amount that it's given to one item's count, and `write-off` takes it away. They
@@ -181,7 +209,9 @@ The proofs run from what the sites answered and what ledger.json held, to what's
 - That a product which the catalog lacks stops the sync, as does a listing whose version has gone back.
   That `forget` lets such a listing through, once.
 - Which listings are marked as stuck, that after a sync an item is offered beyond its stock less what's
-  kept back only on stuck or missing listings, and that the next sync leaves alone those that gave way.
+  kept back only on stuck or missing listings or a site that's down, and that the next sync leaves alone
+  those that gave way.
+- That a sync carries on with one site while the other is down, and divides between both when it's back.
 - That after a sync that exits with 0, a listing is below its minimum only if one more couldn't be made
   from the unoffered units that aren't kept back and those that others have beyond their minimums.
 - The warning about a bundle that has changed.
@@ -190,14 +220,14 @@ The proofs run from what the sites answered and what ledger.json held, to what's
 - That a listing whose writes fail doesn't hold up the others, and that a sync gives up on a failing
   site within minutes.
 - That a sync goes on to save and write at all, the report and the exit codes.
-- That a sync divides what isn't kept back or held by stuck and missing listings, and the order of
-  turns for minimums and by recent sales (against a slow model).
+- That a sync divides what isn't kept back or held by stuck and missing listings or a site that's down,
+  and the order of turns for minimums and by recent sales (against a slow model).
 - The whole command, against fake storefronts that check each raise against the real stock, with
-  orders of several lines, shoppers between calls, listings that go missing, late and lost writes,
-  crashes, power losses and runs at the same time.
+  orders of several lines, shoppers between calls, listings that go missing, sites that go down, late
+  and lost writes, crashes, power losses and runs at the same time.
 - Its size: a sync of 2,500 products after 100,000 orders takes about 2 seconds on loopback, as does one
-  with new limits on every listing, or 7 if one site refuses every write. The division alone is also
-  tested with 80,000 listings.
+  with new limits on every listing or with one site down, or 7 if one site refuses every write. The
+  division alone is also tested with 80,000 listings.
 
 Nothing checks that a real site keeps to the API above, and rejects a write to an old version. The
 ranges of numbers from outside are checked as they're read, and other arithmetic as it runs.
