@@ -1798,15 +1798,26 @@ test "forget lets a listing through at the site that answers" {
   })
 }
 
-test "whatever fails in syncs while a site is down, the next one doesn't oversell or miscount" {
+test "whatever fails in a sync while a site is down, the next one doesn't oversell or miscount" {
   set_time_limit(120s)
   with_move_due(() => {
     Peers.shop(:go_down("south"), Clock.now())
     buy("north", "mug", 2)
     deliver("mug", 5)
-    _ = simulate(() => tasks.map_index(2, _ => run_command("sync")))
+    _ = simulate(() => run_command("sync"))
     Peers.come_back("south")
     expect_recovery()
+  })
+}
+
+test "two syncs at once while a site is down count an order once, and write once" {
+  with_mug_shop(() => {
+    set_peer("south", :status(503))
+    buy("north", "mug", 2)
+    deliver("mug", 5)
+    outcomes = simulate(only: [], () => tasks.map_index(2, _ => run_command("sync")))
+    expect outcomes.all(outcome => outcome.exit_code == 1 and outcome.stderr == south_is_down)
+    expect Peers.writes == ["north mug 13"] and counts() == [23]
   })
 }
 
