@@ -163,37 +163,36 @@ listing or in an order.
   listing.
 
 ## What's proved
-The proofs run from what the sites answered and what ledger.json held, to what's saved and sent.
+The proofs run from what the sites answered and what ledger.json held, to what's saved and sent. They
+say what a sync may save and send, and not that it gets anything done. That the sites end at their
+shares is only tested.
 
-- **Raises fit the stock and the maximums.** Before any write raises a quantity, the raise has been
-  saved durably in the ledger, and the ledger's stock, less what's kept back, covers all that it counts
-  as on offer of each item in that product, including inside bundles. The new quantity is within the
-  listing's maximum.
+- **Raises fit the stock and the maximums.** A raise is saved in the ledger before it's sent, and is
+  within the listing's maximum. For each item in that product, all that the ledger then has on offer,
+  singly or inside bundles, fits the stock less what's kept back.
 - **The last entry gives a limit.** The minimum for a product and a store is from the last entry that
   covers them and gives one, and so is the maximum. A minimum is cut down to its maximum.
 - **Shares keep to their limits.** A division hands out no more of an item than it's given, and no share
   is above its maximum. A share is below its minimum only if one of its items is too short for one
   more, even with all the units that other shares have beyond their minimums. That a sync divides the
-  right units, and that the sites end at those shares, is only tested.
-- **Each order counts once.** Every ledger that `sync` saves has taken in the events of each site that
-  isn't down, from where the last one left off up to the point at which the listings were read, with
-  none skipped. For a site that's down it counts nothing, and stays where the last one left off. An
+  right units, and hands out the rest by recent sales, is only tested.
+- **Each order counts once.** A sync counts each site's events from where it last left off up to when
+  it read the listings, and skips none. For a site that's down it counts none, and keeps its place. An
   order takes the units of all its lines, as the catalog gives them, and a repeat takes nothing. A
   cancellation gives back just those units, once. Nothing else in a sync changes a count.
-- **What's held stays held.** Every ledger that `init` or `sync` saves counts all that the sites
-  showed in that reading, and all that the last one held, including unconfirmed raises, listings
-  that have gone missing and those on a site that's down. A listing gives up units only when its site
-  shows a later version of it, or confirms a write with a 200 that has that quantity at a later version.
-  The exceptions are the shop's own: `forget` of a listing that's missing or then shows an older
-  version, a product that the catalog ignores, and a bundle whose contents it changes.
+- **What's held stays held.** The ledger counts as on offer all that a site has shown, and any
+  unconfirmed raise, even if the listing then goes missing. A listing gives up units only when its site
+  shows a later version of it, or confirms a write. The exceptions are your own doing: you `forget` a
+  listing that's missing or listed again, ignore a product, or change a bundle's contents. This is
+  proved for a site that answers. For a site that's down, it's only tested.
 - **A site that's down is left alone.** Once a sync has found a site down, it doesn't read or write it
   again. Which failures mean that it's down is only tested.
 - **Writes are conditional.** Each one has an `If-Match` with the listing's version in the ledger, and
   goes through the client for that listing's site. The program sends nothing else but GETs.
-- **Units aren't held back without cause.** The step that sets units aside for raises gives each
-  listing its share, unless one of its items has too few free among the units that it's given.
-- The step that lowers listings leaves each one within the share that it worked out, unless that
-  listing is missing, marked as stuck or on a site that's down.
+- **Shares are set aside.** The ledger sets aside each listing's whole share, unless one of its items
+  has too few free units. That doesn't put them on sale, since the raise may fail.
+- **Listings are lowered to their shares,** unless they're stuck, missing or on a site that's down.
+  Which ones count as stuck is only tested.
 - `init` starts counting at the event at which it read each site's listings, and never replaces a
   ledger.
 - `receive` adds the amount that it's given to one item's count, and `write-off` takes it away. They
@@ -217,8 +216,8 @@ The proofs run from what the sites answered and what ledger.json held, to what's
 - The warning about a bundle that has changed.
 - How much a missing listing holds for cancellations that the site may have put back on it.
 - That `init` starts with no stock, and the lock that keeps two runs apart.
-- That a listing whose writes fail doesn't hold up the others, and that a sync gives up on a failing
-  site within minutes.
+- That a listing whose writes fail doesn't hold up the others (three that hang do), and that a sync
+  gives up on a failing site within minutes.
 - That a sync goes on to save and write at all, the report and the exit codes.
 - That a sync divides what isn't kept back or held by stuck and missing listings or a site that's down,
   and the order of turns for minimums and by recent sales (against a slow model).
