@@ -1207,8 +1207,64 @@ test "a change is noticed in a ledger that has a bundle's contents only in its l
       `{"site":"b","sku":"set","parts":{"mug":1,"tea":2},"version":1,"quantity":0,"ceiling":0}`
     write_file("ledger.json", "\{{feeds},{stock},\"listings\":[{listing}]}")
     announce("north", "A1", "set", 1)
-    cut_set_to_one_tea()
-    expect run_command("sync").stderr == changed_bundle("north", "A1", "set")
+    (catalog_now, warning) = each(
+      (catalog_json.replace(`"tea":2`, `"tea":1`), changed_bundle("north", "A1", "set")),
+      (set_ignored_json, ignored_bundle("north", "A1", "set")),
+      (set_as_item_json, bundle_now_item("north", "A1", "set")),
+    )
+    retire_set(catalog_now)
+    if catalog_now == set_as_item_json { succeed("receive set 1") }
+    expect run_command("sync").stderr == warning
+  })
+}
+
+fn ignored_bundle(store: Str, order: Str, bundle: Str) -> Text {
+  "stockroom: order {order} at {store} took no stock for {bundle}, which was a bundle and is now ignored. If you ship its old contents, correct the count with `write-off`.\n"
+}
+
+fn bundle_now_item(store: Str, order: Str, bundle: Str) -> Text {
+  "stockroom: order {order} at {store} was counted with {bundle} as an item, though it was a bundle. If you ship its old contents, correct the count with `receive` and `write-off`.\n"
+}
+
+const set_ignored_json = `{"items":["mug","tea"],"ignored":["set","card"]}`
+const set_as_item_json = `{"items":["mug","tea","set"],"ignored":["card"]}`
+
+// The fake knows what's really in the sets, so it's given spare mugs and teas.
+fn retire_set(catalog_now: Str) {
+  write_file("catalog.json", catalog_now)
+  Peers.deliver("mug", 10)
+  Peers.deliver("tea", 20)
+}
+
+test "a new order of a bundle that's now ignored draws one warning, when its site is read" {
+  with_gift_shop(() => {
+    buy("south", "set", 2)
+    buy("south", "card", 1)
+    for store in ["north", "south"] { Peers.set_presence(store, "set", :removed) }
+    retire_set(set_ignored_json)
+    set_peer_behavior("south", Behavior { response: :status(503) }, optional: true)
+    for _ in 0..each(0..3) { expect run_command("sync").stderr == south_is_down }
+
+    set_peer("south", :ok)
+    outcome = run_command("sync")
+    expect outcome.exit_code == 0 and outcome.stderr == ignored_bundle("south", "0", "set")
+    expect rows(outcome) == ["mug 15 15", "tea 6 6", "mug 30 30", "tea 12 12"]
+    succeed("sync")
+  })
+}
+
+test "a new order of a bundle that's now an item draws one warning" {
+  with_gift_shop(() => {
+    buy("south", "set", 2)
+    retire_set(set_as_item_json)
+    succeed("receive set 10")
+    outcome = run_command("sync")
+    expect outcome.exit_code == 0 and outcome.stderr == bundle_now_item("south", "0", "set")
+    expect counts() == [30, 12, 8]
+
+    buy("south", "set", 1)
+    succeed("sync")
+    expect counts() == [30, 12, 7]
   })
 }
 
