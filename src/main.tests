@@ -2360,6 +2360,76 @@ test "each new order of a changed bundle draws one warning, and no other order d
   })
 }
 
+// What the catalog has a box as.
+type Form = small_bundle | large_bundle | item | ignored
+
+table Form.catalog(self) -> Str {
+  :small_bundle => `{"items":["mug","tea"],"bundles":{"box":{"mug":1}},"ignored":["set","card"]}`
+  :large_bundle => `{"items":["mug","tea"],"bundles":{"box":{"mug":3}},"ignored":["set","card"]}`
+  :item         => `{"items":["mug","tea","box"],"ignored":["set","card"]}`
+  :ignored      => `{"items":["mug","tea"],"ignored":["box","set","card"]}`
+}
+
+fn Form.is_bundle(self) -> Bool { self is :small_bundle | :large_bundle }
+
+fn Form.warning(self, store: Store, order: Str) -> Text {
+  match self {
+    :small_bundle | :large_bundle => changed_bundle(store.name, order, "box")
+    :item => bundle_now_item(store.name, order, "box")
+    :ignored => ignored_bundle(store.name, order, "box")
+  }
+}
+
+test "whatever a bundle becomes, each order that may have had other contents draws one warning" (
+  first: Form,
+  is_listed: Bool,
+  syncs: [(Form, Store?); 5],
+) {
+  set_time_limit(120s)
+  with_catalog(() => {
+    write_file("catalog.json", first.catalog())
+    if is_listed {
+      for store in Store.all { Peers.list(store.name, "box", 0) }
+    }
+
+    succeed("init")
+
+    // For each store, what the box has been since it was last read, and the orders since then.
+    var forms: List<List<Form>> = [[first], [first]], unread: List<List<Text>> = [[], []]
+    for number, (now, down) in syncs {
+      write_file("catalog.json", now.catalog())
+      var due = ""
+      for at, store in Store.all {
+        Peers.announce_order(
+          store.name,
+          "{number}",
+          [("box", 1), ("card", 1), ("box", 2)],
+          Clock.now(),
+        )
+        unread[at].push("{number}")
+        if down == store {
+          Peers.shop(:go_down(store.name), Clock.now())
+          forms[at].push(now)
+          continue
+        }
+
+        Peers.come_back(store.name)
+        was_another_bundle = forms[at].any(was => was.is_bundle() and was != now)
+        was_sold_singly = now.is_bundle() and is_listed and forms[at].has(:item)
+        if was_another_bundle or was_sold_singly {
+          for order in unread[at] { due += now.warning(store, order) }
+        }
+
+        forms[at] = [now]
+        unread[at].clear()
+      }
+
+      warnings = run_command("sync").stderr.lines().filter(line => line.contains(": order "))
+      expect warnings == due.lines()
+    }
+  })
+}
+
 const five_items: List<Text> = ["mug", "tea", "jug", "pot", "tray"]
 type FiveItems = Int where 0 <= it < 5
 
