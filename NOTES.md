@@ -28,6 +28,8 @@
     updated.
 11. A site that's back needs nothing from the shop: the next sync catches up with it, and divides between
     both again.
+12. Whatever a bundle is changed into, each order that may have been sold with its old contents draws one
+    warning.
 
 ## Other rules
 - The storefronts have the API that README.md defines. A site with another needs an adapter.
@@ -51,6 +53,8 @@
 - An order is counted by the bundle's contents at the sync that first reads it. It draws one
   warning for each of its bundles that has changed since the last sync that read its site, or since
   `init`, even if it's placed during this sync or already canceled.
+- A bundle that's ignored and then put back as it was, all while a site is down, hasn't changed for that
+  site. One that had other contents in between has. An item that's now ignored draws no warning.
 - A cancellation of an order from before `init` adds nothing to the stock, and draws one warning.
 - What the sites have on offer at `init` is held like any other quantity, so `init` too refuses a
   product that the catalog lacks.

@@ -58,10 +58,10 @@ Nothing is held for units that no reading has shown: those of a listing that was
 `init`, of a change made by hand just before one went missing, or of an order from before `init` that's
 canceled onto a missing one. So more can be on offer than in stock when such a listing comes back.
 
-Sync just before you change a bundle, since an order is counted by the bundle's contents at the sync
-that first reads it. If those have changed since the last sync that read the order's site, it warns
-once, naming the store, the order and the bundle. If you ship the old contents, correct the count by
-`receive` or `write-off`.
+Sync just before you change a bundle, since an order is counted by the catalog at the sync that first
+reads it. If the bundle has been given other contents since the last sync that read the order's site,
+or is now an item or ignored, it warns once, naming the store, the order and the bundle. If you ship the
+old contents, correct the count by `receive` or `write-off`.
 
 | Exit code | Meaning |
 |-|-|
@@ -213,7 +213,7 @@ shares is only tested.
 - That a sync carries on with one site while the other is down, and divides between both when it's back.
 - That after a sync that exits with 0, a listing is below its minimum only if one more couldn't be made
   from the unoffered units that aren't kept back and those that others have beyond their minimums.
-- The warning about a bundle that has changed.
+- The warning about a bundle that has changed, become an item or been ignored.
 - How much a missing listing holds for cancellations that the site may have put back on it.
 - That `init` starts with no stock, and the lock that keeps two runs apart.
 - That a listing whose writes fail doesn't hold up the others (three that hang do), and that a sync

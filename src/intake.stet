@@ -94,7 +94,7 @@ pub fn catch_up(
   claim if succeeds { is_caught_up(goods, old outages, old books, books) }
   claim every site: Site { outages.has(site) == is_down(old outages, site) }
 
-  newly_changed = books.changed_bundles(goods)
+  former = books.former_contents(goods)
   var listings = List<Listing>(), notices = List<Notice>()
   for at, shop in shops {
     invariant identical(books.listings, (old books).listings)
@@ -114,7 +114,7 @@ pub fn catch_up(
 
     {
       edit feed = books.feeds[Int(shop.site)]
-      feed.changed_bundles.extend(newly_changed)
+      feed.note_changes(goods, former)
       Reading { site, snapshot, events } = read_unless_down(shop, feed, edit outages) else {
         listings += merge.unread(goods, shop.site, books.listings)
         continue
@@ -122,9 +122,14 @@ pub fn catch_up(
 
       returned = books.stock.quantities_in(canceled_in(site, events))
       listings += merge.listings(goods, site, snapshot, books.listings, returned)
-      changed[at].add_all(feed.changed_bundles)
+      changed[at].extend(feed.in_doubt())
       notices += count_events(goods, changed[at], site, events, Clock.now(), edit books.stock)
-      feed = Feed { ..feed, last_event: snapshot.last_event, changed_bundles: Set() }
+      feed = Feed {
+        ..feed,
+        last_event: snapshot.last_event,
+        changed_bundles: Set(),
+        retired: Map(),
+      }
     } catch e {
       fail Failure.unreadable("can't read site {shop.site.label}: {e}")
     }
@@ -245,7 +250,7 @@ fn count_events(
         id = OrderId { site, id: placed.order }
         order = order_of(goods, placed, now)
         if not stock.has_seen(id) {
-          skus = order.lines.filter(line => changed.has(line.sku)).map(line => line.sku)
+          skus = placed.lines.filter(line => changed.has(line.sku)).map(line => line.sku)
           for sku in Set.of(skus) { notices.push(:changed_bundle(id, sku)) }
         }
 

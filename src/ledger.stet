@@ -12,6 +12,25 @@ pub data Feed {
   store: Text,
   last_event: EventNumber,
   changed_bundles: Set<Text> = Set(),  // those that have changed while the site has been down
+  // The products that have left the catalog or been ignored in that time, with their last contents.
+  // One that comes back with those hasn't changed.
+  retired: Map<Text, Parts> = Map(),
+}
+
+// `former` has the contents that products had at the last sync, where those have changed.
+pub fn Feed.note_changes(edit self, goods: Catalog, former: Map<Text, Parts>) {
+  for sku, parts in former { @retired[sku] = parts }
+  for sku, parts in @retired {
+    if goods.products.get(sku) is some(now) and now != parts { @changed_bundles.add(sku) }
+  }
+
+  @retired.retain((sku, _) => not goods.products.has(sku))
+}
+
+// The products whose unread orders may have been sold with other contents than the catalog gives.
+pub fn Feed.in_doubt(self) -> List<Text> {
+  // Only an item has itself as a part.
+  @changed_bundles.keys() + @retired.filter((sku, parts) => not parts.has(sku)).keys()
 }
 
 pub data Ledger {
@@ -23,15 +42,14 @@ pub data Ledger {
 
 pub Ledger is Json { is_saved = true }
 
-// The bundles whose contents have changed since the last reading. Only its listings have those of a
-// bundle that had left the catalog, or of any bundle in a ledger from before `bundles` was saved.
-pub fn Ledger.changed_bundles(self, goods: Catalog) -> List<Text> {
+// What products contained at the last sync, where the catalog no longer says the same. Only the
+// listings have that for an item, for a bundle that had left the catalog, or for any bundle in a
+// ledger from before `bundles` was saved.
+pub fn Ledger.former_contents(self, goods: Catalog) -> Map<Text, Parts> {
   var before = copy @bundles
-  for listing in @listings {
-    if not goods.items.has(listing.sku) { before[listing.sku] = listing.parts }
-  }
-
-  goods.bundles().filter((sku, parts) => before.get(sku) is some(was) and was != parts).keys()
+  for listing in @listings { before[listing.sku] = listing.parts }
+  before.retain((sku, parts) => goods.products.get(sku) != parts)
+  before
 }
 
 pub fn Ledger.bounds_of(self, goods: Catalog, listing: Listing) -> Bounds {

@@ -2415,7 +2415,11 @@ test "whatever a bundle becomes, each order that may have had other contents dra
 
         Peers.come_back(store.name)
         was_another_bundle = forms[at].any(was => was.is_bundle() and was != now)
-        was_sold_singly = now.is_bundle() and is_listed and forms[at].has(:item)
+
+        // The ledger knows of an item that no site lists only if it was a bundle first.
+        first_bundle = forms[at].find_where(was => was.is_bundle()) else forms[at].size
+        known = if is_listed { forms[at][..] } else { forms[at][first_bundle..] }
+        was_sold_singly = now.is_bundle() and known.has(:item)
         if was_another_bundle or was_sold_singly {
           for order in unread[at] { due += now.warning(store, order) }
         }

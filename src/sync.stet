@@ -101,7 +101,7 @@ fn run_round(
   spec loaded = books
   notices = intake.catch_up(goods, shops, edit changed_bundles, edit outages, edit books)
   stockroom.save(books)
-  for notice in notices { warn(books, notice) }
+  for notice in notices { warn(goods, books, notice) }
 
   var writer = Writer { shops, outages: copy outages, patience_left: [patience_in(round); 2] }
   writer.withdraw_missing(edit books.listings)
@@ -126,7 +126,7 @@ fn run_round(
   Outcome { books, shares: division, problems: writer.problems, outages, left_out: outages.keys() }
 }
 
-fn warn(books: Ledger, notice: Notice) {
+fn warn(goods: Catalog, books: Ledger, notice: Notice) {
   match notice {
     // The order's lines aren't known, so nothing is held if the site puts them back on a missing
     // listing.
@@ -135,9 +135,15 @@ fn warn(books: Ledger, notice: Notice) {
     )
     :changed_bundle(order, bundle) => {
       store = books.feeds[Int(order.site)].store
-      Log.line(
-        "stockroom: order {order.id} at {store} was counted by the new contents of {bundle}. If you ship the old ones, correct the count with `receive` or `write-off`."
-      )
+      advice: LogLine = if goods.is_ignored(bundle) {
+        "took no stock for {bundle}, which was a bundle and is now ignored. If you ship its old contents, correct the count with `write-off`."
+      } else if goods.items.has(bundle) {
+        "was counted with {bundle} as an item, though it was a bundle. If you ship its old contents, correct the count with `receive` and `write-off`."
+      } else {
+        "was counted by the new contents of {bundle}. If you ship the old ones, correct the count with `receive` or `write-off`."
+      }
+
+      Log.line("stockroom: order {order.id} at {store} {advice}")
     }
   }
 }
