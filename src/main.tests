@@ -1815,6 +1815,79 @@ test "a bundle on a site that's down holds its present contents, or else its las
   })
 }
 
+fn restore_set() {
+  write_file("catalog.json", catalog_json)
+  Peers.deliver("mug", -10)
+  Peers.deliver("tea", -20)
+}
+
+test "a listing on a site that's down holds nothing while it's ignored, and then what it did" {
+  with_gift_shop(() => {
+    set_peer("south", :status(503))
+    retire_set(set_ignored_json)
+    for _ in 0..each(1, 2) {
+      expect rows_without_south() == ["mug 17 13?", "tea 10 2?", "mug 30 30", "tea 12 12"]
+    }
+
+    restore_set()
+    expect rows_without_south()
+      == ["mug 13 13?", "tea 2 2?", "set 2 2? tea", "mug 30 30", "tea 12 12"]
+
+    set_peer("south", :ok)
+    buy("south", "set", 1)
+    expect_recovery()
+  })
+}
+
+test "a listing that was ignored while its site was down is still known when both are back" {
+  with_gift_shop(() => {
+    set_peer("south", :status(503))
+    retire_set(set_ignored_json)
+    expect run_command("sync").exit_code == 1
+
+    restore_set()
+    set_peer("south", :ok)
+    if each(true, false) {
+      Peers.set_presence("south", "set", :removed)
+      expect run_command("sync").stderr.contains("set at south is no longer listed, and holds 2")
+    } else {
+      Peers.list_again("south", "set", 1)
+      succeed(suggested_command(run_command("sync")))
+      expect_recovery()
+    }
+  })
+}
+
+test "a raise that may still arrive holds its units again after its product was ignored" {
+  with_gift_shop(() => {
+    deliver("tea", 12)
+    Peers.break_writes("south", "set", :broken)
+    held = rows(run_command("sync"))
+    expect held[2] == "set 4 2? tea"
+
+    set_peer("south", :status(503))
+    retire_set(set_ignored_json)
+    expect run_command("sync").exit_code == 1
+    restore_set()
+    expect rows_without_south()
+      == ["mug 11 11?", "tea 4 4?", "set 4 2? tea", "mug 30 30", "tea 24 24"]
+  })
+}
+
+test "a listing is forgotten if its site is read while it's ignored" {
+  with_gift_shop(() => {
+    set_peer("south", :status(503))
+    retire_set(set_ignored_json)
+    expect run_command("sync").exit_code == 1
+    set_peer("south", :ok)
+    succeed("sync")
+
+    set_peer("south", :status(503))
+    write_file("catalog.json", catalog_json)
+    expect rows_without_south()[2] == "set 2 - tea"
+  })
+}
+
 test "a bundle that only the site that's down lists is said not to be listed" {
   with_catalog(() => {
     for (store, sku) in [("north", "set"), ("south", "tea")] {
