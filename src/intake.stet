@@ -36,8 +36,16 @@ pub spec fn is_down(known: Outages, site: Site) -> Bool { known.has(site) or was
 pub spec fn is_caught_up(goods: Catalog, known: Outages, was: Ledger, now: Ledger) -> Bool {
   is_settled(goods, known, :a, was, now)
     and is_settled(goods, known, :b, was, now)
+    and remembers_unread(known, was, now)
     and (every item: Text { now.stock.total(item) == was.stock.total(item) })
     and every listing in now.listings { merge.has_its_parts(goods, was.listings, listing) }
+}
+
+// Whatever the catalog says, no listing is forgotten while its site is down.
+spec fn remembers_unread(known: Outages, was: Ledger, now: Ledger) -> Bool {
+  every listing in was.listings {
+    not is_down(known, listing.site) or any kept in now.listings { kept.keeps(listing) }
+  }
 }
 
 spec fn is_settled(goods: Catalog, known: Outages, site: Site, was: Ledger, now: Ledger) -> Bool {

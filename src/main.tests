@@ -2230,6 +2230,45 @@ test "whichever site is down, the other gets all that it doesn't hold, and both 
   })
 }
 
+// The products that the catalog ignores, beside the gift card.
+table Ignoring | skus: List<Sku> | catalog: Str {
+  nothing      | []              | catalog_json
+  sets         | [:set]          | set_ignored_json
+  tea_and_sets | [:tea, :set]    | mug_shop_json
+}
+
+test "whatever is ignored while a site is down, the catalog's products offer just the stock" (
+  stock: (Stocked, Stocked),
+  down: Store,
+  days: [(Ignoring, Few, Few); 4],
+) {
+  set_time_limit(120s)
+  with_ledger(() => {
+    deliver("mug", stock.0)
+    deliver("tea", stock.1)
+    succeed("sync")
+    Peers.shop(:go_down(down.name), Clock.now())
+
+    // The fake counts ignored products too, so it's given spares, and the check is made here.
+    var counted = [stock.0, stock.1]
+    for item in ["mug", "tea"] { Peers.deliver(item, 1000) }
+    for (ignoring, mugs, teas) in days {
+      write_file("catalog.json", catalog_json)
+      deliver("mug", mugs)
+      deliver("tea", teas)
+      counted = [counted[0] + mugs, counted[1] + teas]
+      write_file("catalog.json", ignoring.catalog)
+      expect run_command("sync").exit_code == 1
+
+      in_catalog = recipes.filter(((sku, _)) => not ignoring.skus.has(sku))
+      for item, sku in [Sku.mug, :tea] {
+        offered = in_catalog.sum(((product, parts)) => quantities(product.name).sum() * parts[item])
+        expect ignoring.skus.has(sku) or offered == counted[item]
+      }
+    }
+  })
+}
+
 fn unsold() -> List<Int> { [Peers.unsold("mug"), Peers.unsold("tea")] }
 
 test "whichever listings can't be written, the others share just what's left, and stay there" (
