@@ -1,12 +1,5 @@
 # Notes
 
-## Open questions
-- While a site is down, is the other meant to get all of the stock? The ticket says that sync "divides
-  the stock among that site's listings", but a site that we can't read may still be selling. So rules 1
-  and 3 decide: what it last held comes off first. With 20 mugs and 10 on each site, the site that
-  answers keeps 10, and gets none if 10 are then written off. Nothing frees those units but the site's
-  return, however long that takes.
-
 ## Rules that must always hold
 1. No quantity is raised above its maximum, or so that an item's units on offer, counting those inside
    bundles and unconfirmed ones, exceed its stock less what's kept back.
@@ -30,6 +23,9 @@
     both again.
 12. Whatever a bundle is changed into, each order that may have been sold with its old contents draws one
     warning.
+13. What a site that's down last held of a product in the catalog comes off the stock, however long it's
+    down, and is never offered elsewhere. That's so even if the product was ignored for a while since the
+    site was last read.
 
 ## Other rules
 - The storefronts have the API that README.md defines. A site with another needs an adapter.
@@ -69,7 +65,8 @@
   that isn't tried because its site has been given up on. So others may give way in one round, and get
   their units back in the next.
 - A stuck listing's warning gives the share that it couldn't be lowered to.
-- A product that's added to `ignored` holds nothing from then on, and its listings are left alone.
+- A product holds nothing while it's in `ignored`, and its listings are left alone. The ledger drops each
+  of them at the first sync that reads its site. Until then, `forget` can still name it.
 - A quantity that was changed by hand on a site is put back to its share at the next sync.
 - A count can go below zero, by a loss or an oversold order. The item is then withdrawn, and each
   sync warns of it without changing its exit code.

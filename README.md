@@ -92,8 +92,12 @@ quantities, and "Limited by" goes by the site that answers.
 
 Shoppers may still be buying at a site that's down. So what it last had on offer, with any unconfirmed
 raises, comes off the stock before the rest is divided. After a loss, the site that answers gives way
-first. Nothing is held for a listing that the ledger doesn't have, so while a site is down, don't put
-stock on it by hand, or take a product that it offers out of `ignored`.
+first. If you ignore a product meanwhile, its listing there holds nothing until you put the product back,
+and then holds what it did.
+
+Nothing is held for a listing that the ledger doesn't have. So while a site is down, don't put stock on it
+by hand, or take a product out of `ignored` if it was already there when the site was last read and the
+site still offers it.
 
 Each sync tries the site afresh. The first that reads it counts the orders that it took meanwhile, and
 divides between both again.

@@ -36,15 +36,18 @@ pub spec fn is_down(known: Outages, site: Site) -> Bool { known.has(site) or was
 pub spec fn is_caught_up(goods: Catalog, known: Outages, was: Ledger, now: Ledger) -> Bool {
   is_settled(goods, known, :a, was, now)
     and is_settled(goods, known, :b, was, now)
-    and remembers_unread(known, was, now)
+    and remembers_ignored(goods, known, was, now)
     and (every item: Text { now.stock.total(item) == was.stock.total(item) })
-    and every listing in now.listings { merge.has_its_parts(goods, was.listings, listing) }
+    and every listing in now.listings { merge.has_its_parts(goods, was.all_listings(), listing) }
 }
 
-// Whatever the catalog says, no listing is forgotten while its site is down.
-spec fn remembers_unread(known: Outages, was: Ledger, now: Ledger) -> Bool {
-  every listing in was.listings {
-    not is_down(known, listing.site) or any kept in now.listings { kept.keeps(listing) }
+// The listings that `is_left_alone` lets go are kept as they were, in case their products come
+// back.
+spec fn remembers_ignored(goods: Catalog, known: Outages, was: Ledger, now: Ledger) -> Bool {
+  every listing in was.all_listings() {
+    if is_down(known, listing.site) and goods.is_ignored(listing.sku) {
+      any kept in now.ignored_listings { identical(kept, listing) }
+    }
   }
 }
 
@@ -61,7 +64,7 @@ spec fn is_left_alone(goods: Catalog, site: Site, was: Ledger, now: Ledger) -> B
   now.feeds[Int(site)].store == was.feeds[Int(site)].store
     and now.feeds[Int(site)].last_event == was.feeds[Int(site)].last_event
     and has_counted(goods, site, [], was.stock, now.stock)
-    and merge.holds_earlier(goods, site, [], was.listings, now.listings)
+    and merge.holds_earlier(goods, site, [], was.all_listings(), now.listings)
 }
 
 spec fn has_taken_in(goods: Catalog, site: Site, was: Ledger, now: Ledger) -> Bool {
@@ -87,7 +90,7 @@ spec fn reflects(
     and are_numbered(events, was.feeds[Int(site)].last_event, feed.last_event)
     and has_counted(goods, site, events, was.stock, stock)
     and merge.holds_shown(goods, site, snapshot.listings, listings)
-    and merge.holds_earlier(goods, site, snapshot.listings, was.listings, listings)
+    and merge.holds_earlier(goods, site, snapshot.listings, was.all_listings(), listings)
 }
 
 // `changed` collects, for each site, the bundles whose new orders call for a notice. After a
@@ -103,11 +106,11 @@ pub fn catch_up(
   claim every site: Site { outages.has(site) == is_down(old outages, site) }
 
   former = books.former_contents(goods)
+  earlier = books.listings + books.ignored_listings
   var listings = List<Listing>(), notices = List<Notice>()
   for at, shop in shops {
-    invariant identical(books.listings, (old books).listings)
     invariant every item: Text { books.stock.total(item) == (old books).stock.total(item) }
-    invariant every listing in listings { merge.has_its_parts(goods, books.listings, listing) }
+    invariant every listing in listings { merge.has_its_parts(goods, earlier, listing) }
     invariant every site: Site { outages.has(site) == is_down(old outages, site) }
 
     invariant every site: Site {
@@ -124,12 +127,12 @@ pub fn catch_up(
       edit feed = books.feeds[Int(shop.site)]
       feed.note_changes(goods, former)
       Reading { site, snapshot, events } = read_unless_down(shop, feed, edit outages) else {
-        listings += merge.unread(goods, shop.site, books.listings)
+        listings += merge.unread(goods, shop.site, earlier)
         continue
       }
 
       returned = books.stock.quantities_in(canceled_in(site, events))
-      listings += merge.listings(goods, site, snapshot, books.listings, returned)
+      listings += merge.listings(goods, site, snapshot, earlier, returned)
       changed[at].extend(feed.in_doubt())
       notices += count_events(goods, changed[at], site, events, Clock.now(), edit books.stock)
       feed = Feed {
@@ -138,6 +141,17 @@ pub fn catch_up(
         changed_bundles: Set(),
         retired: Map(),
       }
+
+      prove merge.holds_shown(goods, site, snapshot.listings, listings)
+      prove merge.holds_earlier(goods, site, snapshot.listings, earlier, listings)
+      prove reflects(
+        goods,
+        Reading { site, snapshot, events },
+        old books,
+        feed,
+        books.stock,
+        listings,
+      )
     } catch e {
       fail Failure.unreadable("can't read site {shop.site.label}: {e}")
     }
@@ -149,6 +163,8 @@ pub fn catch_up(
   }
 
   books.listings = in_catalog_order(goods, listings)
+  books.ignored_listings =
+    earlier.filter(known => outages.has(known.site) and goods.is_ignored(known.sku))
   books.bundles = goods.bundles()
   notices
 }

@@ -19,6 +19,8 @@ pub data Feed {
 
 // `former` has the contents that products had at the last sync, where those have changed.
 pub fn Feed.note_changes(edit self, goods: Catalog, former: Map<Text, Parts>) {
+  claim @store == old @store and @last_event == old @last_event
+
   for sku, parts in former { @retired[sku] = parts }
   for sku, parts in @retired {
     if goods.products.get(sku) is some(now) and now != parts { @changed_bundles.add(sku) }
@@ -37,10 +39,15 @@ pub data Ledger {
   feeds: [Feed; 2],  // in the order of Site
   stock: Stock,
   listings: List<Listing>,
+  // Those whose products have been ignored while their site has been down. They hold nothing, but
+  // the site may still be selling them if the products come back.
+  ignored_listings: List<Listing> = [],
   bundles: Map<Text, Parts> = Map(),  // as the catalog had them at the last reading
 }
 
 pub Ledger is Json { is_saved = true }
+
+pub spec fn Ledger.all_listings(self) -> [Listing] { @listings + @ignored_listings }
 
 // What products contained at the last sync, where the catalog no longer says the same. Only the
 // listings have that for an item, for a bundle that had left the catalog, or for any bundle in a

@@ -132,39 +132,59 @@ fn adjust(stockroom: Folder, goods: Catalog, item: Str, change: Int) {
   Console.line("The count of {item} is now {books.stock.count(item)}. Run `sync` next.")
 }
 
+// Nothing changes but this listing. It goes if it's missing, and otherwise holds all that it did.
+spec fn forgets_one(site: Site, product: Str, was: [Listing], now: [Listing]) -> Bool {
+  any at, named in was {
+    named.sku == product
+      and named.site == site
+      and if named.is_missing {
+        identical(now, was.without(at))
+      } else {
+        now.size == was.size and every other, kept in now {
+          identical(kept, if other == at { named.as_forgotten() } else { was[other] })
+        }
+      }
+  }
+}
+
+// Returns whether the listing was missing, or none if it isn't one of these.
+fn forget_among(edit listings: List<Listing>, site: Site, product: Str) -> Bool? {
+  claim if result is none {
+    identical(listings, old listings)
+  } else {
+    forgets_one(site, product, old listings, listings)
+  }
+
+  at = try listings.find_where(listing => listing.site == site and listing.sku == product)
+  was_missing = listings[at].is_missing
+  if was_missing { listings.remove(at) } else { listings[at].may_be_relisted = true }
+  was_missing
+}
+
 // Only the shop can know that a missing listing will never come back, or that an older version is
 // a new listing and not a stale reading.
 fn forget(stockroom: Folder, store: Str, product: Str) {
-  // Nothing changes but this listing. It goes if it's missing, and otherwise holds all that it did.
   claim before Folder.save(_, saved) {
-    last Folder.load(_) returned was
-      and identical(saved, Ledger { ..was, listings: saved.listings })
-      and any at, named in was.listings {
-        named.sku == product
-          and was.feeds[Int(named.site)].store == store
-          and if named.is_missing {
-            identical(saved.listings, was.listings.without(at))
-          } else {
-            saved.listings.size == was.listings.size and every other, kept in saved.listings {
-              identical(kept, if other == at { named.as_forgotten() } else { was.listings[other] })
-            }
-          }
-      }
+    last Folder.load(_) returned was and any site in Site.all {
+      was.feeds[Int(site)].store == store
+        and ((identical(saved, Ledger { ..was, listings: saved.listings })
+            and forgets_one(site, product, was.listings, saved.listings))
+          or (identical(saved, Ledger { ..was, ignored_listings: saved.ignored_listings })
+            and forgets_one(site, product, was.ignored_listings, saved.ignored_listings)))
+    }
   }
 
   var books = stockroom.load()
   site = Site.all.first_where(site => books.feeds[Int(site)].store == store)
     else fail Failure.local("the ledger has no store named {store}")
-  at = books.listings.find_where(listing => listing.site == site and listing.sku == product)
+  was_missing = forget_among(edit books.listings, site, product)
+    else forget_among(edit books.ignored_listings, site, product)
     else fail Failure.local("the last sync didn't find {product} missing from {store}")
 
-  if books.listings[at].is_missing {
-    books.listings.remove(at)
-    stockroom.save(books)
+  stockroom.save(books)
+  if was_missing {
     Console.line("Nothing is held for {product} at {store} now. Run `sync` next.")
   } else {
-    books.listings[at].may_be_relisted = true
-    stockroom.save(books)
     Console.line("The next sync accepts {product} at {store} at any version. Run `sync` next.")
   }
 }

@@ -2250,7 +2250,7 @@ test "whatever is ignored while a site is down, the catalog's products offer jus
     Peers.shop(:go_down(down.name), Clock.now())
 
     // The fake counts ignored products too, so it's given spares, and the check is made here.
-    var counted = [stock.0, stock.1]
+    var counted: [Int; 2] = [stock.0, stock.1]
     for item in ["mug", "tea"] { Peers.deliver(item, 1000) }
     for (ignoring, mugs, teas) in days {
       write_file("catalog.json", catalog_json)
