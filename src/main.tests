@@ -1061,6 +1061,23 @@ test "a bundle that's stuck on one site is limited by what ran out for the other
   })
 }
 
+// ## Listings that are oversold
+
+// South takes an order for more mugs than its 10, and shows what's left as below zero.
+fn oversell(count: Int) {
+  announce("south", "1", "mug", count)
+  Peers.list("south", "mug", 10 - count)
+  Peers.deliver("mug", -count)
+}
+
+test "a listing that shows less than nothing is taken as empty" {
+  with_mug_shop(() => {
+    oversell(11)
+    expect synced_rows() == ["mug 1 8"] and counts() == [9]
+    expect Peers.writes == ["north mug 1", "south mug 8"]
+  })
+}
+
 // ## Products that are listed again
 
 fn suggested_command(outcome: CommandResult) -> Text {
@@ -1703,9 +1720,57 @@ test "a sync changes nothing if both sites are down, or one is refused while the
   })
 }
 
+// What a site might respond with during maintenance, and the reason that a sync gives for each.
+fn maintenance_page() -> (Behavior, Text) {
+  each(
+    (
+      Behavior { response: :status(302), headers: [("location", "/soon")] },
+      "the peer responded with 302, a redirect",
+    ),
+    (
+      Behavior { body: "<html>Back soon</html>" },
+      "the response isn't the expected JSON: must be JSON, but has a syntax error at byte 0",
+    ),
+    (
+      Behavior { body: `{"error": "maintenance"}` },
+      `"store": the response isn't the expected JSON: is needed`,
+    ),
+  )
+}
+
+test "a site that shows a maintenance page is down, and a loss is withdrawn from the other" {
+  with_mug_shop(() => {
+    lose("mug", 20)
+    (page, reason) = maintenance_page()
+    set_peer_behavior("south", page)
+    since = checkpoint()
+    outcome = run_command("sync")
+    expect outcome.exit_code == 1 and rows(outcome) == ["mug 0 10?", "mug 0 10"]
+    expect outcome.stderr == "stockroom: south is down: {reason}\n"
+    expect since.outgoing_calls("GET /soon").is_empty()
+  })
+}
+
+test "a sync changes nothing if both sites show a maintenance page" {
+  with_mug_shop(() => {
+    lose("mug", 20)
+    saved = read_file("ledger.json")
+    (page, reason) = maintenance_page()
+    for store in ["north", "south"] { set_peer_behavior(store, page) }
+    expect run_command("sync") == refusal(3, "can't read site A: {reason}, or site B: {reason}")
+    expect Peers.writes.is_empty() and read_file("ledger.json") == saved
+  })
+}
+
 test "init needs both sites" {
   with_catalog(() => {
-    set_peer(each("north", "south"), each(:status(503), :down))
+    store = each("north", "south")
+    if each(true, false) {
+      set_peer(store, each(:status(503), :down))
+    } else {
+      set_peer_behavior(store, maintenance_page().0)
+    }
+
     expect run_command("init").exit_code == 3 and read_file("ledger.json") is none
   })
 }
