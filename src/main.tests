@@ -2480,6 +2480,60 @@ test "any other product's numbers have to be whole and in range" {
   })
 }
 
+type Status = Int where 200 <= it <= 599
+type Page = text(Text) | json(Value) | html | endless
+
+fn Page.body(self) -> Text {
+  match self {
+    :text(words) => words
+    :json(value) => `{"error":"maintenance"` + value.as_member("listings") + "}"
+    :html => "<html>\n<p>Back soon</p>\n</html>"
+    :endless => " ".repeat(17 << 20)
+  }
+}
+
+test "whatever a site gives in place of its listings or events, the other is updated" (
+  store: Store,
+  status: Status?,
+  page: Page,
+  is_events: Bool,
+) {
+  set_time_limit(120s)
+  with_mug_shop(() => {
+    lose("mug", 6)
+    buy(store.name, "card", 1)
+    set_peer_behavior(store.name, Behavior {
+      response: :status(status else 200),
+      path: if is_events { "/events" } else { "/listings" },
+      body: page.body(),
+    })
+
+    outcome = run_command("sync")
+    expect outcome.exit_code == 1 and Peers.quantity(store.name, "mug") == 10
+    expect Peers.on_offer("mug") == 14 and outcome.stderr.lines().size == 1
+    expect outcome.stderr.starts_with("stockroom: {store.name} is down: ")
+  })
+}
+
+type Zeros = Int where 0 <= it <= 30
+
+test "however far below zero a listing is, it's taken as 0" (
+  store: Store,
+  digit: Few,
+  zeros: Zeros,
+) {
+  set_time_limit(120s)
+  with_catalog(() => {
+    below_zero = "-{digit}" + "0".repeat(zeros)
+    Peers.show_as(store.name, "mug", `{"sku":"mug","version":1,"quantity":` + below_zero + "}")
+    succeed("init")
+    expect synced_rows()[0] == "mug 0 0" and Peers.writes.is_empty()
+
+    deliver("mug", 20)
+    expect synced_rows()[0] == "mug 10 10"
+  })
+}
+
 type Contents = one_each | one_each_reversed | more_tea | no_tea
 
 table Contents.json(self) -> Str {
