@@ -82,8 +82,11 @@
 - A site is refused if its store's name isn't the one that `init` saw, if its events have a gap, or
   if its events have gone back, or a version has without `forget`. If a site was reset for good,
   remove ledger.json and start again from `init`.
-- A response whose body breaks off counts as none, so its site is down. A redirect, or a whole response
-  that's too large or isn't the expected JSON, is refused. Failed writes never make a site down.
+- A response whose body breaks off counts as none, so its site is down. So is a site whose response is
+  over 16 MiB, or has an event of an unknown type or with a bad date. A bad quantity or version, or a
+  product that's listed twice, is refused instead. Failed writes never make a site down.
+- A listing that shows less than zero is reported as 0, and isn't written to if that's its share. An
+  order's quantity below zero is refused.
 - The listings of a site that's down hold what they did at its last reading or write, by the catalog's
   present contents for a bundle. One that's missing and holds nothing still shows `-`.
 - A site that goes down in a later round is down from then on. If that leaves neither, or a site is

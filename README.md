@@ -75,10 +75,11 @@ It's safe to interrupt `sync` and run it again. If `receive` or `write-off` fail
 before you repeat it.
 
 ## When a site is down
-A site is *down* if a call for its listings or its events, after the usual tries, gets no response or a
-status of 400 or more. The sync uses nothing from that reading and doesn't call the site again. It
-counts the other site's orders and updates its listings as usual, and exits with 1. If each site had 10
-mugs and you receive 5 more, it prints:
+A site is *down* if a call for its listings or its events, after the usual tries, gets no response, a
+status of 400 or more, a redirect, or a response that's too large or isn't the expected JSON, such as a
+maintenance page. Redirects aren't followed. The sync uses nothing from that reading and doesn't call the
+site again. It counts the other site's orders and updates its listings as usual, and exits with 1. If each
+site had 10 mugs and you receive 5 more, it prints:
 
     Product  north  south  Limited by
     mug         15    10?
@@ -152,7 +153,8 @@ listing or in an order.
 - `GET /listings` gives all of the listings as they stood when `last_event` was the latest event:
   `{"store": "north", "last_event": 2, "listings": [{"sku": "mug", "quantity": 5, "version": 7}]}`.
   A listing's version rises with every sale and every write, even one of the same quantity. A sale
-  takes what it sold off the quantity, and a cancellation may put that back.
+  takes what it sold off the quantity, and a cancellation may put that back. A whole quantity below zero
+  is taken as 0.
 - `GET /events?after=N` gives the next page of events, which are numbered from 1 with no gaps. A site
   never reuses an order's id, and a cancellation is of the whole order.
 

@@ -183,7 +183,7 @@ fn read_unless_down(shop: Storefront, feed: Feed, edit outages: Outages) -> Read
   if outages.has(shop.site) { return none }
   read(shop, feed) catch e {
     if not storefront.is_outage(e) { fail e }
-    outages[shop.site] = e.operator_message()
+    outages[shop.site] = storefront.outage_reason(e)
     return none
   }
 }

@@ -1733,7 +1733,7 @@ fn maintenance_page() -> (Behavior, Text) {
     ),
     (
       Behavior { body: `{"error": "maintenance"}` },
-      `"store": the response isn't the expected JSON: is needed`,
+      "store: the response isn't the expected JSON: is needed",
     ),
   )
 }
@@ -2468,7 +2468,9 @@ test "any other product's numbers have to be whole and in range" {
     saved = read_file("ledger.json")
     bad: Value = each(:absent, :null, :whole(-1), :whole(1_000_000_001), :huge, :fraction, :word)
     row = `{"sku":"mug","version":2` + bad.as_member("quantity") + "}"
-    if each(true, false) {
+
+    // Only a listing's quantity may be below zero.
+    if bad == :whole(-1) or each(true, false) {
       Peers.announce_lines("south", "1", [row], Clock.now())
     } else if bad is :whole(_) or each(true, false) {
       Peers.show_as("south", "mug", row)

@@ -5,7 +5,7 @@ import system
 import ./catalog { Catalog, max_quantity }
 import ./offers { Listing }
 import ./site { Site }
-import ./storefront { Listed, Snapshot, read_number, read_quantity }
+import ./storefront { Listed, Snapshot, read_number }
 
 // Whether `now` holds all that the site shows. Only a product that uses no stock is left out.
 pub spec fn holds_shown(goods: Catalog, site: Site, shown: [Listed], now: [Listing]) -> Bool {
@@ -16,7 +16,7 @@ pub spec fn holds_shown(goods: Catalog, site: Site, shown: [Listed], now: [Listi
 
 spec fn holds_listed(kept: Listing, site: Site, listed: Listed) -> Bool {
   read_number(listed.version) is some(version)
-    and read_quantity(listed.quantity) is some(quantity)
+    and listed.on_offer() is some(quantity)
     and kept.holds(site, listed.sku, version, quantity)
 }
 
@@ -64,7 +64,7 @@ spec fn is_as_shown(listing: Listing, shown: [Listed]) -> Bool {
   not listing.is_missing and any listed in shown {
     listed.sku == listing.sku
       and read_number(listed.version) == listing.version
-      and read_quantity(listed.quantity) == listing.quantity
+      and listed.on_offer() == listing.quantity
   }
 }
 
@@ -191,7 +191,7 @@ fn as_shown(goods: Catalog, site: Site, snapshot: Snapshot) -> Map<Text, Listing
   var by_sku = Map<Text, Listing>()
   for listed in snapshot.listings {
     parts = goods.parts_of(listed.sku) else continue
-    quantity = read_quantity(listed.quantity)
+    quantity = listed.on_offer()
       else fail error.other("its listing of {listed.sku} needs a quantity from 0 to {max_quantity}")
     version = read_number(listed.version)
       else fail error.other("its listing of {listed.sku} needs a whole number as its version")

@@ -21,12 +21,17 @@ pub fn connect(site: Site) -> Storefront {
   Storefront { site, api: web.Client { ..api, retry: web.Retry { max_attempts: 3 } } }
 }
 
-// Whether a reading failed because a call got no response, one that broke off, or a status of 400
-// or more. After any other failure the site has answered, with something that can't be used.
-pub fn is_outage(failure: error.Error) -> Bool {
-  if failure.source != :peer { return false }
-  if failure.code.to_int() is some(status) { return status >= 400 }
-  failure.cause is not :invalid | :too_large
+// Whether a reading failed because a call didn't get the JSON that it asked for. After any other
+// failure the site has given that, and it says something that can't be used.
+pub fn is_outage(failure: error.Error) -> Bool { failure.source == :peer }
+
+// For a redirect, the client's own message is advice to a programmer.
+pub fn outage_reason(failure: error.Error) -> Text {
+  if failure.code.to_int() is some(status) and status is 301 | 302 | 303 | 307 | 308 {
+    "the peer responded with {status}, a redirect"
+  } else {
+    failure.operator_message()
+  }
 }
 
 pub type EventNumber = Int where it >= 0
@@ -41,6 +46,12 @@ pub data Listed { sku: Text, quantity: RawJson?, version: RawJson? }
 // These return none for a number that's missing, malformed or out of range.
 pub fn read_quantity(given: RawJson?) -> Quantity? { Quantity.of(try read_number(given)) }
 pub fn read_number(given: RawJson?) -> Int? { (try given).text().to_int() }
+
+// A listing that has been oversold offers nothing, however far below zero it is.
+pub fn Listed.on_offer(self) -> Quantity? {
+  digits = (try @quantity).text().strip_prefix("-") else return read_quantity(@quantity)
+  if digits.bytes.all(byte => byte.is_digit()) { 0 } else { none }
+}
 
 pub spec fn Snapshot.lists_each_once(self) -> Bool {
   every j in 0..@listings.size {

@@ -52,13 +52,30 @@ test "a site is down if it gives no whole response, or a status of 400 or more" 
   expect is_down_after(:truncated(200, each(:ended_early, :stalled)))
 }
 
-test "a site that answers with something else is refused, and isn't down" {
+test "a site is down if it redirects, or its response is too large or isn't the expected JSON" {
+  negative = `{"store":"north","last_event":-1,"listings":[]}`
+  expect is_down_after(web.reply(200, each("", "<html>", `{"store":"north"}`, negative)))
+  expect is_down_after(web.reply(each(204, 301, 399)))
+  expect is_down_after(:too_large(200, :body))
+}
+
+test "a site that lists a product twice is refused, and isn't down" {
   mug = `{"sku":"mug"}`
   twice = `{"store":"north","last_event":0,"listings":[` + "{mug},{mug}]}"
-  negative = `{"store":"north","last_event":-1,"listings":[]}`
-  expect not is_down_after(web.reply(200, each("", "<html>", `{"store":"north"}`, negative, twice)))
-  expect not is_down_after(web.reply(each(204, 301, 399)))
-  expect not is_down_after(:too_large(200, :body))
+  expect not is_down_after(web.reply(200, twice))
+}
+
+fn on_offer(quantity: Str) -> Quantity? {
+  Listed { sku: "mug", quantity: RawJson.read_json(quantity), version: none }.on_offer()
+}
+
+test on_offer {
+  "7"    => 7
+  "-0"   => 0
+  "-7"   => 0
+  "-7.0" => none
+  "-7e1" => none
+  `"-7"` => none
 }
 
 // Lowers a listing at version 7 to 3, and gets this reply.
