@@ -8,16 +8,25 @@ import server/scenarios { FakeResponse, PeerRequest, Peers }
 pub type Presence = shown | omitted | removed
 
 // The ways in which a listing's writes can fail every time.
-pub type Fault = refused | outrun | broken | bad_gateway | unavailable | hung_up | hung
+pub type Fault =
+  | refused
+  | slowly_refused
+  | outrun
+  | broken
+  | bad_gateway
+  | unavailable
+  | hung_up
+  | hung
 
 table Fault.response(self) -> FakeResponse {
-  :refused     => FakeResponse { status: 403 }
-  :outrun      => FakeResponse { status: 412 }
-  :broken      => FakeResponse { status: 500 }
-  :bad_gateway => FakeResponse { status: 502 }
-  :unavailable => FakeResponse { status: 503 }
-  :hung_up     => FakeResponse { status: 0 }
-  :hung        => FakeResponse { status: 504, delay_ms: 60_000 }
+  :refused        => FakeResponse { status: 403 }
+  :slowly_refused => FakeResponse { status: 403, delay_ms: 5000 }
+  :outrun         => FakeResponse { status: 412 }
+  :broken         => FakeResponse { status: 500 }
+  :bad_gateway    => FakeResponse { status: 502 }
+  :unavailable    => FakeResponse { status: 503 }
+  :hung_up        => FakeResponse { status: 0 }
+  :hung           => FakeResponse { status: 504, delay_ms: 60_000 }
 }
 
 data Offer {

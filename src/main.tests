@@ -590,19 +590,55 @@ test "a site that stops answering writes is given up on in each round, and the o
   })
 }
 
-// Both sites list 100 more items, and have one of each on offer that isn't in stock.
-fn with_many_to_withdraw(story: fn()) {
+fn extras(count: Size) -> List<Text> { List.filled_by(count, n => "extra{n}") }
+
+// Both sites list this many more items, and have this quantity of each on offer that isn't in
+// stock.
+fn with_extras(count: Size, quantity: Int, story: fn()) {
   with_ledger(() => {
-    extras = List.filled_by(100, n => "extra{n}")
     write_file(
       "catalog.json",
-      catalog_json.replace(`"tea"]`, `"tea","` + extras.join(`","`) + `"]`),
+      catalog_json.replace(`"tea"]`, `"tea","` + extras(count).join(`","`) + `"]`),
     )
     for store in ["north", "south"] {
-      for sku in extras { Peers.list(store, sku, 1) }
+      for sku in extras(count) { Peers.list(store, sku, quantity) }
     }
 
     story()
+  })
+}
+
+fn with_many_to_withdraw(story: fn()) { with_extras(100, 1, story) }
+
+// How many of the extra items a store shows at this quantity.
+fn extras_at(store: Str, count: Size, quantity: Int) -> Int {
+  extras(count).count(sku => Peers.quantity(store, sku) == quantity)
+}
+
+test "a site that's slow to refuse every write doesn't hold up the other, or keep the stockroom" {
+  with_extras(60, 10, () => {
+    response: PeerResponse = :status(each(403, 408))
+    set_peer_behavior("south", Behavior { response, path: "/listings/", delay: 5s })
+    running = start_command("sync")
+    wait(30s)
+    expect extras_at("north", 60, 0) == 60
+    expect running.wait_for_exit(150s) == 1
+  })
+}
+
+test "a sync gets past listings that refuse their writes for less than 80 s in all" {
+  with_extras(60, 10, () => {
+    (refusing, lowered) = each((5, 55), (15, 45), (16, 0))
+    for sku in extras(refusing) { Peers.break_writes("south", sku, :slowly_refused) }
+    expect start_command("sync").wait_for_exit(3m) == 1
+    expect extras_at("south", 60, 0) == lowered and extras_at("north", 60, 0) == 60
+  })
+}
+
+test "a site that's slow to confirm its writes gets them all" {
+  with_extras(60, 10, () => {
+    set_peer_behavior("south", Behavior { path: "/listings/", delay: 5s })
+    expect start_command("sync").wait_for_exit(6m) == 0 and extras_at("south", 60, 0) == 60
   })
 }
 
