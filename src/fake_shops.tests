@@ -39,7 +39,13 @@ data Offer {
   shown_as: Text? = none,  // JSON to give in its place
 }
 
-data Store { offers: Map<Text, Offer>, events: List<Text> = [], is_down: Bool = false }
+data Store {
+  offers: Map<Text, Offer>,
+  events: List<Text> = [],
+  is_down: Bool = false,
+  stumble: FakeResponse? = none,  // what every other call to write gets
+  has_stumbled: Bool = false,
+}
 
 // Each store lists mugs, tea, a set of one mug and two teas, and a gift card that uses no stock.
 fn new_store() -> Store {
@@ -106,6 +112,11 @@ pub Shops is Peers {
 fn Shops.put(edit self, name: Str, sku: Str, request: PeerRequest) -> FakeResponse {
   was = @stores[name].offers[sku]
   tag = request.header("if-match") else panic("a write has to be conditional")
+  if @stores[name].stumble is some(response) {
+    @stores[name].has_stumbled = not @stores[name].has_stumbled
+    if @stores[name].has_stumbled { return response }
+  }
+
   if was.fault is some(fault) { return fault.response() }
   if replace(edit @stores[name].offers[sku].refuses_next_write, false) {
     return Fault.refused.response()
@@ -199,6 +210,10 @@ pub fn Shops.set_maximum(edit self, name: Str, sku: Str, maximum: Int?) {
 
 pub fn Shops.break_writes(edit self, name: Str, sku: Str, fault: Fault) {
   @stores[name].offers[sku].fault = fault
+}
+
+pub fn Shops.fail_every_other_write(edit self, name: Str, take response: FakeResponse) {
+  @stores[name].stumble = response
 }
 
 pub fn Shops.refuse_next_write(edit self, name: Str, sku: Str) {

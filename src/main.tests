@@ -1,9 +1,9 @@
 // These tests run the real main against two fake storefronts, on a simulated machine.
 import tasks
 import server/scenarios {
-  Behavior, CommandResult, PeerResponse, Peers, check_all_or_nothing, check_concurrent, checkpoint,
-  move_clock, peer_address, power_loss, read_file, run_command, set_disk_fault, set_peer,
-  set_peer_behavior, start_command, wait, write_file,
+  Behavior, CommandResult, FakeResponse, PeerResponse, Peers, check_all_or_nothing,
+  check_concurrent, checkpoint, move_clock, peer_address, power_loss, read_file, run_command,
+  set_disk_fault, set_peer, set_peer_behavior, start_command, wait, write_file,
 }
 import ./fake_shops { Basket, Fault, Presence, Shops }
 
@@ -2741,12 +2741,13 @@ test "whichever writes fail, and however, each other product gets its shares" (
 type Seconds = Int where 0 <= it <= 12
 
 test "however slowly a site fails its writes, a sync ends in minutes and serves the other site" (
+  status: Status,
   seconds: Seconds,
   is_retry_after: Bool,
 ) {
   set_time_limit(120s)
   with_many_to_withdraw(() => {
-    response: PeerResponse = each(:status(429), :status(500), :status(503), :drop)
+    response: PeerResponse = each(:status(status), :status(429), :status(500), :status(503), :drop)
     var behavior = Behavior { response, path: "/listings/" }
     if is_retry_after {
       behavior.headers = [("retry-after", "{seconds}")]
@@ -2758,5 +2759,26 @@ test "however slowly a site fails its writes, a sync ends in minutes and serves 
     started = Clock.now()
     expect start_command("sync").wait_for_exit(3h) == 1
     expect Clock.now() - started < 5m and Peers.quantity("south", "extra99") == 0
+  })
+}
+
+test "a sync ends in minutes even if each write that fails goes through at its next try" (
+  seconds: Seconds,
+  is_retry_after: Bool,
+) {
+  set_time_limit(120s)
+  with_many_to_withdraw(() => {
+    var response = FakeResponse { status: each(0, 412, 429, 503) }
+    if is_retry_after {
+      response.headers = [("retry-after", "{seconds}")]
+    } else {
+      response.delay_ms = 1000 * seconds
+    }
+
+    Peers.fail_every_other_write("north", response)
+    running = start_command("sync")
+    wait(1m)
+    expect extras_at("south", 100, 0) == 100
+    expect running.wait_for_exit(3m) is some(0 | 1)
   })
 }
