@@ -26,6 +26,7 @@
 13. What a site that's down last held of a product in the catalog comes off the stock, however long it's
     down, and is never offered elsewhere. That's so even if the product was ignored for a while since the
     site was last read.
+14. However one site's writes fail, a sync ends within minutes, and the other site is updated.
 
 ## Other rules
 - The storefronts have the API that README.md defines. A site with another needs an adapter.
@@ -72,11 +73,9 @@
   sync warns of it without changing its exit code.
 - `receive` and `write-off` don't call the sites, so offers can exceed the stock from a loss until the
   next sync.
-- A sync makes up to three rounds of reading and writing. Each call is tried up to three times, for
-  10 s each.
-- A site gets no more writes in a round once those that got a 429, a 5xx or no response have taken
-  20 s, or 50 s in the second round and 80 s in the third. So a sync gets past two listings on a site
-  that always hang, but not three.
+- Each call is tried up to three times, for 10 s each.
+- A 412 counts toward a site's time limit like any other failed write. So do the failed tries of a write
+  that's confirmed in the end. The try that's confirmed doesn't, however slow it is.
 - A raise that failed, even by a plain refusal, holds its units until the listing's version changes.
   Each later round tries to bring that about, by writing the quantity that's already there, or less.
 - A site is refused if its store's name isn't the one that `init` saw, if its events have a gap, or

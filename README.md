@@ -74,6 +74,17 @@ old contents, correct the count by `receive` or `write-off`.
 It's safe to interrupt `sync` and run it again. If `receive` or `write-off` fails, look at `counts`
 before you repeat it.
 
+## When a site refuses writes
+A sync makes up to three rounds of reading and writing. A site gets no more writes in a round once its
+failed ones have taken 20 s, or 50 s in the second round and 80 s in the third. Every try that isn't
+confirmed counts, whatever the response, and so does the wait before the next. So however a site's writes
+fail, they cost a sync only a few minutes, and the other site is updated in the first round.
+
+Each round tries the listings that refuse again, in the catalog's order, and lowers before it raises. So a
+sync gets past them only if they take less than 80 s in all: 15 that each take 5 s to refuse, say, or two
+that hang. With more, the site's later listings stay as they are, sync after sync, until some of those
+that refuse are mended.
+
 ## When a site is down
 A site is *down* if a call for its listings or its events, after the usual tries, gets no response, a
 status of 400 or more, a redirect, or a response that's too large or isn't the expected JSON, such as a
@@ -222,8 +233,8 @@ shares is only tested.
 - The warning about a bundle that has changed, become an item or been ignored.
 - How much a missing listing holds for cancellations that the site may have put back on it.
 - That `init` starts with no stock, and the lock that keeps two runs apart.
-- That a listing whose writes fail doesn't hold up the others (three that hang do), and that a sync
-  gives up on a failing site within minutes.
+- That listings whose writes fail don't hold up the others, within the limit above, and that a sync
+  gives up on a failing site within minutes, whatever it responds with.
 - That a sync goes on to save and write at all, the report and the exit codes.
 - That a sync divides what isn't kept back or held by stuck and missing listings or a site that's down,
   and the order of turns for minimums and by recent sales (against a slow model).

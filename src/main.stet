@@ -32,7 +32,8 @@ claim before Storefront.set_quantity(_, listing, quantity) {
 // A listing gives up units only to a write that the site has confirmed.
 claim before Listing.confirm(listing, version, quantity) {
   last Storefront.set_quantity(_, written, sent) returned answer
-    and answer == :confirmed(version)
+    and answer is :confirmed(shown, _)
+    and shown == version
     and sent == quantity
     and identical(written, listing)
 }

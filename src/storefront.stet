@@ -128,17 +128,16 @@ pub fn Storefront.events(self, after: EventNumber, last: EventNumber) -> List<Ev
 }
 
 pub type WriteResult =
-  | confirmed(version: Int)
-  | conflict           // the listing has changed, as it does in a sale
-  | unavailable(Text)  // no response, a 429 or a 5xx, which the next listing may well get too
-  | unconfirmed(Text)  // any other response, or a call that can't be made
+  | confirmed(version: Int, time_lost: Duration)  // the time went on tries that failed first
+  | conflict                                      // the listing has changed, as it does in a sale
+  | unconfirmed(Text)                             // any other response, or none
 
 data NewQuantity is Json { quantity: Quantity }
 data Written is Json { quantity: Quantity, version: Int }
 
 // Sets the quantity if the listing is still at this version. That makes the call safe to repeat.
 pub fn Storefront.set_quantity(self, listing: Listing, quantity: Quantity) -> WriteResult {
-  claim if result is :confirmed(version) { version > listing.version }
+  claim if result is :confirmed(version, _) { version > listing.version }
 
   // The write is for this quantity, on the condition that nothing has been sold since the reading.
   claim before web.Client.send(_, _, request) {
@@ -150,7 +149,7 @@ pub fn Storefront.set_quantity(self, listing: Listing, quantity: Quantity) -> Wr
   }
 
   // Only the site's own word confirms it.
-  claim if result is :confirmed(version) {
+  claim if result is :confirmed(version, _) {
     last web.Client.send(_, _, _) returned :response(reply)
       and reply.status == 200
       and json.try_decode<Written>(reply.lossy_text()) == Written { quantity, version }
@@ -161,26 +160,51 @@ pub fn Storefront.set_quantity(self, listing: Listing, quantity: Quantity) -> Wr
   tag = "\"{listing.version}\""
   body = json.encode(NewQuantity { quantity })
   call = web.Request { method: "PUT", headers: [("if-match", tag)], body: :json(body) }
-  sent = @api.send("/listings/{listing.sku}", call)
-
-  // This is about one listing, such as one named "..", and doesn't mean that the site is down.
-  if sent is :invalid(_) { return :unconfirmed(sent.describe()) }
-  :response(response) = sent else return :unavailable(sent.describe())
+  var timer = TryTimer {}
+  sent = with Http = edit timer { @api.send("/listings/{listing.sku}", call) }
+  :response(response) = sent else return :unconfirmed(sent.describe())
   if response.status == 412 { return :conflict }
-  if response.status != 200 {
-    reason = "it responded with {response.status}"
-    return if response.status is 429 | 500..=599 {
-      :unavailable(reason)
-    } else {
-      :unconfirmed(reason)
-    }
-  }
+  if response.status != 200 { return :unconfirmed("it responded with {response.status}") }
 
   // A 200 alone could come from a proxy, or from a site that ignored the write.
   written = json.try_decode<Written>(response.lossy_text())
   if written is some(now) and now.quantity == quantity and now.version > listing.version {
-    :confirmed(now.version)
+    :confirmed(now.version, timer.time_lost)
   } else {
     :unconfirmed("its response doesn't show the new quantity at a later version")
+  }
+}
+
+// Adds up the time from a call's first try to its last, which the client's result doesn't give.
+type TryTimer { latest: MonotonicTime? = none, time_lost: Duration = 0s }
+
+TryTimer is web.Http {
+  forward send_listed,
+    send_public,
+    count_try,
+    new_call,
+    read,
+    write,
+    finish,
+    close,
+    socket_headers,
+    accept_socket,
+    run_socket,
+    receive,
+    send_message,
+    unsent_bytes,
+    wait_until_sent,
+    close_socket,
+    wait_to_retry
+
+  fn send(edit self, url: Url, via: web.Route, request: web.Request) -> Http.send {
+    // It changes neither the request nor the result.
+    claim before Http.send(_, _, passed) { identical(passed, request) }
+    claim last Http.send(_, _, _) returned answer and identical(answer, result)
+
+    now = Clock.monotonic()
+    @time_lost += now - (@latest else now)
+    @latest = now
+    Http.send(url, via, request)
   }
 }

@@ -87,17 +87,16 @@ fn lower(reply: web.SendResult) -> WriteResult {
 }
 
 test "a write is confirmed only by its quantity at a later version" {
-  expect lower(web.reply(200, `{"quantity":3,"version":9}`)) == :confirmed(9)
+  expect lower(web.reply(200, `{"quantity":3,"version":9}`)) == :confirmed(9, 0s)
   expect lower(web.reply(200, `{"quantity":3,"version":7}`)) is :unconfirmed(_)
   expect lower(web.reply(200, `{"quantity":2,"version":9}`)) is :unconfirmed(_)
   expect lower(web.reply(202, `{"quantity":3,"version":9}`)) is :unconfirmed(_)
   expect lower(web.reply(200, "<html>")) is :unconfirmed(_)
   expect lower(web.reply(412)) == :conflict
-  expect lower(web.reply(each(403, 404))) is :unconfirmed(_)
-  expect lower(web.reply(each(429, 500))) is :unavailable(_)
-  expect lower(:timed_out) is :unavailable(_)
+  expect lower(web.reply(each(403, 404, 429, 500))) is :unconfirmed(_)
+  expect lower(:timed_out) is :unconfirmed(_)
 }
 
-test "a name that can't go in a URL isn't taken for a silent site" with Http = web.FakeHttp {} {
+test "a name that can't go in a URL fails its write" with Http = web.FakeHttp {} {
   expect shop().set_quantity(Listing(:a, "..", Map(), 7, 5), 3) is :unconfirmed(_)
 }

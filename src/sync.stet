@@ -15,7 +15,7 @@ import ./storefront { Storefront, Storefronts }
 // A busy listing can lose any number of races, so what's left after these is for the next run.
 const max_rounds = 3
 
-// How long a round may spend on a site that's unavailable, since waiting at every listing could
+// How long a round may spend on a site's writes that fail, since waiting at every listing could
 // take hours. The fault may be one listing's alone, so each round can outlast one more that hangs
 // for all three of its tries.
 fn patience_in(round: Int) -> Duration { 20s + 30s * round }
@@ -332,15 +332,15 @@ fn Writer.write(edit self, at: Size, edit listing: Listing, quantity: Quantity) 
 
   started = Clock.monotonic()
   match @shops[site].set_quantity(listing, quantity) {
-    :confirmed(version) => {
+    :confirmed(version, time_lost) => {
       listing.confirm(version, quantity)
       _ = @problems.swap_remove(at)
+      @patience_left[site] -= time_lost
+      return
     }
     :conflict => @problems[at] = :changed
     :unconfirmed(reason) => @problems[at] = :unconfirmed(reason)
-    :unavailable(reason) => {
-      @problems[at] = :unconfirmed(reason)
-      @patience_left[site] -= Clock.monotonic() - started
-    }
   }
+
+  @patience_left[site] -= Clock.monotonic() - started
 }
