@@ -45,6 +45,7 @@ data Store {
   is_down: Bool = false,
   stumble: FakeResponse? = none,  // what every other call to write gets
   has_stumbled: Bool = false,
+  writes_left: Int? = none,  // after which it responds to each with 429
 }
 
 // Each store lists mugs, tea, a set of one mug and two teas, and a gift card that uses no stock.
@@ -115,6 +116,11 @@ fn Shops.put(edit self, name: Str, sku: Str, request: PeerRequest) -> FakeRespon
   if @stores[name].stumble is some(response) {
     @stores[name].has_stumbled = not @stores[name].has_stumbled
     if @stores[name].has_stumbled { return response }
+  }
+
+  if edit @stores[name].writes_left is some(left) {
+    if left == 0 { return FakeResponse { status: 429 } }
+    left -= 1
   }
 
   if was.fault is some(fault) { return fault.response() }
@@ -215,6 +221,8 @@ pub fn Shops.break_writes(edit self, name: Str, sku: Str, fault: Fault) {
 pub fn Shops.fail_every_other_write(edit self, name: Str, take response: FakeResponse) {
   @stores[name].stumble = response
 }
+
+pub fn Shops.ration_writes(edit self, name: Str, count: Int) { @stores[name].writes_left = count }
 
 pub fn Shops.refuse_next_write(edit self, name: Str, sku: Str) {
   @stores[name].offers[sku].refuses_next_write = true

@@ -1097,6 +1097,47 @@ test "a bundle that's stuck on one site is limited by what ran out for the other
   })
 }
 
+// ## A site that rations its writes
+
+fn sync_with_ration(store: Str, writes: Int) -> CommandResult {
+  Peers.ration_writes(store, writes)
+  Peers.writes.clear()
+  run_command("sync")
+}
+
+test "a raise that failed is made again with no other write first" {
+  with_ledger(() => {
+    write_file("catalog.json", set_ignored_json)
+    for item in ["mug", "tea"] { deliver(item, 20) }
+    first = sync_with_ration("south", 1)
+    expect first.exit_code == 1 and rows(first)[..2] == ["mug 10 10", "tea 10 0?"]
+    expect sync_with_ration("south", 1).exit_code == 0 and Peers.writes == ["south tea 10"]
+  })
+}
+
+test "a raise that failed is called off first if the share is now smaller" {
+  with_restocked_shop(() => {
+    expect sync_with_ration("south", 0).exit_code == 1
+    lose("mug", 4)
+    expect sync_with_ration("south", 2).exit_code == 0
+    expect Peers.writes == ["south mug 0", "north mug 8", "south mug 8"]
+  })
+}
+
+test "a site that takes 60 writes in each sync has 200 listings stocked by the fourth" {
+  set_time_limit(120s)
+  with_extras(200, 0, () => {
+    // This stands in for 200 deliveries.
+    counted = extras(200).map(sku => "\"{sku}\":20").join(",")
+    empty = read_file("ledger.json") else panic("init saves a ledger")
+    write_file("ledger.json", empty.replace(`"counts":{}`, "\"counts\":\{{counted}}"))
+    for (stocked, exit_code) in [(60, 1), (120, 1), (180, 1), (200, 0)] {
+      expect sync_with_ration("south", 60).exit_code == exit_code
+      expect extras_at("south", 200, 10) == stocked and extras_at("north", 200, 10) == 200
+    }
+  })
+}
+
 // ## Listings that are oversold
 
 // South takes an order for more mugs than its 10, and shows what's left as below zero.
