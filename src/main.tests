@@ -1120,7 +1120,7 @@ test "a raise that failed is called off first if the share is now smaller" {
     expect sync_with_ration("south", 0).exit_code == 1
     lose("mug", 4)
     expect sync_with_ration("south", 2).exit_code == 0
-    expect Peers.writes == ["south mug 0", "north mug 8", "south mug 8"]
+    expect Peers.writes == ["north mug 8", "south mug 0", "south mug 8"]
   })
 }
 
@@ -2821,5 +2821,55 @@ test "a sync ends in minutes even if each write that fails goes through at its n
     wait(1m)
     expect extras_at("south", 100, 0) == 100
     expect running.wait_for_exit(3m) is some(0 | 1)
+  })
+}
+
+fn shown_at(store: Store) -> List<Int> {
+  recipes.map(((sku, _)) => Peers.quantity(store.name, sku.name))
+}
+
+test "however few writes a site takes, each of them stocks a listing, until all are at their shares" (
+  stock: (Stocked, Stocked),
+  store: Store,
+  rations: [Calls; 3],
+) {
+  set_time_limit(120s)
+  with_ledger(() => {
+    deliver("mug", stock.0)
+    deliver("tea", stock.1)
+    for ration in rations {
+      stocked = shown_at(store).count(quantity => quantity > 0)
+      outcome = sync_with_ration(store.name, ration)
+      gained = shown_at(store).count(quantity => quantity > 0) - stocked
+      expect gained == Peers.writes.count(write => write.starts_with(store.name))
+      expect outcome.exit_code == 0 or gained == ration
+    }
+
+    expect sync_with_ration(store.name, 3).exit_code == 0
+    for item in ["mug", "tea"] { expect Peers.on_offer(item) == Peers.unsold(item) }
+  })
+}
+
+test "whatever has to move, a site that takes one write in each sync reaches its shares" (
+  stock: (Stocked, Stocked),
+  sales: [(Store, Line); 3],
+  lost: (Lost, Lost),
+  store: Store,
+) {
+  set_time_limit(120s)
+  with_ledger(() => {
+    deliver("mug", stock.0)
+    deliver("tea", stock.1)
+    succeed("sync")
+    for (seller, (sku, quantity)) in sales { buy(seller.name, sku.name, quantity) }
+    if lost.0 > 0 { lose("mug", lost.0) }
+    if lost.1 > 0 { lose("tea", lost.1) }
+
+    // Each of its three listings may need a lowering, a raise that's called off, and a raise.
+    var syncs = 1
+    while sync_with_ration(store.name, 1).exit_code != 0 {
+      syncs += 1
+      expect syncs <= 9
+    }
   })
 }
