@@ -76,8 +76,8 @@
 - Each call is tried up to three times, for 10 s each.
 - A 412 counts toward a site's time limit like any other failed write. So do the failed tries of a write
   that's confirmed in the end. The try that's confirmed doesn't, however slow it is.
-- A raise that failed, even by a plain refusal, holds its units until the listing's version changes.
-  Each later round tries to bring that about, by writing the quantity that's already there, or less.
+- A raise that failed, even by a plain refusal, holds its units until the listing's version changes. So
+  does one that wasn't tried because its site had been given up on.
 - A site is refused if its store's name isn't the one that `init` saw, if its events have a gap, or
   if its events have gone back, or a version has without `forget`. If a site was reset for good,
   remove ledger.json and start again from `init`.

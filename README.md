@@ -85,6 +85,11 @@ sync gets past them only if they take less than 80 s in all: 15 that each take 5
 that hang. With more, the site's later listings stay as they are, sync after sync, until some of those
 that refuse are mended.
 
+A raise that failed holds its units, since it may still arrive. If the listing's share is still at least
+that much, the next round or sync raises it with no other write to it first. So a site that rations its
+writes has more listings stocked by each sync. If the share has shrunk, the raise is first called off, by
+writing the quantity that's already there, or less.
+
 ## When a site is down
 A site is *down* if a call for its listings or its events, after the usual tries, gets no response, a
 status of 400 or more, a redirect, or a response that's too large or isn't the expected JSON, such as a
@@ -235,6 +240,7 @@ shares is only tested.
 - That `init` starts with no stock, and the lock that keeps two runs apart.
 - That listings whose writes fail don't hold up the others, within the limit above, and that a sync
   gives up on a failing site within minutes, whatever it responds with.
+- That a site which rations its writes reaches its shares over several syncs.
 - That a sync goes on to save and write at all, the report and the exit codes.
 - That a sync divides what isn't kept back or held by stuck and missing listings or a site that's down,
   and the order of turns for minimums and by recent sales (against a slow model).

@@ -34,8 +34,7 @@ data Offer {
   version: Int = 1,
   presence: Presence = :shown,
   fault: Fault? = none,
-  maximum: Int? = none,  // what no raise may go above
-  refuses_next_write: Bool = false,
+  maximum: Int? = none,    // what no raise may go above
   shown_as: Text? = none,  // JSON to give in its place
 }
 
@@ -124,10 +123,6 @@ fn Shops.put(edit self, name: Str, sku: Str, request: PeerRequest) -> FakeRespon
   }
 
   if was.fault is some(fault) { return fault.response() }
-  if replace(edit @stores[name].offers[sku].refuses_next_write, false) {
-    return Fault.refused.response()
-  }
-
   if was.presence == :removed { return FakeResponse { status: 404 } }
   if tag != "\"{was.version}\"" { return FakeResponse { status: 412 } }
 
@@ -223,10 +218,6 @@ pub fn Shops.fail_every_other_write(edit self, name: Str, take response: FakeRes
 }
 
 pub fn Shops.ration_writes(edit self, name: Str, count: Int) { @stores[name].writes_left = count }
-
-pub fn Shops.refuse_next_write(edit self, name: Str, sku: Str) {
-  @stores[name].offers[sku].refuses_next_write = true
-}
 
 pub fn Shops.event_count(self, name: Str) -> Int { @stores[name].events.size }
 

@@ -524,17 +524,17 @@ test "a raise that may still arrive keeps its units from the other site, run aft
   })
 }
 
-test "a confirmed raise settles a listing, though calling off its last raise has just failed" {
+test "a listing whose raise failed goes straight to a larger share" {
   with_move_due(() => {
     set_peer_behavior("south", Behavior { response: :status(403), path: "/listings/mug" })
     expect run_command("sync").exit_code == 1
 
     set_peer_behavior("south", Behavior { path: "/listings/mug" })
-    Peers.refuse_next_write("south", "mug")
     deliver("mug", 8)
+    Peers.writes.clear()
     since = checkpoint()
     succeed("sync")
-    expect quantities("mug") == [4, 20]
+    expect Peers.writes == ["north mug 4", "south mug 20"]
     expect since.outgoing_calls("GET /listings").size == 2
   })
 }

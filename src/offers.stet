@@ -111,10 +111,10 @@ pub fn Listing.confirm(edit self, version: Int, quantity: Quantity) {
 // What to write so that the listing offers no more than `target`, or none if that's already
 // certain. Writing the same quantity again is how a raise that's still on its way is called off.
 pub fn Listing.withdrawal(self, target: Quantity) -> Quantity? {
-  claim (result is none) == (@ceiling == @quantity and @quantity <= target)
+  claim (result is none) == (@ceiling <= target)
   claim if result is some(lowered) { lowered <= @quantity and lowered <= target }
 
-  if target < @quantity or @quantity < @ceiling { min(target, @quantity) } else { none }
+  if target < @ceiling { min(target, @quantity) } else { none }
 }
 
 // The most units of an item that these listings may be offering, alone and inside bundles.
@@ -134,7 +134,8 @@ pub fn free_units(counts: Map<Text, Int>, listings: [Listing]) -> Map<Text, Int>
 }
 
 // Lifts each listing's ceiling as near to its target as the free units allow, and returns the
-// positions of those that rose.
+// positions of those to raise to their ceilings. That includes any whose last raise wasn't
+// confirmed and is within its target, since a write to the same version takes that one's place.
 pub fn reserve(
   counts: Map<Text, Int>,
   edit listings: List<Listing>,
@@ -156,7 +157,7 @@ pub fn reserve(
   // Each listing gets its target and no more, unless one of its items has run out.
   claim every at, listing in listings {
     listing.ceiling <= max(targets[at], (old listings)[at].ceiling)
-      and result.has(at) == (listing.ceiling > (old listings)[at].ceiling)
+      and (listing.ceiling == (old listings)[at].ceiling or result.has(at))
   }
 
   claim every at, listing in listings {
@@ -168,6 +169,7 @@ pub fn reserve(
   claim every i in 1..result.size { result[i - 1] < result[i] }
   claim every at in result {
     at < listings.size
+      and listings[at].quantity < listings[at].ceiling <= targets[at]
       and every item, _ in listings[at].parts { offered(listings, item) <= count_of(counts, item) }
   }
 
@@ -191,8 +193,10 @@ pub fn reserve(
     if extra > 0 {
       listing.ceiling += extra
       add_units(edit free, listing.parts, -extra)
-      raised.push(at)
     }
+
+    has_room = listing.parts.all((item, _) => (free.get(item) else 0) >= 0)
+    if listing.quantity < listing.ceiling <= target and has_room { raised.push(at) }
   }
 
   raised

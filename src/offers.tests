@@ -30,13 +30,23 @@ test "an item that's short holds up only the products that it's in" {
   expect listings.map(listing => listing.ceiling) == [2, 0, 6]
 }
 
+test "an unconfirmed raise is made again only within its target and the stock" {
+  var listings: List<Listing> = [mugs(:a, 2)]
+  _ = reserve(shelf(9, 0), edit listings, [9])
+  expect reserve(shelf(9, 0), edit listings, [9]) == [0]
+  expect reserve(shelf(9, 0), edit listings, [8]).is_empty()
+  expect reserve(shelf(8, 0), edit listings, [9]).is_empty()
+  expect listings[0].ceiling == 9
+}
+
 test "an unconfirmed raise counts until the version moves on" {
   var listings: List<Listing> = [mugs(:a, 2, version: 5)]
   _ = reserve(shelf(9, 0), edit listings, [9])
 
   var same = mugs(:a, 2, version: 5)
   same.follow(listings[0])
-  expect same.ceiling == 9 and same.withdrawal(9) == 2 and same.withdrawal(1) == 1
+  expect same.ceiling == 9 and same.withdrawal(9) is none
+  expect same.withdrawal(8) == 2 and same.withdrawal(1) == 1
 
   var later = mugs(:a, 1, version: 6)
   later.follow(listings[0])

@@ -108,7 +108,6 @@ fn run_round(
   demands = demands_of(goods, books, Clock.now())
   division = writer.lower(goods.for_sale(books.stock.counts), demands, edit books.listings)
   targets = division.map(share => share.quantity)
-  writer.call_off_raises(edit books.listings, targets)
   prove every later: Ledger {
     if is_same_but_for_writes(books, later) {
       intake.is_caught_up(goods, old outages, loaded, later)
@@ -268,16 +267,6 @@ fn Writer.lower(
   }
 }
 
-// Calls off the unconfirmed raises that are within their listings' shares.
-fn Writer.call_off_raises(edit self, edit listings: List<Listing>, targets: [Quantity]) {
-  claim all_kept(old listings, listings)
-  claim before Storefront.set_quantity(shop, listing, quantity) {
-    may_call(old @outages, shop, listing) and quantity <= listing.quantity
-  }
-
-  for at in within_reach(listings, @outages) { @withdraw(at, edit listings[at], targets[at]) }
-}
-
 fn Writer.withdraw(edit self, at: Size, edit listing: Listing, target: Quantity) {
   if listing.withdrawal(target) is some(quantity) { @write(at, edit listing, quantity) }
 }
@@ -326,7 +315,7 @@ fn Writer.write(edit self, at: Size, edit listing: Listing, quantity: Quantity) 
 
   site = Int(listing.site)
   if @patience_left[site] <= 0s {
-    _ = @problems.get_or_insert(at, :not_tried)
+    @problems[at] = :not_tried
     return
   }
 
@@ -334,7 +323,6 @@ fn Writer.write(edit self, at: Size, edit listing: Listing, quantity: Quantity) 
   match @shops[site].set_quantity(listing, quantity) {
     :confirmed(version, time_lost) => {
       listing.confirm(version, quantity)
-      _ = @problems.swap_remove(at)
       @patience_left[site] -= time_lost
       return
     }
