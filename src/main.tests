@@ -1124,6 +1124,41 @@ test "a raise that failed is called off first if the share is now smaller" {
   })
 }
 
+// Each site lists mugs, tea, a caddy of two teas, and a duo of two mugs and a tea.
+fn with_two_bundles(mugs: Int, teas: Int, story: fn()) {
+  with_ledger(() => {
+    bundles = `"bundles":{"caddy":{"tea":2},"duo":{"mug":2,"tea":1}}`
+    write_catalog(set_ignored_json, bundles)
+    for store in ["north", "south"] {
+      for sku in ["caddy", "duo"] { Peers.list(store, sku, 0) }
+    }
+
+    deliver("mug", mugs)
+    deliver("tea", teas)
+    succeed("sync")
+    story()
+  })
+}
+
+// Each of its listings needs at most one write to lower it or call off a raise, and one to raise
+// it.
+fn expect_shares_at_one_write_a_sync(store: Str, listings: Int) {
+  var syncs = 1
+  while sync_with_ration(store, 1).exit_code != 0 {
+    syncs += 1
+    expect syncs <= 2 * listings
+  }
+}
+
+test "a ration isn't spent for good on calling off raises that stuck listings make room for" {
+  with_two_bundles(20, 54, () => {
+    buy("south", "tea", 3)
+    for (sku, quantity) in [("duo", 1), ("mug", 1), ("tea", 4)] { buy("north", sku, quantity) }
+    lose("tea", 20)
+    expect_shares_at_one_write_a_sync("south", 4)
+  })
+}
+
 test "a site that takes 60 writes in each sync has 200 listings stocked by the fourth" {
   set_time_limit(120s)
   with_extras(200, 0, () => {
