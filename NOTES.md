@@ -65,6 +65,9 @@
 - Each round finds afresh which listings are stuck. A lowering that gets a 412 counts, and so does one
   that isn't tried because its site has been given up on. So others may give way in one round, and get
   their units back in the next.
+- If the last lowering at a site got a 429, no listing there is raised in that round beyond the share that
+  it would have had with none stuck. So units that a bundle frees in giving way may stay off sale until the
+  site takes writes again.
 - A stuck listing's warning gives the share that it couldn't be lowered to.
 - A product holds nothing while it's in `ignored`, and its listings are left alone. The ledger drops each
   of them at the first sync that reads its site. Until then, `forget` can still name it.

@@ -2885,26 +2885,19 @@ test "however few writes a site takes, each of them stocks a listing, until all 
   })
 }
 
-test "whatever has to move, a site that takes one write in each sync reaches its shares" (
+type Product = mug | tea | caddy | duo
+
+test "whatever has to move, a site that takes one write in each sync needs two for each listing" (
   stock: (Stocked, Stocked),
-  sales: [(Store, Line); 3],
+  sales: [(Store, Product, Few); 5],
   lost: (Lost, Lost),
   store: Store,
 ) {
   set_time_limit(120s)
-  with_ledger(() => {
-    deliver("mug", stock.0)
-    deliver("tea", stock.1)
-    succeed("sync")
-    for (seller, (sku, quantity)) in sales { buy(seller.name, sku.name, quantity) }
+  with_two_bundles(stock.0, stock.1, () => {
+    for (seller, product, quantity) in sales { buy(seller.name, product.name, quantity) }
     if lost.0 > 0 { lose("mug", lost.0) }
     if lost.1 > 0 { lose("tea", lost.1) }
-
-    // Each of its three listings may need a lowering, a raise that's called off, and a raise.
-    var syncs = 1
-    while sync_with_ration(store.name, 1).exit_code != 0 {
-      syncs += 1
-      expect syncs <= 9
-    }
+    expect_shares_at_one_write_a_sync(store.name, Product.all.size)
   })
 }

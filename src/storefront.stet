@@ -130,6 +130,7 @@ pub fn Storefront.events(self, after: EventNumber, last: EventNumber) -> List<Ev
 pub type WriteResult =
   | confirmed(version: Int, time_lost: Duration)  // the time went on tries that failed first
   | conflict                                      // the listing has changed, as it does in a sale
+  | rationed                                      // a 429, so the site takes no more writes for now
   | unconfirmed(Text)                             // any other response, or none
 
 data NewQuantity is Json { quantity: Quantity }
@@ -164,6 +165,7 @@ pub fn Storefront.set_quantity(self, listing: Listing, quantity: Quantity) -> Wr
   sent = with Http = edit timer { @api.send("/listings/{listing.sku}", call) }
   :response(response) = sent else return :unconfirmed(sent.describe())
   if response.status == 412 { return :conflict }
+  if response.status == 429 { return :rationed }
   if response.status != 200 { return :unconfirmed("it responded with {response.status}") }
 
   // A 200 alone could come from a proxy, or from a site that ignored the write.

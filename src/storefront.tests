@@ -93,7 +93,8 @@ test "a write is confirmed only by its quantity at a later version" {
   expect lower(web.reply(202, `{"quantity":3,"version":9}`)) is :unconfirmed(_)
   expect lower(web.reply(200, "<html>")) is :unconfirmed(_)
   expect lower(web.reply(412)) == :conflict
-  expect lower(web.reply(each(403, 404, 429, 500))) is :unconfirmed(_)
+  expect lower(web.reply(429)) == :rationed
+  expect lower(web.reply(each(403, 404, 500))) is :unconfirmed(_)
   expect lower(:timed_out) is :unconfirmed(_)
 }
 

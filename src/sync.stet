@@ -199,7 +199,8 @@ fn divide_within_reach(
 type Writer {
   shops: Storefronts,
   outages: Outages,
-  patience_left: [Duration; 2],  // in the order of Site
+  patience_left: [Duration; 2],         // in the order of Site
+  is_rationed: [Bool; 2] = [false; 2],  // whether the last write to each site got a 429
   problems: Map<Size, Problem> = Map(),
 }
 
@@ -247,10 +248,11 @@ fn Writer.lower(
 
   var division = List.filled(listings.size, Share {})
   divide_within_reach(counts, demands, listings, @outages, edit division)
+  first_shares = division.map(share => share.quantity)
   loop {
     too_high =
       within_reach(listings, @outages).filter(at => listings[at].ceiling > division[at].quantity)
-    if too_high.is_empty() { return division }
+    if too_high.is_empty() { break }
 
     // Those that were stuck go first, and alone. If they still are, the rest may be right as they
     // stand, since a listing can gain the units that a bundle gave up in giving way.
@@ -265,6 +267,16 @@ fn Writer.lower(
       divide_within_reach(counts, demands, listings, @outages, edit division)
     }
   }
+
+  // A site that's out of writes gains nothing from others giving way. That raise would fail, and
+  // the next sync could spend the site's whole ration on calling such raises off.
+  for at, listing in listings {
+    if @is_rationed[Int(listing.site)] {
+      division[at].quantity = min(division[at].quantity, max(first_shares[at], listing.ceiling))
+    }
+  }
+
+  division
 }
 
 fn Writer.withdraw(edit self, at: Size, edit listing: Listing, target: Quantity) {
@@ -320,13 +332,16 @@ fn Writer.write(edit self, at: Size, edit listing: Listing, quantity: Quantity) 
   }
 
   started = Clock.monotonic()
-  match @shops[site].set_quantity(listing, quantity) {
+  answer = @shops[site].set_quantity(listing, quantity)
+  @is_rationed[site] = answer == :rationed
+  match answer {
     :confirmed(version, time_lost) => {
       listing.confirm(version, quantity)
       @patience_left[site] -= time_lost
       return
     }
     :conflict => @problems[at] = :changed
+    :rationed => @problems[at] = :unconfirmed("it responded with 429")
     :unconfirmed(reason) => @problems[at] = :unconfirmed(reason)
   }
 
