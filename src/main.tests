@@ -1462,11 +1462,20 @@ test "a mistake in keep_back is refused, and changes nothing" {
     (kept, complaint) = each(
       (`{"set":1}`, `keep_back names set, which isn't an item`),
       (`{"card":1}`, `keep_back names card, which isn't an item`),
-      (`{"mug":-1}`, `"keep_back.*": must be 0 to 1000000000`),
-      (`{"mug":1000000001}`, `"keep_back.*": must be 0 to 1000000000`),
+      (`{"mug":-1}`, `"keep_back.mug": must be 0 to 1000000000`),
+      (`{"mug":1000000001}`, `"keep_back.mug": must be 0 to 1000000000`),
+      (`{"mug":1,"tea":1.5}`, `"keep_back.tea": must be a whole number`),
+      ("\{\n\"mug\":null}", `"keep_back.mug": is null`),
     )
     write_catalog(catalog_json, `"keep_back":` + kept)
     expect_bad_catalog(each("sync", "receive mug 1"), complaint)
+  })
+}
+
+test "a bad number in a bundle is reported with the bundle and the item" {
+  with_gift_shop(() => {
+    write_file("catalog.json", catalog_json.replace(`"tea":2`, `"tea":0`))
+    expect_bad_catalog("sync", `"bundles.set.tea": must be 1 to 10000`)
   })
 }
 
