@@ -1,6 +1,7 @@
 // What the shop sells. An item is a thing on a shelf. A product is what a storefront lists, and is
 // either one item or a bundle of them.
 import json { Json }
+import system
 import ./limits { Limits }
 
 // These ranges keep every total inside 64 bits.
@@ -58,7 +59,13 @@ pub CatalogError is Shown {
 }
 
 pub fn parse(source: [u8]) -> Catalog {
-  file = json.decode_strict<CatalogFile>(source)
+  file = json.decode_strict<CatalogFile>(source) catch e {
+    // A log would have * for the name of an item or a bundle, but the shop wrote those itself.
+    if not e.logged_path().contains("*") { fail e }
+    path = system.unquoted_line(e.path)
+    fail e.with_logged_path(path)
+  }
+
   check_names(file.items + file.bundles.keys() + file.ignored)
 
   items = Set.of(file.items)
