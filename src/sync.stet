@@ -100,6 +100,13 @@ fn run_round(
 
   spec loaded = books
   notices = intake.catch_up(goods, shops, edit changed_bundles, edit outages, edit books)
+  spec caught_up = books
+  prove every later: Ledger {
+    if is_same_but_for_writes(books, later) {
+      intake.is_caught_up(goods, old outages, loaded, later)
+    }
+  }
+
   stockroom.save(books)
   for notice in notices { warn(goods, books, notice) }
 
@@ -109,9 +116,7 @@ fn run_round(
   division = writer.lower(goods.for_sale(books.stock.counts), demands, edit books.listings)
   targets = division.map(share => share.quantity)
   prove every later: Ledger {
-    if is_same_but_for_writes(books, later) {
-      intake.is_caught_up(goods, old outages, loaded, later)
-    }
+    if is_same_but_for_writes(books, later) { is_same_but_for_writes(caught_up, later) }
   }
 
   prove every at, listing in books.listings {
