@@ -1,5 +1,11 @@
 # Notes
 
+## Open questions
+- Should rule 14 cover the time that a sync spends dividing? The time limit counts only waits for a site.
+  If thousands of bundles share an item and their writes are refused at once, a sync divides again and
+  again: about a minute for 2,000 at one site. That's bug 2 of the first review in REVIEWS.md, which the
+  ticket leaves as it is.
+
 ## Rules that must always hold
 1. No quantity is raised above its maximum, or so that an item's units on offer, counting those inside
    bundles and unconfirmed ones, exceed its stock less what's kept back.

@@ -87,7 +87,7 @@ that refuse are mended.
 
 A raise that failed holds its units, since it may still arrive. If the listing's share is still at least
 that much, the next round or sync raises it with no other write to it first. So a site that rations its
-writes has more listings stocked by each sync. If the share has shrunk, the raise is first called off, by
+writes with 429s gets further in each sync. If the share has shrunk, the raise is first called off, by
 writing the quantity that's already there, or less.
 
 ## When a site is down
@@ -233,6 +233,7 @@ shares is only tested.
   kept back only on stuck or missing listings or a site that's down, and that the next sync leaves alone
   those that gave way.
 - That a sync carries on with one site while the other is down, and divides between both when it's back.
+  That a listing there holds nothing while it's ignored, and then what it did.
 - That after a sync that exits with 0, a listing is below its minimum only if one more couldn't be made
   from the unoffered units that aren't kept back and those that others have beyond their minimums.
 - The warning about a bundle that has changed, become an item or been ignored.
