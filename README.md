@@ -71,8 +71,9 @@ old contents, correct the count by `receive` or `write-off`.
 | 3 | Both sites are down (for `init`, either is), or one's answer was refused, as for a product that the catalog lacks or a version that has gone back. Nothing was changed |
 | 101, 141 | The output couldn't be written, or its pipe was closed. The work may still have been done |
 
-It's safe to interrupt `sync` and run it again. If `receive` or `write-off` fails, look at `counts`
-before you repeat it.
+`receive` and `write-off` don't call the sites, so offers can exceed the stock from a loss until the next
+sync. It's safe to interrupt `sync` and run it again. If `receive` or `write-off` fails, look at
+`counts` before you repeat it.
 
 ## When a site refuses writes
 A sync makes up to three rounds of reading and writing. A site gets no more writes in a round once its
@@ -84,6 +85,9 @@ Each round tries the listings that refuse again, in the catalog's order, and low
 sync gets past them only if they take less than 80 s in all: 15 that each take 5 s to refuse, say, or two
 that hang. With more, the site's later listings stay as they are, sync after sync, until some of those
 that refuse are mended.
+
+The time limit counts only waits for a site. A sync takes longer when thousands of bundles share an item
+and their writes are refused, since it divides again and again: about a minute for 2,000 at one site.
 
 A raise that failed holds its units, since it may still arrive. If the listing's share is still at least
 that much, the next round or sync raises it with no other write to it first. So a site that rations its
