@@ -2,29 +2,23 @@
 import tasks
 import server/scenarios {
   Behavior, CommandResult, FakeResponse, PeerResponse, Peers, check_all_or_nothing,
-  check_concurrent, checkpoint, move_clock, peer_address, power_loss, read_file, run_command,
-  set_disk_fault, set_peer, set_peer_behavior, start_command, wait, write_file,
+  check_concurrent, checkpoint, move_clock, power_loss, read_file, run_command, set_disk_fault,
+  set_peer, set_peer_behavior, start_command, wait, write_file,
 }
-import ./fake_shops { Basket, Fault, Presence, Shops }
+import ./scenes/fake_sites { Basket, Fault, Presence, Sites }
+import ./scenes/steps {
+  announce, answer_writes, buy, catalog_json, counts, deliver, expect_recovery, extras, extras_at,
+  lose, mug_shop_json, quantities, refusal, refused_write, rows, rows_without_south,
+  set_ignored_json, set_limits, south_is_down, succeed, suggested_command, synced_rows,
+  with_catalog, with_extras, with_gift_shop, with_ledger, with_move_due, with_mug_shop,
+  with_restocked_shop, write_catalog,
+}
 
-with scenarios, Peers = Shops.new()
+with scenarios, Peers = Sites.new()
 
-const catalog_json =
-  `{"items":["mug","tea"],"bundles":{"set":{"mug":1,"tea":2}},"ignored":["card"]}`
-
-fn with_catalog(story: fn()) {
-  settings: [Str] = [
-    "STORE_A_URL={peer_address("north")}",
-    "STORE_A_TOKEN=north-token",
-    "STORE_B_URL={peer_address("south")}",
-    "STORE_B_TOKEN=south-token",
-  ]
-  files: [(Str, [u8])] = [("catalog.json", catalog_json)]
+// Only this file can name main.
+pub fn install(settings: [Str], files: [(Str, [u8])], story: fn()) {
   scenarios.run(main, autostart: false, settings: settings, files: files, story)
-}
-
-fn refusal(exit_code: Int, message: Str) -> CommandResult {
-  CommandResult { exit_code, stderr: "stockroom: {message}\n" }
 }
 
 // ## Setting up
@@ -85,33 +79,6 @@ test "a ledger from before listings could go missing is read, with what it holds
 
 // ## Deliveries and losses
 
-fn succeed(command: Str) {
-  outcome = run_command(command)
-  expect outcome.stderr == "" and outcome.exit_code == 0
-}
-
-fn deliver(item: Str, count: Int) {
-  Peers.deliver(item, count)
-  succeed("receive {item} {count}")
-}
-
-fn lose(item: Str, count: Int) {
-  Peers.deliver(item, -count)
-  succeed("write-off {item} {count}")
-}
-
-// The count of mugs, and then of tea.
-fn counts() -> List<Int> {
-  run_command("counts").stdout.words().filter_map(word => word.to_int())
-}
-
-fn with_ledger(story: fn()) {
-  with_catalog(() => {
-    succeed("init")
-    story()
-  })
-}
-
 test "deliveries and losses change the count" {
   with_ledger(() => {
     expect run_command("receive mug 10").stdout == "The count of mug is now 10. Run `sync` next.\n"
@@ -141,10 +108,6 @@ test "whatever fails, a delivery is recorded whole or not at all" {
 }
 
 // ## Reading orders
-
-fn announce(store: Str, order: Str, sku: Str, quantity: Int) {
-  Peers.announce_order(store, order, [(sku, quantity)], Clock.now())
-}
 
 test "each order and cancellation counts once, however often it's read or repeated" {
   with_ledger(() => {
@@ -265,25 +228,6 @@ test "a site that's another store, or has gone back in time, is refused" {
 }
 
 // ## Moving stock
-
-fn buy(store: Str, sku: Str, quantity: Int) {
-  Peers.shop(:buy(store, [(sku, quantity)]), Clock.now())
-}
-
-fn quantities(sku: Str) -> List<Int> {
-  [Peers.quantity("north", sku), Peers.quantity("south", sku)]
-}
-
-// Each site had 10 mugs and south has sold 4, so of the 16 that are left its share is 13.
-fn with_move_due(story: fn()) {
-  with_ledger(() => {
-    deliver("mug", 20)
-    succeed("sync")
-    buy("south", "mug", 4)
-    Peers.writes.clear()
-    story()
-  })
-}
 
 test "stock moves to the site that sells, and is withdrawn before it's offered" {
   with_move_due(() => {
@@ -491,14 +435,6 @@ test "the report marks what's in doubt, and says what was left undone" {
 // ## Failures and races
 // At every raise, the fake checks that no more is on offer than is really in stock.
 
-// Once the trouble is over, one sync gets the count right and puts all of it on offer.
-fn expect_recovery() {
-  succeed("sync")
-  wait(1m)
-  expect counts() == [Peers.unsold("mug"), Peers.unsold("tea")]
-  for item in ["mug", "tea"] { expect Peers.on_offer(item) == Peers.unsold(item) }
-}
-
 test "a raise that may still arrive keeps its units from the other site, run after run" {
   with_move_due(() => {
     set_peer_behavior("south", Behavior { response: :late(10m), path: "/listings/mug" })
@@ -590,30 +526,7 @@ test "a site that stops answering writes is given up on in each round, and the o
   })
 }
 
-fn extras(count: Size) -> List<Text> { List.filled_by(count, n => "extra{n}") }
-
-// Both sites list this many more items, and have this quantity of each on offer that isn't in
-// stock.
-fn with_extras(count: Size, quantity: Int, story: fn()) {
-  with_ledger(() => {
-    write_file(
-      "catalog.json",
-      catalog_json.replace(`"tea"]`, `"tea","` + extras(count).join(`","`) + `"]`),
-    )
-    for store in ["north", "south"] {
-      for sku in extras(count) { Peers.list(store, sku, quantity) }
-    }
-
-    story()
-  })
-}
-
 fn with_many_to_withdraw(story: fn()) { with_extras(100, 1, story) }
-
-// How many of the extra items a store shows at this quantity.
-fn extras_at(store: Str, count: Size, quantity: Int) -> Int {
-  extras(count).count(sku => Peers.quantity(store, sku) == quantity)
-}
 
 test "a site that's slow to refuse every write doesn't hold up the other, or keep the stockroom" {
   with_extras(60, 10, () => {
@@ -732,10 +645,6 @@ test "two syncs and a delivery at once, with flaky sites, don't oversell or misc
 
 // ## Listings that go missing
 // The fake counts a missing listing's units as on offer, since it can be shown again at any time.
-
-fn answer_writes(store: Str, response: PeerResponse) {
-  set_peer_behavior(store, Behavior { response, path: "/listings/" }, optional: true)
-}
 
 test "a raise that may still arrive keeps its units while its listing is missing" {
   with_ledger(() => {
@@ -963,35 +872,6 @@ test "forget and a delivery at once are both kept" {
 
 // ## Listings that can't be lowered
 
-const mug_shop_json = `{"items":["mug"],"ignored":["tea","set","card"]}`
-
-// Each site has 10 of the 20 mugs.
-fn with_mug_shop(story: fn()) {
-  with_ledger(() => {
-    write_file("catalog.json", mug_shop_json)
-    deliver("mug", 20)
-    succeed("sync")
-    Peers.writes.clear()
-    story()
-  })
-}
-
-// The shop in README.md. Each site has 13 mugs, 2 teas and 2 sets.
-fn with_gift_shop(story: fn()) {
-  with_ledger(() => {
-    deliver("mug", 30)
-    deliver("tea", 12)
-    succeed("sync")
-    Peers.writes.clear()
-    story()
-  })
-}
-
-fn refused_write(sku: Str, store: Str, share: Int) -> Text {
-  reason = "the write wasn't confirmed: it responded with 403"
-  "stockroom: {sku} at {store} should be {share}, but {reason}\n"
-}
-
 test "after a loss, the other site gives way to a listing that can't be lowered" {
   with_mug_shop(() => {
     lose("mug", 10)
@@ -1185,16 +1065,12 @@ fn oversell(count: Int) {
 test "a listing that shows less than nothing is taken as empty" {
   with_mug_shop(() => {
     oversell(11)
-    expect synced_rows() == ["mug 1 8"] and counts() == [9]
+    expect synced_rows() == ["mug 1 8", "mug 9 9"] and counts() == [9]
     expect Peers.writes == ["north mug 1", "south mug 8"]
   })
 }
 
 // ## Products that are listed again
-
-fn suggested_command(outcome: CommandResult) -> Text {
-  outcome.stderr.split('`').get(1) else panic("the message gives a command")
-}
 
 test "a product that's listed again stops the sync until it's forgotten, which works once" {
   with_mug_shop(() => {
@@ -1355,7 +1231,6 @@ fn bundle_now_item(store: Str, order: Str, bundle: Str) -> Text {
   "stockroom: order {order} at {store} was counted with {bundle} as an item, though it was a bundle. If you ship its old contents, correct the count with `receive` and `write-off`.\n"
 }
 
-const set_ignored_json = `{"items":["mug","tea"],"ignored":["set","card"]}`
 const set_as_item_json = `{"items":["mug","tea","set"],"ignored":["card"]}`
 
 // The fake knows what's really in the sets, so it's given spare mugs and teas.
@@ -1398,10 +1273,6 @@ test "a new order of a bundle that's now an item draws one warning" {
 }
 
 // ## Keeping stock back
-
-fn write_catalog(shop: Str, more_keys: Str) {
-  write_file("catalog.json", shop.trim_suffix("}") + "," + more_keys + "}")
-}
 
 fn keep_back(item: Str, count: Int) {
   write_catalog(catalog_json, "\"keep_back\":\{\"{item}\":{count}}")
@@ -1480,8 +1351,6 @@ test "a bad number in a bundle is reported with the bundle and the item" {
 }
 
 // ## Maximums
-
-fn set_limits(shop: Str, entries: Str) { write_catalog(shop, `"limits":[` + entries + "]") }
 
 test "what a bundle's maximum leaves goes to the single items" {
   with_gift_shop(() => {
@@ -1634,27 +1503,20 @@ test "a minimum keeps a best seller from taking everything" {
   })
 }
 
-// The rows for the products, from a sync that has nothing to warn of.
-fn synced_rows() -> List<Text> {
-  outcome = run_command("sync")
-  expect outcome.stderr == "" and outcome.exit_code == 0
-  outcome.stdout.cut_text("\n\n").0.lines()[1..].map(line => line.words().list().join(" "))
-}
-
 test "minimums go to the listing with the fewest, then the most sales, and then to site A" {
   with_mug_shop(() => {
     (sold, left, row) = each((9, 20, "mug 5 15"), (9, 7, "mug 3! 4!"), (0, 7, "mug 4! 3!"))
     set_limits(mug_shop_json, `{"min":5}`)
     if sold > 0 { sell_and_restock("south", "mug", sold) }
     if left < 20 { lose("mug", 20 - left) }
-    expect synced_rows() == [row]
+    expect synced_rows() == [row, "mug {left} {left}"]
   })
 }
 
 test "a minimum is cut down to its listing's maximum" {
   with_gift_shop(() => {
     set_limits(catalog_json, `{"store":"south","max":0},{"min":2}`)
-    expect synced_rows() == ["mug 26 0", "tea 4 0", "set 4 0 tea"]
+    expect synced_rows() == ["mug 26 0", "tea 4 0", "set 4 0 tea", "mug 30 30", "tea 12 12"]
   })
 }
 
@@ -1686,39 +1548,11 @@ test "the largest minimums don't slow a sync" {
   with_mug_shop(() => {
     deliver("mug", 999_999_980)
     set_limits(mug_shop_json, `{"min":400000000},{"store":"south","min":900000000}`)
-    expect synced_rows() == ["mug 400000000 600000000!"]
+    expect synced_rows() == ["mug 400000000 600000000!", "mug 1000000000 1000000000"]
   })
 }
 
 // ## A site that's down
-
-// It sells only mugs, and had none at the last sync. Since then 20 have been received.
-fn with_restocked_shop(story: fn()) {
-  with_ledger(() => {
-    write_file("catalog.json", mug_shop_json)
-    succeed("sync")
-    deliver("mug", 20)
-    story()
-  })
-}
-
-const south_is_down = "stockroom: south is down: the peer responded with 503\n"
-
-// The report's lines for the products and then the items, with one space between their columns.
-fn rows(outcome: CommandResult) -> List<Text> {
-  outcome.stdout.lines()
-    .filter(
-      line => not (line.is_empty() or line.starts_with("Product") or line.starts_with("Item"))
-    )
-    .map(line => line.words().list().join(" "))
-}
-
-// The same, from a sync that has nothing to warn of but that south responds with 503.
-fn rows_without_south() -> List<Text> {
-  outcome = run_command("sync")
-  expect outcome.exit_code == 1 and outcome.stderr == south_is_down
-  rows(outcome)
-}
 
 test "the site that answers gets a delivery, and gives up half when the other is back" {
   with_restocked_shop(() => {
@@ -1738,7 +1572,7 @@ test "the site that answers gets a delivery, and gives up half when the other is
     }
 
     set_peer("south", :ok)
-    expect synced_rows() == ["mug 10 10"]
+    expect synced_rows() == ["mug 10 10", "mug 20 20"]
     expect Peers.writes == ["north mug 20", "north mug 10", "south mug 10"]
   })
 }
@@ -1801,7 +1635,7 @@ test "a loss is withdrawn from the site that answers, and from the other when it
     expect rows_without_south() == ["mug 0 10?", "mug 0 10"]
 
     set_peer("south", :ok)
-    expect synced_rows() == ["mug 0 0"]
+    expect synced_rows() == ["mug 0 0", "mug 0 0"]
   })
 }
 
@@ -1917,7 +1751,7 @@ test "a site that goes down during a sync keeps its raise, and the other is stil
     expect rows_without_south() == ["mug 13 10?", "mug 28 28"]
 
     Peers.come_back("south")
-    expect synced_rows() == ["mug 21 7"]
+    expect synced_rows() == ["mug 21 7", "mug 28 28"]
   })
 }
 
@@ -2158,7 +1992,7 @@ data Day {
   outage: (Store, Calls)?,
 }
 
-fn Act.shopping(self) -> fake_shops.Shopping {
+fn Act.shopping(self) -> fake_sites.Shopping {
   match self {
     :buy(store, first, more) => {
       var basket: Basket = [(first.0.name, first.1)]

@@ -75,7 +75,7 @@ pub type Shopping =
   | go_down(store: Text)          // It responds to everything with 503 from now on.
   | browse
 
-pub shared type Shops {
+pub shared type Sites {
   stores: Map<Text, Store> = Map.of_pairs([("north", new_store()), ("south", new_store())]),
   shelf: Map<Text, Int> = Map.of_pairs([("mug", 0), ("tea", 0)]),  // units that aren't sold
   spares: Map<Text, Int> = Map(),  // units on the shelf that no raise may use
@@ -85,9 +85,9 @@ pub shared type Shops {
   pub writes: List<Text> = [],  // those that took effect, such as "north mug 4"
 }
 
-pub fn Shops.new() -> Shops { Shops {} }
+pub fn Sites.new() -> Sites { Sites {} }
 
-pub Shops is Peers {
+pub Sites is Peers {
   fn respond(edit self, request: PeerRequest) -> FakeResponse {
     name = request.peer
     if request.header("authorization") != "Bearer {name}-token" {
@@ -109,7 +109,7 @@ pub Shops is Peers {
   }
 }
 
-fn Shops.put(edit self, name: Str, sku: Str, request: PeerRequest) -> FakeResponse {
+fn Sites.put(edit self, name: Str, sku: Str, request: PeerRequest) -> FakeResponse {
   was = @stores[name].offers[sku]
   tag = request.header("if-match") else panic("a write has to be conditional")
   if @stores[name].stumble is some(response) {
@@ -165,7 +165,7 @@ fn events(store: Store, after: Str) -> FakeResponse {
 }
 
 // Adds an order to a store's events, and changes nothing else.
-pub fn Shops.announce_order(edit self, name: Str, order: Str, basket: Basket, at: Moment) {
+pub fn Sites.announce_order(edit self, name: Str, order: Str, basket: Basket, at: Moment) {
   lines = basket.map(
     ((sku, quantity)) => json.object().put("sku", sku).put("quantity", quantity).finish()
   )
@@ -173,57 +173,57 @@ pub fn Shops.announce_order(edit self, name: Str, order: Str, basket: Basket, at
 }
 
 // The same, with each line given as JSON.
-pub fn Shops.announce_lines(edit self, name: Str, order: Str, lines: [Text], at: Moment) {
+pub fn Sites.announce_lines(edit self, name: Str, order: Str, lines: [Text], at: Moment) {
   edit store = @stores[name]
   event =
     json.object().put("number", store.events.size + 1).put("type", "order").put("order", order)
   store.events.push(event.put("placed_at", "{at}").raw_list("lines", lines).finish())
 }
 
-pub fn Shops.announce_cancellation(edit self, name: Str, order: Str) {
+pub fn Sites.announce_cancellation(edit self, name: Str, order: Str) {
   edit store = @stores[name]
   event = json.object().put("number", store.events.size + 1).put("type", "cancellation")
   store.events.push(event.put("order", order).finish())
 }
 
 // Changes a listing as the shop's staff could, by hand.
-pub fn Shops.list(edit self, name: Str, sku: Str, quantity: Int) {
+pub fn Sites.list(edit self, name: Str, sku: Str, quantity: Int) {
   edit offer = @stores[name].offers.get_or_insert(sku, Offer {})
   offer = Offer { ..offer, quantity, version: offer.version + 1 }
 }
 
 // Deletes a listing and makes a new one in its place, whose versions start afresh.
-pub fn Shops.list_again(edit self, name: Str, sku: Str, quantity: Int, version: Int = 1) {
+pub fn Sites.list_again(edit self, name: Str, sku: Str, quantity: Int, version: Int = 1) {
   @stores[name].offers[sku] = Offer { quantity, version }
 }
 
-pub fn Shops.show_as(edit self, name: Str, sku: Str, row: Str) {
+pub fn Sites.show_as(edit self, name: Str, sku: Str, row: Str) {
   @stores[name].offers[sku].shown_as = row
 }
 
-pub fn Shops.set_presence(edit self, name: Str, sku: Str, presence: Presence) {
+pub fn Sites.set_presence(edit self, name: Str, sku: Str, presence: Presence) {
   @stores[name].offers[sku].presence = presence
 }
 
-pub fn Shops.set_maximum(edit self, name: Str, sku: Str, maximum: Int?) {
+pub fn Sites.set_maximum(edit self, name: Str, sku: Str, maximum: Int?) {
   @stores[name].offers[sku].maximum = maximum
 }
 
-pub fn Shops.break_writes(edit self, name: Str, sku: Str, fault: Fault) {
+pub fn Sites.break_writes(edit self, name: Str, sku: Str, fault: Fault) {
   @stores[name].offers[sku].fault = fault
 }
 
-pub fn Shops.fail_every_other_write(edit self, name: Str, take response: FakeResponse) {
+pub fn Sites.fail_every_other_write(edit self, name: Str, take response: FakeResponse) {
   @stores[name].stumble = response
 }
 
-pub fn Shops.ration_writes(edit self, name: Str, count: Int) { @stores[name].writes_left = count }
+pub fn Sites.ration_writes(edit self, name: Str, count: Int) { @stores[name].writes_left = count }
 
-pub fn Shops.event_count(self, name: Str) -> Int { @stores[name].events.size }
+pub fn Sites.event_count(self, name: Str) -> Int { @stores[name].events.size }
 
-pub fn Shops.quantity(self, name: Str, sku: Str) -> Int { @stores[name].offers[sku].quantity }
+pub fn Sites.quantity(self, name: Str, sku: Str) -> Int { @stores[name].offers[sku].quantity }
 
-fn Shops.units_on(self, item: Str, is_counted: fn(Offer) -> Bool) -> Int {
+fn Sites.units_on(self, item: Str, is_counted: fn(Offer) -> Bool) -> Int {
   @stores.values().sum(store => {
     store.offers
       .map((sku, offer) => if is_counted(offer) { offer.quantity * units_in(sku, item) } else { 0 })
@@ -231,33 +231,33 @@ fn Shops.units_on(self, item: Str, is_counted: fn(Offer) -> Bool) -> Int {
   })
 }
 
-pub fn Shops.on_offer(self, item: Str) -> Int { @units_on(item, _ => true) }
+pub fn Sites.on_offer(self, item: Str) -> Int { @units_on(item, _ => true) }
 
-pub fn Shops.on_missing_listings(self, item: Str) -> Int {
+pub fn Sites.on_missing_listings(self, item: Str) -> Int {
   @units_on(item, offer => offer.presence != :shown)
 }
 
-pub fn Shops.on_writable_listings(self, item: Str) -> Int {
+pub fn Sites.on_writable_listings(self, item: Str) -> Int {
   @units_on(item, offer => offer.presence == :shown and offer.fault is none)
 }
 
-pub fn Shops.unsold(self, item: Str) -> Int { @shelf[item] }
+pub fn Sites.unsold(self, item: Str) -> Int { @shelf[item] }
 
-pub fn Shops.for_sale(self, item: Str) -> Int { @shelf[item] - (@spares.get(item) else 0) }
+pub fn Sites.for_sale(self, item: Str) -> Int { @shelf[item] - (@spares.get(item) else 0) }
 
-pub fn Shops.keep_back(edit self, item: Str, count: Int) { @spares[item] = count }
+pub fn Sites.keep_back(edit self, item: Str, count: Int) { @spares[item] = count }
 
-pub fn Shops.deliver(edit self, item: Str, count: Int) { @shelf[item] += count }
+pub fn Sites.deliver(edit self, item: Str, count: Int) { @shelf[item] += count }
 
-pub fn Shops.plan(edit self, method: Str, shopping: Shopping) {
+pub fn Sites.plan(edit self, method: Str, shopping: Shopping) {
   @plans.push_back((method, shopping))
 }
 
-pub fn Shops.come_back(edit self, name: Str) { @stores[name].is_down = false }
+pub fn Sites.come_back(edit self, name: Str) { @stores[name].is_down = false }
 
-pub fn Shops.forget_plans(edit self) { @plans.clear() }
+pub fn Sites.forget_plans(edit self) { @plans.clear() }
 
-fn Shops.can_sell(self, store: Str, basket: Basket) -> Bool {
+fn Sites.can_sell(self, store: Str, basket: Basket) -> Bool {
   var wanted = Map<Text, Int>()
   for (sku, quantity) in basket { wanted.get_or_insert(sku, 0) += quantity }
   wanted.all((sku, quantity) => {
@@ -266,7 +266,7 @@ fn Shops.can_sell(self, store: Str, basket: Basket) -> Bool {
 }
 
 // A shopper can only buy what's on offer, and cancel an order that stands.
-pub fn Shops.shop(edit self, shopping: Shopping, now: Moment) {
+pub fn Sites.shop(edit self, shopping: Shopping, now: Moment) {
   match shopping {
     :buy(store, basket) => if @can_sell(store, basket) {
       @announce_order(store, "{@sales.size}", basket, now)
