@@ -348,7 +348,7 @@ test "units whose withdrawal is unconfirmed stay where they are" {
 
 test "nothing is written while neither site can be read" {
   with_move_due(() => {
-    for store in ["north", "south"] { set_peer(store, :status(503)) }
+    for store in ["north", "south"] { Peers.go_down(store) }
     expect run_command("sync").exit_code == 3 and Peers.writes.is_empty()
   })
 }
@@ -1084,10 +1084,10 @@ test "a product that's listed again stops the sync until it's forgotten, which w
 
     // A sync that doesn't read south leaves the permission for the next.
     is_north_down = each(false, true)
-    if is_north_down { set_peer("north", :status(503)) }
-    set_peer("south", :status(503))
+    if is_north_down { Peers.go_down("north") }
+    Peers.go_down("south")
     expect run_command("sync").exit_code == if is_north_down { 3 } else { 1 }
-    for store in ["north", "south"] { set_peer(store, :ok) }
+    for store in ["north", "south"] { Peers.come_back(store) }
     succeed("sync")
     expect Peers.writes == ["south mug 10"] and quantities("mug") == [10, 10]
 
@@ -1246,10 +1246,10 @@ test "a new order of a bundle that's now ignored draws one warning, when its sit
     buy("south", "card", 1)
     for store in ["north", "south"] { Peers.set_presence(store, "set", :removed) }
     retire_set(set_ignored_json)
-    set_peer_behavior("south", Behavior { response: :status(503) }, optional: true)
+    Peers.go_down("south")
     for _ in 0..each(0..3) { expect run_command("sync").stderr == south_is_down }
 
-    set_peer("south", :ok)
+    Peers.come_back("south")
     outcome = run_command("sync")
     expect outcome.exit_code == 0 and outcome.stderr == ignored_bundle("south", "0", "set")
     expect rows(outcome) == ["mug 15 15", "tea 6 6", "mug 30 30", "tea 12 12"]
@@ -1556,7 +1556,7 @@ test "the largest minimums don't slow a sync" {
 
 test "the site that answers gets a delivery, and gives up half when the other is back" {
   with_restocked_shop(() => {
-    set_peer("south", :status(503))
+    Peers.go_down("south")
     stdout = """
       Product  north  south  Limited by
       mug         20     0?
@@ -1571,7 +1571,7 @@ test "the site that answers gets a delivery, and gives up half when the other is
       expect since.outgoing_calls("PUT /listings/mug").map(call => call.peer) == ["north"]
     }
 
-    set_peer("south", :ok)
+    Peers.come_back("south")
     expect synced_rows() == ["mug 10 10", "mug 20 20"]
     expect Peers.writes == ["north mug 20", "north mug 10", "south mug 10"]
   })
@@ -1602,7 +1602,7 @@ fn calls_to(store: Str, since: scenarios.Checkpoint) -> List<Int> {
 
 test "orders and cancellations are counted at the site that answers" {
   with_restocked_shop(() => {
-    set_peer("south", :status(503))
+    Peers.go_down("south")
     expect rows_without_south() == ["mug 20 0?", "mug 20 20"]
 
     buy("north", "mug", 3)
@@ -1623,7 +1623,7 @@ test "the site that answers keeps to the limits, and says what a bundle is limit
       (`"max":1`, ["mug 27 0?", "tea 10 0?", "set 1 0? (maximum)"]),
     )
     write_catalog(catalog_json, `"keep_back":{"mug":2},"limits":[{"product":"set",` + limit + "}]")
-    set_peer("south", :status(503))
+    Peers.go_down("south")
     expect rows_without_south().join("; ") == products.join("; ") + "; mug 30 2 28; tea 12 0 12"
   })
 }
@@ -1631,10 +1631,10 @@ test "the site that answers keeps to the limits, and says what a bundle is limit
 test "a loss is withdrawn from the site that answers, and from the other when it's back" {
   with_mug_shop(() => {
     lose("mug", 20)
-    set_peer("south", :status(503))
+    Peers.go_down("south")
     expect rows_without_south() == ["mug 0 10?", "mug 0 10"]
 
-    set_peer("south", :ok)
+    Peers.come_back("south")
     expect synced_rows() == ["mug 0 0", "mug 0 0"]
   })
 }
@@ -1665,10 +1665,7 @@ test "a sync changes nothing if both sites are down, or one is refused while the
       (["north"], "south", "can't read site B: {unknown}"),
       (["south"], "north", "can't read site A: {unknown}"),
     )
-    for store in down {
-      set_peer_behavior(store, Behavior { response: :status(503) }, optional: true)
-    }
-
+    for store in down { Peers.go_down(store) }
     if lists_cup is some(store) { Peers.list(store, "cup", 0) }
     expect run_command("sync") == refusal(3, complaint)
     expect Peers.writes.is_empty() and read_file("ledger.json") == saved
@@ -1758,7 +1755,7 @@ test "a site that goes down during a sync keeps its raise, and the other is stil
 test "what was changed is reported even if both sites are down by the next round" {
   with_gift_shop(() => {
     deliver("mug", 10)
-    if each(true, false) { set_peer("south", :status(503)) }
+    if each(true, false) { Peers.go_down("south") }
     Peers.plan("PUT", :go_down("north"))
     Peers.plan("PUT", :go_down("south"))
     outcome = run_command("sync")
@@ -1783,13 +1780,13 @@ test "a bundle that changes while a site is down draws its warning when that sit
   with_gift_shop(() => {
     for store in ["north", "south"] { announce(store, "A1", "set", 1) }
     cut_set_to_one_tea()
-    set_peer("south", :status(503))
+    Peers.go_down("south")
     expect run_command("sync").stderr == changed_bundle("north", "A1", "set") + south_is_down
 
     announce("north", "A2", "set", 1)
     expect run_command("sync").stderr == south_is_down
 
-    set_peer("south", :ok)
+    Peers.come_back("south")
     announce("north", "A3", "set", 1)
     expect run_command("sync").stderr == changed_bundle("south", "A1", "set")
 
@@ -1800,7 +1797,7 @@ test "a bundle that changes while a site is down draws its warning when that sit
 
 test "what a site that's down may be selling isn't offered on the other" {
   with_mug_shop(() => {
-    set_peer("south", :status(503))
+    Peers.go_down("south")
     expect rows_without_south() == ["mug 10 10?", "mug 20 20"] and Peers.writes.is_empty()
 
     buy("south", "mug", 4)
@@ -1830,7 +1827,7 @@ test "a bundle on a site that's down holds its present contents, or else its las
 
     // The fake would go on counting the teas in a set that's ignored.
     if catalog_now.contains(`["set"`) { Peers.list("south", "set", 0) }
-    set_peer("south", :status(503))
+    Peers.go_down("south")
     expect rows_without_south()[1] == row
   })
 }
@@ -1843,7 +1840,7 @@ fn restore_set() {
 
 test "a listing on a site that's down holds nothing while it's ignored, and then what it did" {
   with_gift_shop(() => {
-    set_peer("south", :status(503))
+    Peers.go_down("south")
     retire_set(set_ignored_json)
     for _ in 0..each(1, 2) {
       expect rows_without_south() == ["mug 17 13?", "tea 10 2?", "mug 30 30", "tea 12 12"]
@@ -1853,7 +1850,7 @@ test "a listing on a site that's down holds nothing while it's ignored, and then
     expect rows_without_south()
       == ["mug 13 13?", "tea 2 2?", "set 2 2? tea", "mug 30 30", "tea 12 12"]
 
-    set_peer("south", :ok)
+    Peers.come_back("south")
     buy("south", "set", 1)
     expect_recovery()
   })
@@ -1861,12 +1858,12 @@ test "a listing on a site that's down holds nothing while it's ignored, and then
 
 test "a listing that was ignored while its site was down is still known when both are back" {
   with_gift_shop(() => {
-    set_peer("south", :status(503))
+    Peers.go_down("south")
     retire_set(set_ignored_json)
     expect run_command("sync").exit_code == 1
 
     restore_set()
-    set_peer("south", :ok)
+    Peers.come_back("south")
     if each(true, false) {
       Peers.set_presence("south", "set", :removed)
       expect run_command("sync").stderr.contains("set at south is no longer listed, and holds 2")
@@ -1885,7 +1882,7 @@ test "a raise that may still arrive holds its units again after its product was 
     held = rows(run_command("sync"))
     expect held[2] == "set 4 2? tea"
 
-    set_peer("south", :status(503))
+    Peers.go_down("south")
     retire_set(set_ignored_json)
     expect run_command("sync").exit_code == 1
     restore_set()
@@ -1896,13 +1893,13 @@ test "a raise that may still arrive holds its units again after its product was 
 
 test "a listing is forgotten if its site is read while it's ignored" {
   with_gift_shop(() => {
-    set_peer("south", :status(503))
+    Peers.go_down("south")
     retire_set(set_ignored_json)
     expect run_command("sync").exit_code == 1
-    set_peer("south", :ok)
+    Peers.come_back("south")
     succeed("sync")
 
-    set_peer("south", :status(503))
+    Peers.go_down("south")
     write_file("catalog.json", catalog_json)
     expect rows_without_south()[2] == "set 2 - tea"
   })
@@ -1916,7 +1913,7 @@ test "a bundle that only the site that's down lists is said not to be listed" {
 
     succeed("init")
     set_limits(catalog_json, `{"min":1}`)
-    set_peer("south", :status(503))
+    Peers.go_down("south")
     expect rows_without_south()[..3] == ["mug 0! 0?", "tea 0! -", "set - 0? (not listed)"]
   })
 }
@@ -1931,7 +1928,7 @@ test "a stuck or missing listing on a site that's down gets no write and no warn
     }
 
     expect run_command("sync").exit_code == 1
-    set_peer("south", :status(503))
+    Peers.go_down("south")
     since = checkpoint()
     expect rows_without_south() == ["mug 4 10?", "mug 14 14"]
     expect calls_to("south", since) == [3, 0, 0]
@@ -1941,7 +1938,7 @@ test "a stuck or missing listing on a site that's down gets no write and no warn
 test "forget lets a listing through at the site that answers" {
   with_mug_shop(() => {
     Peers.list_again("north", "mug", 3)
-    set_peer("south", :status(503))
+    Peers.go_down("south")
     succeed(suggested_command(run_command("sync")))
     expect rows_without_south() == ["mug 10 10?", "mug 20 20"]
   })
@@ -1950,7 +1947,7 @@ test "forget lets a listing through at the site that answers" {
 test "whatever fails in a sync while a site is down, the next one doesn't oversell or miscount" {
   set_time_limit(120s)
   with_move_due(() => {
-    Peers.shop(:go_down("south"), Clock.now())
+    Peers.go_down("south")
     buy("north", "mug", 2)
     deliver("mug", 5)
     _ = simulate(() => run_command("sync"))
@@ -1961,7 +1958,7 @@ test "whatever fails in a sync while a site is down, the next one doesn't overse
 
 test "two syncs at once while a site is down count an order once, and write once" {
   with_mug_shop(() => {
-    set_peer("south", :status(503))
+    Peers.go_down("south")
     buy("north", "mug", 2)
     deliver("mug", 5)
     outcomes = simulate(only: [], () => tasks.map_index(2, _ => run_command("sync")))
@@ -2216,7 +2213,7 @@ test "whichever site is down, the other gets all that it doesn't hold, and both 
     succeed("sync")
     held = offered_at([down])
     policy.adopt()
-    Peers.shop(:go_down(down.name), Clock.now())
+    Peers.go_down(down.name)
 
     // What its shoppers have taken from the shelf since then.
     var unseen = [0, 0]
@@ -2267,7 +2264,7 @@ test "whatever is ignored while a site is down, the catalog's products offer jus
     deliver("mug", stock.0)
     deliver("tea", stock.1)
     succeed("sync")
-    Peers.shop(:go_down(down.name), Clock.now())
+    Peers.go_down(down.name)
 
     // The fake counts ignored products too, so it's given spares, and the check is made here.
     var counted: [Int; 2] = [stock.0, stock.1]
@@ -2596,7 +2593,7 @@ test "whatever a bundle becomes, each order that may have had other contents dra
         )
         unread[at].push("{number}")
         if down == store {
-          Peers.shop(:go_down(store.name), Clock.now())
+          Peers.go_down(store.name)
           forms[at].push(now)
           continue
         }

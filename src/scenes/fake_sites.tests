@@ -72,7 +72,7 @@ pub type Shopping =
   | buy(store: Text, basket: Basket)
   | cancel(order: Int, relists: Bool)
   | list(store: Text, sku: Text)  // The staff add a product.
-  | go_down(store: Text)          // It responds to everything with 503 from now on.
+  | go_down(store: Text)          // This is for a site that goes down during a sync.
   | browse
 
 pub shared type Sites {
@@ -253,6 +253,9 @@ pub fn Sites.plan(edit self, method: Str, shopping: Shopping) {
   @plans.push_back((method, shopping))
 }
 
+// It responds to everything with 503 until it comes back.
+pub fn Sites.go_down(edit self, name: Str) { @stores[name].is_down = true }
+
 pub fn Sites.come_back(edit self, name: Str) { @stores[name].is_down = false }
 
 pub fn Sites.forget_plans(edit self) { @plans.clear() }
@@ -290,7 +293,7 @@ pub fn Sites.shop(edit self, shopping: Shopping, now: Moment) {
       @sales[order].is_canceled = true
     }
     :list(store, sku) => @list(store, sku, 1)
-    :go_down(store) => @stores[store].is_down = true
+    :go_down(store) => @go_down(store)
     :browse => {}
   }
 }
