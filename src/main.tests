@@ -5,13 +5,16 @@ import server/scenarios {
   check_concurrent, checkpoint, move_clock, power_loss, read_file, run_command, set_disk_fault,
   set_peer, set_peer_behavior, start_command, wait, write_file,
 }
+import ./scenes/catalogs {
+  Parts, TestCatalog, gift_shop, gift_shop_with_pair, mug_shop, set_as_item, set_left_out,
+  set_with_one_tea, set_with_three_teas, sets_ignored,
+}
 import ./scenes/fake_sites { Basket, Fault, Presence, Sites }
 import ./scenes/steps {
-  announce, answer_writes, buy, catalog_json, counts, deliver, expect_recovery, extras, extras_at,
-  lose, mug_shop_json, quantities, refusal, refused_write, rows, rows_without_south,
-  set_ignored_json, set_limits, south_is_down, succeed, suggested_command, synced_rows,
-  with_catalog, with_extras, with_gift_shop, with_ledger, with_move_due, with_mug_shop,
-  with_restocked_shop, write_catalog,
+  announce, answer_writes, buy, counts, deliver, expect_recovery, extras, extras_at, lose,
+  quantities, refusal, refused_write, rows, rows_without_south, south_is_down, succeed,
+  suggested_command, synced_rows, use_catalog, with_catalog, with_extras, with_gift_shop,
+  with_ledger, with_move_due, with_mug_shop, with_restocked_shop,
 }
 
 with scenarios, Peers = Sites.new()
@@ -153,7 +156,7 @@ test "an unknown product on a later line holds back the whole order" {
     Peers.announce_order("north", "1", [("mug", 1), ("card", 1), ("pair", 3)], Clock.now())
     expect run_command("sync").exit_code == 3 and counts() == [10, 0]
 
-    write_file("catalog.json", catalog_json.replace(`"set":`, `"pair":{"mug":2},"set":`))
+    use_catalog(gift_shop_with_pair)
     succeed("sync")
     expect counts() == [3, 0]
   })
@@ -165,7 +168,7 @@ test "a cancellation gives back what its order took, though the bundle has chang
     deliver("tea", 9)
     announce("north", "1", "set", 2)
     succeed("sync")
-    write_file("catalog.json", catalog_json.replace(`"tea":2`, `"tea":5`))
+    use_catalog(gift_shop.with_bundle("set", [("mug", 1), ("tea", 5)]))
     Peers.announce_cancellation("north", "1")
     succeed("sync")
     expect counts() == [9, 9]
@@ -199,7 +202,7 @@ test "an unknown product stops the sync, and its order is counted once the catal
     expect outcome.exit_code == 3 and outcome.stderr.contains("isn't in the catalog")
 
     announce("south", "2", "pair", 3)
-    write_file("catalog.json", catalog_json.replace(`"set":`, `"pair":{"mug":2},"set":`))
+    use_catalog(gift_shop_with_pair)
     succeed("sync")
     expect counts() == [3, 0]
   })
@@ -274,7 +277,7 @@ test "sales stop counting once they aren't recent, even if they're dated in the 
 
 test "a sale is as old as its own date, and the catalog says how long it stays recent" {
   with_ledger(() => {
-    write_file("catalog.json", catalog_json.replace(`"ignored"`, `"recent_days":3,"ignored"`))
+    use_catalog(gift_shop.with_key("recent_days", "3"))
     deliver("mug", 22)
     Peers.announce_order("north", "old", [("mug", 8)], Clock.now() - 73h)
     Peers.announce_order("south", "recent", [("mug", 2)], Clock.now() - 71h)
@@ -285,20 +288,14 @@ test "a sale is as old as its own date, and the catalog says how long it stays r
 
 test "a tie goes by the catalog's order and then to site A, whatever order the sites list in" {
   with_ledger(() => {
-    pairs = each(`"left":{"mug":2},"right":{"mug":2}`, `"right":{"mug":2},"left":{"mug":2}`)
-    write_file("catalog.json", catalog_json.replace(`"set":`, pairs + `,"set":`))
+    (first, second) = each(("left", "right"), ("right", "left"))
+    use_catalog(gift_shop.with_bundle(first, [("mug", 2)]).with_bundle(second, [("mug", 2)]))
     for store in ["north", "south"] {
       for sku in ["left", "right"] { Peers.list(store, sku, 0) }
     }
 
     deliver("mug", 4)
     succeed("sync")
-    (first, second) = if pairs.starts_with(`"left"`) {
-      ("left", "right")
-    } else {
-      ("right", "left")
-    }
-
     expect quantities("mug") == [1, 1]
       and quantities(first) == [1, 0]
       and quantities(second) == [0, 0]
@@ -379,7 +376,7 @@ test "a count that's out of range is refused, whether it's in the ledger or an o
 
 test "the report has the new quantities, and the items that limit each bundle" {
   with_ledger(() => {
-    write_file("catalog.json", catalog_json.replace(`}},`, `},"pair":{"mug":2}},`))
+    use_catalog(gift_shop_with_pair)
     deliver("mug", 30)
     deliver("tea", 12)
     stdout = """
@@ -503,7 +500,7 @@ test "a run gives up after waiting a minute for another" {
 
 test "a site that stops answering writes is given up on in each round, and the other is served" {
   with_ledger(() => {
-    write_file("catalog.json", catalog_json.replace(`"tea"]`, `"tea","jug"]`))
+    use_catalog(gift_shop.with_items(["jug"]))
     Peers.list("north", "jug", 0)
     succeed("receive jug 1")
     deliver("mug", 12)
@@ -521,7 +518,7 @@ test "a site that stops answering writes is given up on in each round, and the o
     expect quantities("tea") == [0, 6] and outcome.stdout.contains("tea         0?      6")
 
     set_peer_behavior("north", Behavior { path: "/listings/" })
-    write_file("catalog.json", catalog_json.replace(`"card"`, `"card","jug"`))
+    use_catalog(gift_shop.with_ignored(["jug"]))
     expect_recovery()
   })
 }
@@ -648,7 +645,7 @@ test "two syncs and a delivery at once, with flaky sites, don't oversell or misc
 
 test "a raise that may still arrive keeps its units while its listing is missing" {
   with_ledger(() => {
-    write_file("catalog.json", `{"items":["mug","tea"],"ignored":["set","card"]}`)
+    use_catalog(sets_ignored)
     deliver("mug", 10)
     answer_writes("south", :late(10m))
     expect run_command("sync").exit_code == 1 and quantities("mug") == [5, 0]
@@ -757,11 +754,8 @@ test "a missing bundle holds what the catalog says it contains, or else what it 
     expect quantities("set") == [3, 3]
 
     for store in ["north", "south"] { Peers.set_presence(store, "set", :removed) }
-    (catalog_now, single_teas) = each(
-      (`{"items":["mug","tea"],"ignored":["card"]}`, 3),
-      (catalog_json.replace(`"tea":2`, `"tea":3`), 0),
-    )
-    write_file("catalog.json", catalog_now)
+    (catalog_now, single_teas) = each((set_left_out, 3), (set_with_three_teas, 0))
+    use_catalog(catalog_now)
     outcome = run_command("sync")
     expect outcome.exit_code == 1 and outcome.stdout.ends_with("18        18\n")
     expect quantities("mug") == [3, 3] and quantities("tea") == [single_teas, single_teas]
@@ -772,7 +766,7 @@ test "a product that becomes ignored is neither held nor withdrawn" {
   with_ledger(() => {
     deliver("tea", 2)
     succeed("sync")
-    write_file("catalog.json", `{"items":["mug"],"ignored":["tea","set","card"]}`)
+    use_catalog(mug_shop)
     Peers.set_presence("north", "tea", each(Presence.all))
     succeed("sync")
     expect quantities("tea") == [1, 1]
@@ -987,7 +981,7 @@ fn sync_with_ration(store: Str, writes: Int) -> CommandResult {
 
 test "a raise that failed is made again with no other write first" {
   with_ledger(() => {
-    write_file("catalog.json", set_ignored_json)
+    use_catalog(sets_ignored)
     for item in ["mug", "tea"] { deliver(item, 20) }
     first = sync_with_ration("south", 1)
     expect first.exit_code == 1 and rows(first)[..2] == ["mug 10 10", "tea 10 0?"]
@@ -1007,8 +1001,8 @@ test "a raise that failed is called off first if the share is now smaller" {
 // Each site lists mugs, tea, a caddy of two teas, and a duo of two mugs and a tea.
 fn with_two_bundles(mugs: Int, teas: Int, story: fn()) {
   with_ledger(() => {
-    bundles = `"bundles":{"caddy":{"tea":2},"duo":{"mug":2,"tea":1}}`
-    write_catalog(set_ignored_json, bundles)
+    with_caddy = sets_ignored.with_bundle("caddy", [("tea", 2)])
+    use_catalog(with_caddy.with_bundle("duo", [("mug", 2), ("tea", 1)]))
     for store in ["north", "south"] {
       for sku in ["caddy", "duo"] { Peers.list(store, sku, 0) }
     }
@@ -1122,7 +1116,7 @@ test "forget by mistake keeps the hold on a raise that may still arrive" {
 test "the command in the message works as it's given, whatever the product is called" {
   with_ledger(() => {
     sku = each("big mug", "-mug", "mum's $5 thé")
-    write_file("catalog.json", catalog_json.replace(`"tea"]`, "\"tea\",\"{sku}\"]"))
+    use_catalog(gift_shop.with_items([sku]))
     Peers.list("south", sku, 0)
     succeed("sync")
     Peers.list_again("south", sku, 0)
@@ -1163,7 +1157,7 @@ fn changed_bundle(store: Str, order: Str, bundle: Str) -> Text {
 
 // The fake still puts two teas in a set, so it's given spare ones.
 fn cut_set_to_one_tea() {
-  write_file("catalog.json", catalog_json.replace(`"tea":2`, `"tea":1`))
+  use_catalog(set_with_one_tea)
   Peers.deliver("tea", 12)
 }
 
@@ -1213,12 +1207,12 @@ test "a change is noticed in a ledger that has a bundle's contents only in its l
     write_file("ledger.json", "\{{feeds},{stock},\"listings\":[{listing}]}")
     announce("north", "A1", "set", 1)
     (catalog_now, warning) = each(
-      (catalog_json.replace(`"tea":2`, `"tea":1`), changed_bundle("north", "A1", "set")),
-      (set_ignored_json, ignored_bundle("north", "A1", "set")),
-      (set_as_item_json, bundle_now_item("north", "A1", "set")),
+      (set_with_one_tea, changed_bundle("north", "A1", "set")),
+      (sets_ignored, ignored_bundle("north", "A1", "set")),
+      (set_as_item, bundle_now_item("north", "A1", "set")),
     )
     retire_set(catalog_now)
-    if catalog_now == set_as_item_json { succeed("receive set 1") }
+    if catalog_now == set_as_item { succeed("receive set 1") }
     expect run_command("sync").stderr == warning
   })
 }
@@ -1231,11 +1225,9 @@ fn bundle_now_item(store: Str, order: Str, bundle: Str) -> Text {
   "stockroom: order {order} at {store} was counted with {bundle} as an item, though it was a bundle. If you ship its old contents, correct the count with `receive` and `write-off`.\n"
 }
 
-const set_as_item_json = `{"items":["mug","tea","set"],"ignored":["card"]}`
-
 // The fake knows what's really in the sets, so it's given spare mugs and teas.
-fn retire_set(catalog_now: Str) {
-  write_file("catalog.json", catalog_now)
+fn retire_set(catalog_now: TestCatalog) {
+  use_catalog(catalog_now)
   Peers.deliver("mug", 10)
   Peers.deliver("tea", 20)
 }
@@ -1245,7 +1237,7 @@ test "a new order of a bundle that's now ignored draws one warning, when its sit
     buy("south", "set", 2)
     buy("south", "card", 1)
     for store in ["north", "south"] { Peers.set_presence(store, "set", :removed) }
-    retire_set(set_ignored_json)
+    retire_set(sets_ignored)
     Peers.go_down("south")
     for _ in 0..each(0..3) { expect run_command("sync").stderr == south_is_down }
 
@@ -1260,7 +1252,7 @@ test "a new order of a bundle that's now ignored draws one warning, when its sit
 test "a new order of a bundle that's now an item draws one warning" {
   with_gift_shop(() => {
     buy("south", "set", 2)
-    retire_set(set_as_item_json)
+    retire_set(set_as_item)
     succeed("receive set 10")
     outcome = run_command("sync")
     expect outcome.exit_code == 0 and outcome.stderr == bundle_now_item("south", "0", "set")
@@ -1274,14 +1266,9 @@ test "a new order of a bundle that's now an item draws one warning" {
 
 // ## Keeping stock back
 
-fn keep_back(item: Str, count: Int) {
-  write_catalog(catalog_json, "\"keep_back\":\{\"{item}\":{count}}")
-  Peers.keep_back(item, count)
-}
-
 test "an item that's down to what's kept back is withdrawn with its bundles, without a warning" {
   with_gift_shop(() => {
-    keep_back("tea", 15)
+    use_catalog(gift_shop.keeping_back("tea", 15))
     stdout = """
       Product  north  south  Limited by
       mug         15     15
@@ -1295,7 +1282,7 @@ test "an item that's down to what's kept back is withdrawn with its bundles, wit
       """
     expect run_command("sync") == CommandResult { stdout }
 
-    keep_back("tea", 8)
+    use_catalog(gift_shop.keeping_back("tea", 8))
     succeed("sync")
     expect quantities("mug") == [15, 14] and quantities("tea") == [1, 1]
     expect quantities("set") == [1, 0] and counts() == [30, 12]
@@ -1305,17 +1292,17 @@ test "an item that's down to what's kept back is withdrawn with its bundles, wit
 test "the report has a column for what's kept back only if the catalog names an item" {
   with_gift_shop(() => {
     usual = run_command("sync")
-    write_catalog(catalog_json, `"keep_back":{}`)
+    use_catalog(gift_shop.with_key("keep_back", `{}`))
     expect run_command("sync") == usual
 
-    keep_back("mug", 0)
+    use_catalog(gift_shop.keeping_back("mug", 0))
     expect run_command("sync").stdout.contains("Kept back") and Peers.writes.is_empty()
   })
 }
 
 test "what's kept back comes off the stock along with what a missing listing holds" {
   with_mug_shop(() => {
-    write_catalog(mug_shop_json, `"keep_back":{"mug":6}`)
+    use_catalog(mug_shop.keeping_back("mug", 6))
     Peers.set_presence("south", "mug", :removed)
     expect run_command("sync").exit_code == 1 and quantities("mug") == [4, 10]
   })
@@ -1338,14 +1325,14 @@ test "a mistake in keep_back is refused, and changes nothing" {
       (`{"mug":1,"tea":1.5}`, `"keep_back.tea": must be a whole number`),
       ("\{\n\"mug\":null}", `"keep_back.mug": is null`),
     )
-    write_catalog(catalog_json, `"keep_back":` + kept)
+    use_catalog(gift_shop.with_key("keep_back", kept))
     expect_bad_catalog(each("sync", "receive mug 1"), complaint)
   })
 }
 
 test "a bad number in a bundle is reported with the bundle and the item" {
   with_gift_shop(() => {
-    write_file("catalog.json", catalog_json.replace(`"tea":2`, `"tea":0`))
+    use_catalog(gift_shop.with_bundle("set", [("mug", 1), ("tea", 0)]))
     expect_bad_catalog("sync", `"bundles.set.tea": must be 1 to 10000`)
   })
 }
@@ -1354,7 +1341,7 @@ test "a bad number in a bundle is reported with the bundle and the item" {
 
 test "what a bundle's maximum leaves goes to the single items" {
   with_gift_shop(() => {
-    set_limits(catalog_json, `{"product":"set","max":1}`)
+    use_catalog(gift_shop.with_limits(`{"product":"set","max":1}`))
     stdout = """
       Product  north  south  Limited by
       mug         14     14
@@ -1372,12 +1359,12 @@ test "what a bundle's maximum leaves goes to the single items" {
 
 test "the last entry gives a listing its maximum, and what nobody can take stays off sale" {
   with_mug_shop(() => {
-    set_limits(mug_shop_json, `{"max":3},{"store":"north","max":8}`)
+    use_catalog(mug_shop.with_limits(`{"max":3},{"store":"north","max":8}`))
     outcome = run_command("sync")
     expect outcome.exit_code == 0 and outcome.stdout.ends_with("20        11\n")
     expect quantities("mug") == [8, 3]
 
-    set_limits(mug_shop_json, `{"store":"north","max":8},{"max":3}`)
+    use_catalog(mug_shop.with_limits(`{"store":"north","max":8},{"max":3}`))
     succeed("sync")
     expect quantities("mug") == [3, 3]
   })
@@ -1385,7 +1372,7 @@ test "the last entry gives a listing its maximum, and what nobody can take stays
 
 test "a bundle that's at its maximum on one site is limited by what ran out for the other" {
   with_gift_shop(() => {
-    set_limits(catalog_json, `{"product":"set","store":"south","max":1}`)
+    use_catalog(gift_shop.with_limits(`{"product":"set","store":"south","max":1}`))
     is_stuck = each(false, true)
     if is_stuck { Peers.break_writes("south", "set", :refused) }
     expect run_command("sync").stdout.lines()[3]
@@ -1395,7 +1382,7 @@ test "a bundle that's at its maximum on one site is limited by what ran out for 
 
 test "a bundle is limited by its maximum if its other listing is stuck or missing" {
   with_gift_shop(() => {
-    set_limits(catalog_json, `{"product":"set","store":"north","max":0}`)
+    use_catalog(gift_shop.with_limits(`{"product":"set","store":"north","max":0}`))
     lose("tea", 6)
     if each(true, false) {
       Peers.break_writes("south", "set", :refused)
@@ -1409,7 +1396,7 @@ test "a bundle is limited by its maximum if its other listing is stuck or missin
 
 test "a limit creates no listing, and doesn't cover an ignored product" {
   with_gift_shop(() => {
-    set_limits(catalog_json.replace(`}},`, `},"pair":{"mug":2}},`), `{"max":1}`)
+    use_catalog(gift_shop_with_pair.with_limits(`{"max":1}`))
     expect run_command("sync").stdout.lines()[4] == "pair         -      -  (not listed)"
 
     Peers.list("south", "pair", 0)
@@ -1441,17 +1428,17 @@ test "a mistake in limits is refused, and changes nothing" {
       (`{"max":1000000001}`, `"limits[0].max": must be 0 to 1000000000`),
       (`{"store":"west","max":0}`, unknown_west),
     )
-    set_limits(catalog_json, entry)
+    use_catalog(gift_shop.with_limits(entry))
     expect_bad_catalog("sync", complaint)
   })
 }
 
 test "init refuses a limit on a store that's neither site" {
   with_catalog(() => {
-    set_limits(catalog_json, `{"store":"north","max":1},{"store":"west","max":1}`)
+    use_catalog(gift_shop.with_limits(`{"store":"north","max":1},{"store":"west","max":1}`))
     expect_bad_catalog("init", unknown_west)
 
-    set_limits(catalog_json, `{"store":"north","max":1},{"store":"south","max":1}`)
+    use_catalog(gift_shop.with_limits(`{"store":"north","max":1},{"store":"south","max":1}`))
     succeed("init")
   })
 }
@@ -1468,7 +1455,7 @@ test "minimums, a maximum and what's kept back all apply, and a second sync writ
   with_gift_shop(() => {
     entries = `{"min":1},{"product":"set","min":3},{"product":"mug","store":"south","max":5}`
     counted = run_command("counts")
-    write_catalog(catalog_json, `"keep_back":{"mug":2},"limits":[` + entries + "]")
+    use_catalog(gift_shop.keeping_back("mug", 2).with_limits(entries))
     stdout = """
       Product  north  south  Limited by
       mug         18      5
@@ -1495,7 +1482,7 @@ test "a minimum keeps a best seller from taking everything" {
     expect quantities("mug") == [15, 15] and quantities("tea") == [12, 0]
     expect quantities("set") == [0, 0]
 
-    set_limits(catalog_json, `{"min":1}`)
+    use_catalog(gift_shop.with_limits(`{"min":1}`))
     outcome = run_command("sync")
     expect outcome.exit_code == 0 and not outcome.stdout.contains("Kept back")
     expect quantities("mug") == [14, 14] and quantities("tea") == [7, 1]
@@ -1506,7 +1493,7 @@ test "a minimum keeps a best seller from taking everything" {
 test "minimums go to the listing with the fewest, then the most sales, and then to site A" {
   with_mug_shop(() => {
     (sold, left, row) = each((9, 20, "mug 5 15"), (9, 7, "mug 3! 4!"), (0, 7, "mug 4! 3!"))
-    set_limits(mug_shop_json, `{"min":5}`)
+    use_catalog(mug_shop.with_limits(`{"min":5}`))
     if sold > 0 { sell_and_restock("south", "mug", sold) }
     if left < 20 { lose("mug", 20 - left) }
     expect synced_rows() == [row, "mug {left} {left}"]
@@ -1515,14 +1502,14 @@ test "minimums go to the listing with the fewest, then the most sales, and then 
 
 test "a minimum is cut down to its listing's maximum" {
   with_gift_shop(() => {
-    set_limits(catalog_json, `{"store":"south","max":0},{"min":2}`)
+    use_catalog(gift_shop.with_limits(`{"store":"south","max":0},{"min":2}`))
     expect synced_rows() == ["mug 26 0", "tea 4 0", "set 4 0 tea", "mug 30 30", "tea 12 12"]
   })
 }
 
 test "a stuck listing outranks a minimum" {
   with_mug_shop(() => {
-    write_catalog(mug_shop_json, `"keep_back":{"mug":6},"limits":[{"store":"north","min":8}]`)
+    use_catalog(mug_shop.keeping_back("mug", 6).with_limits(`{"store":"north","min":8}`))
     answer_writes("south", :status(403))
     stdout = """
       Product  north  south  Limited by
@@ -1547,7 +1534,7 @@ test "a stuck listing outranks a minimum" {
 test "the largest minimums don't slow a sync" {
   with_mug_shop(() => {
     deliver("mug", 999_999_980)
-    set_limits(mug_shop_json, `{"min":400000000},{"store":"south","min":900000000}`)
+    use_catalog(mug_shop.with_limits(`{"min":400000000},{"store":"south","min":900000000}`))
     expect synced_rows() == ["mug 400000000 600000000!", "mug 1000000000 1000000000"]
   })
 }
@@ -1619,10 +1606,10 @@ test "the site that answers keeps to the limits, and says what a bundle is limit
     deliver("mug", 30)
     deliver("tea", 12)
     (limit, products) = each(
-      (`"min":5`, ["mug 23 0?", "tea 2 0?", "set 5 0? tea"]),
-      (`"max":1`, ["mug 27 0?", "tea 10 0?", "set 1 0? (maximum)"]),
+      (`{"product":"set","min":5}`, ["mug 23 0?", "tea 2 0?", "set 5 0? tea"]),
+      (`{"product":"set","max":1}`, ["mug 27 0?", "tea 10 0?", "set 1 0? (maximum)"]),
     )
-    write_catalog(catalog_json, `"keep_back":{"mug":2},"limits":[{"product":"set",` + limit + "}]")
+    use_catalog(gift_shop.keeping_back("mug", 2).with_limits(limit))
     Peers.go_down("south")
     expect rows_without_south().join("; ") == products.join("; ") + "; mug 30 2 28; tea 12 0 12"
   })
@@ -1818,22 +1805,22 @@ test "a bundle on a site that's down holds its present contents, or else its las
     succeed("forget north set")
 
     (catalog_now, row) = each(
-      (catalog_json, "tea 6 2?"),
-      (catalog_json.replace(`"tea":2`, `"tea":3`), "tea 4 2?"),
-      (`{"items":["mug","tea"],"ignored":["card"]}`, "tea 6 2?"),
-      (`{"items":["mug","tea"],"ignored":["set","card"]}`, "tea 10 2?"),
+      (gift_shop, "tea 6 2?"),
+      (set_with_three_teas, "tea 4 2?"),
+      (set_left_out, "tea 6 2?"),
+      (sets_ignored, "tea 10 2?"),
     )
-    write_file("catalog.json", catalog_now)
+    use_catalog(catalog_now)
 
     // The fake would go on counting the teas in a set that's ignored.
-    if catalog_now.contains(`["set"`) { Peers.list("south", "set", 0) }
+    if catalog_now == sets_ignored { Peers.list("south", "set", 0) }
     Peers.go_down("south")
     expect rows_without_south()[1] == row
   })
 }
 
 fn restore_set() {
-  write_file("catalog.json", catalog_json)
+  use_catalog(gift_shop)
   Peers.deliver("mug", -10)
   Peers.deliver("tea", -20)
 }
@@ -1841,7 +1828,7 @@ fn restore_set() {
 test "a listing on a site that's down holds nothing while it's ignored, and then what it did" {
   with_gift_shop(() => {
     Peers.go_down("south")
-    retire_set(set_ignored_json)
+    retire_set(sets_ignored)
     for _ in 0..each(1, 2) {
       expect rows_without_south() == ["mug 17 13?", "tea 10 2?", "mug 30 30", "tea 12 12"]
     }
@@ -1859,7 +1846,7 @@ test "a listing on a site that's down holds nothing while it's ignored, and then
 test "a listing that was ignored while its site was down is still known when both are back" {
   with_gift_shop(() => {
     Peers.go_down("south")
-    retire_set(set_ignored_json)
+    retire_set(sets_ignored)
     expect run_command("sync").exit_code == 1
 
     restore_set()
@@ -1883,7 +1870,7 @@ test "a raise that may still arrive holds its units again after its product was 
     expect held[2] == "set 4 2? tea"
 
     Peers.go_down("south")
-    retire_set(set_ignored_json)
+    retire_set(sets_ignored)
     expect run_command("sync").exit_code == 1
     restore_set()
     expect rows_without_south()
@@ -1894,13 +1881,13 @@ test "a raise that may still arrive holds its units again after its product was 
 test "a listing is forgotten if its site is read while it's ignored" {
   with_gift_shop(() => {
     Peers.go_down("south")
-    retire_set(set_ignored_json)
+    retire_set(sets_ignored)
     expect run_command("sync").exit_code == 1
     Peers.come_back("south")
     succeed("sync")
 
     Peers.go_down("south")
-    write_file("catalog.json", catalog_json)
+    use_catalog(gift_shop)
     expect rows_without_south()[2] == "set 2 - tea"
   })
 }
@@ -1912,7 +1899,7 @@ test "a bundle that only the site that's down lists is said not to be listed" {
     }
 
     succeed("init")
-    set_limits(catalog_json, `{"min":1}`)
+    use_catalog(gift_shop.with_limits(`{"min":1}`))
     Peers.go_down("south")
     expect rows_without_south()[..3] == ["mug 0! 0?", "tea 0! -", "set - 0? (not listed)"]
   })
@@ -2123,10 +2110,8 @@ fn Policy.adopt(self) {
     entries.push("\{{entry}}")
   }
 
-  kept = "\"keep_back\":\{\"mug\":{@kept_mugs},\"tea\":{@kept_teas}}"
-  write_catalog(catalog_json, kept + `,"limits":[` + entries.join(",") + "]")
-  Peers.keep_back("mug", @kept_mugs)
-  Peers.keep_back("tea", @kept_teas)
+  keeping = gift_shop.keeping_back("mug", @kept_mugs).keeping_back("tea", @kept_teas)
+  use_catalog(keeping.with_limits(entries.join(",")))
   for store in Store.all {
     for (sku, _) in recipes {
       Peers.set_maximum(store.name, sku.name, @bounds(store, sku).1)
@@ -2248,10 +2233,10 @@ test "whichever site is down, the other gets all that it doesn't hold, and both 
 }
 
 // The products that the catalog ignores, beside the gift card.
-table Ignoring | skus: List<Sku> | catalog: Str {
-  nothing      | []              | catalog_json
-  sets         | [:set]          | set_ignored_json
-  tea_and_sets | [:tea, :set]    | mug_shop_json
+table Ignoring | skus: List<Sku> | catalog: TestCatalog {
+  nothing      | []              | gift_shop
+  sets         | [:set]          | sets_ignored
+  tea_and_sets | [:tea, :set]    | mug_shop
 }
 
 test "whatever is ignored while a site is down, the catalog's products offer just the stock" (
@@ -2270,11 +2255,11 @@ test "whatever is ignored while a site is down, the catalog's products offer jus
     var counted: [Int; 2] = [stock.0, stock.1]
     for item in ["mug", "tea"] { Peers.deliver(item, 1000) }
     for (ignoring, mugs, teas) in days {
-      write_file("catalog.json", catalog_json)
+      use_catalog(gift_shop)
       deliver("mug", mugs)
       deliver("tea", teas)
       counted = [counted[0] + mugs, counted[1] + teas]
-      write_file("catalog.json", ignoring.catalog)
+      use_catalog(ignoring.catalog)
       expect run_command("sync").exit_code == 1
 
       in_catalog = recipes.filter(((sku, _)) => not ignoring.skus.has(sku))
@@ -2490,16 +2475,14 @@ test "however far below zero a listing is, it's taken as 0" (
 
 type Contents = one_each | one_each_reversed | more_tea | no_tea
 
-table Contents.json(self) -> Str {
-  :one_each          => `{"mug":1,"tea":1}`
-  :one_each_reversed => `{"tea":1,"mug":1}`
-  :more_tea          => `{"mug":1,"tea":2}`
-  :no_tea            => `{"mug":1}`
+table Contents.parts(self) -> Parts {
+  :one_each          => [("mug", 1), ("tea", 1)]
+  :one_each_reversed => [("tea", 1), ("mug", 1)]
+  :more_tea          => [("mug", 1), ("tea", 2)]
+  :no_tea            => [("mug", 1)]
 }
 
-fn fill_box(contents: Contents) {
-  write_file("catalog.json", catalog_json.replace(`"set":`, "\"box\":{contents.json()},\"set\":"))
-}
+fn fill_box(contents: Contents) { use_catalog(gift_shop.with_bundle("box", contents.parts())) }
 
 test "each new order of a changed bundle draws one warning, and no other order does" (
   was: Contents,
@@ -2548,11 +2531,11 @@ test "each new order of a changed bundle draws one warning, and no other order d
 // What the catalog has a box as.
 type Form = small_bundle | large_bundle | item | ignored
 
-table Form.catalog(self) -> Str {
-  :small_bundle => `{"items":["mug","tea"],"bundles":{"box":{"mug":1}},"ignored":["set","card"]}`
-  :large_bundle => `{"items":["mug","tea"],"bundles":{"box":{"mug":3}},"ignored":["set","card"]}`
-  :item         => `{"items":["mug","tea","box"],"ignored":["set","card"]}`
-  :ignored      => `{"items":["mug","tea"],"ignored":["box","set","card"]}`
+table Form.catalog(self) -> TestCatalog {
+  :small_bundle => sets_ignored.with_bundle("box", [("mug", 1)])
+  :large_bundle => sets_ignored.with_bundle("box", [("mug", 3)])
+  :item         => sets_ignored.with_items(["box"])
+  :ignored      => sets_ignored.with_ignored(["box"])
 }
 
 fn Form.is_bundle(self) -> Bool { self is :small_bundle | :large_bundle }
@@ -2572,7 +2555,7 @@ test "whatever a bundle becomes, each order that may have had other contents dra
 ) {
   set_time_limit(120s)
   with_catalog(() => {
-    write_file("catalog.json", first.catalog())
+    use_catalog(first.catalog())
     if is_listed {
       for store in Store.all { Peers.list(store.name, "box", 0) }
     }
@@ -2582,7 +2565,7 @@ test "whatever a bundle becomes, each order that may have had other contents dra
     // For each store, what the box has been since it was last read, and the orders since then.
     var forms: List<List<Form>> = [[first], [first]], unread: List<List<Text>> = [[], []]
     for number, (now, down) in syncs {
-      write_file("catalog.json", now.catalog())
+      use_catalog(now.catalog())
       var due = ""
       for at, store in Store.all {
         Peers.announce_order(
@@ -2628,10 +2611,7 @@ test "whichever writes fail, and however, each other product gets its shares" (
 ) {
   set_time_limit(120s)
   with_ledger(() => {
-    write_file(
-      "catalog.json",
-      `{"items":["mug","tea","jug","pot","tray"],"ignored":["set","card"]}`,
-    )
+    use_catalog(TestCatalog { ..sets_ignored, items: five_items })
     for at, item in five_items {
       // Some have to be lowered, and some raised.
       for store in Store.all { Peers.list(store.name, item, 2) }

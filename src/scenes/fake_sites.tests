@@ -2,6 +2,7 @@
 // code. They know what's really in the stockroom, and check every write against it.
 import json
 import server/scenarios { FakeResponse, PeerRequest, Peers }
+import ./catalogs { TestCatalog }
 
 // A listing that's `omitted` is only left out of GET /listings. One that's `removed` can't be
 // bought or written either. Both keep their quantity and version, in case they're shown again.
@@ -245,7 +246,7 @@ pub fn Sites.unsold(self, item: Str) -> Int { @shelf[item] }
 
 pub fn Sites.for_sale(self, item: Str) -> Int { @shelf[item] - (@spares.get(item) else 0) }
 
-pub fn Sites.keep_back(edit self, item: Str, count: Int) { @spares[item] = count }
+pub fn Sites.follow(edit self, catalog: TestCatalog) { @spares = catalog.kept_back }
 
 pub fn Sites.deliver(edit self, item: Str, count: Int) { @shelf[item] += count }
 

@@ -5,18 +5,12 @@ import server/scenarios {
   write_file,
 }
 import ../main
+import ./catalogs { TestCatalog, gift_shop, mug_shop }
 import ./fake_sites { Sites }
 
 with scenarios, Peers = Sites.new()
 
 // ## Shops to start from
-
-pub const catalog_json =
-  `{"items":["mug","tea"],"bundles":{"set":{"mug":1,"tea":2}},"ignored":["card"]}`
-
-pub const mug_shop_json = `{"items":["mug"],"ignored":["tea","set","card"]}`
-
-pub const set_ignored_json = `{"items":["mug","tea"],"ignored":["set","card"]}`
 
 // Nothing has been run yet.
 pub fn with_catalog(story: fn()) {
@@ -26,7 +20,7 @@ pub fn with_catalog(story: fn()) {
     "STORE_B_URL={peer_address("south")}",
     "STORE_B_TOKEN=south-token",
   ]
-  main.install(settings, [("catalog.json", catalog_json)], story)
+  main.install(settings, [("catalog.json", gift_shop.source())], story)
 }
 
 pub fn with_ledger(story: fn()) {
@@ -39,7 +33,7 @@ pub fn with_ledger(story: fn()) {
 // Each site has 10 of the 20 mugs.
 pub fn with_mug_shop(story: fn()) {
   with_ledger(() => {
-    write_file("catalog.json", mug_shop_json)
+    use_catalog(mug_shop)
     deliver("mug", 20)
     succeed("sync")
     Peers.writes.clear()
@@ -50,7 +44,7 @@ pub fn with_mug_shop(story: fn()) {
 // It sells only mugs, and had none at the last sync. Since then 20 have been received.
 pub fn with_restocked_shop(story: fn()) {
   with_ledger(() => {
-    write_file("catalog.json", mug_shop_json)
+    use_catalog(mug_shop)
     succeed("sync")
     deliver("mug", 20)
     story()
@@ -83,10 +77,7 @@ pub fn with_move_due(story: fn()) {
 // stock.
 pub fn with_extras(count: Size, quantity: Int, story: fn()) {
   with_ledger(() => {
-    write_file(
-      "catalog.json",
-      catalog_json.replace(`"tea"]`, `"tea","` + extras(count).join(`","`) + `"]`),
-    )
+    use_catalog(gift_shop.with_items(extras(count)))
     for store in ["north", "south"] {
       for sku in extras(count) { Peers.list(store, sku, quantity) }
     }
@@ -119,11 +110,10 @@ pub fn lose(item: Str, count: Int) {
   succeed("write-off {item} {count}")
 }
 
-pub fn write_catalog(shop: Str, more_keys: Str) {
-  write_file("catalog.json", shop.trim_suffix("}") + "," + more_keys + "}")
+pub fn use_catalog(catalog: TestCatalog) {
+  write_file("catalog.json", catalog.source())
+  Peers.follow(catalog)
 }
-
-pub fn set_limits(shop: Str, entries: Str) { write_catalog(shop, `"limits":[` + entries + "]") }
 
 // ## Shoppers and sites
 
