@@ -502,7 +502,7 @@ test "a site that stops answering writes is given up on in each round, and the o
   with_ledger(() => {
     use_catalog(gift_shop.with_items(["jug"]))
     Peers.list("north", "jug", 0)
-    succeed("receive jug 1")
+    deliver("jug", 1)
     deliver("mug", 12)
     deliver("tea", 24)
     set_peer_behavior("north", Behavior { response: :stall, path: "/listings/" })
@@ -1037,6 +1037,7 @@ test "a site that takes 60 writes in each sync has 200 listings stocked by the f
   set_time_limit(120s)
   with_extras(200, 0, () => {
     // This stands in for 200 deliveries.
+    for sku in extras(200) { Peers.deliver(sku, 20) }
     counted = extras(200).map(sku => "\"{sku}\":20").join(",")
     empty = read_file("ledger.json") else panic("init saves a ledger")
     write_file("ledger.json", empty.replace(`"counts":{}`, "\"counts\":\{{counted}}"))
@@ -1155,17 +1156,11 @@ fn changed_bundle(store: Str, order: Str, bundle: Str) -> Text {
   "stockroom: order {order} at {store} was counted by the new contents of {bundle}. If you ship the old ones, correct the count with `receive` or `write-off`.\n"
 }
 
-// The fake still puts two teas in a set, so it's given spare ones.
-fn cut_set_to_one_tea() {
-  use_catalog(set_with_one_tea)
-  Peers.deliver("tea", 12)
-}
-
 test "a new order of a bundle that has just changed draws one warning" {
   with_gift_shop(() => {
     announce("north", "A1", "set", 2)
     Peers.list("north", "set", 0)
-    cut_set_to_one_tea()
+    use_catalog(set_with_one_tea)
     outcome = run_command("sync")
     expect outcome.exit_code == 0 and counts() == [28, 10]
     expect outcome.stderr == changed_bundle("north", "A1", "set")
@@ -1177,7 +1172,7 @@ test "a new order of a bundle that has just changed draws one warning" {
 
 test "an order that slips in during the sync after a change draws the warning too" {
   with_gift_shop(() => {
-    cut_set_to_one_tea()
+    use_catalog(set_with_one_tea)
     Peers.plan("PUT", :buy("south", [("set", 1)]))
     outcome = run_command("sync")
     expect outcome.exit_code == 0 and outcome.stderr == changed_bundle("south", "0", "set")
@@ -1187,7 +1182,8 @@ test "an order that slips in during the sync after a change draws the warning to
 test "the warning comes from the sync that counts the order, and not from one that fails" {
   with_gift_shop(() => {
     buy("north", "set", 1)
-    cut_set_to_one_tea()
+    use_catalog(set_with_one_tea)
+    Peers.repack_orders()
     Peers.list("south", "cup", 0)
     failed = run_command("sync")
     expect failed.exit_code == 3 and not failed.stderr.contains("contents")
@@ -1205,14 +1201,15 @@ test "a change is noticed in a ledger that has a bundle's contents only in its l
     listing =
       `{"site":"b","sku":"set","parts":{"mug":1,"tea":2},"version":1,"quantity":0,"ceiling":0}`
     write_file("ledger.json", "\{{feeds},{stock},\"listings\":[{listing}]}")
+    for item in ["mug", "tea"] { Peers.deliver(item, 1) }
     announce("north", "A1", "set", 1)
     (catalog_now, warning) = each(
       (set_with_one_tea, changed_bundle("north", "A1", "set")),
       (sets_ignored, ignored_bundle("north", "A1", "set")),
       (set_as_item, bundle_now_item("north", "A1", "set")),
     )
-    retire_set(catalog_now)
-    if catalog_now == set_as_item { succeed("receive set 1") }
+    use_catalog(catalog_now)
+    if catalog_now == set_as_item { deliver("set", 1) }
     expect run_command("sync").stderr == warning
   })
 }
@@ -1225,19 +1222,13 @@ fn bundle_now_item(store: Str, order: Str, bundle: Str) -> Text {
   "stockroom: order {order} at {store} was counted with {bundle} as an item, though it was a bundle. If you ship its old contents, correct the count with `receive` and `write-off`.\n"
 }
 
-// The fake knows what's really in the sets, so it's given spare mugs and teas.
-fn retire_set(catalog_now: TestCatalog) {
-  use_catalog(catalog_now)
-  Peers.deliver("mug", 10)
-  Peers.deliver("tea", 20)
-}
-
 test "a new order of a bundle that's now ignored draws one warning, when its site is read" {
   with_gift_shop(() => {
     buy("south", "set", 2)
     buy("south", "card", 1)
     for store in ["north", "south"] { Peers.set_presence(store, "set", :removed) }
-    retire_set(sets_ignored)
+    use_catalog(sets_ignored)
+    Peers.repack_orders()
     Peers.go_down("south")
     for _ in 0..each(0..3) { expect run_command("sync").stderr == south_is_down }
 
@@ -1252,8 +1243,9 @@ test "a new order of a bundle that's now ignored draws one warning, when its sit
 test "a new order of a bundle that's now an item draws one warning" {
   with_gift_shop(() => {
     buy("south", "set", 2)
-    retire_set(set_as_item)
-    succeed("receive set 10")
+    use_catalog(set_as_item)
+    Peers.repack_orders()
+    deliver("set", 10)
     outcome = run_command("sync")
     expect outcome.exit_code == 0 and outcome.stderr == bundle_now_item("south", "0", "set")
     expect counts() == [30, 12, 8]
@@ -1766,7 +1758,7 @@ test "a site that goes down is reported even if the other is refused in the same
 test "a bundle that changes while a site is down draws its warning when that site is back" {
   with_gift_shop(() => {
     for store in ["north", "south"] { announce(store, "A1", "set", 1) }
-    cut_set_to_one_tea()
+    use_catalog(set_with_one_tea)
     Peers.go_down("south")
     expect run_command("sync").stderr == changed_bundle("north", "A1", "set") + south_is_down
 
@@ -1811,29 +1803,20 @@ test "a bundle on a site that's down holds its present contents, or else its las
       (sets_ignored, "tea 10 2?"),
     )
     use_catalog(catalog_now)
-
-    // The fake would go on counting the teas in a set that's ignored.
-    if catalog_now == sets_ignored { Peers.list("south", "set", 0) }
     Peers.go_down("south")
     expect rows_without_south()[1] == row
   })
 }
 
-fn restore_set() {
-  use_catalog(gift_shop)
-  Peers.deliver("mug", -10)
-  Peers.deliver("tea", -20)
-}
-
 test "a listing on a site that's down holds nothing while it's ignored, and then what it did" {
   with_gift_shop(() => {
     Peers.go_down("south")
-    retire_set(sets_ignored)
+    use_catalog(sets_ignored)
     for _ in 0..each(1, 2) {
       expect rows_without_south() == ["mug 17 13?", "tea 10 2?", "mug 30 30", "tea 12 12"]
     }
 
-    restore_set()
+    use_catalog(gift_shop)
     expect rows_without_south()
       == ["mug 13 13?", "tea 2 2?", "set 2 2? tea", "mug 30 30", "tea 12 12"]
 
@@ -1846,10 +1829,10 @@ test "a listing on a site that's down holds nothing while it's ignored, and then
 test "a listing that was ignored while its site was down is still known when both are back" {
   with_gift_shop(() => {
     Peers.go_down("south")
-    retire_set(sets_ignored)
+    use_catalog(sets_ignored)
     expect run_command("sync").exit_code == 1
 
-    restore_set()
+    use_catalog(gift_shop)
     Peers.come_back("south")
     if each(true, false) {
       Peers.set_presence("south", "set", :removed)
@@ -1870,9 +1853,9 @@ test "a raise that may still arrive holds its units again after its product was 
     expect held[2] == "set 4 2? tea"
 
     Peers.go_down("south")
-    retire_set(sets_ignored)
+    use_catalog(sets_ignored)
     expect run_command("sync").exit_code == 1
-    restore_set()
+    use_catalog(gift_shop)
     expect rows_without_south()
       == ["mug 11 11?", "tea 4 4?", "set 4 2? tea", "mug 30 30", "tea 24 24"]
   })
@@ -1881,7 +1864,7 @@ test "a raise that may still arrive holds its units again after its product was 
 test "a listing is forgotten if its site is read while it's ignored" {
   with_gift_shop(() => {
     Peers.go_down("south")
-    retire_set(sets_ignored)
+    use_catalog(sets_ignored)
     expect run_command("sync").exit_code == 1
     Peers.come_back("south")
     succeed("sync")
@@ -2251,9 +2234,7 @@ test "whatever is ignored while a site is down, the catalog's products offer jus
     succeed("sync")
     Peers.go_down(down.name)
 
-    // The fake counts ignored products too, so it's given spares, and the check is made here.
     var counted: [Int; 2] = [stock.0, stock.1]
-    for item in ["mug", "tea"] { Peers.deliver(item, 1000) }
     for (ignoring, mugs, teas) in days {
       use_catalog(gift_shop)
       deliver("mug", mugs)
@@ -2615,8 +2596,7 @@ test "whichever writes fail, and however, each other product gets its shares" (
     for at, item in five_items {
       // Some have to be lowered, and some raised.
       for store in Store.all { Peers.list(store.name, item, 2) }
-      if at < 2 { Peers.deliver(item, 2 * counts_now[at]) }
-      succeed("receive {item} {2 * counts_now[at]}")
+      deliver(item, 2 * counts_now[at])
     }
 
     // A sync gets past at most two listings that hang, as NOTES.md says.

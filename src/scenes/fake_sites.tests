@@ -1,8 +1,13 @@
 // Two fake storefronts, written from the API in README.md. They share none of the program's
-// code. They know what's really in the stockroom, and check every write against it.
+// code.
+//
+// They know what's really on the stockroom's shelf, and the catalog that `follow` was last given.
+// At every raise, they check that no more of its items is on offer than the shelf has, less what's
+// kept back. Deliveries, losses and shoppers change the shelf. The `announce` methods don't, so the
+// check allows for the units in those orders as if they were unsold.
 import json
 import server/scenarios { FakeResponse, PeerRequest, Peers }
-import ./catalogs { TestCatalog }
+import ./catalogs { Parts, TestCatalog, gift_shop }
 
 // A listing that's `omitted` is only left out of GET /listings. One that's `removed` can't be
 // bought or written either. Both keep their quantity and version, in case they're shown again.
@@ -56,18 +61,11 @@ fn new_store() -> Store {
   Store { offers }
 }
 
-table units_in(sku: Str, item: Str) -> Int {
-  "mug" | "mug" => 1
-  "tea" | "tea" => 1
-  "set" | "mug" => 1
-  "set" | "tea" => 2
-  _     | _     => 0
-}
-
 // An order's lines, each with a product and a quantity.
 pub type Basket = List<(Text, Int)>
 
-data Sale { store: Text, basket: Basket, is_canceled: Bool = false }
+// `units` has the items that it took from the shelf.
+data Sale { store: Text, basket: Basket, units: Parts, is_canceled: Bool = false }
 
 pub type Shopping =
   | buy(store: Text, basket: Basket)
@@ -78,15 +76,36 @@ pub type Shopping =
 
 pub shared type Sites {
   stores: Map<Text, Store> = Map.of_pairs([("north", new_store()), ("south", new_store())]),
-  shelf: Map<Text, Int> = Map.of_pairs([("mug", 0), ("tea", 0)]),  // units that aren't sold
-  spares: Map<Text, Int> = Map(),  // units on the shelf that no raise may use
-  sales: List<Sale> = [],  // an order's id is its position here
+  contents: Map<Text, Parts> = Map(),  // what's in each product
+  shelf: Map<Text, Int> = Map(),       // units that aren't sold
+  spares: Map<Text, Int> = Map(),      // units on the shelf that no raise may use
+  sales: List<Sale> = [],              // an order's id is its position here
   // What shoppers will do, each just before the next call with this method reaches either store.
   plans: Deque<(Text, Shopping)> = Deque(),
   pub writes: List<Text> = [],  // those that took effect, such as "north mug 4"
 }
 
-pub fn Sites.new() -> Sites { Sites {} }
+pub fn Sites.new() -> Sites {
+  var sites = Sites {}
+  sites.follow(gift_shop)
+  sites
+}
+
+// A product that the catalog leaves out keeps its last contents, and an ignored one has none.
+pub fn Sites.follow(edit self, catalog: TestCatalog) {
+  for item in catalog.items { @contents[item] = [(item, 1)] }
+  for sku, parts in catalog.bundles { @contents[sku] = parts }
+  for sku in catalog.ignored { @contents[sku] = [] }
+  @spares = catalog.kept_back
+}
+
+// A product that no catalog has named has none.
+fn Sites.units_in(self, basket: Basket) -> Parts {
+  basket.flat_map(((sku, quantity)) => {
+    parts = @contents.get(sku) else return []
+    parts.map(((item, units)) => (item, units * quantity))
+  })
+}
 
 pub Sites is Peers {
   fn respond(edit self, request: PeerRequest) -> FakeResponse {
@@ -131,10 +150,8 @@ fn Sites.put(edit self, name: Str, sku: Str, request: PeerRequest) -> FakeRespon
   @list(name, sku, quantity)
   @writes.push("{name} {sku} {quantity}")
   if was.maximum is some(maximum) { expect quantity <= max(was.quantity, maximum) }
-  for item, _ in @shelf {
-    if quantity > was.quantity and units_in(sku, item) > 0 {
-      expect @on_offer(item) <= @for_sale(item)
-    }
+  if quantity > was.quantity {
+    for (item, _) in @contents[sku] { expect @on_offer(item) <= @for_sale(item) }
   }
 
   FakeResponse {
@@ -225,11 +242,17 @@ pub fn Sites.event_count(self, name: Str) -> Int { @stores[name].events.size }
 pub fn Sites.quantity(self, name: Str, sku: Str) -> Int { @stores[name].offers[sku].quantity }
 
 fn Sites.units_on(self, item: Str, is_counted: fn(Offer) -> Bool) -> Int {
-  @stores.values().sum(store => {
-    store.offers
-      .map((sku, offer) => if is_counted(offer) { offer.quantity * units_in(sku, item) } else { 0 })
-      .sum()
-  })
+  var total = 0
+  for _, store in @stores {
+    for sku, offer in store.offers {
+      parts = @contents.get(sku) else continue
+      for (part, units) in parts {
+        if part == item and is_counted(offer) { total += offer.quantity * units }
+      }
+    }
+  }
+
+  total
 }
 
 pub fn Sites.on_offer(self, item: Str) -> Int { @units_on(item, _ => true) }
@@ -242,13 +265,23 @@ pub fn Sites.on_writable_listings(self, item: Str) -> Int {
   @units_on(item, offer => offer.presence == :shown and offer.fault is none)
 }
 
-pub fn Sites.unsold(self, item: Str) -> Int { @shelf[item] }
+pub fn Sites.unsold(self, item: Str) -> Int { @shelf.get(item) else 0 }
 
-pub fn Sites.for_sale(self, item: Str) -> Int { @shelf[item] - (@spares.get(item) else 0) }
+pub fn Sites.for_sale(self, item: Str) -> Int { @unsold(item) - (@spares.get(item) else 0) }
 
-pub fn Sites.follow(edit self, catalog: TestCatalog) { @spares = catalog.kept_back }
+pub fn Sites.deliver(edit self, item: Str, count: Int) { @shelf.get_or_insert(item, 0) += count }
 
-pub fn Sites.deliver(edit self, item: Str, count: Int) { @shelf[item] += count }
+// The shop will ship every order that stands with what the catalog now puts in its products. That's
+// what a sync assumes of an order that it reads after a bundle has changed.
+pub fn Sites.repack_orders(edit self) {
+  for at, sale in copy @sales {
+    if sale.is_canceled { continue }
+    units = @units_in(sale.basket)
+    for (item, count) in sale.units { @deliver(item, count) }
+    for (item, count) in units { @deliver(item, -count) }
+    @sales[at].units = units
+  }
+}
 
 pub fn Sites.plan(edit self, method: Str, shopping: Shopping) {
   @plans.push_back((method, shopping))
@@ -274,12 +307,11 @@ pub fn Sites.shop(edit self, shopping: Shopping, now: Moment) {
   match shopping {
     :buy(store, basket) => if @can_sell(store, basket) {
       @announce_order(store, "{@sales.size}", basket, now)
-      for (sku, quantity) in basket {
-        @list(store, sku, @quantity(store, sku) - quantity)
-        for item in @shelf.keys() { @deliver(item, -quantity * units_in(sku, item)) }
-      }
+      for (sku, quantity) in basket { @list(store, sku, @quantity(store, sku) - quantity) }
 
-      @sales.push(Sale { store, basket })
+      units = @units_in(basket)
+      for (item, count) in units { @deliver(item, -count) }
+      @sales.push(Sale { store, basket, units })
     }
     :cancel(order, relists) => if (copy @sales.get(order)) is some(sale) and not sale.is_canceled {
       @announce_cancellation(sale.store, "{order}")
@@ -287,10 +319,9 @@ pub fn Sites.shop(edit self, shopping: Shopping, now: Moment) {
         if relists {
           @list(sale.store, sku, @quantity(sale.store, sku) + quantity)
         }
-
-        for item in @shelf.keys() { @deliver(item, quantity * units_in(sku, item)) }
       }
 
+      for (item, count) in sale.units { @deliver(item, count) }
       @sales[order].is_canceled = true
     }
     :list(store, sku) => @list(store, sku, 1)
