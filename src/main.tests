@@ -9,7 +9,10 @@ import ./scenes/catalogs {
   Parts, TestCatalog, gift_shop, gift_shop_with_pair, mug_shop, set_as_item, set_left_out,
   set_with_one_tea, set_with_three_teas, sets_ignored,
 }
+import ./scenes/days { Act, Day, live_through }
 import ./scenes/fake_sites { Basket, Fault, Presence, Sites }
+import ./scenes/inputs { Calls, Few, Line, Lost, Sku, Status, Stocked, Store, Value, recipes }
+import ./scenes/policies { Policy, offered_at }
 import ./scenes/steps {
   announce, answer_writes, buy, counts, deliver, expect_recovery, extras, extras_at, lose,
   quantities, refusal, refused_write, rows, rows_without_south, south_is_down, succeed,
@@ -1939,71 +1942,6 @@ test "two syncs at once while a site is down count an order once, and write once
 
 // ## Generated days
 
-type Store = north | south
-type Sku = mug | tea | set | card
-type Few = Int where 1 <= it <= 4
-type Line = (Sku, Few)
-type Act = buy(Store, first: Line, more: [Line?; 2]) | cancel(Few, relists: Bool) | browse
-type Calls = Int where 0 <= it <= 3
-type Weather = fine | flaky(Store) | late(Store)
-
-// A day's delivery, what shoppers do before its sync and between that sync's calls, a listing
-// that may be missing all day, and a store that may go down after some of those calls.
-data Day {
-  mugs: Few,
-  teas: Few,
-  before: [Act; 2],
-  during: [(Bool, Act); 4],
-  weather: Weather,
-  missing: (Store, Sku, Presence),
-  outage: (Store, Calls)?,
-}
-
-fn Act.shopping(self) -> fake_sites.Shopping {
-  match self {
-    :buy(store, first, more) => {
-      var basket: Basket = [(first.0.name, first.1)]
-      for line in more {
-        if line is some((sku, quantity)) { basket.push((sku.name, quantity)) }
-      }
-
-      :buy(store.name, basket)
-    }
-    :cancel(order, relists) => :cancel(order - 1, relists)
-    :browse => :browse
-  }
-}
-
-fn live_through(day: Day) {
-  deliver("mug", day.mugs)
-  deliver("tea", day.teas)
-  (missing_from, missing, presence) = day.missing
-  Peers.set_presence(missing_from.name, missing.name, presence)
-  for act in day.before { Peers.shop(act.shopping(), Clock.now()) }
-  for calls, (is_write, act) in day.during {
-    if day.outage is some((store, after)) and after == calls {
-      Peers.plan(if after == 0 { "GET" } else { "PUT" }, :go_down(store.name))
-    }
-
-    Peers.plan(if is_write { "PUT" } else { "GET" }, act.shopping())
-  }
-
-  for store in Store.all {
-    response: PeerResponse = match day.weather {
-      :flaky(which) if which == store => :flaky(40)
-      :late(which) if which == store => :late(20s)
-      else => :ok
-    }
-
-    answer_writes(store.name, response)
-  }
-
-  expect run_command("sync").exit_code is 0 | 1
-  Peers.forget_plans()
-  for store in Store.all { Peers.come_back(store.name) }
-  Peers.set_presence(missing_from.name, missing.name, :shown)
-}
-
 test "whatever shoppers do between calls, nothing is oversold or miscounted" (days: [Day; 3]) {
   set_time_limit(120s)
   with_ledger(() => {
@@ -2018,8 +1956,6 @@ test "whatever shoppers do between calls, nothing is oversold or miscounted" (da
     expect_recovery()
   })
 }
-
-type Stocked = Int where 1 <= it <= 40
 
 test "the listings that are shown share just the units that missing ones don't hold" (
   stock: (Stocked, Stocked),
@@ -2055,96 +1991,6 @@ test "the listings that are shown share just the units that missing ones don't h
   })
 }
 
-type Limit = Int where 0 <= it <= 10
-type Range = min(Limit) | max(Limit) | both(min: Limit, room: Limit)
-
-// What a catalog has in `keep_back` and `limits`.
-data Policy { kept_mugs: Limit, kept_teas: Limit, entries: [(Sku?, Store?, Range); 4] }
-
-// A listing's minimum and maximum.
-fn Policy.bounds(self, store: Store, sku: Sku) -> (Int, Int?) {
-  var least = 0, most: Int? = none
-  for (product, site, range) in @entries {
-    if (product else sku) != sku or (site else store) != store { continue }
-    if range is :min(low) | :both(low, _) { least = low }
-    if range is :max(high) { most = high }
-    if range is :both(low, room) { most = low + room }
-  }
-
-  (min(least, most else least), most)
-}
-
-// Each product that uses stock, with the mugs and the teas that are in it.
-const recipes: [(Sku, [Int; 2]); 3] = [(:mug, [1, 0]), (:tea, [0, 1]), (:set, [1, 2])]
-
-// From here on, the fake checks each raise against it.
-fn Policy.adopt(self) {
-  var entries = List<Text>()
-  for (product, store, range) in @entries {
-    if product == :card { continue }
-    var entry: Text = match range {
-      :min(low) => "\"min\":{low}"
-      :max(high) => "\"max\":{high}"
-      :both(low, room) => "\"min\":{low},\"max\":{low + room}"
-    }
-
-    if product is some(sku) { entry += ",\"product\":\"{sku.name}\"" }
-    if store is some(site) { entry += ",\"store\":\"{site.name}\"" }
-    entries.push("\{{entry}}")
-  }
-
-  keeping = gift_shop.keeping_back("mug", @kept_mugs).keeping_back("tea", @kept_teas)
-  use_catalog(keeping.with_limits(entries.join(",")))
-  for store in Store.all {
-    for (sku, _) in recipes {
-      Peers.set_maximum(store.name, sku.name, @bounds(store, sku).1)
-    }
-  }
-}
-
-fn is_short_for(parts: [Int; 2], units: [Int]) -> Bool {
-  [0, 1].any(item => parts[item] > max(units[item], 0))
-}
-
-// The mugs and the teas that these stores have on offer.
-fn offered_at(stores: [Store]) -> List<Int> {
-  [0, 1].map(item => {
-    stores.sum(store => {
-      recipes.sum(((sku, parts)) => Peers.quantity(store.name, sku.name) * parts[item])
-    })
-  })
-}
-
-// What has to hold after a sync that exits with 0.
-fn Policy.expect_met(self) {
-  @expect_met_at(Store.all, ["mug", "tea"].map(item => Peers.for_sale(item)))
-}
-
-// The same, for stores that have these mugs and teas to share.
-fn Policy.expect_met_at(self, stores: [Store], for_sale: [Int]) {
-  offered = offered_at(stores)
-  unoffered = [0, 1].map(item => for_sale[item] - offered[item])
-  for item in 0..2 { expect offered[item] <= max(for_sale[item], 0) }
-
-  var spare = copy unoffered
-  for store in stores {
-    for (sku, parts) in recipes {
-      beyond_minimum = max(Peers.quantity(store.name, sku.name) - @bounds(store, sku).0, 0)
-      for item, units in parts { spare[item] += beyond_minimum * units }
-    }
-  }
-
-  for store in stores {
-    for (sku, parts) in recipes {
-      (least, most) = @bounds(store, sku)
-      quantity = Peers.quantity(store.name, sku.name)
-      expect quantity <= (most else quantity)
-      expect quantity >= least or is_short_for(parts, spare)
-      expect quantity == most or is_short_for(parts, unoffered)
-    }
-  }
-}
-
 test "whatever the limits, no raise goes beyond them, and they're met once the trouble is over" (
   stock: (Stocked, Stocked),
   policy: Policy,
@@ -2165,8 +2011,6 @@ test "whatever the limits, no raise goes beyond them, and they're met once the t
     expect counts() == [Peers.unsold("mug"), Peers.unsold("tea")]
   })
 }
-
-type Lost = Int where 0 <= it <= 20
 
 test "whichever site is down, the other gets all that it doesn't hold, and both share on its return" (
   stock: (Stocked, Stocked),
@@ -2344,24 +2188,6 @@ test "whatever is listed again, the sync stops once for each that went back, and
   })
 }
 
-type Value = absent | null | whole(Int) | huge | fraction | word | list | object
-
-// The member of a JSON object that has this value, with a comma before it.
-fn Value.as_member(self, name: Str) -> Text {
-  text: Text = match self {
-    :absent => return ""
-    :null => "null"
-    :whole(number) => "{number}"
-    :huge => "9".repeat(400)
-    :fraction => "1.5e999"
-    :word => `"unlimited"`
-    :list => "[true]"
-    :object => `{"left":null}`
-  }
-
-  ",\"{name}\":{text}"
-}
-
 test "an ignored product's numbers change nothing, in its listing or in an order" (
   quantity: Value,
   version: Value,
@@ -2400,7 +2226,6 @@ test "any other product's numbers have to be whole and in range" {
   })
 }
 
-type Status = Int where 200 <= it <= 599
 type Page = text(Text) | json(Value) | html | endless
 
 fn Page.body(self) -> Text {
