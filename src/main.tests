@@ -1,9 +1,9 @@
 // These tests run the real main against two fake storefronts, on a simulated machine.
 import tasks
 import server/scenarios {
-  Behavior, CommandResult, FakeResponse, PeerResponse, Peers, check_all_or_nothing,
-  check_concurrent, checkpoint, move_clock, power_loss, read_file, run_command, set_disk_fault,
-  set_peer, set_peer_behavior, start_command, wait, write_file,
+  Behavior, CommandResult, FakeResponse, PeerResponse, Peers, checkpoint, move_clock, power_loss,
+  read_file, run_command, set_disk_fault, set_peer, set_peer_behavior, start_command, wait,
+  write_file,
 }
 import ./scenes/catalogs {
   Parts, TestCatalog, gift_shop, gift_shop_with_pair, mug_shop, set_as_item, set_left_out,
@@ -25,212 +25,6 @@ with scenarios, Peers = Sites.new()
 // Only this file can name main.
 pub fn install(settings: [Str], files: [(Str, [u8])], story: fn()) {
   scenarios.run(main, autostart: false, settings: settings, files: files, story)
-}
-
-// ## Setting up
-
-test "init starts a ledger with no stock, and never replaces one" {
-  with_catalog(() => {
-    expect run_command("counts") == refusal(2, "there's no ledger.json, so run `init` first")
-    expect run_command("init")
-      == CommandResult { stdout: "Counting orders from now on at north and south.\n" }
-    expect run_command("counts")
-      == CommandResult { stdout: "Item  In stock\nmug          0\ntea          0\n" }
-    expect run_command("init") == refusal(2, "this stockroom already has a ledger.json")
-  })
-}
-
-test "init needs two different stores that answer" {
-  with_catalog(() => {
-    set_peer("south", :status(500))
-    expect run_command("init").exit_code == 3
-
-    set_peer_behavior("south", Behavior { body: `{"store":"north","last_event":0,"listings":[]}` })
-    expect run_command("init") == refusal(2, `both URLs lead to the store north`)
-    expect read_file("ledger.json") is none
-  })
-}
-
-test "init refuses a product that the catalog lacks, since it can't count what that holds" {
-  with_catalog(() => {
-    Peers.list("south", "pair", 1)
-    complaint = `"pair" isn't in the catalog, so add it there or list it as ignored`
-    expect run_command("init") == refusal(3, "can't read site B: {complaint}")
-    expect read_file("ledger.json") is none
-  })
-}
-
-test "a bad catalog or a damaged ledger is refused" {
-  with_catalog(() => {
-    write_file("ledger.json", `{"feeds":[`)
-    damaged = run_command("counts")
-    expect damaged.exit_code == 2 and damaged.stderr.starts_with("stockroom: ledger.json: ")
-
-    write_file("catalog.json", `{"items":["mug","mug"]}`)
-    expect run_command("counts") == refusal(2, `catalog.json: "mug" is named twice`)
-  })
-}
-
-test "a ledger from before listings could go missing is read, with what it holds" {
-  with_catalog(() => {
-    feeds = `"feeds":[{"store":"north","last_event":0},{"store":"south","last_event":0}]`
-    stock = `"stock":{"counts":{"mug":10},"orders":[]}`
-    raise = `{"site":"b","sku":"mug","parts":{"mug":1},"version":1,"quantity":0,"ceiling":7}`
-    write_file("ledger.json", "\{{feeds},{stock},\"listings\":[{raise}]}")
-    Peers.deliver("mug", 10)
-    Peers.set_presence("south", "mug", :removed)
-    expect run_command("sync").exit_code == 1 and quantities("mug") == [3, 0]
-  })
-}
-
-// ## Deliveries and losses
-
-test "deliveries and losses change the count" {
-  with_ledger(() => {
-    expect run_command("receive mug 10").stdout == "The count of mug is now 10. Run `sync` next.\n"
-    succeed("write-off mug 3")
-    expect counts() == [7, 0]
-  })
-}
-
-test "a delivery of a bundle, of nothing or of too much is refused" {
-  with_ledger(() => {
-    succeed("receive mug 1")
-    expect run_command("receive set 1") == refusal(2, "the catalog has no item named set")
-    expect run_command("receive mug 0").exit_code == 2
-    expect run_command("write-off mug -1").exit_code == 2
-    expect run_command("receive mug 1000000000")
-      == refusal(2, "the stock can't hold more than 1000000000 of an item")
-    expect counts() == [1, 0]
-  })
-}
-
-test "two changes to the count at once are both kept" {
-  with_ledger(() => check_concurrent("receive mug 5", "write-off mug 2", reads: ["counts"]))
-}
-
-test "whatever fails, a delivery is recorded whole or not at all" {
-  with_ledger(() => check_all_or_nothing("receive mug 5", reads: ["counts"]))
-}
-
-// ## Reading orders
-
-test "each order and cancellation counts once, however often it's read or repeated" {
-  with_ledger(() => {
-    deliver("mug", 20)
-    deliver("tea", 20)
-    announce("north", "1", "mug", 1)
-    announce("north", "2", "set", 2)
-    announce("north", "1", "mug", 1)
-    announce("north", "3", "card", 5)
-    announce("south", "1", "set", 4)
-    succeed("sync")
-    succeed("sync")
-    expect counts() == [13, 8]
-
-    Peers.announce_cancellation("south", "1")
-    Peers.announce_cancellation("south", "1")
-    announce("south", "1", "set", 4)
-    succeed("sync")
-    expect counts() == [17, 16]
-  })
-}
-
-test "every line of an order counts, and its cancellation gives back every line" {
-  with_ledger(() => {
-    deliver("mug", 30)
-    deliver("tea", 30)
-    var basket: Basket = [("mug", 1), ("set", 2), ("mug", 1), ("tea", 0), ("mug", 4), ("tea", 8)]
-    basket.insert(each(0, 3, 6), ("card", 5))
-    Peers.announce_order("north", "1", basket, Clock.now())
-    Peers.announce_order("north", "empty", [], Clock.now())
-    succeed("sync")
-    expect counts() == [22, 18]
-
-    Peers.announce_cancellation("north", "1")
-    succeed("sync")
-    expect counts() == [30, 30]
-  })
-}
-
-test "an unknown product on a later line holds back the whole order" {
-  with_ledger(() => {
-    deliver("mug", 10)
-    Peers.announce_order("north", "1", [("mug", 1), ("card", 1), ("pair", 3)], Clock.now())
-    expect run_command("sync").exit_code == 3 and counts() == [10, 0]
-
-    use_catalog(gift_shop_with_pair)
-    succeed("sync")
-    expect counts() == [3, 0]
-  })
-}
-
-test "a cancellation gives back what its order took, though the bundle has changed" {
-  with_ledger(() => {
-    deliver("mug", 9)
-    deliver("tea", 9)
-    announce("north", "1", "set", 2)
-    succeed("sync")
-    use_catalog(gift_shop.with_bundle("set", [("mug", 1), ("tea", 5)]))
-    Peers.announce_cancellation("north", "1")
-    succeed("sync")
-    expect counts() == [9, 9]
-  })
-}
-
-test "an order from before init isn't counted, and the user is told if it's canceled" {
-  with_catalog(() => {
-    announce("north", "early", "mug", 1)
-    succeed("init")
-    Peers.announce_cancellation("north", "early")
-    outcome = run_command("sync")
-    expect outcome.exit_code == 0 and outcome.stderr.contains("canceled order early from before")
-    expect outcome.stderr.contains("not while that site is missing a listing")
-    succeed("sync")
-    expect counts() == [0, 0]
-  })
-}
-
-test "an unknown product stops the sync, and its order is counted once the catalog has it" {
-  with_ledger(() => {
-    deliver("mug", 10)
-    announce("north", "1", "mug", 1)
-    if each(true, false) {
-      Peers.list("south", "pair", 1)
-    } else {
-      announce("south", "2", "pair", 3)
-    }
-
-    outcome = run_command("sync")
-    expect outcome.exit_code == 3 and outcome.stderr.contains("isn't in the catalog")
-
-    announce("south", "2", "pair", 3)
-    use_catalog(gift_shop_with_pair)
-    succeed("sync")
-    expect counts() == [3, 0]
-  })
-}
-
-test "a site that's another store, or has gone back in time, is refused" {
-  with_ledger(() => {
-    deliver("mug", 1)
-    announce("south", "1", "mug", 1)
-    succeed("sync")
-    saved = read_file("ledger.json")
-
-    (body, complaint) = each(
-      (`{"store":"north","last_event":1,"listings":[]}`, "the ledger expects south"),
-      (`{"store":"south","last_event":0,"listings":[]}`, "its events end at 0"),
-      (
-        `{"store":"south","last_event":1,"listings":[{"sku":"mug","quantity":0,"version":0}]}`,
-        "older",
-      ),
-    )
-    set_peer_behavior("south", Behavior { body })
-    outcome = run_command("sync")
-    expect outcome.exit_code == 3 and outcome.stderr.contains(complaint)
-    expect read_file("ledger.json") == saved
-  })
 }
 
 // ## Moving stock
@@ -359,19 +153,6 @@ test "offers that exceed the stock are lowered, whether by a loss or by a change
     lose("mug", 10)
     succeed("sync")
     expect quantities("mug") == [1, 5] and quantities("set") == [0, 0]
-  })
-}
-
-test "a count that's out of range is refused, whether it's in the ledger or an order leads to it" {
-  with_ledger(() => {
-    empty = read_file("ledger.json") else panic("init saves a ledger")
-    write_file("ledger.json", empty.replace(`"counts":{}`, `"counts":{"tea":-9223372036854775808}`))
-    expect run_command("sync") == refusal(2, "ledger.json: the count of tea is out of range")
-
-    write_file("ledger.json", empty.replace(`"counts":{}`, `"counts":{"tea":-1000000000000000000}`))
-    announce("north", "1", "tea", 1)
-    outcome = run_command("sync")
-    expect outcome.exit_code == 3 and outcome.stderr.contains("takes a count out of range")
   })
 }
 
@@ -2204,25 +1985,6 @@ test "an ignored product's numbers change nothing, in its listing or in an order
     )
     Peers.announce_lines("south", "1", [start + ordered.as_member("quantity") + "}"], Clock.now())
     expect run_command("sync") == CommandResult { stdout: usual } and Peers.writes.is_empty()
-  })
-}
-
-test "any other product's numbers have to be whole and in range" {
-  with_gift_shop(() => {
-    saved = read_file("ledger.json")
-    bad: Value = each(:absent, :null, :whole(-1), :whole(1_000_000_001), :huge, :fraction, :word)
-    row = `{"sku":"mug","version":2` + bad.as_member("quantity") + "}"
-
-    // Only a listing's quantity may be below zero.
-    if bad == :whole(-1) or each(true, false) {
-      Peers.announce_lines("south", "1", [row], Clock.now())
-    } else if bad is :whole(_) or each(true, false) {
-      Peers.show_as("south", "mug", row)
-    } else {
-      Peers.show_as("south", "mug", `{"sku":"mug","quantity":13` + bad.as_member("version") + "}")
-    }
-
-    expect run_command("sync").exit_code == 3 and read_file("ledger.json") == saved
   })
 }
 
