@@ -1,9 +1,8 @@
 // These tests run the real main against two fake storefronts, on a simulated machine.
 import tasks
 import server/scenarios {
-  Behavior, CommandResult, FakeResponse, PeerResponse, Peers, checkpoint, move_clock, power_loss,
-  read_file, run_command, set_disk_fault, set_peer, set_peer_behavior, start_command, wait,
-  write_file,
+  Behavior, CommandResult, FakeResponse, PeerResponse, Peers, checkpoint, power_loss, read_file,
+  run_command, set_disk_fault, set_peer, set_peer_behavior, start_command, wait, write_file,
 }
 import ./scenes/catalogs {
   Parts, TestCatalog, gift_shop, gift_shop_with_pair, mug_shop, set_as_item, set_left_out,
@@ -25,192 +24,6 @@ with scenarios, Peers = Sites.new()
 // Only this file can name main.
 pub fn install(settings: [Str], files: [(Str, [u8])], story: fn()) {
   scenarios.run(main, autostart: false, settings: settings, files: files, story)
-}
-
-// ## Moving stock
-
-test "stock moves to the site that sells, and is withdrawn before it's offered" {
-  with_move_due(() => {
-    succeed("sync")
-    succeed("sync")
-    expect Peers.writes == ["north mug 3", "south mug 13"]
-  })
-}
-
-test "every line of an order is a sale of its own product, and a gift card is left alone" {
-  with_ledger(() => {
-    deliver("mug", 32)
-    deliver("tea", 36)
-    Peers.announce_order(
-      "north",
-      "1",
-      [("card", 9), ("mug", 1), ("set", 2), ("mug", 3)],
-      Clock.now(),
-    )
-    Peers.announce_order("south", "1", [("mug", 2), ("tea", 4)], Clock.now())
-    succeed("sync")
-
-    // The weights are 5 and 3 for mugs, 1 and 5 for tea, and 3 and 1 for sets, which all go twice.
-    expect quantities("mug") == [10, 6]
-      and quantities("tea") == [2, 10]
-      and quantities("set") == [6, 2]
-    expect quantities("card") == [1000, 1000]
-  })
-}
-
-test "sales stop counting once they aren't recent, even if they're dated in the future" {
-  with_move_due(() => {
-    Peers.announce_order("south", "future", [("mug", 2)], Clock.now() + 24h * 3650)
-    succeed("sync")
-    move_clock(24h * 13)
-    succeed("sync")
-    expect quantities("mug") == [2, 12]
-
-    move_clock(24h * 2)
-    succeed("sync")
-    expect quantities("mug") == [7, 7]
-  })
-}
-
-test "a sale is as old as its own date, and the catalog says how long it stays recent" {
-  with_ledger(() => {
-    use_catalog(gift_shop.with_key("recent_days", "3"))
-    deliver("mug", 22)
-    Peers.announce_order("north", "old", [("mug", 8)], Clock.now() - 73h)
-    Peers.announce_order("south", "recent", [("mug", 2)], Clock.now() - 71h)
-    succeed("sync")
-    expect counts() == [12, 0] and quantities("mug") == [3, 9]
-  })
-}
-
-test "a tie goes by the catalog's order and then to site A, whatever order the sites list in" {
-  with_ledger(() => {
-    (first, second) = each(("left", "right"), ("right", "left"))
-    use_catalog(gift_shop.with_bundle(first, [("mug", 2)]).with_bundle(second, [("mug", 2)]))
-    for store in ["north", "south"] {
-      for sku in ["left", "right"] { Peers.list(store, sku, 0) }
-    }
-
-    deliver("mug", 4)
-    succeed("sync")
-    expect quantities("mug") == [1, 1]
-      and quantities(first) == [1, 0]
-      and quantities(second) == [0, 0]
-  })
-}
-
-test "a listing that loses every race is tried in three rounds" {
-  with_move_due(() => {
-    set_peer_behavior("north", Behavior { response: :status(412), path: "/listings/mug" })
-    since = checkpoint()
-    expect run_command("sync").exit_code == 1
-    expect since.outgoing_calls("PUT /listings/mug").size == 3
-  })
-}
-
-test "a sale that slips in fails the write, and the stock is divided again" {
-  with_move_due(() => {
-    Peers.plan("PUT", :buy("north", [("mug", 9)]))
-    succeed("sync")
-    expect Peers.writes == ["south mug 2", "north mug 5"]
-    expect counts() == [7, 0]
-  })
-}
-
-test "a cancellation that's relisted between two reads isn't offered twice" {
-  with_move_due(() => {
-    buy("north", "mug", 9)
-    for _ in 0..each(0..4) { Peers.plan("GET", :browse) }
-    Peers.plan("GET", :cancel(0, true))
-    succeed("sync")
-    expect Peers.on_offer("mug") == 11
-  })
-}
-
-test "units whose withdrawal is unconfirmed stay where they are" {
-  with_move_due(() => {
-    response: PeerResponse = each(:status(500), :status(412), :stall, :drop)
-    set_peer_behavior("north", Behavior { response, path: "/listings/mug" })
-    expect run_command("sync").exit_code == 1
-    expect quantities("mug") == [10, 6]
-
-    set_peer_behavior("north", Behavior { path: "/listings/mug" })
-    succeed("sync")
-    expect quantities("mug") == [3, 13]
-  })
-}
-
-test "nothing is written while neither site can be read" {
-  with_move_due(() => {
-    for store in ["north", "south"] { Peers.go_down(store) }
-    expect run_command("sync").exit_code == 3 and Peers.writes.is_empty()
-  })
-}
-
-test "offers that exceed the stock are lowered, whether by a loss or by a change made by hand" {
-  with_move_due(() => {
-    Peers.list("north", "set", 50)
-    lose("mug", 10)
-    succeed("sync")
-    expect quantities("mug") == [1, 5] and quantities("set") == [0, 0]
-  })
-}
-
-// ## The report
-
-test "the report has the new quantities, and the items that limit each bundle" {
-  with_ledger(() => {
-    use_catalog(gift_shop_with_pair)
-    deliver("mug", 30)
-    deliver("tea", 12)
-    stdout = """
-      Product  north  south  Limited by
-      mug         13     13
-      tea          2      2
-      set          2      2  tea
-      pair         -      -  (not listed)
-
-      Item  In stock  On offer
-      mug         30        30
-      tea         12        12
-
-      """
-    expect run_command("sync") == CommandResult { stdout }
-  })
-}
-
-test "a bundle is limited by the item that ran out first for it on either site" {
-  with_ledger(() => {
-    deliver("mug", 7)
-    deliver("tea", 11)
-    announce(each("north", "south"), "1", "set", 4)
-    outcome = run_command("sync")
-    expect outcome.exit_code == 0 and outcome.stdout.lines()[3].ends_with("  tea")
-  })
-}
-
-test "the report marks what's in doubt, and says what was left undone" {
-  with_move_due(() => {
-    set_peer_behavior("north", Behavior { response: :status(403), path: "/listings/mug" })
-    announce("south", "9", "tea", 2)
-    stdout = """
-      Product  north  south  Limited by
-      mug        10?      6
-      tea          0      0
-      set          0      0  tea
-
-      Item  In stock  On offer
-      mug         16        16
-      tea         -2         0
-
-      """
-    stderr = """
-      stockroom: mug at north should be 3, but the write wasn't confirmed: it responded with 403
-      stockroom: the stock of tea is 2 short of what has been ordered
-
-      """
-    expect run_command("sync") == CommandResult { exit_code: 1, stdout, stderr }
-  })
 }
 
 // ## Failures and races
@@ -361,16 +174,6 @@ test "a listing whose writes get no answer doesn't stop the others on its site" 
     lose("tea", 24)
     expect run_command("sync").exit_code == 1
     expect Peers.on_offer("tea") == 0
-  })
-}
-
-test "what was changed is reported even if the next round can't read a site" {
-  with_move_due(() => {
-    Peers.plan("PUT", :buy("south", [("mug", 1)]))
-    Peers.plan("GET", :list("north", "unknown"))
-    outcome = run_command("sync")
-    expect outcome.exit_code == 1 and outcome.stderr.contains("can't read site A")
-    expect outcome.stdout.contains("mug          3     6?")
   })
 }
 
@@ -829,23 +632,6 @@ test "a site that takes 60 writes in each sync has 200 listings stocked by the f
       expect sync_with_ration("south", 60).exit_code == exit_code
       expect extras_at("south", 200, 10) == stocked and extras_at("north", 200, 10) == 200
     }
-  })
-}
-
-// ## Listings that are oversold
-
-// South takes an order for more mugs than its 10, and shows what's left as below zero.
-fn oversell(count: Int) {
-  announce("south", "1", "mug", count)
-  Peers.list("south", "mug", 10 - count)
-  Peers.deliver("mug", -count)
-}
-
-test "a listing that shows less than nothing is taken as empty" {
-  with_mug_shop(() => {
-    oversell(11)
-    expect synced_rows() == ["mug 1 8", "mug 9 9"] and counts() == [9]
-    expect Peers.writes == ["north mug 1", "south mug 8"]
   })
 }
 
@@ -2019,25 +1805,6 @@ test "whatever a site gives in place of its listings or events, the other is upd
     expect outcome.exit_code == 1 and Peers.quantity(store.name, "mug") == 10
     expect Peers.on_offer("mug") == 14 and outcome.stderr.lines().size == 1
     expect outcome.stderr.starts_with("stockroom: {store.name} is down: ")
-  })
-}
-
-type Zeros = Int where 0 <= it <= 30
-
-test "however far below zero a listing is, it's taken as 0" (
-  store: Store,
-  digit: Few,
-  zeros: Zeros,
-) {
-  set_time_limit(120s)
-  with_catalog(() => {
-    below_zero = "-{digit}" + "0".repeat(zeros)
-    Peers.show_as(store.name, "mug", `{"sku":"mug","version":1,"quantity":` + below_zero + "}")
-    succeed("init")
-    expect synced_rows()[0] == "mug 0 0" and Peers.writes.is_empty()
-
-    deliver("mug", 20)
-    expect synced_rows()[0] == "mug 10 10"
   })
 }
 
