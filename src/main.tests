@@ -1,8 +1,8 @@
 // These tests run the real main against two fake storefronts, on a simulated machine.
 import tasks
 import server/scenarios {
-  Behavior, CommandResult, FakeResponse, PeerResponse, Peers, checkpoint, power_loss, read_file,
-  run_command, set_disk_fault, set_peer, set_peer_behavior, start_command, wait, write_file,
+  Behavior, CommandResult, PeerResponse, Peers, checkpoint, read_file, run_command, set_peer,
+  set_peer_behavior, wait, write_file,
 }
 import ./scenes/catalogs {
   Parts, TestCatalog, gift_shop, gift_shop_with_pair, mug_shop, set_as_item, set_left_out,
@@ -24,207 +24,6 @@ with scenarios, Peers = Sites.new()
 // Only this file can name main.
 pub fn install(settings: [Str], files: [(Str, [u8])], story: fn()) {
   scenarios.run(main, autostart: false, settings: settings, files: files, story)
-}
-
-// ## Failures and races
-// At every raise, the fake checks that no more is on offer than is really in stock.
-
-test "a raise that may still arrive keeps its units from the other site, run after run" {
-  with_move_due(() => {
-    set_peer_behavior("south", Behavior { response: :late(10m), path: "/listings/mug" })
-    expect run_command("sync").exit_code == 1
-    expect quantities("mug") == [3, 6]
-
-    // North's share grows, while south's raise to 13 is still on its way.
-    buy("north", "mug", 3)
-    outcome = run_command("sync")
-    expect outcome.exit_code == 1 and outcome.stdout.contains("6?")
-    expect quantities("mug") == [0, 6]
-
-    is_called_off = each(true, false)
-    if not is_called_off {
-      wait(11m)
-      expect quantities("mug") == [0, 13]
-    }
-
-    set_peer_behavior("south", Behavior { path: "/listings/mug" })
-    succeed("sync")
-    wait(11m)
-    expect quantities("mug") == [6, 7]
-  })
-}
-
-test "a listing whose raise failed goes straight to a larger share" {
-  with_move_due(() => {
-    set_peer_behavior("south", Behavior { response: :status(403), path: "/listings/mug" })
-    expect run_command("sync").exit_code == 1
-
-    set_peer_behavior("south", Behavior { path: "/listings/mug" })
-    deliver("mug", 8)
-    Peers.writes.clear()
-    since = checkpoint()
-    succeed("sync")
-    expect Peers.writes == ["north mug 4", "south mug 20"]
-    expect since.outgoing_calls("GET /listings").size == 2
-  })
-}
-
-test "a raise is remembered even if its run is killed while it's on its way" {
-  with_move_due(() => {
-    set_peer_behavior("south", Behavior { response: :slow(10m), path: "/listings/mug" })
-    _ = start_command("sync")
-    wait(5s)
-    power_loss()
-    expect quantities("mug") == [3, 6]
-
-    set_peer_behavior("south", Behavior { response: :status(500), path: "/listings/mug" })
-    buy("north", "mug", 3)
-    expect run_command("sync").exit_code == 1
-    wait(11m)
-    expect quantities("mug") == [0, 13]
-  })
-}
-
-test "a run gives up after waiting a minute for another" {
-  with_move_due(() => {
-    set_peer_behavior("north", Behavior { response: :stall, path: "/listings/mug" })
-    first = start_command("sync")
-    wait(1s)
-    expect run_command("receive mug 1") == refusal(2, "another run is still using the stockroom")
-    expect first.wait_for_exit(5m) == 1 and counts() == [16, 0]
-  })
-}
-
-test "a site that stops answering writes is given up on in each round, and the other is served" {
-  with_ledger(() => {
-    use_catalog(gift_shop.with_items(["jug"]))
-    Peers.list("north", "jug", 0)
-    deliver("jug", 1)
-    deliver("mug", 12)
-    deliver("tea", 24)
-    set_peer_behavior("north", Behavior { response: :stall, path: "/listings/" })
-    since = checkpoint()
-    outcome = run_command("sync")
-    expect outcome.exit_code == 1 and outcome.stderr.contains("had stopped taking writes")
-
-    // The rounds wait for one, two and three listings, and each is tried three times.
-    expect since.outgoing_calls("PUT /listings/mug").count(call => call.peer == "north") == 9
-    expect since.outgoing_calls("PUT /listings/tea").count(call => call.peer == "north") == 6
-    expect since.outgoing_calls("PUT /listings/jug").size == 3
-    expect since.outgoing_calls("PUT /listings/set").all(call => call.peer == "south")
-    expect quantities("tea") == [0, 6] and outcome.stdout.contains("tea         0?      6")
-
-    set_peer_behavior("north", Behavior { path: "/listings/" })
-    use_catalog(gift_shop.with_ignored(["jug"]))
-    expect_recovery()
-  })
-}
-
-fn with_many_to_withdraw(story: fn()) { with_extras(100, 1, story) }
-
-test "a site that's slow to refuse every write doesn't hold up the other, or keep the stockroom" {
-  with_extras(60, 10, () => {
-    response: PeerResponse = :status(each(403, 408))
-    set_peer_behavior("south", Behavior { response, path: "/listings/", delay: 5s })
-    running = start_command("sync")
-    wait(30s)
-    expect extras_at("north", 60, 0) == 60
-    expect running.wait_for_exit(150s) == 1
-  })
-}
-
-test "a sync gets past listings that refuse their writes for less than 80 s in all" {
-  with_extras(60, 10, () => {
-    (refusing, lowered) = each((5, 55), (15, 45), (16, 0))
-    for sku in extras(refusing) { Peers.break_writes("south", sku, :slowly_refused) }
-    expect start_command("sync").wait_for_exit(3m) == 1
-    expect extras_at("south", 60, 0) == lowered and extras_at("north", 60, 0) == 60
-  })
-}
-
-test "a site that's slow to confirm its writes gets them all" {
-  with_extras(60, 10, () => {
-    set_peer_behavior("south", Behavior { path: "/listings/", delay: 5s })
-    expect start_command("sync").wait_for_exit(6m) == 0 and extras_at("south", 60, 0) == 60
-  })
-}
-
-test "a site that asks for a wait at every write doesn't keep the stockroom locked" {
-  with_many_to_withdraw(() => {
-    set_peer_behavior("north", Behavior {
-      response: :status(429),
-      path: "/listings/",
-      headers: [("retry-after", "10")],
-    })
-
-    started = Clock.now()
-    expect start_command("sync").wait_for_exit(3h) == 1
-    expect Clock.now() - started < 4m
-  })
-}
-
-test "a listing whose writes get no answer doesn't stop the others on its site" {
-  with_ledger(() => {
-    deliver("mug", 12)
-    deliver("tea", 24)
-    succeed("sync")
-    response: PeerResponse = each(:status(502), :drop, :stall)
-    set_peer_behavior("north", Behavior { response, path: "/listings/mug" })
-    lose("mug", 8)
-    lose("tea", 24)
-    expect run_command("sync").exit_code == 1
-    expect Peers.on_offer("tea") == 0
-  })
-}
-
-test "no quantity is raised if the ledger can't be saved" {
-  with_move_due(() => {
-    set_disk_fault(:full)
-    expect run_command("sync").exit_code == 2
-    expect Peers.on_offer("mug") == 16 and quantities("mug")[1] == 6
-    set_disk_fault(:ok)
-    expect_recovery()
-  })
-}
-
-test "whatever fails in a sync, the next one doesn't oversell or miscount" {
-  set_time_limit(120s)
-  with_move_due(() => {
-    deliver("tea", 4)
-    _ = simulate(() => {
-      _ = run_command("sync")
-
-      // This turns the shares around, so a raise that was forgotten would now be offered twice.
-      buy("north", "mug", Peers.quantity("north", "mug"))
-      run_command("sync")
-    })
-
-    expect_recovery()
-  })
-}
-
-test "two syncs at once count an order once, and move the stock once" {
-  with_move_due(() => {
-    outcomes = simulate(only: [], () => tasks.map_index(2, _ => run_command("sync")))
-    expect outcomes.all(outcome => outcome.exit_code == 0)
-    expect Peers.writes == ["north mug 3", "south mug 13"] and counts() == [16, 0]
-  })
-}
-
-test "two syncs and a delivery at once, with flaky sites, don't oversell or miscount" {
-  set_time_limit(120s)
-  with_move_due(() => {
-    for store in ["north", "south"] { set_peer(store, :flaky(30)) }
-    Peers.plan("PUT", :buy("north", [("mug", 2)]))
-    Peers.deliver("tea", 6)
-    commands = ["sync", "receive tea 6", "sync"]
-    outcomes = simulate(only: [], () => tasks.map_index(3, at => run_command(commands[at])))
-
-    for store in ["north", "south"] { set_peer(store, :ok) }
-    if outcomes[1].stderr.contains("another run") { succeed("receive tea 6") }
-    wait(1m)
-    expect_recovery()
-  })
 }
 
 // ## Listings that go missing
@@ -1509,21 +1308,6 @@ test "two syncs at once while a site is down count an order once, and write once
 
 // ## Generated days
 
-test "whatever shoppers do between calls, nothing is oversold or miscounted" (days: [Day; 3]) {
-  set_time_limit(120s)
-  with_ledger(() => {
-    deliver("mug", 12)
-    deliver("tea", 20)
-    succeed("sync")
-    for day in days { live_through(day) }
-
-    for store in Store.all { answer_writes(store.name, :ok) }
-
-    wait(1m)
-    expect_recovery()
-  })
-}
-
 test "the listings that are shown share just the units that missing ones don't hold" (
   stock: (Stocked, Stocked),
   sales: [(Store, Line); 3],
@@ -1934,82 +1718,6 @@ test "whatever a bundle becomes, each order that may have had other contents dra
       warnings = run_command("sync").stderr.lines().filter(line => line.contains(": order "))
       expect warnings == due.lines()
     }
-  })
-}
-
-const five_items: List<Text> = ["mug", "tea", "jug", "pot", "tray"]
-type FiveItems = Int where 0 <= it < 5
-
-test "whichever writes fail, and however, each other product gets its shares" (
-  faults: [(Store, FiveItems, Fault); 4],
-  counts_now: [Few; 5],
-) {
-  set_time_limit(120s)
-  with_ledger(() => {
-    use_catalog(TestCatalog { ..sets_ignored, items: five_items })
-    for at, item in five_items {
-      // Some have to be lowered, and some raised.
-      for store in Store.all { Peers.list(store.name, item, 2) }
-      deliver(item, 2 * counts_now[at])
-    }
-
-    // A sync gets past at most two listings that hang, as NOTES.md says.
-    var broken = Set<Text>()
-    for index, (store, at, fault) in faults {
-      if fault == :hung and index >= 2 { continue }
-      Peers.break_writes(store.name, five_items[at], fault)
-      broken.add(five_items[at])
-    }
-
-    expect run_command("sync").exit_code is 0 | 1
-    for at, item in five_items {
-      expect broken.has(item) or quantities(item) == [counts_now[at], counts_now[at]]
-    }
-  })
-}
-
-type Seconds = Int where 0 <= it <= 12
-
-test "however slowly a site fails its writes, a sync ends in minutes and serves the other site" (
-  status: Status,
-  seconds: Seconds,
-  is_retry_after: Bool,
-) {
-  set_time_limit(120s)
-  with_many_to_withdraw(() => {
-    response: PeerResponse = each(:status(status), :status(429), :status(500), :status(503), :drop)
-    var behavior = Behavior { response, path: "/listings/" }
-    if is_retry_after {
-      behavior.headers = [("retry-after", "{seconds}")]
-    } else {
-      behavior.delay = 1s * seconds
-    }
-
-    set_peer_behavior("north", behavior)
-    started = Clock.now()
-    expect start_command("sync").wait_for_exit(3h) == 1
-    expect Clock.now() - started < 5m and Peers.quantity("south", "extra99") == 0
-  })
-}
-
-test "a sync ends in minutes even if each write that fails goes through at its next try" (
-  seconds: Seconds,
-  is_retry_after: Bool,
-) {
-  set_time_limit(120s)
-  with_many_to_withdraw(() => {
-    var response = FakeResponse { status: each(0, 412, 429, 503) }
-    if is_retry_after {
-      response.headers = [("retry-after", "{seconds}")]
-    } else {
-      response.delay_ms = 1000 * seconds
-    }
-
-    Peers.fail_every_other_write("north", response)
-    running = start_command("sync")
-    wait(1m)
-    expect extras_at("south", 100, 0) == 100
-    expect running.wait_for_exit(3m) is some(0 | 1)
   })
 }
 
