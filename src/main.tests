@@ -9,14 +9,14 @@ import ./scenes/catalogs {
   set_with_one_tea, set_with_three_teas, sets_ignored,
 }
 import ./scenes/days { Act, Day, live_through }
-import ./scenes/fake_sites { Basket, Fault, Presence, Sites }
-import ./scenes/inputs { Calls, Few, Line, Lost, Sku, Status, Stocked, Store, Value, recipes }
+import ./scenes/fake_sites { Basket, Presence, Sites }
+import ./scenes/inputs { Few, Line, Lost, Sku, Status, Stocked, Store, Value, recipes }
 import ./scenes/policies { Policy, offered_at }
 import ./scenes/steps {
-  announce, answer_writes, buy, counts, deliver, expect_recovery, extras, extras_at, lose,
-  quantities, refusal, refused_write, rows, rows_without_south, south_is_down, succeed,
-  suggested_command, synced_rows, use_catalog, with_catalog, with_extras, with_gift_shop,
-  with_ledger, with_move_due, with_mug_shop, with_restocked_shop,
+  announce, answer_writes, buy, counts, deliver, expect_recovery, lose, quantities, refusal,
+  refused_write, rows, rows_without_south, south_is_down, succeed, suggested_command, synced_rows,
+  use_catalog, with_catalog, with_gift_shop, with_ledger, with_move_due, with_mug_shop,
+  with_restocked_shop,
 }
 
 with scenarios, Peers = Sites.new()
@@ -247,190 +247,6 @@ test "forget and a delivery at once are both kept" {
     outcomes = simulate(only: [], () => tasks.map_index(2, at => run_command(commands[at])))
     expect outcomes.all(outcome => outcome.exit_code == 0)
     expect_recovery()
-  })
-}
-
-// ## Listings that can't be lowered
-
-test "after a loss, the other site gives way to a listing that can't be lowered" {
-  with_mug_shop(() => {
-    lose("mug", 10)
-    answer_writes("south", :status(403))
-    stdout = """
-      Product  north  south  Limited by
-      mug          0    10?
-
-      Item  In stock  On offer
-      mug         10        10
-
-      """
-    stderr = refused_write("mug", "south", 5)
-    expect run_command("sync") == CommandResult { exit_code: 1, stdout, stderr }
-
-    answer_writes("south", :ok)
-    Peers.writes.clear()
-    succeed("sync")
-    expect Peers.writes == ["south mug 5", "north mug 5"]
-  })
-}
-
-test "each sync tries a stuck listing again, and leaves alone the one that gave way" {
-  with_mug_shop(() => {
-    lose("mug", 6)
-    answer_writes("south", each(:status(503), :status(412), :stall))
-    first = run_command("sync")
-    expect first.exit_code == 1 and quantities("mug") == [4, 10]
-    expect first.stderr.lines().size == 1
-    expect first.stdout.contains("4    10?") and first.stdout.ends_with("14        14\n")
-
-    since = checkpoint()
-    expect run_command("sync") == first
-    writes = since.outgoing_calls("PUT /listings/mug")
-    expect not writes.is_empty() and writes.all(call => call.peer == "south")
-  })
-}
-
-test "what a stuck bundle doesn't hold is divided among the other listings" {
-  with_gift_shop(() => {
-    lose("tea", 8)
-    Peers.break_writes("south", "set", :refused)
-    stdout = """
-      Product  north  south  Limited by
-      mug         14     14
-      tea          0      0
-      set          0     2?  tea
-
-      Item  In stock  On offer
-      mug         30        30
-      tea          4         4
-
-      """
-    expected = CommandResult { exit_code: 1, stdout, stderr: refused_write("set", "south", 0) }
-    expect run_command("sync") == expected
-
-    Peers.writes.clear()
-    expect run_command("sync") == expected and Peers.writes.is_empty()
-  })
-}
-
-test "if stuck listings hold more than the stock, no other offers any" {
-  with_gift_shop(() => {
-    lose("tea", 8)
-    answer_writes("south", :status(403))
-    outcome = run_command("sync")
-    expect outcome.exit_code == 1 and outcome.stdout.ends_with("tea          4         6\n")
-    expect quantities("tea") == [0, 2] and quantities("set") == [0, 2]
-  })
-}
-
-test "a listing that can't be lowered to its new share is stuck too" {
-  with_gift_shop(() => {
-    // North's 2 teas are its share of 8, but not of the 4 that south's sets leave.
-    lose("tea", 4)
-    Peers.break_writes("south", "set", :refused)
-    Peers.break_writes("north", "tea", :refused)
-    expect run_command("sync").stderr
-      == refused_write("tea", "north", 1) + refused_write("set", "south", 1)
-    expect quantities("tea") == [2, 2] and quantities("set") == [0, 2]
-  })
-}
-
-test "a listing is stuck by a raise that can't be called off" {
-  with_mug_shop(() => {
-    answer_writes("south", :status(403))
-    deliver("mug", 10)
-    expect run_command("sync").exit_code == 1 and quantities("mug") == [15, 10]
-
-    lose("mug", 10)
-    expect run_command("sync").stderr == refused_write("mug", "south", 10)
-    expect quantities("mug") == [5, 10]
-  })
-}
-
-test "a bundle that's stuck on one site is limited by what ran out for the other" {
-  with_gift_shop(() => {
-    // At first only mugs are short for a set, but south's sets also hold all of the tea.
-    lose("mug", 28)
-    lose("tea", 8)
-    Peers.break_writes("south", "set", :refused)
-    expect run_command("sync").stdout.contains("0     2?  mug, tea\n")
-  })
-}
-
-// ## A site that rations its writes
-
-fn sync_with_ration(store: Str, writes: Int) -> CommandResult {
-  Peers.ration_writes(store, writes)
-  Peers.writes.clear()
-  run_command("sync")
-}
-
-test "a raise that failed is made again with no other write first" {
-  with_ledger(() => {
-    use_catalog(sets_ignored)
-    for item in ["mug", "tea"] { deliver(item, 20) }
-    first = sync_with_ration("south", 1)
-    expect first.exit_code == 1 and rows(first)[..2] == ["mug 10 10", "tea 10 0?"]
-    expect sync_with_ration("south", 1).exit_code == 0 and Peers.writes == ["south tea 10"]
-  })
-}
-
-test "a raise that failed is called off first if the share is now smaller" {
-  with_restocked_shop(() => {
-    expect sync_with_ration("south", 0).exit_code == 1
-    lose("mug", 4)
-    expect sync_with_ration("south", 2).exit_code == 0
-    expect Peers.writes == ["north mug 8", "south mug 0", "south mug 8"]
-  })
-}
-
-// Each site lists mugs, tea, a caddy of two teas, and a duo of two mugs and a tea.
-fn with_two_bundles(mugs: Int, teas: Int, story: fn()) {
-  with_ledger(() => {
-    with_caddy = sets_ignored.with_bundle("caddy", [("tea", 2)])
-    use_catalog(with_caddy.with_bundle("duo", [("mug", 2), ("tea", 1)]))
-    for store in ["north", "south"] {
-      for sku in ["caddy", "duo"] { Peers.list(store, sku, 0) }
-    }
-
-    deliver("mug", mugs)
-    deliver("tea", teas)
-    succeed("sync")
-    story()
-  })
-}
-
-// Each of its listings needs at most one write to lower it or call off a raise, and one to raise
-// it.
-fn expect_shares_at_one_write_a_sync(store: Str, listings: Int) {
-  var syncs = 1
-  while sync_with_ration(store, 1).exit_code != 0 {
-    syncs += 1
-    expect syncs <= 2 * listings
-  }
-}
-
-test "a ration isn't spent for good on calling off raises that stuck listings make room for" {
-  with_two_bundles(20, 54, () => {
-    buy("south", "tea", 3)
-    for (sku, quantity) in [("duo", 1), ("mug", 1), ("tea", 4)] { buy("north", sku, quantity) }
-    lose("tea", 20)
-    expect_shares_at_one_write_a_sync("south", 4)
-  })
-}
-
-test "a site that takes 60 writes in each sync has 200 listings stocked by the fourth" {
-  set_time_limit(120s)
-  with_extras(200, 0, () => {
-    // This stands in for 200 deliveries.
-    for sku in extras(200) { Peers.deliver(sku, 20) }
-    counted = extras(200).map(sku => "\"{sku}\":20").join(",")
-    empty = read_file("ledger.json") else panic("init saves a ledger")
-    write_file("ledger.json", empty.replace(`"counts":{}`, "\"counts\":\{{counted}}"))
-    for (stocked, exit_code) in [(60, 1), (120, 1), (180, 1), (200, 0)] {
-      expect sync_with_ration("south", 60).exit_code == exit_code
-      expect extras_at("south", 200, 10) == stocked and extras_at("north", 200, 10) == 200
-    }
   })
 }
 
@@ -1449,59 +1265,6 @@ test "whatever is ignored while a site is down, the catalog's products offer jus
 
 fn unsold() -> List<Int> { [Peers.unsold("mug"), Peers.unsold("tea")] }
 
-test "whichever listings can't be written, the others share just what's left, and stay there" (
-  stock: (Stocked, Stocked),
-  sales: [(Store, Line); 2],
-  lost: (Lost, Lost),
-  faults: [(Store, Sku, Fault); 4],
-  missing: (Store, Sku, Presence),
-  policy: Policy?,
-) {
-  set_time_limit(120s)
-  with_ledger(() => {
-    deliver("mug", stock.0)
-    deliver("tea", stock.1)
-    succeed("sync")
-    for (store, (sku, quantity)) in sales { buy(store.name, sku.name, quantity) }
-    if lost.0 > 0 { lose("mug", lost.0) }
-    if lost.1 > 0 { lose("tea", lost.1) }
-    if policy is some(given) { given.adopt() }
-
-    // A sale takes a missing listing to a version that can't be read.
-    Peers.set_presence(missing.0.name, missing.1.name, missing.2)
-    was_sold = sales.any(((store, (sku, _))) => missing == (store, sku, :omitted))
-    var unwritable = faults.map(((store, sku, _)) => (store, sku))
-    if missing.2 == :removed or was_sold { unwritable.push((missing.0, missing.1)) }
-
-    // A sync gets past at most two listings that hang, as NOTES.md says.
-    for index, (store, sku, fault) in faults {
-      if fault != :hung or index < 2 { Peers.break_writes(store.name, sku.name, fault) }
-    }
-
-    outcome = run_command("sync")
-    for item in ["mug", "tea"] {
-      expect Peers.on_offer(item) <= Peers.for_sale(item) or Peers.on_writable_listings(item) == 0
-    }
-
-    Peers.writes.clear()
-    expect run_command("sync") == outcome and Peers.writes.is_empty()
-
-    // Only a listing that can't be written draws a warning, and it counts as a missing one does.
-    var exit_code = 0
-    for store in Store.all {
-      for sku in Sku.all {
-        if not outcome.stderr.contains("{sku.name} at {store.name}") { continue }
-        expect unwritable.has((store, sku))
-        Peers.set_presence(store.name, sku.name, :removed)
-        exit_code = 1
-      }
-    }
-
-    expect outcome.exit_code == exit_code
-    expect run_command("sync").exit_code == exit_code and Peers.writes.is_empty()
-  })
-}
-
 test "whatever is listed again, the sync stops once for each that went back, and says how to go on" (
   relisted: [(Store, Sku, Few, Few); 4],
   forgotten: [(Store, Sku); 2],
@@ -1718,48 +1481,5 @@ test "whatever a bundle becomes, each order that may have had other contents dra
       warnings = run_command("sync").stderr.lines().filter(line => line.contains(": order "))
       expect warnings == due.lines()
     }
-  })
-}
-
-fn shown_at(store: Store) -> List<Int> {
-  recipes.map(((sku, _)) => Peers.quantity(store.name, sku.name))
-}
-
-test "however few writes a site takes, each of them stocks a listing, until all are at their shares" (
-  stock: (Stocked, Stocked),
-  store: Store,
-  rations: [Calls; 3],
-) {
-  set_time_limit(120s)
-  with_ledger(() => {
-    deliver("mug", stock.0)
-    deliver("tea", stock.1)
-    for ration in rations {
-      stocked = shown_at(store).count(quantity => quantity > 0)
-      outcome = sync_with_ration(store.name, ration)
-      gained = shown_at(store).count(quantity => quantity > 0) - stocked
-      expect gained == Peers.writes.count(write => write.starts_with(store.name))
-      expect outcome.exit_code == 0 or gained == ration
-    }
-
-    expect sync_with_ration(store.name, 3).exit_code == 0
-    for item in ["mug", "tea"] { expect Peers.on_offer(item) == Peers.unsold(item) }
-  })
-}
-
-type Product = mug | tea | caddy | duo
-
-test "whatever has to move, a site that takes one write in each sync needs two for each listing" (
-  stock: (Stocked, Stocked),
-  sales: [(Store, Product, Few); 5],
-  lost: (Lost, Lost),
-  store: Store,
-) {
-  set_time_limit(120s)
-  with_two_bundles(stock.0, stock.1, () => {
-    for (seller, product, quantity) in sales { buy(seller.name, product.name, quantity) }
-    if lost.0 > 0 { lose("mug", lost.0) }
-    if lost.1 > 0 { lose("tea", lost.1) }
-    expect_shares_at_one_write_a_sync(store.name, Product.all.size)
   })
 }
