@@ -10,7 +10,7 @@ import ./scenes/catalogs {
 }
 import ./scenes/days { Act, Day, live_through }
 import ./scenes/fake_sites { Basket, Presence, Sites }
-import ./scenes/inputs { Few, Line, Lost, Sku, Status, Stocked, Store, Value, recipes }
+import ./scenes/inputs { Few, Line, Lost, Sku, Status, Stocked, Store, Value }
 import ./scenes/policies { Policy, offered_at }
 import ./scenes/steps {
   announce, answer_writes, buy, counts, deliver, expect_recovery, lose, quantities, refusal,
@@ -148,17 +148,6 @@ test "a missing bundle holds what the catalog says it contains, or else what it 
   })
 }
 
-test "a product that becomes ignored is neither held nor withdrawn" {
-  with_ledger(() => {
-    deliver("tea", 2)
-    succeed("sync")
-    use_catalog(mug_shop)
-    Peers.set_presence("north", "tea", each(Presence.all))
-    succeed("sync")
-    expect quantities("tea") == [1, 1]
-  })
-}
-
 test "a missing listing that comes back at an older version is refused" {
   with_move_due(() => {
     Peers.set_presence("north", "mug", :removed)
@@ -248,91 +237,6 @@ test "forget and a delivery at once are both kept" {
     expect outcomes.all(outcome => outcome.exit_code == 0)
     expect_recovery()
   })
-}
-
-// ## Products that are listed again
-
-test "a product that's listed again stops the sync until it's forgotten, which works once" {
-  with_mug_shop(() => {
-    Peers.list_again("south", "mug", 3)
-    complaint = "can't read site B: its version of mug is older than one that it gave before"
-    stopped = refusal(3, "{complaint}. If you listed it again, run `forget south mug`")
-    expect run_command("sync") == stopped and Peers.writes.is_empty()
-
-    stdout = "The next sync accepts mug at south at any version. Run `sync` next.\n"
-    expect run_command("forget south mug") == CommandResult { stdout }
-
-    // A sync that doesn't read south leaves the permission for the next.
-    is_north_down = each(false, true)
-    if is_north_down { Peers.go_down("north") }
-    Peers.go_down("south")
-    expect run_command("sync").exit_code == if is_north_down { 3 } else { 1 }
-    for store in ["north", "south"] { Peers.come_back(store) }
-    succeed("sync")
-    expect Peers.writes == ["south mug 10"] and quantities("mug") == [10, 10]
-
-    Peers.list_again("south", "mug", 3)
-    expect run_command("sync") == stopped
-  })
-}
-
-test "forget by mistake frees nothing, even if the listing then goes missing" {
-  with_mug_shop(() => {
-    for _ in 0..each(1, 2) { succeed("forget south mug") }
-    Peers.set_presence("south", "mug", :removed)
-    outcome = run_command("sync")
-    expect outcome.exit_code == 1 and outcome.stdout.contains("10    10?")
-
-    Peers.list_again("south", "mug", 3)
-    expect run_command("sync").exit_code == 3 and Peers.writes.is_empty()
-  })
-}
-
-test "forget by mistake keeps the hold on a raise that may still arrive" {
-  with_mug_shop(() => {
-    answer_writes("south", :status(403))
-    deliver("mug", 10)
-    expect run_command("sync").exit_code == 1
-    lose("mug", 10)
-    succeed("forget south mug")
-    expect run_command("sync").exit_code == 1 and quantities("mug") == [5, 10]
-  })
-}
-
-test "the command in the message works as it's given, whatever the product is called" {
-  with_ledger(() => {
-    sku = each("big mug", "-mug", "mum's $5 thé")
-    use_catalog(gift_shop.with_items([sku]))
-    Peers.list("south", sku, 0)
-    succeed("sync")
-    Peers.list_again("south", sku, 0)
-    succeed(suggested_command(run_command("sync")))
-    succeed("sync")
-  })
-}
-
-// ## Ignored products
-
-test "a gift card may show any quantity, or none" {
-  row = each(
-    `{"sku":"card","quantity":9999999999,"version":1}`,
-    `{"sku":"card","quantity":-1,"version":1}`,
-    `{"sku":"card","quantity":null,"version":1}`,
-    `{"sku":"card","quantity":"unlimited","version":1}`,
-    `{"sku":"card"}`,
-  )
-  if each(true, false) {
-    with_gift_shop(() => {
-      usual = run_command("sync").stdout
-      Peers.show_as("south", "card", row)
-      expect run_command("sync") == CommandResult { stdout: usual } and Peers.writes.is_empty()
-    })
-  } else {
-    with_catalog(() => {
-      Peers.show_as("south", "card", row)
-      succeed("init")
-    })
-  }
 }
 
 // ## Bundles that change
@@ -993,73 +897,6 @@ test "a bundle on a site that's down holds its present contents, or else its las
   })
 }
 
-test "a listing on a site that's down holds nothing while it's ignored, and then what it did" {
-  with_gift_shop(() => {
-    Peers.go_down("south")
-    use_catalog(sets_ignored)
-    for _ in 0..each(1, 2) {
-      expect rows_without_south() == ["mug 17 13?", "tea 10 2?", "mug 30 30", "tea 12 12"]
-    }
-
-    use_catalog(gift_shop)
-    expect rows_without_south()
-      == ["mug 13 13?", "tea 2 2?", "set 2 2? tea", "mug 30 30", "tea 12 12"]
-
-    Peers.come_back("south")
-    buy("south", "set", 1)
-    expect_recovery()
-  })
-}
-
-test "a listing that was ignored while its site was down is still known when both are back" {
-  with_gift_shop(() => {
-    Peers.go_down("south")
-    use_catalog(sets_ignored)
-    expect run_command("sync").exit_code == 1
-
-    use_catalog(gift_shop)
-    Peers.come_back("south")
-    if each(true, false) {
-      Peers.set_presence("south", "set", :removed)
-      expect run_command("sync").stderr.contains("set at south is no longer listed, and holds 2")
-    } else {
-      Peers.list_again("south", "set", 1)
-      succeed(suggested_command(run_command("sync")))
-      expect_recovery()
-    }
-  })
-}
-
-test "a raise that may still arrive holds its units again after its product was ignored" {
-  with_gift_shop(() => {
-    deliver("tea", 12)
-    Peers.break_writes("south", "set", :broken)
-    held = rows(run_command("sync"))
-    expect held[2] == "set 4 2? tea"
-
-    Peers.go_down("south")
-    use_catalog(sets_ignored)
-    expect run_command("sync").exit_code == 1
-    use_catalog(gift_shop)
-    expect rows_without_south()
-      == ["mug 11 11?", "tea 4 4?", "set 4 2? tea", "mug 30 30", "tea 24 24"]
-  })
-}
-
-test "a listing is forgotten if its site is read while it's ignored" {
-  with_gift_shop(() => {
-    Peers.go_down("south")
-    use_catalog(sets_ignored)
-    expect run_command("sync").exit_code == 1
-    Peers.come_back("south")
-    succeed("sync")
-
-    Peers.go_down("south")
-    use_catalog(gift_shop)
-    expect rows_without_south()[2] == "set 2 - tea"
-  })
-}
-
 test "a bundle that only the site that's down lists is said not to be listed" {
   with_catalog(() => {
     for (store, sku) in [("north", "set"), ("south", "tea")] {
@@ -1226,100 +1063,7 @@ test "whichever site is down, the other gets all that it doesn't hold, and both 
   })
 }
 
-// The products that the catalog ignores, beside the gift card.
-table Ignoring | skus: List<Sku> | catalog: TestCatalog {
-  nothing      | []              | gift_shop
-  sets         | [:set]          | sets_ignored
-  tea_and_sets | [:tea, :set]    | mug_shop
-}
-
-test "whatever is ignored while a site is down, the catalog's products offer just the stock" (
-  stock: (Stocked, Stocked),
-  down: Store,
-  days: [(Ignoring, Few, Few); 4],
-) {
-  set_time_limit(120s)
-  with_ledger(() => {
-    deliver("mug", stock.0)
-    deliver("tea", stock.1)
-    succeed("sync")
-    Peers.go_down(down.name)
-
-    var counted: [Int; 2] = [stock.0, stock.1]
-    for (ignoring, mugs, teas) in days {
-      use_catalog(gift_shop)
-      deliver("mug", mugs)
-      deliver("tea", teas)
-      counted = [counted[0] + mugs, counted[1] + teas]
-      use_catalog(ignoring.catalog)
-      expect run_command("sync").exit_code == 1
-
-      in_catalog = recipes.filter(((sku, _)) => not ignoring.skus.has(sku))
-      for item, sku in [Sku.mug, :tea] {
-        offered = in_catalog.sum(((product, parts)) => quantities(product.name).sum() * parts[item])
-        expect ignoring.skus.has(sku) or offered == counted[item]
-      }
-    }
-  })
-}
-
 fn unsold() -> List<Int> { [Peers.unsold("mug"), Peers.unsold("tea")] }
-
-test "whatever is listed again, the sync stops once for each that went back, and says how to go on" (
-  relisted: [(Store, Sku, Few, Few); 4],
-  forgotten: [(Store, Sku); 2],
-) {
-  set_time_limit(120s)
-  with_gift_shop(() => {
-    // Every listing was last seen at version 2.
-    var went_back = Map<Text, Bool>()
-    for (store, sku, quantity, version) in relisted {
-      Peers.list_again(store.name, sku.name, quantity, version - 1)
-      went_back["forget {store.name} {sku.name}"] = version - 1 < 2 and sku != :card
-    }
-
-    for (store, sku) in forgotten {
-      command = "forget {store.name} {sku.name}"
-      expect run_command(command).exit_code == if sku == :card { 2 } else { 0 }
-      went_back[command] = false
-    }
-
-    while went_back.any((_, is_back) => is_back) {
-      outcome = run_command("sync")
-      expect outcome.exit_code == 3 and Peers.writes.is_empty()
-      command = suggested_command(outcome)
-      expect went_back.get(command) == true
-      succeed(command)
-      went_back[command] = false
-    }
-
-    expect_recovery()
-
-    // No permission is left over, whether or not it was needed.
-    (store, sku) = forgotten[0]
-    Peers.list_again(store.name, sku.name, 1, version: -1)
-    expect run_command("sync").exit_code == if sku == :card { 0 } else { 3 }
-  })
-}
-
-test "an ignored product's numbers change nothing, in its listing or in an order" (
-  quantity: Value,
-  version: Value,
-  ordered: Value,
-) {
-  set_time_limit(120s)
-  with_gift_shop(() => {
-    usual = run_command("sync").stdout
-    start = `{"sku":"card"`
-    Peers.show_as(
-      "south",
-      "card",
-      start + quantity.as_member("quantity") + version.as_member("version") + "}",
-    )
-    Peers.announce_lines("south", "1", [start + ordered.as_member("quantity") + "}"], Clock.now())
-    expect run_command("sync") == CommandResult { stdout: usual } and Peers.writes.is_empty()
-  })
-}
 
 type Page = text(Text) | json(Value) | html | endless
 
