@@ -1,11 +1,13 @@
 // The warning for an order of a bundle that has changed.
 import server/scenarios { Peers, run_command, write_file }
-import ./catalogs { Parts, TestCatalog, gift_shop, set_as_item, set_with_one_tea, sets_ignored }
+import ./catalogs {
+  Parts, TestCatalog, gift_shop, gift_shop_with_pair, set_as_item, set_with_one_tea, sets_ignored,
+}
 import ./fake_sites { Basket, Sites }
 import ./inputs { Few, Store }
 import ./steps {
-  announce, buy, counts, deliver, rows, south_is_down, succeed, use_catalog, with_catalog,
-  with_gift_shop,
+  announce, buy, counts, deliver, quantities, rows, south_is_down, succeed, use_catalog,
+  with_catalog, with_gift_shop, with_ledger,
 }
 
 with scenarios, Peers = Sites.new()
@@ -42,6 +44,26 @@ test "an order that slips in during the sync after a change draws the warning to
     Peers.plan("PUT", :buy("south", [("set", 1)]))
     outcome = run_command("sync")
     expect outcome.exit_code == 0 and outcome.stderr == changed_bundle("south", "0", "set")
+  })
+}
+
+test "an order draws a warning for each bundle that has changed, even if it's canceled" {
+  with_ledger(() => {
+    use_catalog(gift_shop_with_pair)
+    for store in ["north", "south"] { Peers.list(store, "pair", 0) }
+    deliver("mug", 30)
+    deliver("tea", 12)
+    succeed("sync")
+
+    Peers.shop(:buy("south", [("set", 1), ("pair", 1)]), Clock.now())
+    Peers.shop(:cancel(0, each(true, false)), Clock.now())
+    use_catalog(set_with_one_tea.with_bundle("pair", [("mug", 3)]))
+    outcome = run_command("sync")
+    expect outcome.exit_code == 0 and counts() == [30, 12]
+    for sku in ["mug", "tea", "set", "pair"] { expect quantities(sku) == [3, 3] }
+    expect outcome.stderr
+      == changed_bundle("south", "0", "set") + changed_bundle("south", "0", "pair")
+    succeed("sync")
   })
 }
 

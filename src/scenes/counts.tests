@@ -1,9 +1,11 @@
 // `receive` and `write-off`, and the range of a count.
 import server/scenarios {
-  Peers, check_all_or_nothing, check_concurrent, read_file, run_command, write_file,
+  CommandResult, Peers, check_all_or_nothing, check_concurrent, read_file, run_command, write_file,
 }
 import ./fake_sites { Sites }
-import ./steps { announce, counts, refusal, succeed, with_ledger }
+import ./steps {
+  announce, counts, deliver, refusal, rows, succeed, synced_rows, with_ledger, with_mug_shop,
+}
 
 with scenarios, Peers = Sites.new()
 
@@ -12,6 +14,21 @@ test "deliveries and losses change the count" {
     expect run_command("receive mug 10").stdout == "The count of mug is now 10. Run `sync` next.\n"
     succeed("write-off mug 3")
     expect counts() == [7, 0]
+  })
+}
+
+test "a count can go below zero, and each sync warns of it until a delivery makes it up" {
+  with_mug_shop(() => {
+    Peers.deliver("mug", -25)
+    expect run_command("write-off mug 25")
+      == CommandResult { stdout: "The count of mug is now -5. Run `sync` next.\n" }
+
+    outcome = run_command("sync")
+    expect outcome.exit_code == 0 and rows(outcome) == ["mug 0 0", "mug -5 0"]
+    expect outcome.stderr == "stockroom: the stock of mug is 5 short of what has been ordered\n"
+
+    deliver("mug", 8)
+    expect synced_rows() == ["mug 2 1", "mug 3 3"]
   })
 }
 

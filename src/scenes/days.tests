@@ -2,7 +2,7 @@
 import server/scenarios { PeerResponse, Peers, run_command }
 import ./fake_sites { Basket, Presence, Sites }
 import ./inputs { Calls, Few, Line, Sku, Store }
-import ./steps { answer_writes, buy, deliver }
+import ./steps { answer_writes, deliver }
 
 with scenarios, Peers = Sites.new()
 

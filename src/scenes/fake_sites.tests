@@ -204,6 +204,9 @@ pub fn Sites.announce_cancellation(edit self, name: Str, order: Str) {
   store.events.push(event.put("order", order).finish())
 }
 
+// Adds an event that's given as JSON, and may be malformed.
+pub fn Sites.announce_event(edit self, name: Str, event: Str) { @stores[name].events.push(event) }
+
 // Changes a listing as the shop's staff could, by hand.
 pub fn Sites.list(edit self, name: Str, sku: Str, quantity: Int) {
   edit offer = @stores[name].offers.get_or_insert(sku, Offer {})

@@ -4,8 +4,8 @@ import ./catalogs { TestCatalog, gift_shop, mug_shop, sets_ignored }
 import ./fake_sites { Presence, Sites }
 import ./inputs { Few, Sku, Stocked, Store, Value, recipes }
 import ./steps {
-  buy, deliver, expect_recovery, quantities, rows, rows_without_south, succeed, suggested_command,
-  use_catalog, with_catalog, with_gift_shop, with_ledger,
+  buy, counts, deliver, expect_recovery, quantities, refusal, rows, rows_without_south, succeed,
+  suggested_command, synced_rows, use_catalog, with_catalog, with_gift_shop, with_ledger,
 }
 
 with scenarios, Peers = Sites.new()
@@ -59,6 +59,23 @@ test "a product that becomes ignored is neither held nor withdrawn" {
     Peers.set_presence("north", "tea", each(Presence.all))
     succeed("sync")
     expect quantities("tea") == [1, 1]
+  })
+}
+
+test "an item keeps its count while it's ignored, and its sales then aren't counted" {
+  with_ledger(() => {
+    use_catalog(sets_ignored)
+    deliver("mug", 20)
+    deliver("tea", 12)
+    succeed("sync")
+
+    use_catalog(mug_shop)
+    buy("south", "tea", 2)
+    expect synced_rows() == ["mug 10 10", "mug 20 20"] and counts() == [20]
+    expect run_command("receive tea 1") == refusal(2, "the catalog has no item named tea")
+
+    use_catalog(sets_ignored)
+    expect synced_rows() == ["mug 10 10", "tea 6 6", "mug 20 20", "tea 12 12"]
   })
 }
 

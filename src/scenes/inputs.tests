@@ -1,22 +1,16 @@
 // Types for the generated inputs that several subjects use.
 
 pub type Store = north | south
-
 pub type Sku = mug | tea | set | card
 
 // Each product that uses stock, with the mugs and the teas that are in it.
 pub const recipes: [(Sku, [Int; 2]); 3] = [(:mug, [1, 0]), (:tea, [0, 1]), (:set, [1, 2])]
 
 pub type Few = Int where 1 <= it <= 4
-
 pub type Line = (Sku, Few)
-
 pub type Stocked = Int where 1 <= it <= 40
-
 pub type Lost = Int where 0 <= it <= 20
-
 pub type Calls = Int where 0 <= it <= 3
-
 pub type Status = Int where 200 <= it <= 599
 
 pub type Value = absent | null | whole(Int) | huge | fraction | word | list | object

@@ -41,6 +41,18 @@ test "every line of an order is a sale of its own product, and a gift card is le
   })
 }
 
+test "a canceled order is no longer a sale, and its units go back on offer" {
+  with_mug_shop(() => {
+    buy("south", "mug", 4)
+    expect synced_rows() == ["mug 3 13", "mug 16 16"]
+
+    Peers.shop(:cancel(0, false), Clock.now())
+    Peers.writes.clear()
+    expect synced_rows() == ["mug 10 10", "mug 20 20"]
+    expect Peers.writes == ["south mug 10", "north mug 10"]
+  })
+}
+
 test "sales stop counting once they aren't recent, even if they're dated in the future" {
   with_move_due(() => {
     Peers.announce_order("south", "future", [("mug", 2)], Clock.now() + 24h * 3650)

@@ -117,6 +117,26 @@ test "nothing is used from a reading whose events fail" {
   })
 }
 
+test "a site is down for as long as its next event has an unknown type or a bad date" {
+  with_mug_shop(() => {
+    (event, field) = each(
+      (`{"number":1,"type":"refund","order":"A1"}`, "events[0].type"),
+      (
+        `{"number":1,"type":"order","order":"A1","placed_at":"yesterday","lines":[]}`,
+        "events[0].placed_at",
+      ),
+    )
+    deliver("mug", 5)
+    Peers.announce_event("south", event)
+    outcome = run_command("sync")
+    expect outcome.exit_code == 1 and rows(outcome) == ["mug 15 10?", "mug 25 25"]
+
+    [warning] = outcome.stderr.lines() else panic("the site has one line")
+    expect warning.starts_with("stockroom: south is down: ") and warning.contains(field)
+    expect run_command("sync") == outcome
+  })
+}
+
 test "a sync changes nothing if both sites are down, or one is refused while the other is" {
   with_restocked_shop(() => {
     saved = read_file("ledger.json")

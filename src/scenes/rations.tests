@@ -4,8 +4,8 @@ import ./catalogs { sets_ignored }
 import ./fake_sites { Sites }
 import ./inputs { Calls, Few, Lost, Stocked, Store, recipes }
 import ./steps {
-  buy, deliver, extras, extras_at, lose, rows, succeed, use_catalog, with_extras, with_ledger,
-  with_restocked_shop,
+  answer_writes, buy, deliver, extras, extras_at, lose, refused_write, rows, succeed, synced_rows,
+  use_catalog, with_catalog, with_extras, with_ledger, with_restocked_shop,
 }
 
 with scenarios, Peers = Sites.new()
@@ -67,6 +67,26 @@ test "a ration isn't spent for good on calling off raises that stuck listings ma
     for (sku, quantity) in [("duo", 1), ("mug", 1), ("tea", 4)] { buy("north", sku, quantity) }
     lose("tea", 20)
     expect_shares_at_one_write_a_sync("south", 4)
+  })
+}
+
+test "a site that's out of writes gets none of the units that a bundle frees in giving way" {
+  with_catalog(() => {
+    Peers.set_presence("south", "set", :removed)
+    succeed("init")
+    deliver("mug", 30)
+    deliver("tea", 12)
+    expect synced_rows()[..3] == ["mug 14 13", "tea 3 3", "set 3 - tea"]
+
+    lose("tea", 8)
+    (status, mugs_on_offer, mug_share) = each((429, 29, 14), (403, 30, 15))
+    answer_writes("south", :status(status))
+    outcome = run_command("sync")
+    expect outcome.exit_code == 1
+    expect rows(outcome)
+      == ["mug 15 13?", "tea 1 3?", "set 0 - tea", "mug 30 {mugs_on_offer}", "tea 4 4"]
+    expect outcome.stderr
+      == refused_write("mug", "south", mug_share, status) + refused_write("tea", "south", 1, status)
   })
 }
 

@@ -1,9 +1,12 @@
 // `init`, and the files that every command reads.
 import server/scenarios {
-  Behavior, CommandResult, Peers, read_file, run_command, set_peer, set_peer_behavior, write_file,
+  Behavior, CommandResult, Peers, read_file, remove_file, run_command, set_peer, set_peer_behavior,
+  write_file,
 }
+import ../main
+import ./catalogs { mug_shop }
 import ./fake_sites { Sites }
-import ./steps { quantities, refusal, with_catalog }
+import ./steps { deliver, quantities, refusal, site_settings, succeed, use_catalog, with_catalog }
 
 with scenarios, Peers = Sites.new()
 
@@ -46,6 +49,27 @@ test "a bad catalog or a damaged ledger is refused" {
 
     write_file("catalog.json", `{"items":["mug","mug"]}`)
     expect run_command("counts") == refusal(2, `catalog.json: "mug" is named twice`)
+  })
+}
+
+test "only init and sync need the sites' settings, and every command needs the catalog" {
+  settings = site_settings().join(" ")
+  main.install([], [], () => {
+    use_catalog(mug_shop)
+    succeed("{settings} init")
+    deliver("mug", 20)
+    succeed("{settings} sync")
+
+    deliver("mug", 5)
+    expect run_command("counts") == CommandResult { stdout: "Item  In stock\nmug         25\n" }
+
+    saved = read_file("ledger.json")
+    expect run_command("sync") == refusal(2, "STORE_A_URL: it isn't set")
+    expect read_file("ledger.json") == saved
+
+    remove_file("catalog.json")
+    outcome = run_command("counts")
+    expect outcome.exit_code == 2 and outcome.stderr.contains("catalog.json")
   })
 }
 

@@ -12,15 +12,19 @@ with scenarios, Peers = Sites.new()
 
 // ## Shops to start from
 
-// Nothing has been run yet.
-pub fn with_catalog(story: fn()) {
-  settings: [Str] = [
+pub fn site_settings() -> List<Text> {
+  [
     "STORE_A_URL={peer_address("north")}",
     "STORE_A_TOKEN=north-token",
     "STORE_B_URL={peer_address("south")}",
     "STORE_B_TOKEN=south-token",
   ]
-  main.install(settings, [("catalog.json", gift_shop.source())], story)
+}
+
+// Nothing has been run yet.
+pub fn with_catalog(story: fn()) {
+  settings = site_settings()
+  main.install(settings.map(setting => setting[..]), [("catalog.json", gift_shop.source())], story)
 }
 
 pub fn with_ledger(story: fn()) {
@@ -139,8 +143,8 @@ pub fn refusal(exit_code: Int, message: Str) -> CommandResult {
   CommandResult { exit_code, stderr: "stockroom: {message}\n" }
 }
 
-pub fn refused_write(sku: Str, store: Str, share: Int) -> Text {
-  reason = "the write wasn't confirmed: it responded with 403"
+pub fn refused_write(sku: Str, store: Str, share: Int, status: Int = 403) -> Text {
+  reason = "the write wasn't confirmed: it responded with {status}"
   "stockroom: {sku} at {store} should be {share}, but {reason}\n"
 }
 
