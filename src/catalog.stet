@@ -110,8 +110,8 @@ fn check_names(names: [Text]) {
   }
 }
 
-// The stores' names come from the sites, so `parse` can't check them.
-pub fn Catalog.check_stores(self, names: [Text]) {
+// Each site gives its own name, so `parse` can't check them.
+pub fn Catalog.check_site_names(self, names: [Text]) {
   for entry in @limits.entries {
     if entry.store is some(store) and not names.has(store) {
       fail CatalogError.unknown_store(store)

@@ -1,9 +1,9 @@
 test "a product is an item or a bundle" {
-  shop = parse(`{"items":["mug","tea"],"bundles":{"set":{"mug":1,"tea":2}},"ignored":["card"]}`)
-  expect shop.parts_of("mug") == Map.of_pairs([("mug", 1)])
-  expect shop.parts_of("set") == Map.of_pairs([("mug", 1), ("tea", 2)])
-  expect shop.parts_of("card") is none
-  expect shop.parts_of("pot") fails UnknownProduct { sku: "pot" }
+  goods = parse(`{"items":["mug","tea"],"bundles":{"set":{"mug":1,"tea":2}},"ignored":["card"]}`)
+  expect goods.parts_of("mug") == Map.of_pairs([("mug", 1)])
+  expect goods.parts_of("set") == Map.of_pairs([("mug", 1), ("tea", 2)])
+  expect goods.parts_of("card") is none
+  expect goods.parts_of("pot") fails UnknownProduct { sku: "pot" }
 }
 
 expect parse(`{"items":[]}`).recent == 24h * 14

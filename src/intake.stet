@@ -9,7 +9,8 @@ import ./offers { Listing }
 import ./site { Site }
 import ./stock { Line, Order, OrderId, Stock, units_ordered }
 import ./storefront {
-  Event, Placed, Snapshot, Storefront, Storefronts, are_numbered, read_quantity,
+  Event, OrderLine, Placed, Snapshot, Storefront, Storefronts, are_numbered, is_outage,
+  outage_reason, read_quantity,
 }
 
 // A site's listings, and its events from where the ledger left off up to when those were taken.
@@ -25,7 +26,7 @@ pub type Notice =
 
 // Whether a reading of the site has failed in a way that means it's down.
 pub spec fn was_found_down(site: Site) -> Bool {
-  any read(shop, _) failed e { shop.site == site and storefront.is_outage(e) }
+  any read(storefront, _) failed e { storefront.site == site and is_outage(e) }
 }
 
 // `known` has the sites that an earlier round found to be down.
@@ -61,7 +62,7 @@ spec fn is_settled(goods: Catalog, known: Outages, site: Site, was: Ledger, now:
 
 // No event is counted or passed over, and the site's listings hold all that they did.
 spec fn is_left_alone(goods: Catalog, site: Site, was: Ledger, now: Ledger) -> Bool {
-  now.feeds[Int(site)].store == was.feeds[Int(site)].store
+  now.site_name(site) == was.site_name(site)
     and now.feeds[Int(site)].last_event == was.feeds[Int(site)].last_event
     and has_counted(goods, site, [], was.stock, now.stock)
     and merge.holds_earlier(goods, site, [], was.all_listings(), now.listings)
@@ -85,7 +86,7 @@ spec fn reflects(
   listings: [Listing],
 ) -> Bool {
   Reading { site, snapshot, events } = reading
-  feed.store == was.feeds[Int(site)].store
+  feed.site_name == was.site_name(site)
     and feed.last_event == snapshot.last_event
     and are_numbered(events, was.feeds[Int(site)].last_event, feed.last_event)
     and has_counted(goods, site, events, was.stock, stock)
@@ -97,7 +98,7 @@ spec fn reflects(
 // failure the ledger is only partly updated, and isn't to be saved.
 pub fn catch_up(
   goods: Catalog,
-  shops: Storefronts,
+  storefronts: Storefronts,
   edit changed: [Set<Text>; 2],
   edit outages: Outages,
   edit books: Ledger,
@@ -108,7 +109,7 @@ pub fn catch_up(
   former = books.former_contents(goods)
   earlier = books.listings + books.ignored_listings
   var listings = List<Listing>(), notices = List<Notice>()
-  for at, shop in shops {
+  for at, storefront in storefronts {
     invariant every item: Text { books.stock.total(item) == (old books).stock.total(item) }
     invariant every listing in listings { merge.has_its_parts(goods, earlier, listing) }
     invariant every site: Site { outages.has(site) == is_down(old outages, site) }
@@ -124,10 +125,10 @@ pub fn catch_up(
     }
 
     {
-      edit feed = books.feeds[Int(shop.site)]
+      edit feed = books.feeds[Int(storefront.site)]
       feed.note_changes(goods, former)
-      Reading { site, snapshot, events } = read_unless_down(shop, feed, edit outages) else {
-        listings += merge.unread(goods, shop.site, earlier)
+      Reading { site, snapshot, events } = read_unless_down(storefront, feed, edit outages) else {
+        listings += merge.unread(goods, storefront.site, earlier)
         continue
       }
 
@@ -153,7 +154,7 @@ pub fn catch_up(
         listings,
       )
     } catch e {
-      fail Failure.unreadable("can't read site {shop.site.label}: {e}")
+      fail Failure.unreadable("can't read site {storefront.site.label}: {e}")
     }
   }
 
@@ -179,21 +180,21 @@ fn in_catalog_order(goods: Catalog, take listings: List<Listing>) -> List<Listin
   listings
 }
 
-fn read_unless_down(shop: Storefront, feed: Feed, edit outages: Outages) -> Reading? {
-  if outages.has(shop.site) { return none }
-  read(shop, feed) catch e {
-    if not storefront.is_outage(e) { fail e }
-    outages[shop.site] = storefront.outage_reason(e)
+fn read_unless_down(storefront: Storefront, feed: Feed, edit outages: Outages) -> Reading? {
+  if outages.has(storefront.site) { return none }
+  read(storefront, feed) catch e {
+    if not is_outage(e) { fail e }
+    outages[storefront.site] = outage_reason(e)
     return none
   }
 }
 
 // This stops at the snapshot's last event. A later cancellation may have put units back on offer,
 // and counting them as stock beside the older listings would offer them twice.
-fn read(shop: Storefront, feed: Feed) -> Reading {
+fn read(storefront: Storefront, feed: Feed) -> Reading {
   claim if succeeds {
-    result.site == shop.site
-      and result.snapshot.store == feed.store
+    result.site == storefront.site
+      and result.snapshot.store == feed.site_name
       and result.snapshot.lists_each_once()
       and are_numbered(result.events, feed.last_event, result.snapshot.last_event)
   }
@@ -206,12 +207,16 @@ fn read(shop: Storefront, feed: Feed) -> Reading {
     last Storefront.events(_, _, _) returned given and identical(given, result.events)
   }
 
-  snapshot = shop.snapshot()
-  if snapshot.store != feed.store {
-    fail error.other("it's the store {snapshot.store}, but the ledger expects {feed.store}")
+  snapshot = storefront.snapshot()
+  if snapshot.store != feed.site_name {
+    fail error.other("it's the store {snapshot.store}, but the ledger expects {feed.site_name}")
   }
 
-  Reading { site: shop.site, snapshot, events: shop.events(feed.last_event, snapshot.last_event) }
+  Reading {
+    site: storefront.site,
+    snapshot,
+    events: storefront.events(feed.last_event, snapshot.last_event),
+  }
 }
 
 fn canceled_in(site: Site, events: [Event]) -> Set<OrderId> {
@@ -224,7 +229,7 @@ fn canceled_in(site: Site, events: [Event]) -> Set<OrderId> {
 }
 
 // The units of an item that are in an order, on all of its lines.
-spec fn units_placed(goods: Catalog, lines: [storefront.OrderLine], item: Text) -> Int {
+spec fn units_placed(goods: Catalog, lines: [OrderLine], item: Text) -> Int {
   lines.sum(line => (read_quantity(line.quantity) else 0) * goods.units_of(line.sku, item))
 }
 

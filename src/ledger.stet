@@ -4,12 +4,13 @@ import json { Json }
 import ./catalog { Catalog, Parts, count_of }
 import ./limits { Bounds }
 import ./offers { Listing, offered }
+import ./site { Site }
 import ./stock { Stock }
 import ./storefront { EventNumber }
 
 // A site's own name, and the last of its events that has been counted.
 pub data Feed {
-  store: Text,
+  site_name: Text,
   last_event: EventNumber,
   changed_bundles: Set<Text> = Set(),  // those that have changed while the site has been down
   // The products that have left the catalog or been ignored in that time, with their last contents.
@@ -17,9 +18,11 @@ pub data Feed {
   retired: Map<Text, Parts> = Map(),
 }
 
+pub Feed is Json { site_name as "store" }
+
 // `former` has the contents that products had at the last sync, where those have changed.
 pub fn Feed.note_changes(edit self, goods: Catalog, former: Map<Text, Parts>) {
-  claim @store == old @store and @last_event == old @last_event
+  claim @site_name == old @site_name and @last_event == old @last_event
 
   for sku, parts in former { @retired[sku] = parts }
   for sku, parts in @retired {
@@ -47,6 +50,8 @@ pub data Ledger {
 
 pub Ledger is Json { is_saved = true }
 
+pub fn Ledger.site_name(self, site: Site) -> Str { @feeds[Int(site)].site_name }
+
 pub spec fn Ledger.all_listings(self) -> [Listing] { @listings + @ignored_listings }
 
 // What products contained at the last sync, where the catalog no longer says the same. Only the
@@ -60,7 +65,7 @@ pub fn Ledger.former_contents(self, goods: Catalog) -> Map<Text, Parts> {
 }
 
 pub fn Ledger.bounds_of(self, goods: Catalog, listing: Listing) -> Bounds {
-  goods.limits.of(listing.sku, @feeds[Int(listing.site)].store)
+  goods.limits.of(listing.sku, @site_name(listing.site))
 }
 
 // Whether this quantity is set aside for the listing and is within its maximum, and the stock

@@ -39,19 +39,22 @@ claim before Listing.confirm(listing, version, quantity) {
 }
 
 // A write goes to the listing's own site.
-claim before Storefront.set_quantity(shop, listing, _) { shop.site == listing.site }
+claim before Storefront.set_quantity(storefront, listing, _) { storefront.site == listing.site }
 
 // A site that a sync has found to be down isn't read or written again.
-claim before intake.read(shop, _) { not intake.was_found_down(shop.site) }
-claim before Storefront.set_quantity(shop, _, _) { not intake.was_found_down(shop.site) }
+claim before intake.read(storefront, _) { not intake.was_found_down(storefront.site) }
+
+claim before Storefront.set_quantity(storefront, _, _) {
+  not intake.was_found_down(storefront.site)
+}
 
 // The first ledger stands at one reading of each site, and holds all that it showed.
 claim before Folder.create(_, first) {
   last Folder.read_catalog(_) returned goods and every site: Site {
-    any Storefront.snapshot(shop) returned snapshot {
-      shop.site == site
+    any Storefront.snapshot(storefront) returned snapshot {
+      storefront.site == site
         and first.feeds[Int(site)]
-          == Feed { store: snapshot.store, last_event: snapshot.last_event }
+          == Feed { site_name: snapshot.store, last_event: snapshot.last_event }
         and merge.holds_shown(goods, site, snapshot.listings, first.listings)
         and every listing in first.listings { merge.has_its_parts(goods, [], listing) }
     }
@@ -90,28 +93,33 @@ fn connect() -> Storefronts {
 }
 
 // Where a site's events stand, and what it already has on offer.
-fn first_reading(goods: Catalog, shop: Storefront) -> (Feed, List<Listing>) {
+fn first_reading(goods: Catalog, storefront: Storefront) -> (Feed, List<Listing>) {
   {
-    snapshot = shop.snapshot()
-    feed = Feed { store: snapshot.store, last_event: snapshot.last_event }
-    (feed, merge.listings(goods, shop.site, snapshot, [], Map()))
+    snapshot = storefront.snapshot()
+    feed = Feed { site_name: snapshot.store, last_event: snapshot.last_event }
+    (feed, merge.listings(goods, storefront.site, snapshot, [], Map()))
   } catch e {
-    fail Failure.unreadable("can't read site {shop.site.label}: {e}")
+    fail Failure.unreadable("can't read site {storefront.site.label}: {e}")
   }
 }
 
 fn init(stockroom: Folder, goods: Catalog) {
-  shops = connect()
-  (a, listed_at_a) = first_reading(goods, shops[0])
-  (b, listed_at_b) = first_reading(goods, shops[1])
+  storefronts = connect()
+  (a, listed_at_a) = first_reading(goods, storefronts[0])
+  (b, listed_at_b) = first_reading(goods, storefronts[1])
 
-  // Each of that store's orders would be counted twice.
-  if a.store == b.store { fail Failure.local("both URLs lead to the store {a.store}") }
-  goods.check_stores([a.store, b.store]) catch e { fail Failure.local("catalog.json: {e}") }
+  // Each of that site's orders would be counted twice.
+  if a.site_name == b.site_name {
+    fail Failure.local("both URLs lead to the store {a.site_name}")
+  }
+
+  goods.check_site_names([a.site_name, b.site_name]) catch e {
+    fail Failure.local("catalog.json: {e}")
+  }
 
   listings = listed_at_a + listed_at_b
   stockroom.create(Ledger { feeds: [a, b], stock: Stock(), listings, bundles: goods.bundles() })
-  Console.line("Counting orders from now on at {a.store} and {b.store}.")
+  Console.line("Counting orders from now on at {a.site_name} and {b.site_name}.")
 }
 
 fn adjust(stockroom: Folder, goods: Catalog, item: Str, change: Int) {
@@ -164,10 +172,10 @@ fn forget_among(edit listings: List<Listing>, site: Site, product: Str) -> Bool?
 
 // Only the shop can know that a missing listing will never come back, or that an older version is
 // a new listing and not a stale reading.
-fn forget(stockroom: Folder, store: Str, product: Str) {
+fn forget(stockroom: Folder, site_name: Str, product: Str) {
   claim before Folder.save(_, saved) {
     last Folder.load(_) returned was and any site in Site.all {
-      was.feeds[Int(site)].store == store
+      was.site_name(site) == site_name
         and ((identical(saved, Ledger { ..was, listings: saved.listings })
             and forgets_one(site, product, was.listings, saved.listings))
           or (identical(saved, Ledger { ..was, ignored_listings: saved.ignored_listings })
@@ -176,17 +184,17 @@ fn forget(stockroom: Folder, store: Str, product: Str) {
   }
 
   var books = stockroom.load()
-  site = Site.all.first_where(site => books.feeds[Int(site)].store == store)
-    else fail Failure.local("the ledger has no store named {store}")
+  site = Site.all.first_where(site => books.site_name(site) == site_name)
+    else fail Failure.local("the ledger has no store named {site_name}")
   was_missing = forget_among(edit books.listings, site, product)
     else forget_among(edit books.ignored_listings, site, product)
-    else fail Failure.local("the last sync didn't find {product} missing from {store}")
+    else fail Failure.local("the last sync didn't find {product} missing from {site_name}")
 
   stockroom.save(books)
   if was_missing {
-    Console.line("Nothing is held for {product} at {store} now. Run `sync` next.")
+    Console.line("Nothing is held for {product} at {site_name} now. Run `sync` next.")
   } else {
-    Console.line("The next sync accepts {product} at {store} at any version. Run `sync` next.")
+    Console.line("The next sync accepts {product} at {site_name} at any version. Run `sync` next.")
   }
 }
 
@@ -212,8 +220,8 @@ fn run(options: Options) -> u8 {
     }
   }
 
-  claim before forget(_, store, product) {
-    options.command is :forget(at, named) and store == at and product == named
+  claim before forget(_, site_name, product) {
+    options.command is :forget(at, named) and site_name == at and product == named
   }
 
   stockroom = folder.open(options.dir?.path() else ".")

@@ -163,9 +163,9 @@ pub fn unread(goods: Catalog, site: Site, earlier: [Listing]) -> List<Listing> {
 }
 
 // As it has to be typed, whatever is in the names.
-fn forget_command(store: Str, sku: Str) -> Text {
-  start = if store.starts_with("-") or sku.starts_with("-") { "forget --" } else { "forget" }
-  "{start} {shlex.join([store, sku])}"
+fn forget_command(site_name: Str, sku: Str) -> Text {
+  start = if site_name.starts_with("-") or sku.starts_with("-") { "forget --" } else { "forget" }
+  "{start} {shlex.join([site_name, sku])}"
 }
 
 spec fn has_all(goods: Catalog, site: Site, shown: [Listed], by_sku: Map<Text, Listing>) -> Bool {

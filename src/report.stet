@@ -20,8 +20,8 @@ fn products(goods: Catalog, outcome: Outcome) -> Text {
   var positions = Map<(Site, Text), Size>()
   for at, listing in outcome.books.listings { positions[(listing.site, listing.sku)] = at }
 
-  feeds = outcome.books.feeds
-  var rows: List<List<Text>> = [["Product", feeds[0].store, feeds[1].store, "Limited by"]]
+  names = Site.all.map(site => outcome.books.site_name(site))
+  var rows: List<List<Text>> = [["Product", names[0], names[1], "Limited by"]]
   for sku, _ in goods.products {
     a = positions.get((Site.a, sku))
     b = positions.get((Site.b, sku))
@@ -85,20 +85,20 @@ pub fn warnings(goods: Catalog, outcome: Outcome) -> List<Text> {
   var lines = List<Text>()
   for site in Site.all {
     reason = outcome.outages.get(site) else continue
-    lines.push("{outcome.books.feeds[Int(site)].store} is down: {reason}")
+    lines.push("{outcome.books.site_name(site)} is down: {reason}")
   }
 
   for at, listing in outcome.books.listings {
     if outcome.outages.has(listing.site) { continue }
     problem = outcome.problems.get(at) else continue
-    store = outcome.books.feeds[Int(listing.site)].store
+    site_name = outcome.books.site_name(listing.site)
     trouble = if listing.is_missing {
       "is no longer listed, and holds {listing.ceiling} until it's back or you `forget` it"
     } else {
       "should be {outcome.shares[at].quantity}, but {problem}"
     }
 
-    lines.push("{listing.sku} at {store} {trouble}")
+    lines.push("{listing.sku} at {site_name} {trouble}")
   }
 
   for item in goods.items {

@@ -1,6 +1,6 @@
 import tls
 
-fn shop() -> Storefront {
+fn north() -> Storefront {
   Storefront { site: :a, api: web.Client { site: web.site("https://shop.example") } }
 }
 
@@ -12,31 +12,31 @@ fn page(numbers: [Int]) -> web.SendResult {
 
 test "events are read page by page, once each, and only as far as asked" {
   with Http = web.FakeHttp { replies: [page([2, 3, 4]), page([4, 5, 5, 6, 7])] } {
-    expect shop().events(2, 6).map(event => event.number()) == [3, 4, 5, 6]
+    expect north().events(2, 6).map(event => event.number()) == [3, 4, 5, 6]
   }
 }
 
 test "a feed that skips an event, or ends early, is refused" {
   with Http = web.FakeHttp { replies: [page([1]), each(page([3]), page([]), page([1]))] } {
-    expect shop().events(0, 3) fails error.Error { .. }
+    expect north().events(0, 3) fails error.Error { .. }
   }
 }
 
 test "a feed that has gone back is refused" with Http = web.FakeHttp {} {
-  expect shop().events(5, 4) fails error.Error { .. }
+  expect north().events(5, 4) fails error.Error { .. }
 }
 
 test "a listing that's repeated is refused" {
   mug = `{"sku":"mug","quantity":1,"version":1}`
   body = `{"store":"north","last_event":0,"listings":[` + "{mug},{mug}]}"
   with Http = web.FakeHttp { replies: [web.reply(200, body)] } {
-    expect shop().snapshot() fails error.Error { .. }
+    expect north().snapshot() fails error.Error { .. }
   }
 }
 
 fn is_down_after(reply: web.SendResult) -> Bool {
   with Http = web.FakeHttp { replies: [reply] } {
-    _ = shop().snapshot() catch e { return is_outage(e) }
+    _ = north().snapshot() catch e { return is_outage(e) }
   }
 
   panic("the reading should have failed")
@@ -81,7 +81,7 @@ test on_offer {
 // Lowers a listing at version 7 to 3, and gets this reply.
 fn lower(reply: web.SendResult) -> WriteResult {
   var http = web.FakeHttp { replies: [reply] }
-  outcome = with Http = edit http { shop().set_quantity(Listing(:a, "mug", Map(), 7, 5), 3) }
+  outcome = with Http = edit http { north().set_quantity(Listing(:a, "mug", Map(), 7, 5), 3) }
   expect http.sent[0].header("if-match") == `"7"`
   outcome
 }
@@ -99,5 +99,5 @@ test "a write is confirmed only by its quantity at a later version" {
 }
 
 test "a name that can't go in a URL fails its write" with Http = web.FakeHttp {} {
-  expect shop().set_quantity(Listing(:a, "..", Map(), 7, 5), 3) is :unconfirmed(_)
+  expect north().set_quantity(Listing(:a, "..", Map(), 7, 5), 3) is :unconfirmed(_)
 }

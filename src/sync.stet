@@ -42,11 +42,11 @@ pub data Outcome {
   left_out: List<Site>,  // those that were already down when the shares were worked out
 }
 
-pub fn run(stockroom: Folder, goods: Catalog, shops: Storefronts) -> Outcome {
+pub fn run(stockroom: Folder, goods: Catalog, storefronts: Storefronts) -> Outcome {
   // The bundles that have changed. Later rounds need them too, after the first has saved over them.
   var changed: [Set<Text>; 2] = [Set(), Set()]
   var outages = Outages()
-  var outcome = run_round(stockroom, goods, shops, 0, edit changed, edit outages)
+  var outcome = run_round(stockroom, goods, storefronts, 0, edit changed, edit outages)
   for round in 1..max_rounds {
     if outcome.problems.is_empty() { break }
 
@@ -54,7 +54,7 @@ pub fn run(stockroom: Folder, goods: Catalog, shops: Storefronts) -> Outcome {
     outcome = run_round(
       stockroom,
       goods,
-      shops,
+      storefronts,
       round,
       edit changed,
       edit outages,
@@ -71,7 +71,7 @@ pub fn run(stockroom: Folder, goods: Catalog, shops: Storefronts) -> Outcome {
 fn run_round(
   stockroom: Folder,
   goods: Catalog,
-  shops: Storefronts,
+  storefronts: Storefronts,
   round: Int,
   edit changed_bundles: [Set<Text>; 2],
   edit outages: Outages,
@@ -83,9 +83,9 @@ fn run_round(
   }
 
   // No write goes to a site that's down, and a raise has been saved where there's room for it.
-  claim before Storefront.set_quantity(shop, listing, quantity) {
-    shop.site == listing.site
-      and not intake.is_down(old outages, shop.site)
+  claim before Storefront.set_quantity(storefront, listing, quantity) {
+    storefront.site == listing.site
+      and not intake.is_down(old outages, storefront.site)
       and (quantity <= listing.quantity
         or (last Folder.save(_, saved) returned _ and saved.has_room_for(goods, listing, quantity)))
   }
@@ -94,12 +94,12 @@ fn run_round(
   claim every site: Site { outages.has(site) == intake.is_down(old outages, site) }
 
   var books = stockroom.load()
-  goods.check_stores(books.feeds.map(feed => feed.store)) catch e {
+  goods.check_site_names(books.feeds.map(feed => feed.site_name)) catch e {
     fail Failure.local("catalog.json: {e}")
   }
 
   spec loaded = books
-  notices = intake.catch_up(goods, shops, edit changed_bundles, edit outages, edit books)
+  notices = intake.catch_up(goods, storefronts, edit changed_bundles, edit outages, edit books)
   spec caught_up = books
   prove every later: Ledger {
     if is_same_but_for_writes(books, later) {
@@ -110,7 +110,7 @@ fn run_round(
   stockroom.save(books)
   for notice in notices { warn(goods, books, notice) }
 
-  var writer = Writer { shops, outages: copy outages, patience_left: [patience_in(round); 2] }
+  var writer = Writer { storefronts, outages: copy outages, patience_left: [patience_in(round); 2] }
   writer.withdraw_missing(edit books.listings)
   demands = demands_of(goods, books, Clock.now())
   division = writer.lower(goods.for_sale(books.stock.counts), demands, edit books.listings)
@@ -138,7 +138,7 @@ fn warn(goods: Catalog, books: Ledger, notice: Notice) {
       "stockroom: site {order.site.label} canceled order {order.id} from before `init`. Use `receive` if its goods are in stock, but not while that site is missing a listing for them."
     )
     :changed_bundle(order, bundle) => {
-      store = books.feeds[Int(order.site)].store
+      site_name = books.site_name(order.site)
       advice: LogLine = if goods.is_ignored(bundle) {
         "took no stock for {bundle}, which was a bundle and is now ignored. If you ship its old contents, correct the count with `write-off`."
       } else if goods.items.has(bundle) {
@@ -147,7 +147,7 @@ fn warn(goods: Catalog, books: Ledger, notice: Notice) {
         "was counted by the new contents of {bundle}. If you ship the old ones, correct the count with `receive` or `write-off`."
       }
 
-      Log.line("stockroom: order {order.id} at {store} {advice}")
+      Log.line("stockroom: order {order.id} at {site_name} {advice}")
     }
   }
 }
@@ -202,21 +202,21 @@ fn divide_within_reach(
 
 // One round's writes.
 type Writer {
-  shops: Storefronts,
+  storefronts: Storefronts,
   outages: Outages,
   patience_left: [Duration; 2],         // in the order of Site
   is_rationed: [Bool; 2] = [false; 2],  // whether the last write to each site got a 429
   problems: Map<Size, Problem> = Map(),
 }
 
-spec fn may_call(outages: Outages, shop: Storefront, listing: Listing) -> Bool {
-  shop.site == listing.site and not outages.has(shop.site)
+spec fn may_call(outages: Outages, storefront: Storefront, listing: Listing) -> Bool {
+  storefront.site == listing.site and not outages.has(storefront.site)
 }
 
 fn Writer.withdraw_missing(edit self, edit listings: List<Listing>) {
   claim all_kept(old listings, listings)
-  claim before Storefront.set_quantity(shop, listing, quantity) {
-    may_call(old @outages, shop, listing) and quantity <= listing.quantity
+  claim before Storefront.set_quantity(storefront, listing, quantity) {
+    may_call(old @outages, storefront, listing) and quantity <= listing.quantity
   }
 
   for at in 0..listings.size {
@@ -234,8 +234,8 @@ fn Writer.lower(
 ) -> List<Share> {
   require demands.size == listings.size
   claim all_kept(old listings, listings)
-  claim before Storefront.set_quantity(shop, listing, quantity) {
-    may_call(old @outages, shop, listing) and quantity <= listing.quantity
+  claim before Storefront.set_quantity(storefront, listing, quantity) {
+    may_call(old @outages, storefront, listing) and quantity <= listing.quantity
   }
 
   claim are_within_maximums(demands, result)
@@ -304,8 +304,8 @@ fn Writer.raise(
 
   claim is_same_but_for_writes(old books, books)
   claim before Folder.save(_, saved) { is_same_but_for_writes(old books, saved) }
-  claim before Storefront.set_quantity(shop, listing, quantity) {
-    may_call(old @outages, shop, listing)
+  claim before Storefront.set_quantity(storefront, listing, quantity) {
+    may_call(old @outages, storefront, listing)
       and last Folder.save(_, saved) returned _
       and saved.has_room_for(goods, listing, quantity)
   }
@@ -337,7 +337,7 @@ fn Writer.write(edit self, at: Size, edit listing: Listing, quantity: Quantity) 
   }
 
   started = Clock.monotonic()
-  answer = @shops[site].set_quantity(listing, quantity)
+  answer = @storefronts[site].set_quantity(listing, quantity)
   @is_rationed[site] = answer == :rationed
   match answer {
     :confirmed(version, time_lost) => {
