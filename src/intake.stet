@@ -1,5 +1,4 @@
 // Brings the ledger up to date with the storefronts.
-import error
 import system
 import ./catalog { Catalog, max_quantity }
 import ./failure { Failure }
@@ -10,7 +9,7 @@ import ./site { Site }
 import ./stock { Line, Order, OrderId, Stock, units_ordered }
 import ./storefront {
   Event, OrderLine, Placed, Snapshot, Storefront, Storefronts, are_numbered, is_outage,
-  outage_reason, read_quantity,
+  outage_reason, read_quantity, refusal,
 }
 
 // A site's listings, and its events from where the ledger left off up to when those were taken.
@@ -209,7 +208,7 @@ fn read(storefront: Storefront, feed: Feed) -> Reading {
 
   snapshot = storefront.snapshot()
   if snapshot.store != feed.site_name {
-    fail error.other("it's the store {snapshot.store}, but the ledger expects {feed.site_name}")
+    fail refusal("it's the store {snapshot.store}, but the ledger expects {feed.site_name}")
   }
 
   Reading {
@@ -285,7 +284,7 @@ fn count_events(
 
         stock.record_order(id, order)
         if order.lines.any(line => line.parts.any((item, _) => not stock.is_in_range(item))) {
-          fail error.other("its order {placed.order} takes a count out of range")
+          fail refusal("its order {placed.order} takes a count out of range")
         }
       }
       :cancellation(canceled) => {
@@ -314,7 +313,7 @@ fn order_of(goods: Catalog, placed: Placed, now: Moment) -> Order {
 
     parts = goods.parts_of(line.sku) else continue
     quantity = read_quantity(line.quantity)
-      else fail error.other("its order {placed.order} needs quantities from 0 to {max_quantity}")
+      else fail refusal("its order {placed.order} needs quantities from 0 to {max_quantity}")
     lines.push(Line { sku: line.sku, quantity, parts })
   }
 

@@ -1,11 +1,10 @@
 // Merges a new reading of a site's listings with what the ledger knew of them.
-import error
 import shlex
 import system
 import ./catalog { Catalog, max_quantity }
 import ./offers { Listing }
 import ./site { Site }
-import ./storefront { Listed, Snapshot, read_number }
+import ./storefront { Listed, Snapshot, read_number, refusal }
 
 // Whether `now` holds all that the site shows. Only a product that uses no stock is left out.
 pub spec fn holds_shown(goods: Catalog, site: Site, shown: [Listed], now: [Listing]) -> Bool {
@@ -139,7 +138,7 @@ pub fn listings(
 
       listing.follow(known) catch e {
         command = system.unquoted_line(forget_command(snapshot.store, known.sku))
-        fail error.other("{e}. If you listed it again, run `{command}`")
+        fail refusal("{e}. If you listed it again, run `{command}`")
       }
     } else {
       parts = goods.products.get(known.sku) else known.parts
@@ -192,9 +191,9 @@ fn as_shown(goods: Catalog, site: Site, snapshot: Snapshot) -> Map<Text, Listing
   for listed in snapshot.listings {
     parts = goods.parts_of(listed.sku) else continue
     quantity = listed.on_offer()
-      else fail error.other("its listing of {listed.sku} needs a quantity from 0 to {max_quantity}")
+      else fail refusal("its listing of {listed.sku} needs a quantity from 0 to {max_quantity}")
     version = read_number(listed.version)
-      else fail error.other("its listing of {listed.sku} needs a whole number as its version")
+      else fail refusal("its listing of {listed.sku} needs a whole number as its version")
     by_sku[listed.sku] = Listing(site, listed.sku, parts, version, quantity)
   }
 

@@ -168,7 +168,7 @@ fn Division.run_stage(edit self, players: [Size], edit tally: Tally) {
   most = (@shares.map(share => share.quantity).max() else 0) + (@left.values().max() else 0)
   laps = most.clamp(0, max_quantity) + 1
   @run_span(players, Span { ..whole, end: i128(ticks_per_lap) * laps }, edit tally)
-  @catch_up(players, whole)
+  @play_through(players, whole)
 }
 
 // Settles who drops out in the span. It may leave turns untaken, but only those that will succeed.
@@ -177,10 +177,10 @@ fn Division.run_span(edit self, players: [Size], span: Span, edit tally: Tally) 
 
   contested = tally.contested(@left, players.map(at => (at, @turns_due(at, span))))
   if contested.size <= 1 {
-    @catch_up(contested, span)
+    @play_through(contested, span)
   } else if span.end - span.start == 1 {
-    @catch_up(contested, Span { ..span, end: span.start })
-    @catch_up(@in_turn_order(contested), span)
+    @play_through(contested, Span { ..span, end: span.start })
+    @play_through(@in_turn_order(contested), span)
   } else {
     middle = (span.start + span.end) / 2
     @run_span(contested, Span { ..span, end: middle }, edit tally)
@@ -189,7 +189,7 @@ fn Division.run_span(edit self, players: [Size], span: Span, edit tally: Tally) 
 }
 
 // One listing after another takes all of its turns up to the end of the span.
-fn Division.catch_up(edit self, players: [Size], span: Span) {
+fn Division.play_through(edit self, players: [Size], span: Span) {
   claim @follows(old self)
   claim every at in players { @has_tried_for(at, @demands[at].due(@stage, span)) }
 

@@ -22,8 +22,17 @@ pub fn connect(site: Site) -> Storefront {
 }
 
 // Whether a reading failed because a call didn't get the JSON that it asked for. After any other
-// failure the site has given that, and it says something that can't be used.
+// failure the site has given that, and it's a `refusal`.
 pub fn is_outage(failure: error.Error) -> Bool { failure.source == :peer }
+
+// A site's answer that can't be used, which stops the sync. Make each refusal with this, and never
+// from the client's own error: that has the peer as its source, so `is_outage` would take it for
+// one.
+pub fn refusal(take reason: LogLine) -> error.Error {
+  claim not is_outage(result)
+
+  error.other(reason)
+}
 
 // For a redirect, the client's own message is advice to a programmer.
 pub fn outage_reason(failure: error.Error) -> Text {
@@ -47,7 +56,8 @@ pub data Listed { sku: Text, quantity: RawJson?, version: RawJson? }
 pub fn read_quantity(given: RawJson?) -> Quantity? { Quantity.of(try read_number(given)) }
 pub fn read_number(given: RawJson?) -> Int? { (try given).text().to_int() }
 
-// A listing that has been oversold offers nothing, however far below zero it is.
+// A listing that has been oversold offers nothing, however far below zero it is. This goes by the
+// number's text because `read_number` gives none beyond 64 bits, and the site would be refused.
 pub fn Listed.on_offer(self) -> Quantity? {
   digits = (try @quantity).text().strip_prefix("-") else return read_quantity(@quantity)
   if digits.bytes.all(byte => byte.is_digit()) { 0 } else { none }
@@ -67,7 +77,7 @@ pub fn Storefront.snapshot(self) -> Snapshot {
 
   snapshot = @api.get_json<Snapshot>("/listings")
   if Set.of(snapshot.listings.map(listed => listed.sku)).size < snapshot.listings.size {
-    fail error.other("it lists a product twice")
+    fail refusal("it lists a product twice")
   }
 
   snapshot
@@ -108,7 +118,7 @@ pub fn Storefront.events(self, after: EventNumber, last: EventNumber) -> List<Ev
   }
 
   if last < after {
-    fail error.other("its events end at {last}, but it gave {after} before")
+    fail refusal("its events end at {last}, but it gave {after} before")
   }
 
   var events = List<Event>(), reached = after
@@ -121,7 +131,7 @@ pub fn Storefront.events(self, after: EventNumber, last: EventNumber) -> List<Ev
       }
     }
 
-    if reached == page_start { fail error.other("its event {reached + 1} is missing") }
+    if reached == page_start { fail refusal("its event {reached + 1} is missing") }
   }
 
   events
