@@ -1,5 +1,6 @@
 // Brings the ledger up to date with the storefronts.
 import system
+import ./bundle_watch { Watch }
 import ./catalog { Catalog, max_quantity }
 import ./failure { Failure }
 import ./ledger { Feed, Ledger }
@@ -61,8 +62,7 @@ spec fn is_settled(goods: Catalog, known: Outages, site: Site, was: Ledger, now:
 
 // No event is counted or passed over, and the site's listings hold all that they did.
 spec fn is_left_alone(goods: Catalog, site: Site, was: Ledger, now: Ledger) -> Bool {
-  now.site_name(site) == was.site_name(site)
-    and now.feeds[Int(site)].last_event == was.feeds[Int(site)].last_event
+  now.feeds[Int(site)].is_at_same_place(was.feeds[Int(site)])
     and has_counted(goods, site, [], was.stock, now.stock)
     and merge.holds_earlier(goods, site, [], was.all_listings(), now.listings)
 }
@@ -93,19 +93,18 @@ spec fn reflects(
     and merge.holds_earlier(goods, site, snapshot.listings, was.all_listings(), listings)
 }
 
-// `changed` collects, for each site, the bundles whose new orders call for a notice. After a
-// failure the ledger is only partly updated, and isn't to be saved.
+// After a failure the ledger is only partly updated, and isn't to be saved.
 pub fn catch_up(
   goods: Catalog,
   storefronts: Storefronts,
-  edit changed: [Set<Text>; 2],
+  edit watch: Watch,
   edit outages: Outages,
   edit books: Ledger,
 ) -> List<Notice> {
   claim if succeeds { is_caught_up(goods, old outages, old books, books) }
   claim every site: Site { outages.has(site) == is_down(old outages, site) }
 
-  former = books.former_contents(goods)
+  watch.note_changes(goods, edit books)
   earlier = books.listings + books.ignored_listings
   var listings = List<Listing>(), notices = List<Notice>()
   for at, storefront in storefronts {
@@ -118,14 +117,13 @@ pub fn catch_up(
         is_settled(goods, old outages, site, old books, Ledger { ..books, listings })
       } else {
         not was_found_down(site)
-          and identical(books.feeds[Int(site)], (old books).feeds[Int(site)])
+          and books.feeds[Int(site)].is_at_same_place((old books).feeds[Int(site)])
           and has_counted(goods, site, [], (old books).stock, books.stock)
       }
     }
 
     {
       edit feed = books.feeds[Int(storefront.site)]
-      feed.note_changes(goods, former)
       Reading { site, snapshot, events } = read_unless_down(storefront, feed, edit outages) else {
         listings += merge.unread(goods, storefront.site, earlier)
         continue
@@ -133,14 +131,8 @@ pub fn catch_up(
 
       returned = books.stock.quantities_in(canceled_in(site, events))
       listings += merge.listings(goods, site, snapshot, earlier, returned)
-      changed[at].extend(feed.in_doubt())
-      notices += count_events(goods, changed[at], site, events, Clock.now(), edit books.stock)
-      feed = Feed {
-        ..feed,
-        last_event: snapshot.last_event,
-        changed_bundles: Set(),
-        retired: Map(),
-      }
+      notices += count_events(goods, watch, site, events, Clock.now(), edit books.stock)
+      feed.advance(snapshot.last_event)
 
       prove merge.holds_shown(goods, site, snapshot.listings, listings)
       prove merge.holds_earlier(goods, site, snapshot.listings, earlier, listings)
@@ -165,7 +157,6 @@ pub fn catch_up(
   books.listings = in_catalog_order(goods, listings)
   books.ignored_listings =
     earlier.filter(known => outages.has(known.site) and goods.is_ignored(known.sku))
-  books.bundles = goods.bundles()
   notices
 }
 
@@ -256,7 +247,7 @@ spec fn has_counted(goods: Catalog, site: Site, events: [Event], was: Stock, now
 
 fn count_events(
   goods: Catalog,
-  changed: Set<Text>,
+  watch: Watch,
   site: Site,
   events: [Event],
   now: Moment,
@@ -278,7 +269,7 @@ fn count_events(
         id = OrderId { site, id: placed.order }
         order = order_of(goods, placed, now)
         if not stock.has_seen(id) {
-          skus = placed.lines.filter(line => changed.has(line.sku)).map(line => line.sku)
+          skus = placed.lines.filter(line => watch.warns_of(site, line.sku)).map(line => line.sku)
           for sku in Set.of(skus) { notices.push(:changed_bundle(id, sku)) }
         }
 

@@ -2,6 +2,7 @@
 // divides the stock. It lowers the listings that have more than their share, dividing again without
 // any that are stuck, and then raises the others. A site that's down is left out from then on, and
 // what its listings hold comes off the stock.
+import ./bundle_watch { Watch }
 import ./catalog { Catalog, Quantity }
 import ./failure { Failure }
 import ./folder { Folder }
@@ -43,10 +44,9 @@ pub data Outcome {
 }
 
 pub fn run(stockroom: Folder, goods: Catalog, storefronts: Storefronts) -> Outcome {
-  // The bundles that have changed. Later rounds need them too, after the first has saved over them.
-  var changed: [Set<Text>; 2] = [Set(), Set()]
+  var watch = Watch()
   var outages = Outages()
-  var outcome = run_round(stockroom, goods, storefronts, 0, edit changed, edit outages)
+  var outcome = run_round(stockroom, goods, storefronts, 0, edit watch, edit outages)
   for round in 1..max_rounds {
     if outcome.problems.is_empty() { break }
 
@@ -56,7 +56,7 @@ pub fn run(stockroom: Folder, goods: Catalog, storefronts: Storefronts) -> Outco
       goods,
       storefronts,
       round,
-      edit changed,
+      edit watch,
       edit outages,
     ) catch Failure.unreadable(e) {
       // If both are down, the report gives the reasons.
@@ -73,7 +73,7 @@ fn run_round(
   goods: Catalog,
   storefronts: Storefronts,
   round: Int,
-  edit changed_bundles: [Set<Text>; 2],
+  edit watch: Watch,
   edit outages: Outages,
 ) -> Outcome {
   // Whatever is saved, as before a raise, has all that was saved before and all that the sites
@@ -99,7 +99,7 @@ fn run_round(
   }
 
   spec loaded = books
-  notices = intake.catch_up(goods, storefronts, edit changed_bundles, edit outages, edit books)
+  notices = intake.catch_up(goods, storefronts, edit watch, edit outages, edit books)
   spec caught_up = books
   prove every later: Ledger {
     if is_same_but_for_writes(books, later) {

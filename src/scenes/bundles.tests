@@ -102,6 +102,23 @@ test "a change is noticed in a ledger that has a bundle's contents only in its l
   })
 }
 
+test "a ledger keeps a site's changes beside its name, as earlier releases saved them" {
+  with_catalog(() => {
+    (saved, catalog_now, warning) = each(
+      (`"changed_bundles":["set"]`, gift_shop, changed_bundle("south", "A1", "set")),
+      (`"retired":{"set":{"mug":1}}`, gift_shop, changed_bundle("south", "A1", "set")),
+      (`"retired":{"set":{"mug":1}}`, sets_ignored, ignored_bundle("south", "A1", "set")),
+      (`"retired":{"set":{"mug":1,"tea":2}}`, gift_shop, ""),
+    )
+    feeds = `[{"store":"north","last_event":0},{"store":"south","last_event":0,` + saved + "}]"
+    stock = `"stock":{"counts":{},"orders":[]}`
+    write_file("ledger.json", "\{\"feeds\":{feeds},{stock},\"listings\":[]}")
+    use_catalog(catalog_now)
+    for store in ["north", "south"] { announce(store, "A1", "set", 0) }
+    expect run_command("sync").stderr == warning
+  })
+}
+
 test "a new order of a bundle that's now ignored draws one warning, when its site is read" {
   with_gift_shop(() => {
     buy("south", "set", 2)
