@@ -105,12 +105,17 @@ pub fn catch_up(
   claim every site: Site { outages.has(site) == is_down(old outages, site) }
 
   watch.note_changes(goods, edit books)
-  earlier = books.listings + books.ignored_listings
+  earlier = books.copy_listings()
   var listings = List<Listing>(), notices = List<Notice>()
   for at, storefront in storefronts {
     invariant every item: Text { books.stock.total(item) == (old books).stock.total(item) }
     invariant every listing in listings { merge.has_its_parts(goods, earlier, listing) }
     invariant every site: Site { outages.has(site) == is_down(old outages, site) }
+    invariant every known in earlier {
+      if Int(known.site) < at and outages.has(known.site) and goods.is_ignored(known.sku) {
+        any kept in listings { identical(kept, known) }
+      }
+    }
 
     invariant every site: Site {
       if Int(site) < at {
@@ -154,20 +159,8 @@ pub fn catch_up(
     fail Failure.unreadable("can't read {reasons}")
   }
 
-  books.listings = in_catalog_order(goods, listings)
-  books.ignored_listings =
-    earlier.filter(known => outages.has(known.site) and goods.is_ignored(known.sku))
+  books.set_listings(goods, listings)
   notices
-}
-
-// Ties go to the earlier listing, so a site's own order could move units back and forth.
-fn in_catalog_order(goods: Catalog, take listings: List<Listing>) -> List<Listing> {
-  claim is_permutation(result, old listings)
-
-  var positions = Map<Text, Size>()
-  for at, sku in goods.products.keys() { positions[sku] = at }
-  listings.sort_by(listing => (positions.get(listing.sku) else positions.size, Int(listing.site)))
-  listings
 }
 
 fn read_unless_down(storefront: Storefront, feed: Feed, edit outages: Outages) -> Reading? {

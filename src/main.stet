@@ -141,53 +141,19 @@ fn adjust(stockroom: Folder, goods: Catalog, item: Str, change: Int) {
   Console.line("The count of {item} is now {books.stock.count(item)}. Run `sync` next.")
 }
 
-// Nothing changes but this listing. It goes if it's missing, and otherwise holds all that it did.
-spec fn forgets_one(site: Site, product: Str, was: [Listing], now: [Listing]) -> Bool {
-  any at, named in was {
-    named.sku == product
-      and named.site == site
-      and if named.is_missing {
-        identical(now, was.without(at))
-      } else {
-        now.size == was.size and every other, kept in now {
-          identical(kept, if other == at { named.as_forgotten() } else { was[other] })
-        }
-      }
-  }
-}
-
-// Returns whether the listing was missing, or none if it isn't one of these.
-fn forget_among(edit listings: List<Listing>, site: Site, product: Str) -> Bool? {
-  claim if result is none {
-    identical(listings, old listings)
-  } else {
-    forgets_one(site, product, old listings, listings)
-  }
-
-  at = try listings.find_where(listing => listing.site == site and listing.sku == product)
-  was_missing = listings[at].is_missing
-  if was_missing { listings.remove(at) } else { listings[at].may_be_relisted = true }
-  was_missing
-}
-
 // Only the shop can know that a missing listing will never come back, or that an older version is
 // a new listing and not a stale reading.
 fn forget(stockroom: Folder, site_name: Str, product: Str) {
   claim before Folder.save(_, saved) {
     last Folder.load(_) returned was and any site in Site.all {
-      was.site_name(site) == site_name
-        and ((identical(saved, Ledger { ..was, listings: saved.listings })
-            and forgets_one(site, product, was.listings, saved.listings))
-          or (identical(saved, Ledger { ..was, ignored_listings: saved.ignored_listings })
-            and forgets_one(site, product, was.ignored_listings, saved.ignored_listings)))
+      was.site_name(site) == site_name and saved.has_forgotten(was, site, product)
     }
   }
 
   var books = stockroom.load()
   site = Site.all.first_where(site => books.site_name(site) == site_name)
     else fail Failure.local("the ledger has no store named {site_name}")
-  was_missing = forget_among(edit books.listings, site, product)
-    else forget_among(edit books.ignored_listings, site, product)
+  was_missing = books.forget(site, product)
     else fail Failure.local("the last sync didn't find {product} missing from {site_name}")
 
   stockroom.save(books)

@@ -76,8 +76,8 @@ spec fn is_as_before(listing: Listing, earlier: [Listing]) -> Bool {
   }
 }
 
-// A site's listings, along with the earlier ones that are missing from the snapshot. `returned` has
-// how many of each product the site's new cancellations gave back.
+// A site's listings, along with the earlier ones that are missing from the snapshot, but none of an
+// ignored product. `returned` has how many of each product the site's new cancellations gave back.
 pub fn listings(
   goods: Catalog,
   site: Site,
@@ -157,7 +157,7 @@ pub fn unread(goods: Catalog, site: Site, earlier: [Listing]) -> List<Listing> {
   }
 
   earlier
-    .filter(known => known.site == site and not goods.is_ignored(known.sku))
+    .filter(known => known.site == site)
     .map(known => known.with_parts(goods.products.get(known.sku) else known.parts))
 }
 

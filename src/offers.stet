@@ -37,6 +37,8 @@ pub fn Listing.new(
   Listing { site, sku, parts, version, quantity, ceiling: quantity }
 }
 
+pub fn Listing.is_for(self, site: Site, sku: Str) -> Bool { @site == site and @sku == sku }
+
 // Whether this is the same listing, and still holds as much unless the site has moved it on.
 pub spec fn Listing.holds(self, site: Site, sku: Text, version: Int, quantity: Int) -> Bool {
   @site == site
