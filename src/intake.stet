@@ -1,5 +1,4 @@
 // Brings the ledger up to date with the storefronts.
-import system
 import ./bundle_watch { Watch }
 import ./catalog { Catalog, max_quantity }
 import ./failure { Failure }
@@ -93,7 +92,8 @@ spec fn reflects(
     and merge.holds_earlier(goods, site, snapshot.listings, was.all_listings(), listings)
 }
 
-// After a failure the ledger is only partly updated, and isn't to be saved.
+// Reads each site that isn't down, and takes in its orders and listings. After a failure the ledger
+// is only partly updated, and isn't to be saved.
 pub fn catch_up(
   goods: Catalog,
   storefronts: Storefronts,
@@ -152,11 +152,6 @@ pub fn catch_up(
     } catch e {
       fail Failure.unreadable("can't read site {storefront.site.label}: {e}")
     }
-  }
-
-  if outages.get(:a) is some(at_a) and outages.get(:b) is some(at_b) {
-    reasons = system.unquoted_line("site A: {at_a}, or site B: {at_b}")
-    fail Failure.unreadable("can't read {reasons}")
   }
 
   books.set_listings(goods, listings)

@@ -14,6 +14,7 @@ import ./intake
 import ./ledger { Feed, Ledger }
 import ./merge
 import ./offers { Listing }
+import ./outcome { Outcome }
 import ./report
 import ./site { Site }
 import ./stock { Stock }
@@ -167,11 +168,9 @@ fn forget(stockroom: Folder, site_name: Str, product: Str) {
 fn print(lines: Str) { Console.print(lines.trim_suffix("\n")) }
 
 // Prints a sync's report, and returns the exit code.
-fn show(goods: Catalog, outcome: sync.Outcome) -> u8 {
+fn show(goods: Catalog, outcome: Outcome) -> u8 {
   print(report.of_sync(goods, outcome))
-  for warning in report.warnings(goods, outcome) {
-    Log.line("stockroom: {system.unquoted_line(warning)}")
-  }
+  for warning in report.warnings(goods, outcome) { report.warn(system.unquoted_line(warning)) }
 
   if outcome.problems.is_empty() and outcome.outages.is_empty() { 0 } else { 1 }
 }
@@ -213,6 +212,7 @@ fn main() -> u8 {
     match reason {
       :local(message) => io.report(2, "stockroom: {message}")
       :unreadable(message) => io.report(3, "stockroom: {message}")
+      :both_down(at_a, at_b) => io.report(3, "stockroom: {report.both_down(at_a, at_b)}")
     }
   }
 }

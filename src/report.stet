@@ -1,10 +1,13 @@
-// What the commands print.
+// What `counts` and `sync` print, with the words of every warning.
+import system
 import unicode
 import ./catalog { Catalog }
+import ./intake { Notice }
+import ./ledger { Ledger }
 import ./offers
+import ./outcome { Outcome, Problem }
 import ./site { Site }
 import ./stock { Stock }
-import ./sync { Outcome }
 
 pub fn counts(goods: Catalog, stock: Stock) -> Text {
   var rows: List<List<Text>> = [["Item", "In stock"]]
@@ -40,7 +43,7 @@ fn quantity(goods: Catalog, outcome: Outcome, position: Size?) -> Text {
   is_in_doubt = listing.is_missing
     or outcome.outages.has(listing.site)
     or listing.quantity < listing.ceiling
-    or outcome.problems.get(at) is some(:changed | :unconfirmed(_))
+    or outcome.problems.get(at) is some(:failed(_))
   if is_in_doubt { return "{listing.quantity}?" }
 
   is_too_low = listing.quantity < outcome.books.bounds_of(goods, listing).min
@@ -79,6 +82,10 @@ fn items(goods: Catalog, outcome: Outcome) -> Text {
   unicode.format_table(rows, [:left, :right, :right, :right])
 }
 
+// ## Warnings
+
+pub fn warn(line: LogLine) { Log.line("stockroom: {line}") }
+
 // A line for each site that's down, each listing elsewhere that isn't at its share, and each item
 // that's oversold.
 pub fn warnings(goods: Catalog, outcome: Outcome) -> List<Text> {
@@ -95,7 +102,7 @@ pub fn warnings(goods: Catalog, outcome: Outcome) -> List<Text> {
     trouble = if listing.is_missing {
       "is no longer listed, and holds {listing.ceiling} until it's back or you `forget` it"
     } else {
-      "should be {outcome.shares[at].quantity}, but {problem}"
+      "should be {outcome.shares[at].quantity}, but {of_problem(problem)}"
     }
 
     lines.push("{listing.sku} at {site_name} {trouble}")
@@ -109,4 +116,41 @@ pub fn warnings(goods: Catalog, outcome: Outcome) -> List<Text> {
   }
 
   lines
+}
+
+fn of_problem(problem: Problem) -> Text {
+  :failed(failure) = problem else return "the site had stopped taking writes"
+  reason: Text = match failure {
+    :status(412) => return "it changed just before the write, as it does in a sale"
+    :status(status) => "it responded with {status}"
+    :no_response(why) => why
+    :not_shown => "its response doesn't show the new quantity at a later version"
+  }
+
+  "the write wasn't confirmed: {reason}"
+}
+
+pub fn of_notice(goods: Catalog, books: Ledger, notice: Notice) -> LogLine {
+  match notice {
+    // The order's lines aren't known, so nothing is held if the site puts them back on a missing
+    // listing.
+    :early_cancellation(order) => "site {order.site.label} canceled order {order.id} from before `init`. Use `receive` if its goods are in stock, but not while that site is missing a listing for them."
+    :changed_bundle(order, bundle) => {
+      site_name = books.site_name(order.site)
+      advice: LogLine = if goods.is_ignored(bundle) {
+        "took no stock for {bundle}, which was a bundle and is now ignored. If you ship its old contents, correct the count with `write-off`."
+      } else if goods.items.has(bundle) {
+        "was counted with {bundle} as an item, though it was a bundle. If you ship its old contents, correct the count with `receive` and `write-off`."
+      } else {
+        "was counted by the new contents of {bundle}. If you ship the old ones, correct the count with `receive` or `write-off`."
+      }
+
+      "order {order.id} at {site_name} {advice}"
+    }
+  }
+}
+
+pub fn both_down(at_a: Str, at_b: Str) -> LogLine {
+  reasons = system.unquoted_line("site A: {at_a}, or site B: {at_b}")
+  "can't read {reasons}"
 }

@@ -139,9 +139,12 @@ pub fn Storefront.events(self, after: EventNumber, last: EventNumber) -> List<Ev
 
 pub type WriteResult =
   | confirmed(version: Int, time_lost: Duration)  // the time went on tries that failed first
-  | conflict                                      // the listing has changed, as it does in a sale
-  | rationed                                      // a 429, so the site takes no more writes for now
-  | unconfirmed(Text)                             // any other response, or none
+  | failed(WriteFailure)
+
+pub type WriteFailure =
+  | status(u16)  // any but 200. A 412 means that the listing has changed, as it does in a sale
+  | no_response(Text)  // with the client's reason
+  | not_shown  // a 200 that doesn't show the new quantity at a later version
 
 data NewQuantity is Json { quantity: Quantity }
 data Written is Json { quantity: Quantity, version: Int }
@@ -173,17 +176,15 @@ pub fn Storefront.set_quantity(self, listing: Listing, quantity: Quantity) -> Wr
   call = web.Request { method: "PUT", headers: [("if-match", tag)], body: :json(body) }
   var timer = TryTimer {}
   sent = with Http = edit timer { @api.send("/listings/{listing.sku}", call) }
-  :response(response) = sent else return :unconfirmed(sent.describe())
-  if response.status == 412 { return :conflict }
-  if response.status == 429 { return :rationed }
-  if response.status != 200 { return :unconfirmed("it responded with {response.status}") }
+  :response(response) = sent else return :failed(:no_response(sent.describe()))
+  if response.status != 200 { return :failed(:status(response.status)) }
 
   // A 200 alone could come from a proxy, or from a site that ignored the write.
   written = json.try_decode<Written>(response.lossy_text())
   if written is some(now) and now.quantity == quantity and now.version > listing.version {
     :confirmed(now.version, timer.time_lost)
   } else {
-    :unconfirmed("its response doesn't show the new quantity at a later version")
+    :failed(:not_shown)
   }
 }
 

@@ -88,16 +88,16 @@ fn lower(reply: web.SendResult) -> WriteResult {
 
 test "a write is confirmed only by its quantity at a later version" {
   expect lower(web.reply(200, `{"quantity":3,"version":9}`)) == :confirmed(9, 0s)
-  expect lower(web.reply(200, `{"quantity":3,"version":7}`)) is :unconfirmed(_)
-  expect lower(web.reply(200, `{"quantity":2,"version":9}`)) is :unconfirmed(_)
-  expect lower(web.reply(202, `{"quantity":3,"version":9}`)) is :unconfirmed(_)
-  expect lower(web.reply(200, "<html>")) is :unconfirmed(_)
-  expect lower(web.reply(412)) == :conflict
-  expect lower(web.reply(429)) == :rationed
-  expect lower(web.reply(each(403, 404, 500))) is :unconfirmed(_)
-  expect lower(:timed_out) is :unconfirmed(_)
+  expect lower(web.reply(200, `{"quantity":3,"version":7}`)) == :failed(:not_shown)
+  expect lower(web.reply(200, `{"quantity":2,"version":9}`)) == :failed(:not_shown)
+  expect lower(web.reply(202, `{"quantity":3,"version":9}`)) == :failed(:status(202))
+  expect lower(web.reply(200, "<html>")) == :failed(:not_shown)
+  expect lower(:timed_out) is :failed(:no_response(_))
+
+  status: u16 = each(403, 404, 412, 429, 500)
+  expect lower(web.reply(status)) == :failed(:status(status))
 }
 
 test "a name that can't go in a URL fails its write" with Http = web.FakeHttp {} {
-  expect north().set_quantity(Listing(:a, "..", Map(), 7, 5), 3) is :unconfirmed(_)
+  expect north().set_quantity(Listing(:a, "..", Map(), 7, 5), 3) is :failed(:no_response(_))
 }

@@ -6,9 +6,11 @@ import ./bundle_watch { Watch }
 import ./catalog { Catalog, Quantity }
 import ./failure { Failure }
 import ./folder { Folder }
-import ./intake { Notice, Outages }
+import ./intake { Outages }
 import ./ledger { Ledger }
 import ./offers { Listing, all_kept }
+import ./outcome { Outcome, Problem }
+import ./report
 import ./shares { Demand, Share }
 import ./site { Site }
 import ./storefront { Storefront, Storefronts }
@@ -20,28 +22,6 @@ const max_rounds = 3
 // take hours. The fault may be one listing's alone, so each round can outlast one more that hangs
 // for all three of its tries.
 fn patience_in(round: Int) -> Duration { 20s + 30s * round }
-
-// Why a listing isn't known to be at its share.
-pub type Problem = changed | unconfirmed(Text) | not_tried
-
-pub Problem is Shown {
-  fn text(self) -> Text {
-    match self {
-      :changed => "it changed just before the write, as it does in a sale"
-      :unconfirmed(reason) => "the write wasn't confirmed: {reason}"
-      :not_tried => "the site had stopped taking writes"
-    }
-  }
-}
-
-// `shares` and `problems` go by the position of a listing in the ledger.
-pub data Outcome {
-  books: Ledger,
-  shares: List<Share>,
-  problems: Map<Size, Problem>,
-  outages: Outages,
-  left_out: List<Site>,  // those that were already down when the shares were worked out
-}
 
 pub fn run(stockroom: Folder, goods: Catalog, storefronts: Storefronts) -> Outcome {
   var watch = Watch()
@@ -58,9 +38,13 @@ pub fn run(stockroom: Folder, goods: Catalog, storefronts: Storefronts) -> Outco
       round,
       edit watch,
       edit outages,
-    ) catch Failure.unreadable(e) {
-      // If both are down, the report gives the reasons.
-      if outages.size < Site.all.size { Log.line("stockroom: {e}") }
+    ) catch reason {
+      match reason {
+        :local(_) => fail reason
+        :unreadable(message) => report.warn(message)
+        :both_down(_, _) => {}  // The report has a line for each.
+      }
+
       return Outcome { ..outcome, outages }
     }
   }
@@ -100,6 +84,10 @@ fn run_round(
 
   spec loaded = books
   notices = intake.catch_up(goods, storefronts, edit watch, edit outages, edit books)
+  if outages.get(:a) is some(at_a) and outages.get(:b) is some(at_b) {
+    fail Failure.both_down(at_a, at_b)
+  }
+
   spec caught_up = books
   prove every later: Ledger {
     if is_same_but_for_writes(books, later) {
@@ -108,7 +96,7 @@ fn run_round(
   }
 
   stockroom.save(books)
-  for notice in notices { warn(goods, books, notice) }
+  for notice in notices { report.warn(report.of_notice(goods, books, notice)) }
 
   var writer = Writer { storefronts, outages: copy outages, patience_left: [patience_in(round); 2] }
   writer.withdraw_missing(edit books.listings)
@@ -128,28 +116,6 @@ fn run_round(
   stockroom.save(books)
 
   Outcome { books, shares: division, problems: writer.problems, outages, left_out: outages.keys() }
-}
-
-fn warn(goods: Catalog, books: Ledger, notice: Notice) {
-  match notice {
-    // The order's lines aren't known, so nothing is held if the site puts them back on a missing
-    // listing.
-    :early_cancellation(order) => Log.line(
-      "stockroom: site {order.site.label} canceled order {order.id} from before `init`. Use `receive` if its goods are in stock, but not while that site is missing a listing for them."
-    )
-    :changed_bundle(order, bundle) => {
-      site_name = books.site_name(order.site)
-      advice: LogLine = if goods.is_ignored(bundle) {
-        "took no stock for {bundle}, which was a bundle and is now ignored. If you ship its old contents, correct the count with `write-off`."
-      } else if goods.items.has(bundle) {
-        "was counted with {bundle} as an item, though it was a bundle. If you ship its old contents, correct the count with `receive` and `write-off`."
-      } else {
-        "was counted by the new contents of {bundle}. If you ship the old ones, correct the count with `receive` or `write-off`."
-      }
-
-      Log.line("stockroom: order {order.id} at {site_name} {advice}")
-    }
-  }
 }
 
 // Returns a demand for each listing.
@@ -338,16 +304,14 @@ fn Writer.write(edit self, at: Size, edit listing: Listing, quantity: Quantity) 
 
   started = Clock.monotonic()
   answer = @storefronts[site].set_quantity(listing, quantity)
-  @is_rationed[site] = answer == :rationed
+  @is_rationed[site] = answer is :failed(:status(429))
   match answer {
     :confirmed(version, time_lost) => {
       listing.confirm(version, quantity)
       @patience_left[site] -= time_lost
       return
     }
-    :conflict => @problems[at] = :changed
-    :rationed => @problems[at] = :unconfirmed("it responded with 429")
-    :unconfirmed(reason) => @problems[at] = :unconfirmed(reason)
+    :failed(failure) => @problems[at] = :failed(failure)
   }
 
   @patience_left[site] -= Clock.monotonic() - started

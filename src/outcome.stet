@@ -1,0 +1,20 @@
+// How a round of a sync ended, which is all that its report needs.
+import ./intake { Outages }
+import ./ledger { Ledger }
+import ./shares { Share }
+import ./site { Site }
+import ./storefront { WriteFailure }
+
+// Why a listing isn't known to be at its share.
+pub type Problem =
+  | failed(WriteFailure)
+  | not_tried  // its site had been given up on
+
+// `shares` and `problems` go by the position of a listing in the ledger.
+pub data Outcome {
+  books: Ledger,
+  shares: List<Share>,
+  problems: Map<Size, Problem>,
+  outages: Outages,
+  left_out: List<Site>,  // those that were already down when the shares were worked out
+}
