@@ -110,13 +110,20 @@ pub fn Listing.confirm(edit self, version: Int, quantity: Quantity) {
   self = Listing { ..self, version, quantity, ceiling: quantity }
 }
 
-// What to write so that the listing offers no more than `target`, or none if that's already
-// certain. Writing the same quantity again is how a raise that's still on its way is called off.
-pub fn Listing.withdrawal(self, target: Quantity) -> Quantity? {
-  claim (result is none) == (@ceiling <= target)
-  claim if result is some(lowered) { lowered <= @quantity and lowered <= target }
+// Whether it may come to offer more than `target`, and so has to be written to.
+pub fn Listing.is_above(self, target: Quantity) -> Bool {
+  claim result == (@ceiling > target)
 
-  if target < @ceiling { min(target, @quantity) } else { none }
+  target < @ceiling
+}
+
+// What to write so that the listing offers no more than `target`. Writing the same quantity again
+// is how a raise that's still on its way is called off.
+pub fn Listing.withdrawal(self, target: Quantity) -> Quantity {
+  require @is_above(target)
+  claim result <= @quantity and result <= target
+
+  min(target, @quantity)
 }
 
 // The most units of an item that these listings may be offering, alone and inside bundles.

@@ -45,12 +45,12 @@ test "an unconfirmed raise counts until the version moves on" {
 
   var same = mugs(:a, 2, version: 5)
   same.follow(listings[0])
-  expect same.ceiling == 9 and same.withdrawal(9) is none
+  expect same.ceiling == 9 and not same.is_above(9)
   expect same.withdrawal(8) == 2 and same.withdrawal(1) == 1
 
   var later = mugs(:a, 1, version: 6)
   later.follow(listings[0])
-  expect later.ceiling == 1 and later.withdrawal(9) is none
+  expect later.ceiling == 1 and not later.is_above(9)
 
   var stale = mugs(:a, 0, version: 4)
   expect stale.follow(listings[0]) fails OutOfDate { sku: "mug" }
