@@ -2,7 +2,6 @@
 import ./intake { Outages }
 import ./ledger { Ledger }
 import ./shares { Share }
-import ./site { Site }
 import ./storefront { WriteFailure }
 
 // Why a listing isn't known to be at its share.
@@ -13,8 +12,7 @@ pub type Problem =
 // `shares` and `problems` go by the position of a listing in the ledger.
 pub data Outcome {
   books: Ledger,
-  shares: List<Share>,
+  shares: List<Share?>,  // none if it was missing, or its site was down, when the stock was divided
   problems: Map<Size, Problem>,
-  outages: Outages,
-  left_out: List<Site>,  // those that were already down when the shares were worked out
+  outages: Outages,  // with any that a later round found, if that round couldn't go on
 }

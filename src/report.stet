@@ -53,17 +53,18 @@ fn quantity(goods: Catalog, outcome: Outcome, position: Size?) -> Text {
 // The shorter list is from the listing that dropped out first, before other items had run out too.
 // A stuck listing's is from a division that has since been redone.
 fn limited_by(outcome: Outcome, positions: [Size?]) -> Text {
-  listings = outcome.books.listings
-  listed = positions
-    .filter_map(position => position)
-    .filter(at => not listings[at].is_missing and not outcome.left_out.has(listings[at].site))
+  listed = positions.filter_map(position => {
+    at = try position
+    some((try outcome.shares[at], outcome.books.listings[at].is_stuck))
+  })
+
   if listed.is_empty() { return "(not listed)" }
 
-  short = listed.filter(at => not outcome.shares[at].is_maximum())
-  first = short.min_by(at => (listings[at].is_stuck, outcome.shares[at].limited_by.size))
-    else return "(maximum)"
-  if listings[first].is_stuck and short.size < listed.size { return "(maximum)" }
-  outcome.shares[first].limited_by.join(", ")
+  short = listed.filter(((share, _)) => not share.is_maximum())
+  (first, is_first_stuck) =
+    short.min_by(((share, is_stuck)) => (is_stuck, share.limited_by.size)) else return "(maximum)"
+  if is_first_stuck and short.size < listed.size { return "(maximum)" }
+  first.limited_by.join(", ")
 }
 
 fn items(goods: Catalog, outcome: Outcome) -> Text {
@@ -99,10 +100,10 @@ pub fn warnings(goods: Catalog, outcome: Outcome) -> List<Text> {
     if outcome.outages.has(listing.site) { continue }
     problem = outcome.problems.get(at) else continue
     site_name = outcome.books.site_name(listing.site)
-    trouble = if listing.is_missing {
-      "is no longer listed, and holds {listing.ceiling} until it's back or you `forget` it"
+    trouble = if outcome.shares[at] is some(share) {
+      "should be {share.quantity}, but {of_problem(problem)}"
     } else {
-      "should be {outcome.shares[at].quantity}, but {of_problem(problem)}"
+      "is no longer listed, and holds {listing.ceiling} until it's back or you `forget` it"
     }
 
     lines.push("{listing.sku} at {site_name} {trouble}")

@@ -8,8 +8,9 @@ import ./failure { Failure }
 import ./folder { Folder }
 import ./intake { Outages }
 import ./ledger { Ledger }
+import ./offers { Listing, all_kept }
 import ./outcome { Outcome }
-import ./plan { demands_of }
+import ./plan { Plan }
 import ./report
 import ./site { Site }
 import ./storefront { Storefront, Storefronts }
@@ -95,20 +96,54 @@ fn run_round(
 
   var writer = Writer(storefronts, outages, round)
   writer.withdraw_missing(edit books.listings)
-  demands = demands_of(goods, books, Clock.now())
-  division = writer.lower(goods.for_sale(books.stock.counts), demands, edit books.listings)
-  targets = division.map(share => share.quantity)
+  plan = make_room(goods, outages, edit writer, edit books)
   prove every later: Ledger {
     if is_same_but_for_writes(books, later) { is_same_but_for_writes(caught_up, later) }
   }
 
-  prove every at, listing in books.listings {
-    demands[at].bounds == books.bounds_of(goods, listing)
-  }
-
-  prove every at, listing in books.listings { books.bounds_of(goods, listing).allows(targets[at]) }
-  writer.raise(stockroom, goods, edit books, targets)
+  writer.raise(stockroom, goods, edit books, plan)
   stockroom.save(books)
 
-  Outcome { books, shares: division, problems: writer.problems, outages, left_out: outages.keys() }
+  Outcome { books, shares: plan.shares, problems: writer.problems, outages }
+}
+
+// Divides the stock and lowers the listings to their shares, which makes room for the raises.
+fn make_room(goods: Catalog, outages: Outages, edit writer: Writer, edit books: Ledger) -> Plan {
+  claim is_same_but_for_writes(old books, books) and writer.has_same_outages(old writer)
+  claim before Storefront.set_quantity(storefront, listing, quantity) {
+    (old writer).may_call(storefront, listing) and quantity <= listing.quantity
+  }
+
+  claim result.is_for(goods, books)
+  claim every at, listing in books.listings {
+    listing.is_missing
+      or listing.is_stuck
+      or outages.has(listing.site)
+      or listing.ceiling <= result.target(at)
+  }
+
+  was_stuck = clear_stuck_marks(outages, edit books.listings)
+  var plan = Plan(goods, books, outages, Clock.now())
+  writer.lower(edit plan, was_stuck, edit books.listings)
+
+  // A site that's out of writes gains nothing from others giving way. That raise would fail, and
+  // the next sync could spend the site's whole ration on calling such raises off.
+  for site in Site.all {
+    if writer.is_rationed(site) { plan.take_back_gains(site, books.listings) }
+  }
+
+  plan
+}
+
+// A round finds afresh which listings are stuck, at the sites that it can write to. This returns
+// the marks as they were.
+fn clear_stuck_marks(outages: Outages, edit listings: List<Listing>) -> List<Bool> {
+  claim all_kept(old listings, listings)
+
+  was_stuck = listings.map(listing => listing.is_stuck)
+  for edit listing in listings {
+    if not outages.has(listing.site) { listing.is_stuck = false }
+  }
+
+  was_stuck
 }

@@ -6,8 +6,7 @@ import ./intake { Outages }
 import ./ledger { Ledger }
 import ./offers { Listing, all_kept }
 import ./outcome { Problem }
-import ./plan { are_within_maximums, divide_within_reach, within_reach }
-import ./shares { Demand, Share }
+import ./plan { Plan }
 import ./site { Site }
 import ./storefront { Storefront, Storefronts }
 
@@ -42,6 +41,8 @@ pub fn Writer.new(take storefronts: Storefronts, outages: Outages, round: Int) -
 
 pub fn Writer.is_down(self, site: Site) -> Bool { @sites[Int(site)].is_down }
 
+pub fn Writer.is_rationed(self, site: Site) -> Bool { @sites[Int(site)].is_rationed }
+
 pub spec fn Writer.has_same_outages(self, was: Writer) -> Bool {
   every site: Site { @is_down(site) == was.is_down(site) }
 }
@@ -61,81 +62,40 @@ pub fn Writer.withdraw_missing(edit self, edit listings: List<Listing>) {
   }
 }
 
-// Lowers each listing to its share, and returns the shares. A listing that's missing or whose site
-// is down has none, and a stuck one keeps the share that it couldn't be lowered to.
-pub fn Writer.lower(
-  edit self,
-  counts: Map<Text, Int>,
-  demands: [Demand],
-  edit listings: List<Listing>,
-) -> List<Share> {
-  require demands.size == listings.size
+// Lowers each listing to its share. One that can't be is marked as stuck, and the plan has the
+// others give way. `was_stuck` says which were stuck in the last round.
+pub fn Writer.lower(edit self, edit plan: Plan, was_stuck: [Bool], edit listings: List<Listing>) {
   claim all_kept(old listings, listings) and @has_same_outages(old self)
   claim before Storefront.set_quantity(storefront, listing, quantity) {
     (old self).may_call(storefront, listing) and quantity <= listing.quantity
   }
 
-  claim are_within_maximums(demands, result)
-  claim result.size == listings.size and every at, listing in listings {
-    listing.is_missing
-      or listing.is_stuck
-      or @is_down(listing.site)
-      or listing.ceiling <= result[at].quantity
-  }
+  claim plan.revises(old plan) and plan.is_met_by(listings)
 
-  down = Site.all.filter(site => @is_down(site))
-  was_stuck = listings.map(listing => listing.is_stuck)
-  for edit listing in listings {
-    if not @is_down(listing.site) { listing.is_stuck = false }
-  }
-
-  var division = List.filled(listings.size, Share {})
-  divide_within_reach(counts, demands, listings, down, edit division)
-  first_shares = division.map(share => share.quantity)
   loop {
-    too_high =
-      within_reach(listings, down).filter(at => listings[at].is_above(division[at].quantity))
-    if too_high.is_empty() { break }
+    too_high = plan.too_high(listings)
+    if too_high.is_empty() { return }
 
     // Those that were stuck go first, and alone. If they still are, the rest may be right as they
     // stand, since a listing can gain the units that a bundle gave up in giving way.
     retries = too_high.filter(at => was_stuck[at])
     batch = if retries.is_empty() { too_high } else { retries }
     for at in batch {
-      @write(at, edit listings[at], listings[at].withdrawal(division[at].quantity))
-      listings[at].is_stuck = listings[at].is_above(division[at].quantity)
+      edit listing = listings[at]
+      @write(at, edit listing, listing.withdrawal(plan.target(at)))
+      listing.is_stuck = listing.is_above(plan.target(at))
     }
 
-    if batch.any(at => listings[at].is_stuck) {
-      divide_within_reach(counts, demands, listings, down, edit division)
-    }
+    if batch.any(at => listings[at].is_stuck) { plan.give_way(listings) }
   }
-
-  // A site that's out of writes gains nothing from others giving way. That raise would fail, and
-  // the next sync could spend the site's whole ration on calling such raises off.
-  for at, listing in listings {
-    if @sites[Int(listing.site)].is_rationed {
-      division[at].quantity = min(division[at].quantity, max(first_shares[at], listing.ceiling))
-    }
-  }
-
-  division
 }
 
 pub spec fn is_same_but_for_writes(was: Ledger, now: Ledger) -> Bool {
   identical(now, Ledger { ..was, listings: now.listings }) and all_kept(was.listings, now.listings)
 }
 
-pub fn Writer.raise(
-  edit self,
-  stockroom: Folder,
-  goods: Catalog,
-  edit books: Ledger,
-  targets: [Quantity],
-) {
-  proved require targets.size == books.listings.size
-    and every at, listing in books.listings { books.bounds_of(goods, listing).allows(targets[at]) }
-
+pub fn Writer.raise(edit self, stockroom: Folder, goods: Catalog, edit books: Ledger, plan: Plan) {
+  proved require plan.is_for(goods, books)
   claim is_same_but_for_writes(old books, books)
   claim before Folder.save(_, saved) { is_same_but_for_writes(old books, saved) }
   claim before Storefront.set_quantity(storefront, listing, quantity) {
@@ -144,6 +104,7 @@ pub fn Writer.raise(
       and saved.has_room_for(goods, listing, quantity)
   }
 
+  targets = List.filled_by(books.listings.size, at => plan.target(at))
   raised = offers.reserve(goods.for_sale(books.stock.counts), edit books.listings, targets)
   if raised.is_empty() { return }
 
