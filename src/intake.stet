@@ -1,8 +1,8 @@
 // Brings the ledger up to date with the storefronts.
-import ./bundle_watch { Watch }
 import ./catalog { Catalog, max_quantity }
 import ./failure { Failure }
-import ./ledger { Feed, Ledger }
+import ./feed { Feed, Watch }
+import ./ledger { Ledger }
 import ./merge
 import ./offers { Listing }
 import ./site { Site }
@@ -137,7 +137,7 @@ pub fn catch_up(
       returned = books.stock.quantities_in(canceled_in(site, events))
       listings += merge.listings(goods, site, snapshot, earlier, returned)
       notices += count_events(goods, watch, site, events, Clock.now(), edit books.stock)
-      feed.advance(snapshot.last_event)
+      feed = Feed(feed.site_name, snapshot.last_event)
 
       prove merge.holds_shown(goods, site, snapshot.listings, listings)
       prove merge.holds_earlier(goods, site, snapshot.listings, earlier, listings)

@@ -1,35 +1,20 @@
 // All that's kept between runs. It's saved as one file, so the counts always match the place that
 // has been reached in each site's events.
-import format { Flat }
 import json { Json }
-import ./bundle_watch { Changes }
 import ./catalog { Catalog, Parts, count_of }
+import ./feed { Feed }
 import ./limits { Bounds }
 import ./offers { Listing, offered }
 import ./site { Site }
 import ./stock { Stock }
-import ./storefront { EventNumber }
-
-// A site's own name, and the last of its events that has been counted.
-pub data Feed { site_name: Text, last_event: EventNumber, changes: Flat<Changes> = Flat(Changes()) }
-
-pub Feed is Json { site_name as "store" }
-
-pub spec fn Feed.is_at_same_place(self, other: Feed) -> Bool {
-  @site_name == other.site_name and @last_event == other.last_event
-}
-
-// Records that the site has been read, which leaves no order from before the catalog's changes.
-pub fn Feed.advance(edit self, last_event: EventNumber) {
-  self = Feed { ..self, last_event, changes: Flat(Changes()) }
-}
 
 pub data Ledger {
   feeds: [Feed; 2],  // in the order of Site
   stock: Stock,
   listings: List<Listing>,
   ignored_listings: List<Listing> = [],  // those that `set_listings` has put aside
-  bundles: Map<Text, Parts> = Map(),  // as the catalog had them at the last sync, for bundle_watch
+  // as the catalog had them at the last sync, which feed.stet compares
+  bundles: Map<Text, Parts> = Map(),
 }
 
 pub Ledger is Json { is_saved = true }

@@ -9,9 +9,10 @@ import system
 import web
 import ./catalog { Catalog, max_quantity }
 import ./failure { Failure }
+import ./feed { Feed }
 import ./folder { Folder }
 import ./intake
-import ./ledger { Feed, Ledger }
+import ./ledger { Ledger }
 import ./merge
 import ./offers { Listing }
 import ./outcome { Outcome }
@@ -54,8 +55,7 @@ claim before Folder.create(_, first) {
   last Folder.read_catalog(_) returned goods and every site: Site {
     any Storefront.snapshot(storefront) returned snapshot {
       storefront.site == site
-        and first.feeds[Int(site)]
-          == Feed { site_name: snapshot.store, last_event: snapshot.last_event }
+        and first.feeds[Int(site)].is_new_at(snapshot.store, snapshot.last_event)
         and merge.holds_shown(goods, site, snapshot.listings, first.listings)
         and every listing in first.listings { merge.has_its_parts(goods, [], listing) }
     }
@@ -97,7 +97,7 @@ fn connect() -> Storefronts {
 fn first_reading(goods: Catalog, storefront: Storefront) -> (Feed, List<Listing>) {
   {
     snapshot = storefront.snapshot()
-    feed = Feed { site_name: snapshot.store, last_event: snapshot.last_event }
+    feed = Feed(snapshot.store, snapshot.last_event)
     (feed, merge.listings(goods, storefront.site, snapshot, [], Map()))
   } catch e {
     fail Failure.unreadable("can't read site {storefront.site.label}: {e}")

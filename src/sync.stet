@@ -2,9 +2,9 @@
 // divides the stock. It lowers the listings that have more than their share, dividing again without
 // any that are stuck, and then raises the others. A site that's down is left out from then on, and
 // what its listings hold comes off the stock.
-import ./bundle_watch { Watch }
 import ./catalog { Catalog }
 import ./failure { Failure }
+import ./feed { Watch }
 import ./folder { Folder }
 import ./intake { Outages }
 import ./ledger { Ledger }
