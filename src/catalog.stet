@@ -32,6 +32,7 @@ pub type Catalog {
   pub readonly limits: Limits,
   ignored: Set<Text>,
 }
+  claim every sku in @ignored { not @products.has(sku) }
 
 pub type CatalogError =
   | blank_name
@@ -70,8 +71,23 @@ pub fn parse(source: [u8]) -> Catalog {
 
   items = Set.of(file.items)
   var products = Map<Text, Parts>()
-  for item in items { products[item] = Map.of_pairs([(item, 1)]) }
+  prove every sku in file.ignored { not items.has(sku) and not file.bundles.has(sku) } by {
+    spec names = file.items + file.bundles.keys() + file.ignored
+    spec first = file.items.size + file.bundles.size
+    prove every at, name in file.ignored { names[first + at] == name }
+    prove every at, name in file.items { names[at] == name }
+    prove every at, name in file.bundles.keys() { names[file.items.size + at] == name }
+  }
+
+  for item in items {
+    invariant every sku in file.ignored { not products.has(sku) }
+
+    products[item] = Map.of_pairs([(item, 1)])
+  }
+
   for bundle, parts in file.bundles {
+    invariant every sku in file.ignored { not products.has(sku) }
+
     if parts.is_empty() { fail CatalogError.empty_bundle(bundle) }
     for part, _ in parts {
       if not items.has(part) { fail CatalogError.unknown_part(bundle, part) }
@@ -102,6 +118,12 @@ pub fn parse(source: [u8]) -> Catalog {
 }
 
 fn check_names(names: [Text]) {
+  claim if succeeds {
+    every j in 0..names.size {
+      every i in 0..j { names[i] != names[j] }
+    }
+  }
+
   var seen = Set<Text>()
   for name in names {
     if name.is_blank() { fail CatalogError.blank_name }

@@ -106,14 +106,15 @@ pub fn catch_up(
 
   watch.note_changes(goods, edit books)
   earlier = books.copy_listings()
+  prove identical(earlier, (old books).all_listings())
   var listings = List<Listing>(), notices = List<Notice>()
   for at, storefront in storefronts {
     invariant every item: Text { books.stock.total(item) == (old books).stock.total(item) }
     invariant every listing in listings { merge.has_its_parts(goods, earlier, listing) }
     invariant every site: Site { outages.has(site) == is_down(old outages, site) }
-    invariant every known in earlier {
-      if Int(known.site) < at and outages.has(known.site) and goods.is_ignored(known.sku) {
-        any kept in listings { identical(kept, known) }
+    invariant every site: Site {
+      if Int(site) < at and outages.has(site) {
+        merge.keeps_ignored(goods, site, earlier, listings)
       }
     }
 
@@ -154,7 +155,14 @@ pub fn catch_up(
     }
   }
 
+  spec merged = listings
   books.set_listings(goods, listings)
+  prove every reading: Reading, feed: Feed {
+    if reflects(goods, reading, old books, feed, books.stock, merged) {
+      reflects(goods, reading, old books, feed, books.stock, books.listings)
+    }
+  }
+
   notices
 }
 

@@ -36,6 +36,15 @@ pub spec fn holds_earlier(
   }
 }
 
+// Whether `now` has the site's listings of ignored products just as they were.
+pub spec fn keeps_ignored(goods: Catalog, site: Site, earlier: [Listing], now: [Listing]) -> Bool {
+  every known in earlier {
+    known.site != site
+      or not goods.is_ignored(known.sku)
+      or any kept in now { identical(kept, known) }
+  }
+}
+
 // It takes both the shop's word and a version that has gone back.
 spec fn is_relisted(known: Listing, shown: [Listed]) -> Bool {
   known.may_be_relisted and any listed in shown {
@@ -152,6 +161,7 @@ pub fn listings(
 // The listings of a site that's down. It may still be selling, so they hold what they did.
 pub fn unread(goods: Catalog, site: Site, earlier: [Listing]) -> List<Listing> {
   claim holds_earlier(goods, site, [], earlier, result)
+  claim keeps_ignored(goods, site, earlier, result)
   claim every listing in result {
     listing.site == site and has_its_parts(goods, earlier, listing)
   }

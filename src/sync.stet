@@ -119,7 +119,7 @@ fn make_room(goods: Catalog, outages: Outages, edit writer: Writer, edit books: 
     listing.is_missing
       or listing.is_stuck
       or outages.has(listing.site)
-      or listing.ceiling <= result.target(at)
+      or (result.shares[at] is some(share) and listing.ceiling <= share.quantity)
   }
 
   was_stuck = clear_stuck_marks(outages, edit books.listings)
@@ -128,7 +128,10 @@ fn make_room(goods: Catalog, outages: Outages, edit writer: Writer, edit books: 
 
   // A site that's out of writes gains nothing from others giving way. That raise would fail, and
   // the next sync could spend the site's whole ration on calling such raises off.
+  spec lowered = plan
   for site in Site.all {
+    invariant plan.revises(lowered) and plan.is_met_by(books.listings)
+
     if writer.is_rationed(site) { plan.take_back_gains(site, books.listings) }
   }
 

@@ -70,6 +70,7 @@ pub fn Writer.lower(edit self, edit plan: Plan, was_stuck: [Bool], edit listings
     (old self).may_call(storefront, listing) and quantity <= listing.quantity
   }
 
+  claim every at, listing in listings { listing.is_missing == (old listings)[at].is_missing }
   claim plan.revises(old plan) and plan.is_met_by(listings)
 
   loop {
@@ -122,7 +123,7 @@ pub fn Writer.raise(edit self, stockroom: Folder, goods: Catalog, edit books: Le
 
 fn Writer.write(edit self, at: Size, edit listing: Listing, quantity: Quantity) {
   claim listing.keeps(old listing) and identical(listing.parts, (old listing).parts)
-  claim @has_same_outages(old self)
+  claim listing.is_missing == (old listing).is_missing and @has_same_outages(old self)
 
   edit state = @sites[Int(listing.site)]
   if state.is_down { return }
