@@ -70,21 +70,10 @@ pub fn parse(source: [u8]) -> Catalog {
   check_names(file.items + file.bundles.keys() + file.ignored)
 
   items = Set.of(file.items)
+  prove every sku in file.ignored { not items.has(sku) and not file.bundles.has(sku) }
+
   var products = Map<Text, Parts>()
-  prove every sku in file.ignored { not items.has(sku) and not file.bundles.has(sku) } by {
-    spec names = file.items + file.bundles.keys() + file.ignored
-    spec first = file.items.size + file.bundles.size
-    prove every at, name in file.ignored { names[first + at] == name }
-    prove every at, name in file.items { names[at] == name }
-    prove every at, name in file.bundles.keys() { names[file.items.size + at] == name }
-  }
-
-  for item in items {
-    invariant every sku in file.ignored { not products.has(sku) }
-
-    products[item] = Map.of_pairs([(item, 1)])
-  }
-
+  for item in items { products[item] = Map.of_pairs([(item, 1)]) }
   for bundle, parts in file.bundles {
     invariant every sku in file.ignored { not products.has(sku) }
 
