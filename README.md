@@ -4,7 +4,71 @@ and cancellations, updates the stock count, and divides what's left among single
 according to recent sales, within any limits that the shop sets. It lowers quantities before it raises
 any, by conditional writes that fail if a sale slipped in.
 
-## Running it
+## Try it
+This example uses two practice storefronts, north and south, which run on your own machine. It needs
+Stet and Python 3. Run it in one shell, from the top of this checkout.
+
+First build the program, and start the storefronts. They list mugs, tea and a gift set, with none on offer.
+
+```sh
+stet build
+eval "$(python3 test/practice.py start)"
+```
+
+Next make a folder for the stockroom, with a catalog of what the shop sells. Start its ledger, enter the
+stock, and sync.
+
+```sh
+shop=$(mktemp -d)
+cat > "$shop/catalog.json" <<'END'
+{"items": ["mug", "tea"], "bundles": {"gift-set": {"mug": 1, "tea": 2}}}
+END
+tmp/main --dir "$shop" init
+tmp/main --dir "$shop" receive mug 30
+tmp/main --dir "$shop" receive tea 12
+tmp/main --dir "$shop" sync
+```
+
+```text
+Counting orders from now on at north and south.
+The count of mug is now 30. Run `sync` next.
+The count of tea is now 12. Run `sync` next.
+Product   north  south  Limited by
+mug          13     13
+tea           2      2
+gift-set      2      2  tea
+
+Item  In stock  On offer
+mug         30        30
+tea         12        12
+```
+
+Now have a shopper buy four mugs at south. The next sync counts that order, and moves most of the mugs to
+the site that's selling them.
+
+```sh
+python3 test/practice.py sell south mug 4
+tmp/main --dir "$shop" sync
+```
+
+```text
+Product   north  south  Limited by
+mug           4     18
+tea           2      2
+gift-set      2      2  tea
+
+Item  In stock  On offer
+mug         26        26
+tea         12        12
+```
+
+Stop the storefronts when you're done. Otherwise they stop by themselves after an hour.
+
+```sh
+python3 test/practice.py stop
+```
+
+## Daily use
 Build it with `stet build`, which writes tmp/main, or with `stet release` to ship it. Put a
 catalog.json in the current folder, or in the one that `--dir` names:
 

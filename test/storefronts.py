@@ -10,13 +10,13 @@ import urllib.parse
 
 
 class Store:
-    def __init__(self, name, skus, lock):
+    def __init__(self, name, skus, lock, handler=None):
         self.name, self.lock, self.events = name, lock, []
         self.listings = {sku: {"sku": sku, "quantity": 0, "version": 1} for sku in skus}
         self.on_raise = lambda sku: None
         self.refuses_writes = False
         self.is_down = False
-        server = http.server.ThreadingHTTPServer(("127.0.0.1", 0), Handler)
+        server = http.server.ThreadingHTTPServer(("127.0.0.1", 0), handler or Handler)
         server.store = self
         self.url = f"http://127.0.0.1:{server.server_port}"
         threading.Thread(target=server.serve_forever, daemon=True).start()
