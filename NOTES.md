@@ -39,7 +39,6 @@
   an order of one line).
 
 ### Dividing
-- Recent sales are those of the last 14 days, unless the catalog gives another number.
 - Minimums go out one at a time, to the listing with the fewest so far, and then to the one with the
   most recent sales. The Sainte-Laguë method goes on from those quantities, so a minimum counts toward a
   listing's share. A listing's weight is its recent sales on its own site, plus one. In both stages, a
@@ -48,14 +47,23 @@
 - A quantity that was changed by hand on a site is put back to its share at the next sync.
 - A bundle is limited by the items that were short at the first turn that it couldn't take in the
   division, even a turn for its minimum. They needn't be those with the smallest counts. If it's stuck
-  on one site, that goes by its listing on the other.
+  on one site, that goes by its listing on the other. If a site is down, it goes by the site that answers.
+- "Limited by" passes over a listing whose share is its maximum. It says `(maximum)` if the bundle's other
+  listing is also at its maximum, or is stuck, missing or not listed.
+- The report has a "Kept back" column only if `keep_back` names an item. Neither a `!` nor an item that's
+  withdrawn for `keep_back` draws a warning or changes the exit code.
 
 ### Writing
 - Each call is tried up to three times, for 10 s each.
-- The failed tries of a write that's confirmed in the end count toward its site's time limit. The try
-  that's confirmed doesn't, however slow it is. Failed writes never make a site down.
+- Every try of a write that isn't confirmed counts toward its site's time limit, whatever the response, and
+  so does the wait before the next. That's so even if a later try is confirmed. The try that's confirmed
+  doesn't count, however slow it is. Failed writes never make a site down.
+- Each round goes through the listings in the catalog's order. It tries the stuck ones first, and if nothing
+  has changed, rewrites none of those that gave way. One that can't be lowered to its new share is stuck too.
 - A raise that failed, even by a plain refusal, holds its units until the listing's version changes. So
-  does one that wasn't tried because its site had been given up on.
+  does one that wasn't tried because its site had been given up on. If the listing's share is still at least
+  that much, the next round or sync raises it with no other write to it first. If the share has shrunk, the
+  raise is first called off, by writing the quantity that's already there, or less.
 - Each round finds afresh which listings are stuck. A lowering that gets a 412 counts, and so does one
   that isn't tried because its site has been given up on. So others may give way in one round, and get
   their units back in the next.
@@ -73,15 +81,15 @@
   and exits with 1 until that's confirmed, the listing is back, or the shop runs `forget`.
 - A missing listing that holds nothing draws no warning, shows as `-` even while its site is down, and
   may come back at any version.
-- An ignored product's listings are never written to. The ledger drops each of them at the first sync
-  that reads its site. Until then, `forget` can still name it.
+- An ignored product's listings hold nothing, even on a site that's down, and are never written to. The
+  ledger drops each of them at the first sync that reads its site. Until then, `forget` can still name it.
 - A sync names one listing whose version has gone back at a time. One that exits with 3 uses up no
   `forget`, so several can be given in turn.
 - A listing that's taken as new after `forget` holds nothing for a raise that was sent to the old one.
 
 ### Sites that are down or refused
 - A site is down if its response breaks off, is over 16 MiB, or has an event of an unknown type or with a
-  bad date.
+  bad date. Redirects aren't followed.
 - A site is refused if its name isn't the one that `init` saw, if its events have a gap or have gone back,
   if it lists a product twice, or if it gives a bad quantity or version, such as an order's quantity below
   zero. If a site was reset for good, remove ledger.json and start again from `init`.
@@ -91,13 +99,19 @@
   round before and exits with 1. Each site that's down still gets its line and its `?`s, and "Limited by"
   is from that round's division.
 - A sync that exits with 3 prints one line, which gives the refusal or both sites' reasons.
-- A sync prints none of the HTTP client's own lines about tries that got no response. The runtime's
-  warnings about a failed TLS handshake can't be turned off.
+- A site that's down gets just one warning, and none for its listings. A sync prints none of the HTTP
+  client's own lines about tries that got no response, but the runtime's warnings about a failed TLS
+  handshake can't be turned off.
 
 ### The catalog and the ranges of numbers
-- A null in `keep_back` or `limits` is a mistake, and isn't taken for a key that's left out. So is a
-  number with a point or an exponent, even `2.0`.
-- `sync` checks each `store` in `limits` against the names that `init` saw, before it calls a site.
+- A command exits with 2, and changes nothing, if the catalog has:
+  - a name in `keep_back` that isn't an item, or a `product` in `limits` that's unknown or ignored;
+  - a number in either key that isn't a whole one from 0 to 1,000,000,000, or has a point or an exponent,
+    even `2.0`;
+  - a null in either key, which isn't taken for a key that's left out;
+  - an entry with an unknown key, with neither `min` nor `max`, or with its `min` above its `max`;
+  - a `store` that's neither site's name. Only `init` and `sync` check this, and `sync` goes by the names
+    that `init` saw, before it calls a site.
 - So that totals fit in 64 bits, a quantity or a delivered count is at most 1,000,000,000, a bundle
   holds at most 10,000 of an item, and `recent_days` is at most 36,500. A ledger or an order that
   puts a count beyond 10^18 either way is refused.
