@@ -20,7 +20,7 @@ pub type Plan {
 
 spec fn are_within_maximums(demands: [Demand], division: [Share?]) -> Bool {
   division.size == demands.size
-    and every at, share in division { demands[at].bounds.allows(quantity_of(share)) }
+    and every at, share in division { demands[at].bounds.allows(share?.quantity else 0) }
 }
 
 fn quantity_of(share: Share?) -> Quantity { share?.quantity else 0 }
@@ -78,7 +78,7 @@ pub fn Plan.too_high(self, listings: [Listing]) -> List<Size> {
 // Whether each listing that has a share holds no more than that, unless it's stuck.
 pub spec fn Plan.is_met_by(self, listings: [Listing]) -> Bool {
   listings.size == @shares.size and every at, listing in listings {
-    @shares[at] is none or listing.is_stuck or listing.ceiling <= @target(at)
+    if @shares[at] is some(share) { listing.is_stuck or listing.ceiling <= share.quantity }
   }
 }
 

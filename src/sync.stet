@@ -1,7 +1,6 @@
-// The sync command. Each round reads the sites, withdraws the listings that have gone missing, and
-// divides the stock. It lowers the listings that have more than their share, dividing again without
-// any that are stuck, and then raises the others. A site that's down is left out from then on, and
-// what its listings hold comes off the stock.
+// The sync command. Each round reads the sites, withdraws the listings that have gone missing,
+// makes room by lowering those that have more than their share, and then raises the others. A site
+// that's down is left out from then on.
 import ./catalog { Catalog }
 import ./failure { Failure }
 import ./feed { Watch }
