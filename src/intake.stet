@@ -13,7 +13,7 @@ import ./storefront {
 }
 
 // A site's listings, and its events from where the ledger left off up to when those were taken.
-data Reading { site: Site, snapshot: Snapshot, events: List<Event> }
+pub data Reading { site: Site, snapshot: Snapshot, events: List<Event> }
 
 // The sites that a sync has found to be down, each with the reason.
 pub type Outages = Map<Site, Text>
@@ -75,7 +75,7 @@ spec fn has_taken_in(goods: Catalog, site: Site, was: Ledger, now: Ledger) -> Bo
 
 // The stock and the listings stand at the same point in the site's events, and nothing before that
 // point is skipped.
-spec fn reflects(
+pub spec fn reflects(
   goods: Catalog,
   reading: Reading,
   was: Ledger,

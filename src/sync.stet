@@ -84,6 +84,23 @@ fn run_round(
   }
 
   spec caught_up = books
+
+  // Writes leave the ledger in step with each reading. Without this, the next step takes a long
+  // search.
+  prove every later: Ledger, reading: intake.Reading, site: Site {
+    if is_same_but_for_writes(books, later)
+        and intake.reflects(
+          goods,
+          reading,
+          loaded,
+          books.feeds[Int(site)],
+          books.stock,
+          books.listings,
+        ) {
+      intake.reflects(goods, reading, loaded, later.feeds[Int(site)], later.stock, later.listings)
+    }
+  }
+
   prove every later: Ledger {
     if is_same_but_for_writes(books, later) {
       intake.is_caught_up(goods, old outages, loaded, later)

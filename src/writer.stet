@@ -1,5 +1,4 @@
 // One round's writes to the sites, and how long it waits for those that fail.
-import arrays
 import ./catalog { Catalog, Quantity }
 import ./folder { Folder }
 import ./intake { Outages }
@@ -31,12 +30,9 @@ pub type Writer {
 pub fn Writer.new(take storefronts: Storefronts, outages: Outages, round: Int) -> Writer {
   claim every site: Site { result.is_down(site) == outages.has(site) }
 
-  sites = arrays.map([Site.a, :b], site => SiteState {
-    is_down: outages.has(site),
-    patience_left: patience_in(round),
-  })
-
-  Writer { storefronts, sites }
+  at_a = SiteState { is_down: outages.has(:a), patience_left: patience_in(round) }
+  at_b = SiteState { is_down: outages.has(:b), patience_left: patience_in(round) }
+  Writer { storefronts, sites: [at_a, at_b] }
 }
 
 pub fn Writer.is_down(self, site: Site) -> Bool { @sites[Int(site)].is_down }
